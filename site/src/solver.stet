@@ -6,7 +6,7 @@ import ./swing { Beat, beats_in_bar }
 // The patterns that the search has only just reached, each with a route to it.
 type Frontier = Map<Pattern, List<Shove>>
 
-pub spec fn wins(stack: Stack, goal: Goal, start: [Beat], route: [Shove]) -> Bool {
+spec fn wins(stack: Stack, goal: Goal, start: [Beat], route: [Shove]) -> Bool {
   goal.is_met(stack.voices, stack.after(start, route))
 }
 
@@ -33,11 +33,13 @@ pub fn shortest_route(stack: Stack, goal: Goal, start: Pattern) -> List<Shove>? 
       seen.has(pattern) and route.size == depth and stack.after(start, route) == pattern
     }
 
+    // All that's behind the frontier has been explored, and none of it met the goal.
     invariant every pattern in seen {
       frontier.has(pattern)
         or (is_explored(stack, pattern, seen) and not goal.is_met(stack.voices, pattern))
     }
 
+    // No route can outrun the search, so no shorter one wins.
     invariant every other: List<Shove> {
       if other.size <= depth { seen.has(stack.after(start, other)) }
     }
@@ -64,25 +66,22 @@ pub fn shortest_route(stack: Stack, goal: Goal, start: Pattern) -> List<Shove>? 
 // The patterns that are one shove on from the frontier and hadn't been seen, which they now are.
 fn one_shove_on(stack: Stack, frontier: Frontier, edit seen: Set<Pattern>) -> Frontier {
   require every pattern, _ in frontier { seen.has(pattern) }
-  claim every pattern: Pattern {
-    seen.has(pattern) == ((old seen).has(pattern) or result.has(pattern))
-  }
-
+  claim has_grown_by(old seen, result, seen)
   claim every pattern, _ in frontier { is_explored(stack, pattern, seen) }
   claim every reached, route in result { follows(stack, frontier, reached, route) }
 
   shoves = shoves_to_try(stack)
   var next = Map<Pattern, List<Shove>>()
   for pattern, route in frontier {
-    invariant every p: Pattern { seen.has(p) == ((old seen).has(p) or next.has(p)) }
-    invariant every p, _ in frontier { _rest.has(p) or is_explored(stack, p, seen) }
-    invariant every p, r in next { follows(stack, frontier, p, r) }
+    invariant has_grown_by(old seen, next, seen)
+    invariant every done, _ in frontier { _rest.has(done) or is_explored(stack, done, seen) }
+    invariant every found, way in next { follows(stack, frontier, found, way) }
 
     spec before = seen
     for at, shove in shoves {
-      invariant every p in before { seen.has(p) }
-      invariant every p: Pattern { seen.has(p) == ((old seen).has(p) or next.has(p)) }
-      invariant every p, r in next { follows(stack, frontier, p, r) }
+      invariant every known in before { seen.has(known) }
+      invariant has_grown_by(old seen, next, seen)
+      invariant every found, way in next { follows(stack, frontier, found, way) }
       invariant every i in 0..at { seen.has(stack.shoved(pattern, shoves[i])) }
 
       reached = stack.shoved(pattern, shove)
@@ -97,6 +96,13 @@ fn one_shove_on(stack: Stack, frontier: Frontier, edit seen: Set<Pattern>) -> Fr
   next
 }
 
+spec fn has_grown_by(before: Set<Pattern>, added: Frontier, seen: Set<Pattern>) -> Bool {
+  every pattern: Pattern {
+    seen.has(pattern) == (before.has(pattern) or added.has(pattern))
+  }
+}
+
+// Whether this route is one of the frontier's with one more shove, and leads to `reached`.
 spec fn follows(stack: Stack, frontier: Frontier, reached: Pattern, route: [Shove]) -> Bool {
   route.size > 0 and any pattern, earlier in frontier {
     earlier == route[..route.size - 1] and reached == stack.shoved(pattern, route[route.size - 1])
@@ -112,6 +118,7 @@ fn shoves_to_try(stack: Stack) -> List<Shove> {
   })
 }
 
+// Any shove at all does what one of those does, or else does nothing.
 proof fn is_tried(stack: Stack, pattern: Pattern, shove: Shove) {
   spec beat = if shove.side == :right { shove.beat } else { (shove.beat + 4) % beats_in_bar }
   claim stack.shoved(pattern, shove)
