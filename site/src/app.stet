@@ -1,4 +1,6 @@
+import ./dial { Dial }
 import ./play
+import ./request { Request }
 import ./stage { Stage }
 
 view Page() {
@@ -11,7 +13,14 @@ view Page() {
         <h2>{play.piece.title}</h2>
         <p>{play.piece.remark}</p>
       </hgroup>
-      <div class="spotlight"><Stage/></div>
+      <div class="asked"><Request/></div>
+      <div class="spotlight">
+        <p class="caption">
+          "The arrows show which way each one swings on " <b>"beat {play.beat + 1}"</b>
+        </p>
+        <Stage/>
+      </div>
+      <div class="clock"><Dial/></div>
     </main>
   </div>
 }

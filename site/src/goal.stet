@@ -54,3 +54,9 @@ pub fn Goal.lateness(self, voices: [Voice], pattern: [Beat]) -> Int? {
 pub fn part(voice: Voice, beats: [Int]) -> List<Note> {
   beats.map(beat => Note { voice, beat: beat - 1 })
 }
+
+// The beats on which a voice has a note, in order and once each.
+pub fn beats_of(voice: Voice, notes: [Note]) -> List<Beat> {
+  bar: List<Beat> = List.filled_by(beats_in_bar, beat => beat)
+  bar.filter(beat => notes.has(Note { voice, beat }))
+}

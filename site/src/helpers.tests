@@ -1,4 +1,5 @@
 // What the page tests share.
+import math { pi }
 import test_tabs { BrowserTab, css, open_tab }
 
 pub fn open_piece(id: Str) -> BrowserTab { open_tab("/?piece={id}") }
@@ -19,4 +20,19 @@ pub fn transform_of(tab: BrowserTab, selector: Str) -> List<F64> {
 // How many degrees to the right a metronome's pendulum is leaning.
 pub fn angle_of(tab: BrowserTab, letter: Str) -> F64 {
   transform_of(tab, "{metronome(letter)} .arm")[0]
+}
+
+// The beat, counted from 1, that a spot on the dial belongs to. It's none between beats.
+pub fn beat_at(x: F64, y: F64) -> Int? {
+  eighths = (x.atan2(-y) * 4.0 / pi + 8.0)
+  if (eighths - eighths.round()).abs() > 0.01 { return none }
+  eighths.round().to_int().map(beat => beat % 8 + 1)
+}
+
+// Where the dial draws each metronome, from A onward.
+pub fn dial_beats(tab: BrowserTab) -> List<Int> {
+  List.filled_by(tab.count(css(".token")), column => {
+    place = transform_of(tab, ".tokens > :nth-child({column + 1})")
+    beat_at(place[0], place[1]) else panic("a token is between beats")
+  })
 }

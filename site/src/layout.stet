@@ -8,7 +8,7 @@ pub const roller_radius = 12.0
 
 const storey_height = plank_height + 2.0 * roller_radius
 const headroom = 232.0
-const margin = 28.0
+const margin = 16.0
 
 pub data Plank { left: F64, right: F64, top: F64 }
 
@@ -24,7 +24,7 @@ pub fn plank_of(stack: Stack, board: Int) -> Plank {
   storey = storey_of(stack, board)
 
   // Each board is a little shorter than the one below it.
-  inset = 7.0 * (storey - 2.0)
+  inset = 8.0 * (storey - 1.0)
   Plank {
     left: F64(span.first) * column_width + inset,
     right: F64(span.last + 1) * column_width - inset,

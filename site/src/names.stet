@@ -11,3 +11,11 @@ pub table Wood | label: Str | color: Literal {
 pub fn wood_of(board: Int) -> Wood { Wood.all[board] }
 
 pub fn letter_of(column: Int) -> Text { "{Char(u8('A' + column))}" }
+
+// Joins words as a sentence would, as in "1, 4 and 7".
+pub fn listed(words: [Text]) -> Text {
+  if words.size < 2 { return words.join("") }
+  "{words[..words.size - 1].join(", ")} and {words[words.size - 1]}"
+}
+
+expect listed(["1"]) == "1" and listed(["1", "4", "7"]) == "1, 4 and 7"

@@ -12,3 +12,9 @@
 }
 
 .roller { fill: var(--brass); stroke: var(--dark-brass); stroke-width: 2; stroke-linecap: round }
+
+/* Right is light and left is dark, as on the dial. */
+.tag { color: var(--cream) }
+.tag rect { fill: #0c1219; stroke: #5b6f84; stroke-width: 2 }
+.tag.right { color: var(--ink) }
+.tag.right rect { fill: #c5d4e3; stroke: #c5d4e3 }

@@ -1,8 +1,10 @@
 // The stack of boards, with the metronomes on it.
+import ./arrow { Arrow }
 import ./layout { Plank, plank_height, roller_radius }
 import ./metronome { Metronome }
 import ./names { Wood, letter_of, wood_of }
 import ./play
+import ./swing { Beat, swing }
 import ./transport
 
 pub view Stage() {
@@ -27,12 +29,17 @@ view Storey(board: Int) {
     <Timber plank={@plank} wood={wood_of(board)}/>
     for column, voice in play.stack.voices if play.stack.stands_on(board, column) key column {
       point = play.game.pattern[column]
+      side = swing(point, play.beat)
       <g
         role="img"
-        aria-label="{letter_of(column)}, {voice.label}, ticks on beat {point + 1}"
+        aria-label="{letter_of(column)}, {voice.label}, ticks on beat {point + 1}, swings {side.name} on beat {play.beat + 1}"
         transform="translate({layout.column_middle(column)} {@plank.top})"
       >
         <Metronome column={column} voice={voice} point={F64(point)} position={transport.position}/>
+        <g class="tag {side.name}" transform="translate(0 -202)">
+          <rect x="-27" y="-16" width="54" height="32" rx="16"/>
+          <Arrow side={side}/>
+        </g>
       </g>
     }
   </g>

@@ -6,8 +6,8 @@ with test_tabs
 test "the page opens on the first piece, and so does an address that it doesn't know" {
   tab = open_tab(each("/", "/?piece=nonsense"))
   expect tab.texts(css("hgroup h2")) == ["Two bells"]
-  expect tab.name_of(css(metronome("A"))) == "A, Low bell, ticks on beat 2"
-  expect tab.name_of(css(metronome("B"))) == "B, High bell, ticks on beat 4"
+  expect tab.name_of(css(metronome("A"))) == "A, Low bell, ticks on beat 2, swings right on beat 1"
+  expect tab.name_of(css(metronome("B"))) == "B, High bell, ticks on beat 4, swings right on beat 1"
 }
 
 test "each metronome stands at the height of its own board" {

@@ -1,0 +1,40 @@
+.dial { position: relative; aspect-ratio: 1; container-type: inline-size; user-select: none }
+svg { display: block; width: 100%; color: var(--dim) }
+
+.face { fill: #0c1219 }
+.rim { fill: none; stroke: var(--dark-brass); stroke-width: 3 }
+.light-half { fill: #33465a }
+.track, .spoke { fill: none; stroke: var(--line) }
+.hand, .pin { fill: var(--brass) }
+.slice { fill: transparent; cursor: pointer }
+
+.outline { fill: #0c121980; stroke: currentColor; stroke-width: 2; stroke-dasharray: 5 3.5 }
+.outline.filled { fill: currentColor; fill-opacity: 0.28; stroke-dasharray: none }
+
+.token circle { fill: currentColor }
+
+.token text {
+  fill: var(--ink);
+  font-family: var(--font-heading);
+  font-weight: 700;
+  text-anchor: middle;
+  dominant-baseline: central;
+}
+
+.beat {
+  position: absolute;
+  display: grid;
+  place-items: center;
+  width: max(9.5cqw, 26px);
+  height: max(9.5cqw, 26px);
+  min-height: 0;
+  padding: 0;
+  translate: -50% -50%;
+  border: 1px solid #ffffff38;
+  border-radius: 50%;
+  background: var(--night);
+  font: 700 max(4.6cqw, 14px) / 1 var(--font-sans);
+}
+
+.beat:hover { border-color: var(--brass) }
+.beat[aria-pressed="true"] { border-color: var(--brass); background: var(--brass); color: var(--ink) }

@@ -1,0 +1,105 @@
+// The bar as a clock face. It shows when each metronome ticks and what's been asked for, and it's
+// where a beat is chosen.
+import ./arrow { Arrow }
+import ./goal { Note }
+import ./motion
+import ./names { letter_of }
+import ./play
+import ./swing { Beat, Side, beats_in_bar }
+import ./tracks { degrees, rim, spot }
+import ./transport
+
+live voices = play.stack.voices
+live token_radius = tracks.width(@voices) / 2.0 - 0.5
+
+pub view Dial() {
+  <div class="dial" role="group" aria-label="The beat to shove on">
+    <svg viewBox="-200 -200 400 400" aria-hidden="true">
+      <Halves/>
+      for column in 0..@voices.size { <circle class="track" r={tracks.radius(@voices, column)}/> }
+      for beat in 0..beats_in_bar {
+        <path class="spoke" d="M {spot(F64(beat), 36.0).text()} L {spot(F64(beat), rim).text()}"/>
+      }
+      <path
+        class="hand"
+        d="M -2.5 0 L 0 {-rim} L 2.5 0 Z"
+        transform="rotate({degrees(transport.position)})"
+      />
+      <circle class="pin" r="6"/>
+      if play.game.puzzle.goal is :rhythm(notes) {
+        for i, note in notes key i { <Outline note={note}/> }
+      }
+      <g class="tokens">
+        for column in 0..@voices.size { <Token column={column}/> }
+      </g>
+      for beat in 0..beats_in_bar {
+        <path
+          class="slice"
+          role="presentation"
+          d={tracks.slice(F64(beat) - 0.5, F64(beat) + 0.5)}
+          on.click={play.choose_beat(beat)}
+        />
+      }
+    </svg>
+    for beat in 0..beats_in_bar { <BeatButton beat={beat}/> }
+  </div>
+}
+
+// On the chosen beat, all that's in the light half swings right, and all that's in the dark half
+// swings left.
+view Halves() {
+  live from = F64(play.beat) - 0.5
+
+  <circle class="face" r={rim}/>
+  <path class="light-half" d={tracks.slice(@from, @from + 4.0)}/>
+  <circle class="rim" r={rim}/>
+  <g transform="translate({spot(@from + 2.0, 22.0).text()}) scale(0.6)"><Arrow side={:right}/></g>
+  <g transform="translate({spot(@from + 6.0, 22.0).text()}) scale(0.6)"><Arrow side={:left}/></g>
+}
+
+view Outline(note: Note) {
+  if tracks.band(@voices, note.voice) is some((inner, outer)) {
+    reach = @token_radius + 2.5
+    <rect
+      class="outline"
+      class.filled={goal.notes_played(@voices, play.game.pattern).has(note)}
+      style.color={note.voice.color}
+      transform="rotate({degrees(F64(note.beat))})"
+      x={-reach}
+      y={-outer - reach}
+      width={2.0 * reach}
+      height={outer - inner + 2.0 * reach}
+      rx={reach}
+    />
+  }
+}
+
+view Token(column: Int) {
+  live point = F64(play.game.pattern[column])
+  live flash = motion.flash(@point, transport.position)
+
+  <g
+    class="token"
+    style.color={@voices[column].color}
+    transform="translate({spot(@point, tracks.radius(@voices, column)).text()})"
+  >
+    <circle class="glow" r={@token_radius + 9.0 * @flash} opacity={0.45 * @flash}/>
+    <circle r={@token_radius}/>
+    <text font-size={1.1 * @token_radius + 4.0}>{letter_of(column)}</text>
+  </g>
+}
+
+view BeatButton(beat: Beat) {
+  live place = spot(F64(beat), 45.0)
+
+  <button
+    class="plain beat"
+    aria-label="Beat {beat + 1}"
+    aria-pressed={play.beat == beat}
+    style.left="{50.0 + @place.x}%"
+    style.top="{50.0 + @place.y}%"
+    on.click={play.choose_beat(beat)}
+  >
+    "{beat + 1}"
+  </button>
+}

@@ -1,0 +1,69 @@
+import test_tabs { BrowserTab, css, wait }
+import ./helpers { dial_beats, metronome, open_piece, transform_of }
+import ./program
+
+with test_tabs
+
+// Which way the arrow over each metronome points, going by where its line ends.
+fn arrows(tab: BrowserTab, letters: [Str]) -> Text {
+  letters
+    .map(letter => {
+      path = tab.attribute(css("{metronome(letter)} .tag .arrow"), "d") else ""
+      if path.starts_with("M -11 0 H 11") { "R" } else { "L" }
+    })
+    .join("")
+}
+
+test "the dial shows each metronome on the beat of its tick" {
+  expect dial_beats(open_piece("boom-bap")) == [8, 5, 7, 4, 2, 3]
+}
+
+test "the request is given in words, and a part that's already right is ticked" {
+  tab = open_piece("clock-tower")
+  expect tab.texts(css(".request li"))
+    == ["Low bell on 7", "Middle bell on 3", "High bell on 5", "Top bell on 1"]
+  expect open_piece("boom-bap").texts(css(".request li"))[0] == "Drum on 1, 4 and 6"
+  expect open_piece("staircase").count(css(".request .met")) == 0
+}
+
+test "each note of the request is outlined on its beat, and filled if it's being played" {
+  tab = open_piece("boom-bap")
+  turns = List.filled_by(6, i => transform_of(tab, ".outline:nth-of-type({i + 1})")[0])
+  expect turns == [0.0, 135.0, 225.0, 90.0, 270.0, 315.0]
+  expect tab.count(css(".outline.filled")) == 0
+  expect transform_of(open_piece("cinquillo"), ".outline.filled:nth-of-type(5)") == [270.0]
+}
+
+test "an outline takes in the tracks of its own voice and no others" {
+  players = program.pieces[each(0..16)].puzzle.stack.voices
+  for voice in players {
+    (inner, outer) = tracks.band(players, voice) else panic("the voice is on the stage")
+    for column, other in players {
+      expect (inner <= tracks.radius(players, column) <= outer) == (other == voice)
+    }
+  }
+}
+
+test "choosing a beat turns the arrows, and moves no metronome" {
+  tab = open_piece("one-chord")
+  expect arrows(tab, ["A", "B", "C", "D"]) == "RLRL"
+  tab.click("Beat 6")
+  expect tab.texts(css(".beat[aria-pressed=true]")) == ["6"]
+  expect arrows(tab, ["A", "B", "C", "D"]) == "LRLR"
+  tab.click("Beat 4")
+  expect arrows(tab, ["A", "B", "C", "D"]) == "LLRR"
+  expect dial_beats(tab) == [2, 8, 4, 6]
+}
+
+test "the light half of the dial is the chosen beat and the three after it" {
+  tab = open_piece("one-chord")
+  tab.click("Beat 3")
+  expect tab.attribute(css(".light-half"), "d")
+    == "M 0 0 L 146.0 -60.5 A 158 158 0 0 1 -146.0 60.5 Z"
+}
+
+test "the hand goes round once in two seconds" {
+  tab = open_piece("two-bells")
+  wait(2500ms)
+  expect 84.0 < transform_of(tab, ".hand")[0] <= 90.0
+}
