@@ -8,6 +8,7 @@ main {
   grid-template:
     "title asked" auto
     "stage clock" minmax(0, 1fr)
+    "moves playback" auto
     / minmax(0, 1fr) clamp(20rem, 34vw, 38rem);
 }
 
@@ -36,7 +37,10 @@ hgroup p { max-width: 46rem; color: var(--dim); font-size: 1rem }
 
 .caption b { color: var(--brass) }
 
-.asked, .clock { border-left: 1px solid var(--line); background: var(--night) }
+.moves { grid-area: moves; padding: 0.75rem 1.5rem 1rem }
+.playback { grid-area: playback; padding: 0.75rem 1rem 1rem }
+
+.asked, .clock, .playback { border-left: 1px solid var(--line); background: var(--night) }
 .asked { grid-area: asked; padding: 1.25rem 1.5rem 0 }
 
 /* The dial is as large a square as will fit. */

@@ -2,6 +2,7 @@ import ./dial { Dial }
 import ./play
 import ./request { Request }
 import ./stage { Stage }
+import ./toolbar { Moves, Playback }
 
 view Page() {
   <div class="theater">
@@ -21,6 +22,8 @@ view Page() {
         <Stage/>
       </div>
       <div class="clock"><Dial/></div>
+      <div class="moves"><Moves/></div>
+      <div class="playback"><Playback/></div>
     </main>
   </div>
 }

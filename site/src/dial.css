@@ -11,6 +11,9 @@ svg { display: block; width: 100%; color: var(--dim) }
 .outline { fill: #0c121980; stroke: currentColor; stroke-width: 2; stroke-dasharray: 5 3.5 }
 .outline.filled { fill: currentColor; fill-opacity: 0.28; stroke-dasharray: none }
 
+.forecast path { fill: none; stroke: currentColor; opacity: 0.5 }
+.forecast circle { fill: #fff6dd; stroke: currentColor; stroke-width: 3 }
+
 .token circle { fill: currentColor }
 
 .token text {

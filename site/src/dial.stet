@@ -1,11 +1,12 @@
 // The bar as a clock face. It shows when each metronome ticks and what's been asked for, and it's
 // where a beat is chosen.
 import ./arrow { Arrow }
+import ./controls
 import ./goal { Note }
 import ./motion
 import ./names { letter_of }
 import ./play
-import ./swing { Beat, Side, beats_in_bar }
+import ./swing { Beat, beats_in_bar }
 import ./tracks { degrees, rim, spot }
 import ./transport
 
@@ -29,6 +30,9 @@ pub view Dial() {
       if play.game.puzzle.goal is :rhythm(notes) {
         for i, note in notes key i { <Outline note={note}/> }
       }
+      <g class="forecasts">
+        for column in 0..@voices.size { <Forecast column={column}/> }
+      </g>
       <g class="tokens">
         for column in 0..@voices.size { <Token column={column}/> }
       </g>
@@ -74,9 +78,24 @@ view Outline(note: Note) {
   }
 }
 
+// Where the planned shove would take a metronome.
+view Forecast(column: Int) {
+  live point = play.game.pattern[column]
+  live radius = tracks.radius(@voices, column)
+
+  if controls.foreseen[column] != @point {
+    to = F64(@point) + motion.steps(@point, controls.foreseen[column])
+    place = spot(to, @radius)
+    <g class="forecast" style.color={@voices[column].color}>
+      <path d={tracks.arc(F64(@point), to, @radius)} stroke-width={@token_radius * 0.8}/>
+      <circle transform="translate({place.text()})" r={@token_radius * 0.72}/>
+    </g>
+  }
+}
+
 view Token(column: Int) {
-  live point = F64(play.game.pattern[column])
-  live flash = motion.flash(@point, transport.position)
+  live point = transport.point_of(column)
+  live flash = transport.flash_of(column)
 
   <g
     class="token"

@@ -1,6 +1,6 @@
 // What the page tests share.
 import math { pi }
-import test_tabs { BrowserTab, css, open_tab }
+import test_tabs { BrowserTab, css, open_tab, wait }
 
 pub fn open_piece(id: Str) -> BrowserTab { open_tab("/?piece={id}") }
 
@@ -36,3 +36,12 @@ pub fn dial_beats(tab: BrowserTab) -> List<Int> {
     beat_at(place[0], place[1]) else panic("a token is between beats")
   })
 }
+
+// Chooses a beat, shoves as in "oak left", and waits for the board to settle.
+pub fn shove_on(tab: BrowserTab, beat: Int, what: Str) {
+  tab.click("Beat {beat}")
+  tab.click("Shove {what}")
+  wait(550ms)
+}
+
+pub fn tally(tab: BrowserTab) -> Text { tab.texts(css(".tally b"))[0] }

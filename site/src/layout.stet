@@ -7,12 +7,10 @@ pub const plank_height = 36.0
 pub const roller_radius = 12.0
 
 const storey_height = plank_height + 2.0 * roller_radius
-const headroom = 232.0
+const headroom = 244.0
 const margin = 16.0
 
 pub data Plank { left: F64, right: F64, top: F64 }
-
-pub fn Plank.middle(self) -> F64 { (@left + @right) / 2.0 }
 
 // The lowest board is on storey 1.
 fn storey_of(stack: Stack, board: Int) -> F64 {

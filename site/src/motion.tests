@@ -14,3 +14,9 @@ test "a tick lights its own beat and no other" (point: Beat, beat: Beat) {
 test "positions wrap at both ends of the bar" {
   expect [in_bar(8.0), in_bar(17.5), in_bar(-1.0), in_bar(3.25)] == [0.0, 1.5, 7.0, 3.25]
 }
+
+test "a metronome that's moved over the bar line takes the short way" {
+  expect 7.0 < between(7, 0, 0.5) < 8.0
+  expect -1.0 < between(0, 7, 0.5) < 0.0
+  expect between(3, 3, 0.5) == 3.0
+}

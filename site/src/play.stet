@@ -2,6 +2,7 @@
 import router
 import ./game { Game }
 import ./program { Piece }
+import ./stack { Shove }
 import ./swing { Beat }
 
 pub var piece = piece_at_address()
@@ -11,6 +12,7 @@ pub var game = Game(piece_at_address().puzzle)
 pub var beat: Beat = 0
 
 pub live stack = @game.puzzle.stack
+pub live is_won = @game.is_won()
 
 fn piece_at_address() -> Piece {
   id = router.query("piece")
@@ -18,3 +20,9 @@ fn piece_at_address() -> Piece {
 }
 
 pub fn choose_beat(chosen: Beat) { @beat = chosen }
+
+pub fn shove(made: Shove) -> Bool { @game.shove(made) }
+
+pub fn undo() -> Shove? { @game.undo() }
+
+pub fn start_over() { @game = Game(@piece.puzzle) }

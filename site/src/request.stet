@@ -9,7 +9,7 @@ pub view Request() {
     <h3>"The request"</h3>
     <ul>
       match play.game.puzzle.goal {
-        :unison => <li class.met={play.game.is_won()}>"Everyone together, on any beat"</li>
+        :unison => <li class.met={play.is_won}>"Everyone together, on any beat"</li>
         :rhythm(notes) => for voice in Voice.all if notes.any(note => note.voice == voice) {
           <Part voice={voice} notes={notes}/>
         }

@@ -42,3 +42,9 @@ pub fn band(voices: [Voice], voice: Voice) -> (F64, F64)? {
 pub fn slice(from: F64, to: F64) -> Text {
   "M 0 0 L {spot(from, rim).text()} A {rim} {rim} 0 0 1 {spot(to, rim).text()} Z"
 }
+
+// The path along a track between two positions that are less than half a bar apart.
+pub fn arc(from: F64, to: F64, track: F64) -> Text {
+  sweep = if to > from { 1 } else { 0 }
+  "M {spot(from, track).text()} A {track} {track} 0 0 {sweep} {spot(to, track).text()}"
+}

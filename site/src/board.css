@@ -1,0 +1,21 @@
+.grain { fill: none; stroke: #4a2a1030; stroke-width: 1.5; vector-effect: non-scaling-stroke }
+.edge { fill: #0003 }
+
+.wood {
+  fill: #38200d;
+  font: 700 16px var(--font-heading);
+  letter-spacing: 0.16em;
+  text-anchor: middle;
+  text-transform: uppercase;
+}
+
+.roller { fill: var(--brass); stroke: var(--dark-brass); stroke-width: 2; stroke-linecap: round }
+
+.handle { color: var(--cream); cursor: pointer; outline: none; transition: opacity 0.4s }
+.reach { fill: transparent }
+.plate { fill: #4a2c14; stroke: #2b1808; stroke-width: 1.5; transition: fill 0.12s }
+
+.handle.aimed { color: var(--ink) }
+.handle.aimed .plate { fill: #fff6dd }
+.handle:focus-visible .plate { stroke: #fff; stroke-width: 4 }
+.handle[aria-disabled="true"] { opacity: 0.25; cursor: default }

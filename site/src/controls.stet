@@ -1,0 +1,48 @@
+// What a listener can do. Buttons, gestures and keys all come here.
+import ./play
+import ./stack { Shove }
+import ./swing { Side }
+import ./transport
+
+data Aim { board: Size, side: Side }
+
+var aim: Aim? = none
+
+// The shove that the listener is about to make, whose effect the page shows beforehand.
+pub live planned: Shove? = if @aim is some(it) and transport.jolt is none and not play.is_won {
+  Shove { board: it.board, beat: play.beat, side: it.side }
+} else {
+  none
+}
+
+pub live foreseen = if @planned is some(shove) {
+  play.stack.shoved(play.game.pattern, shove)
+} else {
+  play.game.pattern
+}
+
+pub fn take_aim(board: Size, side: Side) { @aim = Aim { board, side } }
+
+pub fn drop_aim() { @aim = none }
+
+pub fn shove(board: Size, side: Side) {
+  before = copy play.game.pattern
+  made = Shove { board, beat: play.beat, side }
+  if not play.shove(made) { return }
+  transport.act_out(made, before)
+
+  // The reward is to hear it.
+  if play.is_won { transport.set_held(false) }
+}
+
+pub fn undo() {
+  before = copy play.game.pattern
+  undone = play.undo() else return
+  play.choose_beat(undone.beat)
+  transport.act_out(Shove { ..undone, side: undone.side.opposite() }, before)
+}
+
+pub fn start_over() {
+  transport.cancel_jolt()
+  play.start_over()
+}
