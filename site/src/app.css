@@ -1,7 +1,7 @@
 .theater { display: grid; grid-template-rows: auto minmax(0, 1fr); height: 100dvh; min-height: 36rem }
 
-header { padding: 0.6rem 1.5rem; border-bottom: 1px solid var(--line) }
-h1 { margin: 0; font-size: 1.25rem; color: var(--brass) }
+header { display: flex; align-items: center; gap: 0.5rem; padding: 0.6rem 1.5rem; border-bottom: 1px solid var(--line) }
+h1 { margin: 0 auto 0 0; font-size: 1.25rem; color: var(--brass) }
 
 main {
   display: grid;

@@ -1,13 +1,17 @@
 import ./dial { Dial }
 import ./play
 import ./request { Request }
+import ./speaker { Speaker, WebSpeaker }
 import ./stage { Stage }
-import ./toolbar { Moves, Playback }
+import ./toolbar { Moves, Playback, SoundButton }
+
+with Speaker = WebSpeaker {}
 
 view Page() {
   <div class="theater">
     <header>
       <h1>"Nudge the Metronomes"</h1>
+      <SoundButton/>
     </header>
     <main>
       <hgroup>

@@ -1,7 +1,7 @@
 // What a listener can do. Buttons, gestures and keys all come here.
 import ./play
 import ./stack { Shove }
-import ./swing { Side }
+import ./swing { Beat, Side }
 import ./transport
 
 data Aim { board: Size, side: Side }
@@ -25,7 +25,20 @@ pub fn take_aim(board: Size, side: Side) { @aim = Aim { board, side } }
 
 pub fn drop_aim() { @aim = none }
 
+pub fn choose_beat(beat: Beat) {
+  transport.wake()
+  play.choose_beat(beat)
+}
+
+pub fn toggle_hold() {
+  transport.wake()
+  transport.set_held(not transport.is_held)
+}
+
+pub fn toggle_sound() { transport.set_audible(transport.volume != :on) }
+
 pub fn shove(board: Size, side: Side) {
+  transport.wake()
   before = copy play.game.pattern
   made = Shove { board, beat: play.beat, side }
   if not play.shove(made) { return }
@@ -43,6 +56,6 @@ pub fn undo() {
 }
 
 pub fn start_over() {
-  transport.cancel_jolt()
+  transport.rewind()
   play.start_over()
 }

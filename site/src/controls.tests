@@ -1,9 +1,10 @@
 import test_tabs { css, wait }
 import ./helpers {
-  angle_of, beat_at, dial_beats, metronome, open_piece, shove_on, tally, transform_of,
+  FakeSpeaker, angle_of, beat_at, dial_beats, metronome, open_piece, shove_on, tally, transform_of,
 }
+import ./speaker { Speaker }
 
-with test_tabs
+with test_tabs, Speaker = FakeSpeaker {}
 
 test "a shove hurries what swings with it and delays what swings against it, above that board" {
   tab = open_piece("backbeat")

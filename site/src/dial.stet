@@ -41,7 +41,7 @@ pub view Dial() {
           class="slice"
           role="presentation"
           d={tracks.slice(F64(beat) - 0.5, F64(beat) + 0.5)}
-          on.click={play.choose_beat(beat)}
+          on.click={controls.choose_beat(beat)}
         />
       }
     </svg>
@@ -117,7 +117,7 @@ view BeatButton(beat: Beat) {
     aria-pressed={play.beat == beat}
     style.left="{50.0 + @place.x}%"
     style.top="{50.0 + @place.y}%"
-    on.click={play.choose_beat(beat)}
+    on.click={controls.choose_beat(beat)}
   >
     "{beat + 1}"
   </button>

@@ -1,8 +1,9 @@
 import test_tabs { BrowserTab, css, wait }
-import ./helpers { dial_beats, metronome, open_piece, transform_of }
+import ./helpers { FakeSpeaker, dial_beats, metronome, open_piece, transform_of }
 import ./program
+import ./speaker { Speaker }
 
-with test_tabs
+with test_tabs, Speaker = FakeSpeaker {}
 
 // Which way the arrow over each metronome points, going by where its line ends.
 fn arrows(tab: BrowserTab, letters: [Str]) -> Text {

@@ -1,6 +1,20 @@
 // What the page tests share.
 import math { pi }
 import test_tabs { BrowserTab, css, open_tab, wait }
+import ./schedule { Cue }
+import ./speaker { Speaker }
+import ./synth { Sound }
+
+// Real sound runs on real time, and a test's page doesn't, so most tests use this speaker.
+// It reports `stuck_at_ms` as the time that has been heard, whatever the page's own clock says.
+pub data FakeSpeaker { stuck_at_ms: Size? = none }
+
+pub FakeSpeaker is Speaker {
+  fn wake(self) {}
+  fn play(self, _sound: Sound) {}
+  fn repeat(self, _cues: [Cue]) {}
+  fn heard_ms(self) -> Size? { @stuck_at_ms }
+}
 
 pub fn open_piece(id: Str) -> BrowserTab { open_tab("/?piece={id}") }
 

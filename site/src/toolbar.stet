@@ -22,9 +22,22 @@ pub view Moves() {
 
 pub view Playback() {
   <div class="buttons centered">
-    <button aria-pressed={transport.is_held} on.click={transport.set_held(not transport.is_held)}>
+    <button aria-pressed={transport.is_held} on.click={controls.toggle_hold()}>
       <Icon name={icons.pause}/>
       "Hold on beat {play.beat + 1}"
     </button>
   </div>
+}
+
+pub view SoundButton() {
+  live is_on = transport.volume == :on
+
+  <button
+    class="sound"
+    class.primary={transport.volume == :not_yet}
+    on.click={controls.toggle_sound()}
+  >
+    <Icon name={if @is_on { icons.volume_2 } else { icons.volume_x }}/>
+    if @is_on { "Mute" } else { "Turn on sound" }
+  </button>
 }

@@ -1,22 +1,35 @@
-// Keeps time: where in the bar the pendulums are, and whether they're swinging.
+// Keeps time: where in the bar the pendulums are, whether they're swinging, and what's heard.
+import ./goal
 import ./motion
 import ./play
+import ./schedule { Instant, beat_ms, instant_after, instant_of }
+import ./speaker { Speaker }
 import ./stack { Pattern, Shove }
+import ./synth { Sound }
 
-const beat_seconds = 0.25
 const jolt_ms = 480.0
 
 // A shove that's being acted out. The game has already made it, and `before` is what it changed.
 pub data Jolt { shove: Shove, before: Pattern, progress: F64 = 0.0 }
 
+// A browser keeps a page silent until something on it has been pressed.
+pub type Volume = not_yet | on | muted
+
 pub var jolt: Jolt? = none
+pub var volume = Volume.not_yet
 
 // While they're held, the pendulums stand still at the chosen beat, to be studied.
 pub var is_held = false
 
-var clock = 0.0
+var clock: Instant = 0
+var rewinds = 0
+var is_in_view = Window.is_visible()
 
-pub live position = if @is_held { F64(play.beat) } else { @clock }
+live instant = if @is_held { instant_of(play.beat) } else { @clock }
+live notes = goal.notes_played(play.stack.voices, play.game.pattern)
+live is_swinging = not @is_held and @jolt is none and @is_in_view
+
+pub live position = F64(@instant) / F64(beat_ms)
 
 // The point at which to draw a metronome, which is between two beats during a jolt.
 pub fn point_of(column: Int) -> F64 {
@@ -30,8 +43,22 @@ pub fn flash_of(column: Int) -> F64 {
 }
 
 pub fn set_held(should_hold: Bool) {
-  @clock = @position
+  @clock = @instant
   @is_held = should_hold
+}
+
+// Every press calls this, so that the sound starts unless it's been muted.
+pub fn wake() {
+  if @volume != :muted { set_audible(true) }
+}
+
+pub fn set_audible(is_audible: Bool) {
+  if is_audible { Speaker.wake() }
+  @volume = if is_audible { :on } else { :muted }
+}
+
+fn sound(it: Sound) {
+  if @volume == :on { Speaker.play(it) }
 }
 
 // Goes straight to the shove's beat, and stays there while the board rolls. So the pendulums are
@@ -39,8 +66,9 @@ pub fn set_held(should_hold: Bool) {
 pub action act_out(shove: Shove, before: Pattern) {
   restart if running
 
-  @clock = F64(shove.beat)
+  @clock = instant_of(shove.beat)
   @jolt = Jolt { shove, before }
+  sound(:rumble)
   started = await Window.next_frame()
   loop {
     progress = (await Window.next_frame() - started) / jolt_ms
@@ -49,20 +77,46 @@ pub action act_out(shove: Shove, before: Pattern) {
   }
 
   @jolt = none
+  if play.is_won { sound(:swell) }
 }
 
-pub fn cancel_jolt() {
+// Goes back to the start of the bar.
+pub fn rewind() {
   act_out.stop()
   @jolt = none
+  @clock = 0
+  @rewinds += 1
 }
 
+// The picture follows the sound's clock when there's sound, since two clocks would drift apart.
 task keep_time {
-  run while not @is_held and @jolt is none
+  restart on @is_swinging, @notes, @volume, @rewinds
 
   from = @clock
+  is_heard = @is_swinging and @volume == :on
+  Speaker.repeat(if is_heard { schedule.cues(@notes, from) } else { [] })
+  if not @is_swinging { return }
   started = await Window.next_frame()
   loop {
-    seconds = (await Window.next_frame() - started) / 1000.0
-    @clock = motion.in_bar(from + seconds / beat_seconds)
+    by_frames = (await Window.next_frame() - started).to_int_clamped(0, Size.largest())
+    @clock =
+      instant_after(from, if is_heard { Speaker.heard_ms() else by_frames } else { by_frames })
+  }
+}
+
+// Held pendulums can be stepped through the bar, and each beat's ticks sound once.
+task sound_held_beat {
+  run while @is_held and @jolt is none
+  restart on play.beat, @notes
+
+  for note in @notes {
+    if note.beat == play.beat { sound(:tick(note.voice)) }
+  }
+}
+
+task follow_visibility {
+  loop {
+    await Window.wait_for(["visibilitychange"])
+    @is_in_view = Window.is_visible()
   }
 }

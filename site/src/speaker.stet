@@ -1,0 +1,101 @@
+// Plays sounds with the browser's Web Audio.
+import browser
+import ./schedule { Cue, bar_ms }
+import ./synth { Sound, sample_rate }
+
+pub port Speaker {
+  // A browser allows sound only once this has been called for a click or a key press.
+  wake()
+  play(sound: Sound)
+
+  // Repeats these cues every bar, in place of any that were repeating.
+  repeat(cues: [Cue])
+
+  // How much of the repeating sound has reached the ear. It's none if there's no sound to go by.
+  heard_ms() -> Size?
+}
+
+// Ticks are booked this many seconds ahead, so that the first isn't late.
+const lead = 0.03
+
+data Loop { started: F64, volume: GainNode, sources: List<AudioBufferSourceNode> }
+
+var audio: AudioContext? = none
+var buffers = Map<Sound, AudioBuffer>()
+var playing: Loop? = none
+
+pub data WebSpeaker {}
+
+pub WebSpeaker is Speaker {
+  fn wake(self) { wake_audio() }
+  fn play(self, sound: Sound) { play_once(sound) }
+  fn repeat(self, cues: [Cue]) { replace_loop(cues) }
+  fn heard_ms(self) -> Size? { heard_of_loop() }
+}
+
+action wake_audio() {
+  overlap if running
+
+  if @audio is none and window.supports("AudioContext") { @audio = AudioContext() }
+  context = @audio else return
+
+  // If the browser refuses, the next press tries again.
+  if context.state != :running {
+    await context.resume() catch _ {}
+  }
+}
+
+fn play_once(sound: Sound) {
+  context = @audio else return
+  source = AudioBufferSourceNode(context, buffer: buffer_of(sound))
+  source.connect(context.destination)
+  source.start()
+}
+
+// Each metronome is a buffer one bar long that loops by itself, so a busy page can't delay a tick.
+fn replace_loop(cues: [Cue]) {
+  context = @audio else return
+  if @playing is some(earlier) { earlier.fade_out(context.current_time) }
+
+  // Making a buffer takes a while, so that's done before the clock is read.
+  sources = cues.map(
+    cue => AudioBufferSourceNode(context, buffer: buffer_of(:tick(cue.voice)), loop_value: true)
+  )
+  volume = GainNode(context)
+  volume.connect(context.destination)
+  started = context.current_time + lead
+  for i, source in sources {
+    source.connect(volume)
+    source.start(started + F64(cues[i].delay_ms) / 1000.0)
+  }
+
+  @playing = Loop { started, volume, sources }
+}
+
+fn heard_of_loop() -> Size? {
+  context = try @audio
+  started = try @playing?.started
+  if context.state != :running { return none }
+  ((time_at_the_ear(context) - started) * 1000.0).to_int_clamped(0, Size.largest())
+}
+
+fn buffer_of(sound: Sound) -> AudioBuffer {
+  if @buffers.get(sound) is some(known) { return known }
+  buffer = AudioBuffer(length: sample_rate * bar_ms / 1000, sample_rate: sample_rate)
+  buffer.copy_to_channel(synth.samples(sound), 0)
+  @buffers[sound] = buffer
+  buffer
+}
+
+fn Loop.fade_out(self, now: F64) {
+  @volume.gain.set_target_at_time(0.0, now, 0.008)
+  for source in @sources { source.stop(now + 0.05) }
+}
+
+// Wireless headphones can be most of a beat behind the context's own clock.
+fn time_at_the_ear(context: AudioContext) -> F64 {
+  stamp = context.get_output_timestamp()
+  (some(played), some(played_at)) =
+    (stamp.context_time, stamp.performance_time) else return context.current_time
+  min(played + (window.performance.now() - played_at) / 1000.0, context.current_time)
+}
