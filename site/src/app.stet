@@ -4,6 +4,7 @@ import ./request { Request }
 import ./speaker { Speaker, WebSpeaker }
 import ./stage { Stage }
 import ./toolbar { Moves, Playback, SoundButton }
+import ./transport
 
 with Speaker = WebSpeaker {}
 
@@ -20,9 +21,7 @@ view Page() {
       </hgroup>
       <div class="asked"><Request/></div>
       <div class="spotlight">
-        <p class="caption">
-          "The arrows show which way each one swings on " <b>"beat {play.beat + 1}"</b>
-        </p>
+        <Caption/>
         <Stage/>
       </div>
       <div class="clock"><Dial/></div>
@@ -30,4 +29,14 @@ view Page() {
       <div class="playback"><Playback/></div>
     </main>
   </div>
+}
+
+view Caption() {
+  <p class="caption">
+    if transport.is_playing_request {
+      "The metronomes are resting while you hear the request"
+    } else {
+      "The arrows show which way each one swings on " <b>"beat {play.beat + 1}"</b>
+    }
+  </p>
 }

@@ -35,6 +35,15 @@ pub fn toggle_hold() {
   transport.set_held(not transport.is_held)
 }
 
+pub fn toggle_request() {
+  if transport.is_playing_request {
+    transport.rewind()
+  } else if play.game.puzzle.goal is :rhythm(_) {
+    transport.set_audible(true)
+    transport.play_request()
+  }
+}
+
 pub fn toggle_sound() { transport.set_audible(transport.volume != :on) }
 
 pub fn shove(board: Size, side: Side) {

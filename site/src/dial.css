@@ -8,8 +8,8 @@ svg { display: block; width: 100%; color: var(--dim) }
 .hand, .pin { fill: var(--brass) }
 .slice { fill: transparent; cursor: pointer }
 
-.outline { fill: #0c121980; stroke: currentColor; stroke-width: 2; stroke-dasharray: 5 3.5 }
-.outline.filled { fill: currentColor; fill-opacity: 0.28; stroke-dasharray: none }
+.outline { fill: currentColor; stroke: currentColor; stroke-width: 2; stroke-dasharray: 5 3.5 }
+.outline.filled { stroke-dasharray: none }
 
 .forecast path { fill: none; stroke: currentColor; opacity: 0.5 }
 .forecast circle { fill: #fff6dd; stroke: currentColor; stroke-width: 3 }

@@ -30,12 +30,14 @@ pub view Dial() {
       if play.game.puzzle.goal is :rhythm(notes) {
         for i, note in notes key i { <Outline note={note}/> }
       }
-      <g class="forecasts">
-        for column in 0..@voices.size { <Forecast column={column}/> }
-      </g>
-      <g class="tokens">
-        for column in 0..@voices.size { <Token column={column}/> }
-      </g>
+      if not transport.is_playing_request {
+        <g class="forecasts">
+          for column in 0..@voices.size { <Forecast column={column}/> }
+        </g>
+        <g class="tokens">
+          for column in 0..@voices.size { <Token column={column}/> }
+        </g>
+      }
       for beat in 0..beats_in_bar {
         <path
           class="slice"
@@ -62,11 +64,21 @@ view Halves() {
 }
 
 view Outline(note: Note) {
+  live is_played = goal.notes_played(@voices, play.game.pattern).has(note)
+  live shade = if transport.is_playing_request {
+    0.3 + 0.7 * motion.flash(F64(note.beat), transport.position)
+  } else if @is_played {
+    0.3
+  } else {
+    0.0
+  }
+
   if tracks.band(@voices, note.voice) is some((inner, outer)) {
     reach = @token_radius + 2.5
     <rect
       class="outline"
-      class.filled={goal.notes_played(@voices, play.game.pattern).has(note)}
+      class.filled={@shade > 0.0}
+      fill-opacity={@shade}
       style.color={note.voice.color}
       transform="rotate({degrees(F64(note.beat))})"
       x={-reach}

@@ -1,6 +1,7 @@
 .stage { display: block; width: 100%; height: 100%; overflow: visible; user-select: none }
 
-.load { transition: opacity 0.15s }
+.resting { opacity: 0.4 }
+.stage, .load { transition: opacity 0.15s }
 .spared .load { opacity: 0.55 }
 
 /* Right is light and left is dark, as on the dial. */

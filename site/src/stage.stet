@@ -13,6 +13,7 @@ import ./transport
 pub view Stage() {
   <svg
     class="stage"
+    class.resting={transport.is_playing_request}
     viewBox={layout.view_box(play.stack)}
     preserveAspectRatio="xMidYMax meet"
     role="group"
@@ -68,7 +69,7 @@ view Player(column: Size, floor: F64) {
     <Metronome
       column={column}
       voice={@voice}
-      lean={motion.lean(transport.point_of(column), transport.position)}
+      lean={transport.lean_of(column)}
       flash={transport.flash_of(column)}
     />
     <g class="tag {@side.name}" transform="translate(0 -198)">

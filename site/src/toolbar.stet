@@ -26,6 +26,12 @@ pub view Playback() {
       <Icon name={icons.pause}/>
       "Hold on beat {play.beat + 1}"
     </button>
+    if play.game.puzzle.goal is :rhythm(_) {
+      <button aria-pressed={transport.is_playing_request} on.click={controls.toggle_request()}>
+        <Icon name={icons.ear}/>
+        "Hear the request"
+      </button>
+    }
   </div>
 }
 

@@ -21,13 +21,21 @@ pub var volume = Volume.not_yet
 // While they're held, the pendulums stand still at the chosen beat, to be studied.
 pub var is_held = false
 
+// While the request is being played, the metronomes rest and the dial shows the request alone.
+pub var is_playing_request = false
+
 var clock: Instant = 0
 var rewinds = 0
 var is_in_view = Window.is_visible()
 
 live instant = if @is_held { instant_of(play.beat) } else { @clock }
-live notes = goal.notes_played(play.stack.voices, play.game.pattern)
 live is_swinging = not @is_held and @jolt is none and @is_in_view
+
+live notes = if @is_playing_request and play.game.puzzle.goal is :rhythm(asked) {
+  asked
+} else {
+  goal.notes_played(play.stack.voices, play.game.pattern)
+}
 
 pub live position = F64(@instant) / F64(beat_ms)
 
@@ -38,13 +46,28 @@ pub fn point_of(column: Int) -> F64 {
   motion.between(moving.before[column], point, moving.progress)
 }
 
+pub fn lean_of(column: Int) -> F64 {
+  if @is_playing_request { 0.0 } else { motion.lean(point_of(column), @position) }
+}
+
 pub fn flash_of(column: Int) -> F64 {
-  if @jolt is none { motion.flash(point_of(column), @position) } else { 0.0 }
+  if @jolt is none and not @is_playing_request {
+    motion.flash(point_of(column), @position)
+  } else {
+    0.0
+  }
 }
 
 pub fn set_held(should_hold: Bool) {
   @clock = @instant
   @is_held = should_hold
+  @is_playing_request = false
+}
+
+pub fn play_request() {
+  rewind()
+  @is_held = false
+  @is_playing_request = true
 }
 
 // Every press calls this, so that the sound starts unless it's been muted.
@@ -66,6 +89,7 @@ fn sound(it: Sound) {
 pub action act_out(shove: Shove, before: Pattern) {
   restart if running
 
+  @is_playing_request = false
   @clock = instant_of(shove.beat)
   @jolt = Jolt { shove, before }
   sound(:rumble)
@@ -80,10 +104,11 @@ pub action act_out(shove: Shove, before: Pattern) {
   if play.is_won { sound(:swell) }
 }
 
-// Goes back to the start of the bar.
+// Starts the metronomes again from the top of the bar.
 pub fn rewind() {
   act_out.stop()
   @jolt = none
+  @is_playing_request = false
   @clock = 0
   @rewinds += 1
 }

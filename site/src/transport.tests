@@ -1,5 +1,7 @@
 import test_tabs { BrowserTab, css, wait }
-import ./helpers { FakeSpeaker, dial_beats, metronome, open_piece, shove_on, transform_of }
+import ./helpers {
+  FakeSpeaker, angle_of, dial_beats, metronome, open_piece, shove_on, transform_of,
+}
 import ./voice { Voice }
 
 with test_tabs, Speaker = FakeSpeaker {}
@@ -84,4 +86,29 @@ test "a hidden tab is silent, and starts again when it's shown" {
   expect repeating().is_empty()
   tab.show()
   expect repeating().size == 2
+}
+
+test "while the request is heard, it's all that's shown" {
+  tab = open_piece("stomp-stomp-clap")
+  tab.click("Hold on beat 1")
+  tab.click("Hear the request")
+  expect repeating() == [(:drum, 0), (:drum, 500), (:clap, 1000)]
+  wait(550ms)
+  expect tab.count(css(".token")) == 0 and angle_of(tab, "A") == 0.0
+  shades =
+    [1, 2, 3].map(n => tab.attribute(css(".outline:nth-of-type({n})"), "fill-opacity") else "")
+  expect shades[0] == "0.3" and (shades[1].to_float() else 0.0) > 0.8 and shades[2] == "0.3"
+}
+
+test "any move brings the metronomes back from hearing the request" {
+  tab = open_piece("stomp-stomp-clap")
+  shove_on(tab, 1, "oak left")
+  tab.click("Hear the request")
+  tab.click(each("Hear the request", "Shove oak right", "Undo", "Start over"))
+  wait(550ms)
+  expect repeating().map(((_, delay_ms)) => delay_ms / 250 + 1) == dial_beats(tab)
+}
+
+test "unison has no request to hear" {
+  expect not open_piece("two-bells").is_visible("Hear the request")
 }
