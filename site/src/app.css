@@ -37,8 +37,8 @@ hgroup p { max-width: 46rem; color: var(--dim); font-size: 1rem }
 
 .caption b { color: var(--brass) }
 
-.moves { grid-area: moves; padding: 0.75rem 1.5rem 1rem }
-.playback { grid-area: playback; padding: 0.75rem 1rem 1rem }
+.moves { grid-area: moves; padding: 0.25rem 1.5rem 1rem }
+.playback { grid-area: playback; align-content: end; padding: 0.75rem 1rem 1rem }
 
 .asked, .clock, .playback { border-left: 1px solid var(--line); background: var(--night) }
 .asked { grid-area: asked; padding: 1.25rem 1.5rem 0 }

@@ -1,5 +1,6 @@
 import ./dial { Dial }
 import ./play
+import ./prompter { Prompter }
 import ./request { Request }
 import ./speaker { Speaker, WebSpeaker }
 import ./stage { Stage }
@@ -25,7 +26,7 @@ view Page() {
         <Stage/>
       </div>
       <div class="clock"><Dial/></div>
-      <div class="moves"><Moves/></div>
+      <div class="moves"><Prompter/><Moves/></div>
       <div class="playback"><Playback/></div>
     </main>
   </div>

@@ -15,6 +15,11 @@
 .reach { fill: transparent }
 .plate { fill: #4a2c14; stroke: #2b1808; stroke-width: 1.5; transition: fill 0.12s }
 
+.handle.hinted { color: var(--ink) }
+.handle.hinted .plate { fill: #ffd571; filter: drop-shadow(0 0 8px #ffd571); animation: beckon 1s infinite }
+
+@keyframes beckon { 50% { filter: drop-shadow(0 0 0 #ffd571) } }
+
 .handle.aimed { color: var(--ink) }
 .handle.aimed .plate { fill: #fff6dd }
 .handle:focus-visible .plate { stroke: #fff; stroke-width: 4 }

@@ -1,9 +1,11 @@
 // The parts of a board.
+import ./advice
 import ./arrow { Arrow }
 import ./controls
 import ./layout { Plank, plank_height, roller_radius }
 import ./names { Wood, wood_of }
 import ./play
+import ./stack { Shove }
 import ./swing { Side }
 
 pub view Timber(plank: Plank, wood: Wood) {
@@ -38,11 +40,12 @@ pub view Rollers(plank: Plank, rolled: F64) {
 // under the pointer.
 pub view Handle(board: Size, side: Side, plank: Plank, shift: F64) {
   live x = if side == :left { plank.left + 32.0 } else { plank.right - 32.0 }
-  live is_aimed = controls.planned is some(shove) and shove.board == board and shove.side == side
+  live shove = Shove { board, beat: play.beat, side }
 
   <g
     class="handle"
-    class.aimed={@is_aimed}
+    class.aimed={controls.planned == @shove}
+    class.hinted={advice.hint == @shove}
     role="button"
     tabindex="0"
     aria-label="Shove {wood_of(board).name} {side.name}"

@@ -1,4 +1,5 @@
 // What a listener can do. Buttons, gestures and keys all come here.
+import ./advice
 import ./play
 import ./stack { Shove }
 import ./swing { Beat, Side }
@@ -62,6 +63,10 @@ pub fn undo() {
   undone = play.undo() else return
   play.choose_beat(undone.beat)
   transport.act_out(Shove { ..undone, side: undone.side.opposite() }, before)
+}
+
+pub fn ask_for_hint() {
+  if not play.is_won { advice.ask_for_hint() }
 }
 
 pub fn start_over() {

@@ -59,3 +59,5 @@ pub fn shove_on(tab: BrowserTab, beat: Int, what: Str) {
 }
 
 pub fn tally(tab: BrowserTab) -> Text { tab.texts(css(".tally b"))[0] }
+
+pub fn status(tab: BrowserTab) -> Text { tab.texts(css(".prompter [role=status]"))[0] }

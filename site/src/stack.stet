@@ -31,6 +31,14 @@ pub fn Stack.stands_on(self, board: Size, column: Int) -> Bool {
     and @boards.all(other => not other.is_under(column) or other.holds(@boards[board]))
 }
 
+pub fn Stack.share_a_board(self, a: Int, b: Int) -> Bool {
+  for board in 0..@boards.size {
+    if @stands_on(board, a) and @stands_on(board, b) { return true }
+  }
+
+  false
+}
+
 pub fn Stack.shoved(self, pattern: [Beat], shove: Shove) -> Pattern {
   claim result.size == pattern.size
 

@@ -1,5 +1,6 @@
 // The buttons under the stage and under the dial.
 import icons { Icon }
+import ./advice
 import ./controls
 import ./play
 import ./transport
@@ -11,7 +12,17 @@ pub view Moves() {
     <p class="tally">
       <b>{@shoves.with_noun("shove", "shoves")}</b> " of a perfect {play.game.puzzle.par}"
     </p>
-    <button disabled={@shoves == 0} on.click={controls.undo()}>
+    <button
+      disabled={play.is_won or advice.outlook == :dead_end}
+      on.click={controls.ask_for_hint()}
+    >
+      <Icon name={icons.lightbulb}/>"Hint"
+    </button>
+    <button
+      class.primary={advice.outlook == :dead_end}
+      disabled={@shoves == 0}
+      on.click={controls.undo()}
+    >
       <Icon name={icons.undo_2}/>"Undo"
     </button>
     <button disabled={@shoves == 0} on.click={controls.start_over()}>

@@ -1,0 +1,34 @@
+// The line under the stage, which says how things stand.
+import ./advice
+import ./commentary
+import ./play
+
+live message = if advice.outlook == :dead_end {
+  commentary.dead_end(play.game)
+} else if advice.is_hint_wanted {
+  hint_text()
+} else {
+  commentary.near_miss(play.game)
+    else commentary.latest_shove(play.game)
+    else "Choose a beat on the dial. Then shove a board, by an arrow at either end."
+}
+
+fn hint_text() -> Text {
+  :route(route) = advice.outlook else return "Thinking…"
+  next = route.first() else return ""
+  ending = if route.size == 1 {
+    "to finish"
+  } else {
+    "and it takes {route.size - 1} more after that"
+  }
+
+  "Shove {commentary.instruction(next)}, {ending}."
+}
+
+pub view Prompter() {
+  <div class="prompter">
+    <p role="status" class.stuck={advice.outlook == :dead_end} class.hint={advice.hint is not none}>
+      {@message}
+    </p>
+  </div>
+}
