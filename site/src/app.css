@@ -21,8 +21,13 @@ hgroup p { max-width: 46rem; color: var(--dim); font-size: 1rem }
   display: grid;
   grid-template-rows: minmax(0, 1fr) auto;
   padding-top: 1rem;
-  background: radial-gradient(ellipse 60% 95% at 50% 100%, #3a5873aa, transparent);
+  background: radial-gradient(ellipse 60% 95% at 50% 100%, var(--beam), transparent);
+  transition: --beam 1.2s;
 }
+
+@property --beam { syntax: "<color>"; inherits: false; initial-value: #3a5873aa }
+
+.spotlight.lit { --beam: #d9963cb0 }
 
 /* The caption is written along the floor. */
 .caption {

@@ -66,3 +66,9 @@ fn may_share_a_beat(game: Game, a: Size, b: Size) -> Bool {
     beats_of(voices[b], notes).any(beat => beats.has(beat))
   }
 }
+
+pub fn applause(game: Game) -> Text {
+  (shoves, par) = (game.route.size, game.puzzle.par)
+  if shoves == par { return "Perfect! It can't be done in fewer shoves." }
+  "That's it, in {shoves} shoves! It can be done in {par}."
+}

@@ -1,4 +1,5 @@
 // What a listener can do. Buttons, gestures and keys all come here.
+import router
 import ./advice
 import ./play
 import ./stack { Shove }
@@ -72,4 +73,14 @@ pub fn ask_for_hint() {
 pub fn start_over() {
   transport.rewind()
   play.start_over()
+}
+
+task follow_address {
+  restart on router.url
+
+  wanted = play.piece_at_address()
+  if wanted.id == play.piece.id { return }
+  drop_aim()
+  transport.rewind()
+  play.open(wanted)
 }

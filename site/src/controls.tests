@@ -97,3 +97,7 @@ test "a handle works from the keyboard, and a key that's held down shoves once" 
   tab.key_up("enter")
   expect tally(tab) == "1 shove"
 }
+
+test "the tally gives the piece's par" {
+  expect open_piece("gallop").texts(css(".tally")) == ["0 shoves (par 5)"]
+}

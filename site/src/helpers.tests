@@ -61,3 +61,13 @@ pub fn shove_on(tab: BrowserTab, beat: Int, what: Str) {
 pub fn tally(tab: BrowserTab) -> Text { tab.texts(css(".tally b"))[0] }
 
 pub fn status(tab: BrowserTab) -> Text { tab.texts(css(".prompter [role=status]"))[0] }
+
+// Wins the first piece in one shove, after wasting twice this many.
+pub fn win_two_bells(tab: BrowserTab, detours: Int) {
+  for _ in 0..detours {
+    shove_on(tab, 1, "oak right")
+    shove_on(tab, 1, "oak left")
+  }
+
+  shove_on(tab, 3, "oak right")
+}

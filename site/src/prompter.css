@@ -4,3 +4,8 @@
 p { flex: 1; margin: 0; font-size: 1rem; line-height: 1.3 }
 .stuck { color: #ffa08f }
 .hint { color: var(--brass) }
+.won p { font: 700 1.2rem / 1.15 var(--font-heading) }
+
+.award { display: flex; font-size: 1.7rem; animation: arrive 0.6s cubic-bezier(0.3, 1.8, 0.5, 1) }
+
+@keyframes arrive { from { scale: 0.2; opacity: 0 } }

@@ -1,9 +1,15 @@
 // The line under the stage, which says how things stand.
+import icons { Icon }
 import ./advice
 import ./commentary
 import ./play
+import ./program
+import ./scores { stars_for }
+import ./stars { StarRow }
 
-live message = if advice.outlook == :dead_end {
+live message = if play.is_won {
+  commentary.applause(play.game)
+} else if advice.outlook == :dead_end {
   commentary.dead_end(play.game)
 } else if advice.is_hint_wanted {
   hint_text()
@@ -26,9 +32,17 @@ fn hint_text() -> Text {
 }
 
 pub view Prompter() {
-  <div class="prompter">
+  <div class="prompter" class.won={play.is_won}>
+    if play.is_won {
+      <span class="award">
+        <StarRow stars={stars_for(play.game.route.size, play.game.puzzle.par)}/>
+      </span>
+    }
     <p role="status" class.stuck={advice.outlook == :dead_end} class.hint={advice.hint is not none}>
       {@message}
     </p>
+    if play.is_won and program.id_after(play.piece.id) is some(id) {
+      <a class="button primary" href="?piece={id}">"Next piece"<Icon name={icons.arrow_right}/></a>
+    }
   </div>
 }

@@ -72,14 +72,32 @@ view Player(column: Size, floor: F64) {
       lean={transport.lean_of(column)}
       flash={transport.flash_of(column)}
     />
-    <g class="tag {@side.name}" transform="translate(0 -198)">
-      <rect x="-27" y="-15" width="54" height="30" rx="15"/>
-      <Arrow side={@side}/>
-    </g>
+    if not play.is_won {
+      <g class="tag {@side.name}" transform="translate(0 -198)">
+        <rect x="-27" y="-15" width="54" height="30" rx="15"/>
+        <Arrow side={@side}/>
+      </g>
+    } else if transport.jolt is none {
+      <RisingNote
+        color={@voice.color}
+        age={motion.in_bar(transport.position - F64(@point)) / motion.bar}
+      />
+    }
     if controls.foreseen[column] != @point {
       <text class="fate" y="-222">
         if controls.foreseen[column] == sooner(@point) { "hurried" } else { "delayed" }
       </text>
     }
   </g>
+}
+
+// Once a piece is won, each tick sends up a note. `age` goes from 0 to 1 before the next.
+view RisingNote(color: Literal, age: F64) {
+  <path
+    class="note"
+    d="M 0 0 a 8 6 -20 1 1 -3 -6 V -34 c 3 8 16 9 12 22 c -1 -7 -5 -9 -9 -11 Z"
+    fill={color}
+    opacity={max(0.0, 1.0 - 1.6 * age)}
+    transform="translate({58.0 - 70.0 * age + 8.0 * (age * 12.0).sin()} {-180.0 - 95.0 * age.sqrt()})"
+  />
 }

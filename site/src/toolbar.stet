@@ -10,7 +10,7 @@ pub view Moves() {
 
   <div class="buttons">
     <p class="tally">
-      <b>{@shoves.with_noun("shove", "shoves")}</b> " of a perfect {play.game.puzzle.par}"
+      <b>{@shoves.with_noun("shove", "shoves")}</b> " (par {play.game.puzzle.par})"
     </p>
     <button
       disabled={play.is_won or advice.outlook == :dead_end}

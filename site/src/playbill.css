@@ -1,0 +1,28 @@
+.playbill { width: min(50rem, 100vw - 1.5rem); max-width: none; background: var(--night) }
+
+header { display: flex; align-items: center; gap: 1rem }
+h2 { margin: 0; font: 700 1.7rem var(--font-heading) }
+.total { margin: 0 auto 0 0; color: var(--brass) }
+
+h3 { margin: 0.9rem 0 0; color: var(--dim); font-size: 0.75rem; letter-spacing: 0.12em; text-transform: uppercase }
+
+.pieces { display: grid; grid-template-columns: repeat(4, 1fr); gap: 0.5rem; margin-top: 0.4rem }
+
+a {
+  display: grid;
+  gap: 0.3rem;
+  padding: 0.65rem 0.75rem;
+  border: 1px solid var(--line);
+  border-radius: var(--radius);
+  background: var(--ink);
+  color: var(--cream);
+  text-decoration: none;
+}
+
+a:hover, a[aria-current] { border-color: var(--brass) }
+a > svg { width: 5rem }
+b { font: 700 1.05rem / 1.15 var(--font-heading) }
+
+@media (width < 44rem) {
+  .pieces { grid-template-columns: 1fr 1fr }
+}

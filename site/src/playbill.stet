@@ -1,0 +1,39 @@
+// The dialog that lists the pieces.
+import widgets/dialog
+import ./play
+import ./program { Piece }
+import ./stars { StarRow }
+
+pub view Playbill(on.close) {
+  live earned = program.pieces.sum(piece => play.stars_of(piece))
+
+  <dialog.Dialog class="playbill" aria-label="Program" on.close={on.close()}>
+    <header>
+      <h2>"Program"</h2>
+      <p class="total">"{@earned} of {3 * program.pieces.size} stars"</p>
+      <button on.click={on.close()}>"Close"</button>
+    </header>
+    for act in program.acts {
+      <h3>{act.title}</h3>
+      <div class="pieces">
+        for piece in act.pieces { <Ticket piece={piece} on.choose={on.close()}/> }
+      </div>
+    }
+  </dialog.Dialog>
+}
+
+view Ticket(piece: Piece, on.choose) {
+  <a
+    href="?piece={piece.id}"
+    aria-current={if piece.id == play.piece.id { "page" }}
+    on.click={on.choose()}
+  >
+    <svg viewBox="0 0 72 12" aria-hidden="true">
+      for i, voice in piece.puzzle.stack.voices key i {
+        <path d="M {12 * i} 12 l 3.5 -12 h 3 l 3.5 12 Z" fill={voice.color}/>
+      }
+    </svg>
+    <b>{piece.title}</b>
+    <StarRow stars={play.stars_of(piece)}/>
+  </a>
+}

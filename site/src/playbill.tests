@@ -1,0 +1,88 @@
+import test_tabs { BrowserTab, css, open_blank_tab, open_tab, wait }
+import ./helpers { FakeSpeaker, dial_beats, open_piece, shove_on, status, tally, win_two_bells }
+import ./solver { shortest_route }
+import ./speaker { Speaker }
+import ./names { wood_of }
+
+with test_tabs, Speaker = FakeSpeaker {}
+
+fn title(tab: BrowserTab) -> Text { tab.texts(css("hgroup h2"))[0] }
+
+test "a perfect win has three stars, and leads on to the next piece" {
+  tab = open_tab("/")
+  expect not tab.is_visible("Next piece")
+  win_two_bells(tab, 0)
+  expect status(tab) == "Perfect! It can't be done in fewer shoves."
+  expect tab.name_of(css(".award .stars")) == "3 of 3 stars" and tab.count(css(".earned")) == 3
+
+  tab.click("Next piece")
+  expect title(tab) == "One chord" and tally(tab) == "0 shoves" and dial_beats(tab) == [2, 8, 4, 6]
+  expect tab.texts(css(".beat[aria-pressed=true]")) == ["1"]
+}
+
+test "a won piece takes no more shoves, but can be undone" {
+  tab = open_piece("two-bells")
+  win_two_bells(tab, 0)
+  tab.fire_event("Shove oak right", "click")
+  expect dial_beats(tab) == [3, 3] and tally(tab) == "1 shove"
+  tab.click("Undo")
+  expect not tab.is_visible("Next piece") and tab.is_enabled("Hint")
+}
+
+test "two tabs keep each other's wins" {
+  (first, second) = (open_piece("two-bells"), open_piece("heartbeat"))
+  win_two_bells(first, 0)
+  shove_on(second, 1, "oak right")
+  shove_on(second, 2, "oak right")
+  first.click("Program")
+  expect first.texts(css(".total")) == ["6 of 48 stars"]
+}
+
+test "a listener who comes back starts at the first piece that they haven't won" {
+  tab = open_blank_tab()
+  (saved, expected) =
+    each((`{"fewest":{"two-bells":1,"heartbeat":2}}`, "One chord"), ("rubbish", "Two bells"))
+  tab.store(:local, "scores", saved)
+  tab.visit("/")
+  expect title(tab) == expected
+}
+
+test "another piece can be opened while a board is still rolling, and Back returns" {
+  tab = open_piece("two-bells")
+  tab.click("Shove oak left")
+  tab.click("Program")
+  tab.click(css("dialog a", showing: "Boom bap"))
+  expect tab.count(css("dialog")) == 0 and dial_beats(tab) == [8, 5, 7, 4, 2, 3]
+  tab.click("Shove ash left")
+  tab.hover("Shove ash right")
+  tab.back()
+  wait(600ms)
+  expect title(tab) == "Two bells" and dial_beats(tab) == [2, 4]
+}
+
+test "choosing the piece that's open keeps the attempt" {
+  tab = open_tab("/")
+  shove_on(tab, 1, "oak right")
+  tab.click("Program")
+  tab.click(css("dialog a", showing: "Two bells"))
+  expect tab.count(css("dialog")) == 0 and tally(tab) == "1 shove"
+}
+
+test "the whole program can be played through, for every star" {
+  set_time_limit(120s)
+  tab = open_tab("/")
+  for piece in program.pieces {
+    if piece.id != "two-bells" { tab.click("Next piece") }
+    expect title(tab) == piece.title
+    route = shortest_route(piece.puzzle.stack, piece.puzzle.goal, piece.puzzle.start) else []
+    for shove in route {
+      tab.click("Beat {shove.beat + 1}")
+      tab.click("Shove {wood_of(shove.board).name} right")
+    }
+
+    expect tab.count(css(".request li:not(.met)")) == 0
+  }
+
+  tab.click("Program")
+  expect tab.texts(css(".total")) == ["48 of 48 stars"]
+}

@@ -1,0 +1,27 @@
+import test_tabs { BrowserTab, css }
+import ./helpers { open_piece, status, win_two_bells }
+
+// A page hushes its speaker as it unloads, when it can no longer reach a fake. So this has the real
+// one.
+with test_tabs
+
+fn stars_on_program(tab: BrowserTab, id: Str) -> Text {
+  tab.name_of(css(`dialog a[href$="piece=` + id + `"] .stars`))
+}
+
+test "the program keeps the best of several wins, through a reload" {
+  tab = open_piece("two-bells")
+  win_two_bells(tab, 2)
+  expect status(tab) == "That's it, in 5 shoves! It can be done in 1."
+  expect tab.name_of(css(".award .stars")) == "1 of 3 stars"
+  for detours in [1, 2] {
+    tab.click("Start over")
+    win_two_bells(tab, detours)
+  }
+
+  tab.reload()
+  tab.click("Program")
+  expect stars_on_program(tab, "two-bells") == "2 of 3 stars"
+  expect stars_on_program(tab, "one-chord") == "0 of 3 stars"
+  expect tab.texts(css(".total")) == ["2 of 48 stars"]
+}
