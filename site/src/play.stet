@@ -3,6 +3,7 @@ import router
 import storage
 import ./game { Game }
 import ./program { Piece }
+import ./repertoire
 import ./scores { Scores, Stars }
 import ./stack { Shove }
 import ./swing { Beat }
@@ -22,10 +23,7 @@ pub fn stars_of(it: Piece) -> Stars { @saved.value.stars(it.id, it.puzzle.par) }
 
 // An address that names no piece leads to the first that hasn't been won.
 pub fn piece_at_address() -> Piece {
-  id = router.query("piece")
-  program.pieces.first_where(it => it.id == id)
-    else program.pieces.first_where(it => stars_of(it) == 0)
-    else program.pieces[0]
+  repertoire.find(router.query("piece") else "") else repertoire.first_unwon(@saved.value)
 }
 
 pub fn open(next: Piece) {

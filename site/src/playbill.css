@@ -23,6 +23,9 @@ a:hover, a[aria-current] { border-color: var(--brass) }
 a > svg { width: 5rem }
 b { font: 700 1.05rem / 1.15 var(--font-heading) }
 
+.encore { margin-top: 1rem; gap: 0.1rem }
+.encore span { color: var(--dim) }
+
 @media (width < 44rem) {
   .pieces { grid-template-columns: 1fr 1fr }
 }

@@ -1,11 +1,14 @@
 // The dialog that lists the pieces.
 import widgets/dialog
+import ./encore
 import ./play
 import ./program { Piece }
+import ./repertoire
 import ./stars { StarRow }
 
 pub view Playbill(on.close) {
   live earned = program.pieces.sum(piece => play.stars_of(piece))
+  live next_encore = repertoire.next_encore(play.saved.value)
 
   <dialog.Dialog class="playbill" aria-label="Program" on.close={on.close()}>
     <header>
@@ -19,6 +22,10 @@ pub view Playbill(on.close) {
         for piece in act.pieces { <Ticket piece={piece} on.choose={on.close()}/> }
       </div>
     }
+    <a class="encore" href="?piece={encore.id_of(@next_encore)}" on.click={on.close()}>
+      <b>"Encore {@next_encore}"</b>
+      <span>"A new puzzle, for as long as you want another"</span>
+    </a>
   </dialog.Dialog>
 }
 

@@ -85,4 +85,24 @@ test "the whole program can be played through, for every star" {
 
   tab.click("Program")
   expect tab.texts(css(".total")) == ["48 of 48 stars"]
+  tab.click("Close")
+  tab.click("Next piece")
+  expect title(tab) == "Encore 1"
+  expect title(open_tab("/")) == "Encore 1"
+}
+
+test "an encore can be won by its hints, and then the next is offered" {
+  tab = open_piece("encore-1")
+  while not tab.is_visible("Next piece") {
+    tab.click("Hint")
+    wait(50ms)
+    tab.click(css(".hinted"))
+  }
+
+  expect status(tab).starts_with("Perfect!")
+  tab.click("Program")
+  expect tab.texts(css(".encore b")) == ["Encore 2"]
+  tab.click("Close")
+  tab.click("Next piece")
+  expect title(tab) == "Encore 2"
 }

@@ -208,9 +208,3 @@ pub const acts: List<Act> = [
 ]
 
 pub const pieces: List<Piece> = acts.flat_map(act => act.pieces)
-
-// The id of the piece that comes after this one.
-pub fn id_after(id: Str) -> Text? {
-  at = try pieces.find_where(piece => piece.id == id)
-  pieces.get(at + 1)?.id
-}

@@ -3,7 +3,7 @@ import icons { Icon }
 import ./advice
 import ./commentary
 import ./play
-import ./program
+import ./repertoire
 import ./scores { stars_for }
 import ./stars { StarRow }
 
@@ -41,8 +41,10 @@ pub view Prompter() {
     <p role="status" class.stuck={advice.outlook == :dead_end} class.hint={advice.hint is not none}>
       {@message}
     </p>
-    if play.is_won and program.id_after(play.piece.id) is some(id) {
-      <a class="button primary" href="?piece={id}">"Next piece"<Icon name={icons.arrow_right}/></a>
+    if play.is_won {
+      <a class="button primary" href="?piece={repertoire.id_after(play.piece.id)}">
+        "Next piece"<Icon name={icons.arrow_right}/>
+      </a>
     }
   </div>
 }
