@@ -1,6 +1,7 @@
 // What a listener can do. Buttons, gestures and keys all come here.
 import router
 import ./advice
+import ./dragging
 import ./play
 import ./stack { Shove }
 import ./swing { Beat, Side }
@@ -80,7 +81,7 @@ task follow_address {
 
   wanted = play.piece_at_address()
   if wanted.id == play.piece.id { return }
-  drop_aim()
+  dragging.cancel()
   transport.rewind()
   play.open(wanted)
 }

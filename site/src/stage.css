@@ -1,4 +1,6 @@
-.stage { display: block; width: 100%; height: 100%; overflow: visible; user-select: none }
+.stage { display: block; width: 100%; height: 100%; overflow: visible; user-select: none; touch-action: pan-y pinch-zoom }
+.load { cursor: grab }
+.load:active { cursor: grabbing }
 
 .resting { opacity: 0.4 }
 .stage, .load { transition: opacity 0.15s }

@@ -2,6 +2,7 @@
 import ./arrow { Arrow }
 import ./board { Handle, Rollers, Timber }
 import ./controls
+import ./dragging
 import ./layout
 import ./metronome { Metronome }
 import ./motion
@@ -23,16 +24,24 @@ pub view Stage() {
   </svg>
 }
 
+// The board that's out of its resting place, if any, and by how far.
+live rolling: (Size, F64)? = if transport.jolt is some(jolt) {
+  (jolt.shove.board, motion.lurch(jolt.shove.side, jolt.progress))
+} else if play.is_won {
+  none
+} else {
+  dragging.give
+}
+
 fn is_moved_by(mover: Size, board: Size) -> Bool {
   play.stack.boards[mover].holds(play.stack.boards[board])
 }
 
-// How far a board is from its resting place, and how much of that it has rolled on its own rollers.
+// How far a board has gone, and how much of that it has rolled on its own rollers.
 fn travel_of(board: Size) -> (F64, F64) {
-  jolt = transport.jolt else return (0.0, 0.0)
-  if not is_moved_by(jolt.shove.board, board) { return (0.0, 0.0) }
-  distance = motion.lurch(jolt.shove.side, jolt.progress)
-  (distance, if jolt.shove.board == board { distance } else { 0.0 })
+  (mover, distance) = @rolling else return (0.0, 0.0)
+  if not is_moved_by(mover, board) { return (0.0, 0.0) }
+  (distance, if mover == board { distance } else { 0.0 })
 }
 
 // A board, with its rollers and the metronomes that stand right on it.
@@ -42,7 +51,14 @@ view Storey(board: Size) {
   live is_spared = controls.planned is some(shove) and not is_moved_by(shove.board, board)
 
   <g class="storey {wood_of(board).name}" class.spared={@is_spared}>
-    <g class="load" transform="translate({@travel.0.to_fixed(1)} 0)">
+    <g
+      class="load"
+      transform="translate({@travel.0.to_fixed(1)} 0)"
+      on.pointerdown={dragging.begin(board, event)}
+      on.pointermove={dragging.follow(event)}
+      on.pointerup={dragging.finish(event)}
+      on.pointercancel={dragging.interrupt(event)}
+    >
       <Rollers plank={@plank} rolled={@travel.1}/>
       <Timber plank={@plank} wood={wood_of(board)}/>
       for column in 0..play.stack.voices.size if play.stack.stands_on(board, column) {
