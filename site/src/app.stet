@@ -1,6 +1,8 @@
 import icons { Icon }
 import site
 import ./dial { Dial }
+import ./help { Help }
+import ./keys
 import ./play
 import ./playbill { Playbill }
 import ./prompter { Prompter }
@@ -14,18 +16,12 @@ const config = site.Config { base: "./" }
 
 with Speaker = WebSpeaker {}
 
-view Page() {
-  var is_choosing = false
+type Sheet = help | playbill
 
-  <div class="theater">
+view Page() {
+  <div class="theater" on.keydown={keys.press(event)}>
     <title>"{play.piece.title} · Nudge the Metronomes"</title>
-    <header>
-      <h1>"Nudge the Metronomes"</h1>
-      <button class="ghost" on.click={@is_choosing = true}>
-        <Icon name={icons.list_music}/>"Program"
-      </button>
-      <SoundButton/>
-    </header>
+    <TopBar/>
     <main>
       <hgroup>
         <h2>{play.piece.title}</h2>
@@ -40,8 +36,24 @@ view Page() {
       <div class="moves"><Prompter/><Moves/></div>
       <div class="playback"><Playback/></div>
     </main>
-    if @is_choosing { <Playbill on.close={@is_choosing = false}/> }
   </div>
+}
+
+view TopBar() {
+  var open: Sheet? = none
+
+  <header>
+    <h1>"Nudge the Metronomes"</h1>
+    <button class="ghost" aria-label="How to play" on.click={@open = :help}>
+      <Icon name={icons.circle_question_mark}/><span class="wide-only">"How to play"</span>
+    </button>
+    <button class="ghost" aria-label="Program" on.click={@open = :playbill}>
+      <Icon name={icons.list_music}/><span class="wide-only">"Program"</span>
+    </button>
+    <SoundButton/>
+  </header>
+  if @open == :help { <Help on.close={@open = none}/> }
+  if @open == :playbill { <Playbill on.close={@open = none}/> }
 }
 
 view Caption() {

@@ -1,7 +1,7 @@
 // The parts of a board.
 import ./advice
 import ./arrow { Arrow }
-import ./controls
+import ./controls { Aim }
 import ./layout { Plank, plank_height, roller_radius }
 import ./names { Wood, wood_of }
 import ./play
@@ -43,6 +43,7 @@ pub view Handle(board: Size, side: Side, plank: Plank, shift: F64) {
   live shove = Shove { board, beat: play.beat, side }
 
   <g
+    id="shove-{board}-{side.name}"
     class="handle"
     class.aimed={controls.planned == @shove}
     class.hinted={advice.hint == @shove}
@@ -61,8 +62,8 @@ pub view Handle(board: Size, side: Side, plank: Plank, shift: F64) {
     on.pointerenter={controls.take_aim(board, side)}
     on.pointerleave={controls.drop_aim()}
     // A tap gives the focus too, so it's the Tab key that takes aim.
-    on.keyup.tab={controls.take_aim(board, side)}
-    on.blur={controls.drop_aim()}
+    on.keyup={if event.key == "Tab" { controls.take_aim(board, side) }}
+    on.blur={if controls.aim == Aim { board, side } { controls.drop_aim() }}
   >
     <rect class="reach" x="-44" y="-26" width="88" height="56"/>
     <g transform="translate({shift.to_fixed(1)} -1)">

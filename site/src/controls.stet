@@ -7,9 +7,9 @@ import ./stack { Shove }
 import ./swing { Beat, Side }
 import ./transport
 
-data Aim { board: Size, side: Side }
+pub data Aim { board: Size, side: Side }
 
-var aim: Aim? = none
+pub var aim: Aim? = none
 
 // The shove that the listener is about to make, whose effect the page shows beforehand.
 pub live planned: Shove? = if @aim is some(it) and transport.jolt is none and not play.is_won {

@@ -1,0 +1,65 @@
+// Playing from the keyboard.
+import widgets/shortcuts { Command, Listener }
+import ./controls
+import ./play
+import ./swing { Beat, Side, beats_in_bar }
+
+pub type Deed =
+  | beat(Beat)
+  | climb(Int)
+  | face(Side)
+  | undo
+  | start_over
+  | hint
+  | hold
+  | request
+  | sound
+
+// The help lists these, and speaks of the beats and the arrow keys as a whole.
+pub const letter_keys: List<Command<Deed>> = [
+  Command { id: :undo, label: "Undo", keys: "u" },
+  Command { id: :start_over, label: "Start over", keys: "s" },
+  Command { id: :hint, label: "Hint", keys: "h" },
+  Command { id: :hold, label: "Hold or let go", keys: "p" },
+  Command { id: :request, label: "Hear the request", keys: "r" },
+  Command { id: :sound, label: "Sound on or off", keys: "m" },
+]
+
+const other_keys: List<Command<Deed>> = [
+  Command { id: :undo, label: "Undo", keys: "mod+z" },
+  Command { id: :climb(1), label: "Next board", keys: "up" },
+  Command { id: :climb(-1), label: "Previous board", keys: "down" },
+  Command { id: :face(:left), label: "Aim left", keys: "left" },
+  Command { id: :face(:right), label: "Aim right", keys: "right" },
+]
+
+const beat_keys: List<Command<Deed>> = List.filled_by(beats_in_bar, beat => Command {
+  id: Deed.beat(beat),
+  label: "Beat {beat + 1}",
+  keys: "{beat + 1}",
+})
+
+var listener = Listener()
+
+pub fn press(event: KeyEvent) {
+  deed = @listener.press(event, letter_keys + other_keys + beat_keys) else return
+  match deed {
+    :beat(beat) => controls.choose_beat(beat)
+    :climb(step) =>
+      go_to_handle(controls.aim.map(it => it.board + step) else 0, controls.aim?.side else :right)
+    :face(side) => go_to_handle(controls.aim?.board else 0, side)
+    :undo => controls.undo()
+    :start_over => controls.start_over()
+    :hint => controls.ask_for_hint()
+    :hold => controls.toggle_hold()
+    :request => controls.toggle_request()
+    :sound => controls.toggle_sound()
+  }
+}
+
+// The arrow keys move the focus among the handles, so Enter then shoves as it does after Tab.
+fn go_to_handle(wanted: Int, side: Side) {
+  board = wanted.clamp(0, play.stack.boards.size - 1)
+  Window.focus("shove-{board}-{side.name}")
+  controls.take_aim(board, side)
+}

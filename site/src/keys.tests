@@ -1,0 +1,50 @@
+import test_tabs { css, wait }
+import ./helpers { FakeSpeaker, dial_beats, open_piece, status, tally }
+import ./speaker { Speaker }
+
+with test_tabs, Speaker = FakeSpeaker {}
+
+test "a digit, the arrow keys and Enter make a shove, and U takes it back" {
+  tab = open_piece("backbeat")
+  for key in ["7", "left", "up", "up"] { tab.press(key) }
+  expect tab.is_focused("Shove cherry left") and tab.texts(css(".fate")) == ["delayed", "delayed"]
+  tab.press("enter")
+  wait(550ms)
+  expect dial_beats(tab) == [2, 6, 8, 2]
+
+  tab.press("down")
+  tab.press("right")
+  tab.press("space")
+  expect status(tab).starts_with("Shoving oak right on beat 7")
+  tab.press("u")
+  expect tally(tab) == "1 shove"
+  tab.press("s")
+  expect tally(tab) == "0 shoves"
+}
+
+test "the other letters do what the help says" {
+  tab = open_piece("heartbeat")
+  tab.press("m")
+  expect tab.is_visible("Mute")
+  tab.press("p")
+  expect tab.attribute("Hold on beat 1", "aria-pressed") == "true"
+  tab.press("r")
+  expect tab.attribute("Hear the request", "aria-pressed") == "true"
+  tab.press("h")
+  wait(50ms)
+  expect status(tab).starts_with("Shove oak")
+}
+
+test "keys do nothing to the game while the help is open" {
+  tab = open_piece("two-bells")
+  tab.click("How to play")
+  tab.press("4")
+  tab.press("escape")
+  expect tab.count(css("dialog")) == 0 and tab.texts(css(".beat[aria-pressed=true]")) == ["1"]
+}
+
+test "keys for what isn't there do nothing" {
+  tab = open_piece("two-bells")
+  for key in ["9", "u", "r", "down", "down"] { tab.press(key) }
+  expect dial_beats(tab) == [2, 4] and tab.is_focused("Shove oak right")
+}
