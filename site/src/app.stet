@@ -23,18 +23,24 @@ view Page() {
     <title>"{play.piece.title} · Nudge the Metronomes"</title>
     <TopBar/>
     <main>
-      <hgroup>
-        <h2>{play.piece.title}</h2>
-        <p>{play.piece.remark}</p>
-      </hgroup>
-      <div class="asked"><Request/></div>
-      <div class="spotlight" class.lit={play.is_won}>
-        <Caption/>
-        <Stage/>
+      <div class="house">
+        <hgroup>
+          <h2>{play.piece.title}</h2>
+          <p>{play.piece.remark}</p>
+        </hgroup>
+        <div class="spotlight" class.lit={play.is_won}><Stage/><Caption/></div>
+        <div class="moves"><Prompter/><Moves/></div>
       </div>
-      <div class="clock"><Dial/></div>
-      <div class="moves"><Prompter/><Moves/></div>
-      <div class="playback"><Playback/></div>
+      <div class="desk">
+        <div class="asked"><Request/></div>
+        <div class="clock"><Dial/></div>
+        <div class="playback">
+          <p class="legend">
+            "Choose a beat to shove on. Those in the light half will be swinging right, and those in the dark half left."
+          </p>
+          <Playback/>
+        </div>
+      </div>
     </main>
   </div>
 }

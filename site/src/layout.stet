@@ -7,7 +7,7 @@ pub const plank_height = 36.0
 pub const roller_radius = 12.0
 
 const storey_height = plank_height + 2.0 * roller_radius
-const headroom = 244.0
+const headroom = 242.0
 const margin = 16.0
 
 pub data Plank { left: F64, right: F64, top: F64 }

@@ -25,7 +25,7 @@ const first_act: List<Piece> = [
   Piece {
     id: "two-bells",
     title: "Two bells",
-    remark: "Choose a beat on which the two arrows disagree. Then shove the board, to hurry one bell and delay the other.",
+    remark: "A shove hurries whatever is swinging with it, and delays whatever is swinging against it. So find a beat on which these two swing opposite ways.",
     puzzle: puzzle(stack_of([(0, 1)], [:low_bell, :high_bell]), [2, 4], :unison, 1),
   },
   Piece {

@@ -9,3 +9,9 @@ p { flex: 1; margin: 0; font-size: 1rem; line-height: 1.3 }
 .award { display: flex; font-size: 1.7rem; animation: arrive 0.6s cubic-bezier(0.3, 1.8, 0.5, 1) }
 
 @keyframes arrive { from { scale: 0.2; opacity: 0 } }
+
+@media (width < 62rem) {
+  p { font-size: 0.875rem }
+  .won p { font-size: 0.95rem }
+  .award { font-size: 1.2rem }
+}

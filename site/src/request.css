@@ -5,3 +5,9 @@ li { margin: 0; font: 700 1.1rem / 1.4 var(--font-heading) }
 
 li::before { content: "◌" / ""; display: inline-block; width: 1.15em; font-family: var(--font-sans) }
 li.met::before { content: "✓" / "Done:" }
+
+@media (width < 62rem) or (height < 36rem) {
+  h3 { display: none }
+  ul { gap: 0 0.8rem; margin: 0 }
+  li { font-size: 0.95rem }
+}

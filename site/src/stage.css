@@ -8,8 +8,8 @@
 
 /* Right is light and left is dark, as on the dial. */
 .tag { color: var(--cream) }
-.tag rect { fill: #0c1219; stroke: #5b6f84; stroke-width: 2 }
+.bubble { fill: #0c1219; stroke: #5b6f84; stroke-width: 2 }
 .tag.right { color: var(--ink) }
-.tag.right rect { fill: #c5d4e3; stroke: #c5d4e3 }
+.tag.right .bubble { fill: #c5d4e3; stroke: #c5d4e3 }
 
 .fate { fill: var(--cream); font: italic 700 22px var(--font-heading); text-anchor: middle }

@@ -90,8 +90,11 @@ view Player(column: Size, floor: F64) {
     />
     if not play.is_won {
       <g class="tag {@side.name}" transform="translate(0 -198)">
-        <rect x="-27" y="-15" width="54" height="30" rx="15"/>
-        <Arrow side={@side}/>
+        <path
+          class="bubble"
+          d="M -9 -14 H 9 a 14 14 0 0 1 0 28 H 6 L 0 22 L -6 14 H -9 a 14 14 0 0 1 0 -28 Z"
+        />
+        <g transform="scale(0.85)"><Arrow side={@side}/></g>
       </g>
     } else if transport.jolt is none {
       <RisingNote

@@ -55,6 +55,8 @@ pub view SoundButton() {
     on.click={controls.toggle_sound()}
   >
     <Icon name={if @is_on { icons.volume_2 } else { icons.volume_x }}/>
-    if @is_on { "Mute" } else { "Turn on sound" }
+    <span>
+      if @is_on { "Mute" } else { "Turn on sound" }
+    </span>
   </button>
 }

@@ -6,7 +6,7 @@ import ./voice { Voice }
 
 pub const rim = 158.0
 
-const hub = 38.0
+const hub = 40.0
 const widest_track = 38.0
 
 pub data Spot { x: F64, y: F64 }
@@ -28,7 +28,7 @@ pub fn radius(voices: [Voice], column: Int) -> F64 {
   voice = voices[column]
   further_out = voices.count(other => Int(other) > Int(voice))
     + voices[column + 1..].count(other => other == voice)
-  rim - 2.0 - (F64(further_out) + 0.5) * width(voices)
+  rim - 5.0 - (F64(further_out) + 0.5) * width(voices)
 }
 
 // The radiuses of a voice's innermost and outermost tracks.

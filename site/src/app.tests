@@ -1,0 +1,35 @@
+import test_tabs { css }
+import ./helpers { open_piece, shove_on, tally }
+
+with test_tabs
+
+test "the widest piece fits a small phone, a tablet and a laptop" {
+  tab = open_piece("boom-bap")
+  (width, height) = each((340, 640), (820, 1180), (1024, 640))
+  tab.resize(width, height)
+  expect not tab.overflows_horizontally(css("html"))
+  expect not tab.bounding_box(css(".dial")).overlaps(tab.bounding_box(css("svg.stage")))
+}
+
+test "on a short phone the moves stay on one line, in front of the dial" {
+  tab = open_piece("stomp-stomp-clap")
+  tab.resize(340, 640)
+  shove_on(tab, 5, "oak right")
+  expect tab.bounding_box("Start over").y == tab.bounding_box("Hint").y
+  tab.click("Undo")
+  expect tally(tab) == "0 shoves"
+}
+
+test "the boards stay where they are when the prompter has more to say" {
+  tab = open_piece("stomp-stomp-clap")
+  tab.resize(each(390, 1280), 800)
+  before = tab.bounding_box("Shove oak right")
+  shove_on(tab, 5, "oak right")
+  expect tab.count(css(".stuck")) == 1
+  expect tab.bounding_box(css("#shove-0-right")) == before
+}
+
+test "the page survives being prodded at random" {
+  set_time_limit(120s)
+  open_piece("backbeat").run_random_steps(60)
+}
