@@ -3,6 +3,7 @@ import router
 import ./advice
 import ./dragging
 import ./play
+import ./repertoire
 import ./stack { Shove }
 import ./swing { Beat, Side }
 import ./transport
@@ -76,10 +77,17 @@ pub fn start_over() {
   play.start_over()
 }
 
+pub fn go_on() {
+  if play.is_won { router.push("?piece={repertoire.id_after(play.piece.id)}") }
+}
+
 task follow_address {
   restart on router.url
 
   wanted = play.piece_at_address()
+
+  // The address always names the piece, so that it can be shared and Back comes to the same one.
+  if router.query("piece") != wanted.id { router.replace("?piece={wanted.id}") }
   if wanted.id == play.piece.id { return }
   dragging.cancel()
   transport.rewind()

@@ -14,6 +14,7 @@ pub type Deed =
   | hold
   | request
   | sound
+  | go_on
 
 // The help lists these, and speaks of the beats and the arrow keys as a whole.
 pub const letter_keys: List<Command<Deed>> = [
@@ -23,6 +24,7 @@ pub const letter_keys: List<Command<Deed>> = [
   Command { id: :hold, label: "Hold or let go", keys: "p" },
   Command { id: :request, label: "Hear the request", keys: "r" },
   Command { id: :sound, label: "Sound on or off", keys: "m" },
+  Command { id: :go_on, label: "Next piece, after a win", keys: "n" },
 ]
 
 const other_keys: List<Command<Deed>> = [
@@ -54,6 +56,7 @@ pub fn press(event: KeyEvent) {
     :hold => controls.toggle_hold()
     :request => controls.toggle_request()
     :sound => controls.toggle_sound()
+    :go_on => controls.go_on()
   }
 }
 

@@ -45,6 +45,12 @@ test "keys do nothing to the game while the help is open" {
 
 test "keys for what isn't there do nothing" {
   tab = open_piece("two-bells")
-  for key in ["9", "u", "r", "down", "down"] { tab.press(key) }
+  for key in ["9", "u", "r", "n", "down", "down"] { tab.press(key) }
   expect dial_beats(tab) == [2, 4] and tab.is_focused("Shove oak right")
+}
+
+test "N goes on from a win" {
+  tab = open_piece("two-bells")
+  for key in ["3", "right", "enter", "n"] { tab.press(key) }
+  expect tab.address() == "/?piece=one-chord" and dial_beats(tab) == [2, 8, 4, 6]
 }

@@ -18,6 +18,8 @@ test "a perfect win has three stars, and leads on to the next piece" {
   tab.click("Next piece")
   expect title(tab) == "One chord" and tally(tab) == "0 shoves" and dial_beats(tab) == [2, 8, 4, 6]
   expect tab.texts(css(".beat[aria-pressed=true]")) == ["1"]
+  tab.back()
+  expect title(tab) == "Two bells" and tab.address() == "/?piece=two-bells"
 }
 
 test "a won piece takes no more shoves, but can be undone" {
