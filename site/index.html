@@ -6,6 +6,7 @@
   <meta name="description" content="Shove stacked rolling boards to hurry some metronomes and delay others, until the clatter becomes a rhythm.">
   <meta name="theme-color" content="#121a24">
   <title>Nudge the Metronomes</title>
+  <link rel="icon" href="icon.svg" type="image/svg+xml">
   %SCRIPTS%
   %STYLES%
 </head>

@@ -43,7 +43,7 @@ const first_act: List<Piece> = [
   Piece {
     id: "stomp-stomp-clap",
     title: "Stomp, stomp, clap",
-    remark: "When they all swing the same way, they all move together, and the rhythm keeps its shape.",
+    remark: "So close! But these three never all swing the same way, so the rhythm has to bend before it can move.",
     puzzle: puzzle(
       stack_of([(0, 2)], [:drum, :drum, :clap]),
       [2, 4, 6],
@@ -63,7 +63,7 @@ const second_act: List<Piece> = [
   Piece {
     id: "tresillo",
     title: "Tresillo",
-    remark: "Three, three and two is the step behind half of the world's dance music.",
+    remark: "Three, three and two is the step behind much of the world's dance music.",
     puzzle: puzzle(
       stack_of([(0, 2), (0, 1)], [:drum, :drum, :drum]),
       [2, 8, 6],
@@ -115,7 +115,7 @@ const third_act: List<Piece> = [
   Piece {
     id: "habanera",
     title: "Habanera",
-    remark: "Every shove turns an odd beat into an even one. Count how many each board will need.",
+    remark: "A shove turns odd beats into even ones, and even into odd. That tells you which boards need one.",
     puzzle: puzzle(
       stack_of([(0, 3), (1, 3), (2, 3)], [:drum, :block, :block, :block]),
       [7, 6, 1, 2],
