@@ -101,3 +101,18 @@ test "a handle works from the keyboard, and a key that's held down shoves once" 
 test "the tally gives the piece's par" {
   expect open_piece("gallop").texts(css(".tally")) == ["0 shoves (par 5)"]
 }
+
+test "the boards that a shove would spare are dimmed" {
+  tab = open_piece("dembow")
+  tab.hover("Shove maple left")
+  expect tab.texts(css(".spared .wood")) == ["Oak", "Cherry"]
+}
+
+test "after a win, a note starts to rise at each tick" {
+  tab = open_piece("two-bells")
+  shove_on(tab, 3, "oak right")
+  tab.click("Hold on beat 3")
+  expect tab.count(css(`.note[opacity="1"]`)) == 2
+  tab.click("Beat 2")
+  expect tab.count(css(`.note[opacity="0"]`)) == 2
+}

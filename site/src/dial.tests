@@ -68,3 +68,22 @@ test "the hand goes round once in two seconds" {
   wait(2500ms)
   expect 84.0 < transform_of(tab, ".hand")[0] <= 90.0
 }
+
+test "the arrow in the light half points right, and the other points left" {
+  tab = open_piece("one-chord")
+  expect transform_of(tab, `.dial g:has(> [d^="M -11 0 H 11"])`)[..2] == [20.3, -8.4]
+  expect transform_of(tab, `.dial g:has(> [d^="M 11 0 H -11"])`)[..2] == [-20.3, 8.4]
+}
+
+test "only the token whose tick is sounding glows" {
+  tab = open_piece("one-chord")
+  tab.click("Hold on beat 1")
+  tab.click("Beat 4")
+  expect tab.texts(css(".token text")) == ["A", "B", "C", "D"]
+  expect tab.texts(css(`.token:not(:has(.glow[opacity="0"])) text`)) == ["C"]
+}
+
+test "a forecast's trail runs along its track, the short way" {
+  expect tracks.arc(0.0, 1.0, 100.0) == "M 0.0 -100.0 A 100 100 0 0 1 70.7 -70.7"
+  expect tracks.arc(1.0, 0.0, 100.0) == "M 70.7 -70.7 A 100 100 0 0 0 0.0 -100.0"
+}
