@@ -1,5 +1,5 @@
 import test_tabs { BrowserTab, css }
-import ./helpers { open_piece, status, win_two_bells }
+import ./helpers { open_piece, shove_on, status, win_two_bells }
 
 // A page hushes its speaker as it unloads, when it can no longer reach a fake. So this has the real
 // one.
@@ -24,4 +24,13 @@ test "the program keeps the best of several wins, through a reload" {
   expect stars_on_program(tab, "two-bells") == "2 of 3 stars"
   expect stars_on_program(tab, "one-chord") == "0 of 3 stars"
   expect tab.texts(css(".total")) == ["2 of 48 stars"]
+}
+
+test "only a win is saved, and only for the piece that was won" {
+  tab = open_piece("two-bells")
+  shove_on(tab, 1, "oak right")
+  expect tab.stored(:local, "scores") is none
+  shove_on(tab, 1, "oak left")
+  shove_on(tab, 3, "oak right")
+  expect tab.stored(:local, "scores") == `{"fewest":{"two-bells":3}}`
 }
