@@ -42,6 +42,13 @@ pub fn dead_end(game: Game) -> Text {
 
 // Two metronomes that can't separate, and that the request needs on different beats.
 fn stuck_pair(game: Game) -> (Size, Size)? {
+  // This is all that `never_separate` asks, so it's true that they'll never part.
+  claim if result is some((a, b)) {
+    a < b < game.pattern.size
+      and game.pattern[a] == game.pattern[b]
+      and game.puzzle.stack.share_a_board(a, b)
+  }
+
   stack = game.puzzle.stack
   for b, point in game.pattern {
     for a in 0..b {

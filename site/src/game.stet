@@ -21,7 +21,12 @@ pub fn Game.new(take puzzle: Puzzle) -> Game {
   Game { pattern: puzzle.start, route: [], puzzle }
 }
 
-pub fn Game.is_won(self) -> Bool { @puzzle.goal.is_met(@puzzle.stack.voices, @pattern) }
+pub fn Game.is_won(self) -> Bool {
+  claim result
+    == @puzzle.goal.is_met(@puzzle.stack.voices, @puzzle.stack.after(@puzzle.start, @route))
+
+  @puzzle.goal.is_met(@puzzle.stack.voices, @pattern)
+}
 
 // Returns false if the game is already won, so that a stray press can't spoil the rhythm.
 pub fn Game.shove(edit self, shove: Shove) -> Bool {

@@ -41,13 +41,36 @@ pub fn Goal.is_met(self, voices: [Voice], pattern: [Beat]) -> Bool {
 // which it's late, or a negative number if it's early. The ear can't tell these apart, so the page
 // has to.
 pub fn Goal.lateness(self, voices: [Voice], pattern: [Beat]) -> Int? {
+  require voices.size == pattern.size
+  claim if result is some(late) {
+    late != 0 and @is_met(voices, brought_forward(pattern, late))
+  }
+
+  claim if @is_met(voices, pattern) {
+    result is none
+  } else {
+    every late in -3..=4 {
+      if late != 0 and @is_met(voices, brought_forward(pattern, late)) {
+        result is some(found) and found.abs() <= late.abs()
+      }
+    }
+  }
+
   if @is_met(voices, pattern) { return none }
   for late in [1, -1, 2, -2, 3, -3, 4] {
-    moved: List<Beat> = pattern.map(beat => (beat + beats_in_bar - late) % beats_in_bar)
-    if @is_met(voices, moved) { return late }
+    if @is_met(voices, brought_forward(pattern, late)) { return late }
   }
 
   none
+}
+
+// The pattern with every tick this many beats sooner.
+fn brought_forward(pattern: [Beat], beats: Int) -> List<Beat> {
+  require -beats_in_bar < beats < beats_in_bar
+  claim result.size == pattern.size
+  claim every column, beat in result { (beat + beats).floor_mod(8) == pattern[column] }
+
+  pattern.map(beat => (beat + beats_in_bar - beats) % beats_in_bar)
 }
 
 // The notes of one voice's part, from beats that are counted from 1 as they are on the page.
@@ -57,6 +80,8 @@ pub fn part(voice: Voice, beats: [Int]) -> List<Note> {
 
 // The beats on which a voice has a note, in order and once each.
 pub fn beats_of(voice: Voice, notes: [Note]) -> List<Beat> {
+  claim every beat: Beat { result.has(beat) == notes.has(Note { voice, beat }) }
+
   bar: List<Beat> = List.filled_by(beats_in_bar, beat => beat)
   bar.filter(beat => notes.has(Note { voice, beat }))
 }

@@ -22,16 +22,28 @@ pub type Pattern = List<Beat>
 pub data Shove { board: Size, beat: Beat, side: Side }
 
 pub fn Stack.carries(self, board: Size, column: Int) -> Bool {
+  claim result == (@boards.get(board) is some(it) and it.first <= column and column <= it.last)
+
   board < @boards.size and @boards[board].is_under(column)
 }
 
 // Whether a metronome stands right on this board, with no other in between.
 pub fn Stack.stands_on(self, board: Size, column: Int) -> Bool {
+  // It's above this board, and any shove that reaches it reaches all that this board carries.
+  claim result
+    == (@carries(board, column) and every other in 0..@boards.size {
+      if @carries(other, column) {
+        @carries(other, @boards[board].first) and @carries(other, @boards[board].last)
+      }
+    })
+
   @carries(board, column)
     and @boards.all(other => not other.is_under(column) or other.holds(@boards[board]))
 }
 
 pub fn Stack.share_a_board(self, a: Int, b: Int) -> Bool {
+  claim result == any board in 0..@boards.size { @stands_on(board, a) and @stands_on(board, b) }
+
   for board in 0..@boards.size {
     if @stands_on(board, a) and @stands_on(board, b) { return true }
   }
@@ -63,6 +75,7 @@ pub fn Stack.shoved(self, pattern: [Beat], shove: Shove) -> Pattern {
 // The pattern that a run of shoves leaves.
 pub fn Stack.after(self, start: [Beat], route: [Shove]) -> Pattern {
   claim result.size == start.size
+  claim if route.is_empty() { result == start }
 
   last = route.last() else return copy start
   @shoved(@after(start, route[..route.size - 1]), last)

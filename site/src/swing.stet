@@ -36,6 +36,8 @@ pub fn later(point: Beat) -> Beat {
 // Which way a metronome that ticks at `point` is swinging on `beat`. It swings right on the beat of
 // its tick and on the three that lead up to it.
 pub fn swing(point: Beat, beat: Beat) -> Side {
+  claim (result == :right) == any early in 0..=3 { (beat + early) % 8 == point }
+
   if beats_until(beat, point) < beats_in_bar / 2 { :right } else { :left }
 }
 
