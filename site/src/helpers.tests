@@ -1,6 +1,9 @@
 // What the page tests share.
 import math { pi }
 import test_tabs { BrowserTab, css, open_tab, wait }
+import ./game { Puzzle }
+import ./goal { Note, notes_played }
+import ./names { letter_of }
 import ./schedule { Cue }
 import ./speaker { Speaker }
 import ./synth { Sound }
@@ -70,4 +73,17 @@ pub fn win_two_bells(tab: BrowserTab, detours: Int) {
   }
 
   shove_on(tab, 3, "oak right")
+}
+
+// All of a puzzle in one line: its boards, each metronome's start, the request and the par. Beats
+// are counted from 1.
+pub fn in_full(puzzle: Puzzle) -> Text {
+  boards = puzzle.stack.boards.map(board => "{letter_of(board.first)}{letter_of(board.last)}")
+  start = notes_played(puzzle.stack.voices, puzzle.start)
+  request = if puzzle.goal is :rhythm(notes) { spelled(notes) } else { "unison" }
+  "{boards.join(" ")} | {spelled(start)} | {request} | {puzzle.par}"
+}
+
+fn spelled(notes: [Note]) -> Text {
+  notes.map(note => "{note.voice.name.replace("_bell", "")} {note.beat + 1}").join(", ")
 }

@@ -1,3 +1,4 @@
+import ./encore
 import ./program
 
 fn peak(wave: [F32]) -> F64 { wave.map(sample => F64(sample).abs()).max() else 0.0 }
@@ -38,7 +39,7 @@ test "each bell has its pitch in a chord of F major" {
 
 test "no stage clips when all of it ticks at once" {
   waves = Voice.all.map(voice => samples(:tick(voice)))
-  for piece in program.pieces {
+  for piece in program.pieces + List.filled_by(80, i => encore.piece(i + 1)) {
     together = List.filled_by(sample_rate / 4, i => {
       F32(math.sum_of(piece.puzzle.stack.voices, voice => F64(waves[Int(voice)][i])))
     })
