@@ -2,9 +2,9 @@
 // one is the same for everyone.
 import random { Rng }
 import ./game { Puzzle }
-import ./goal { Note, part }
+import ./goal { Goal, Note, part }
 import ./program { Piece, stack_of }
-import ./solver { shortest_route }
+import ./solver { shortest_route, wins }
 import ./stack { Pattern, Shove, Stack }
 import ./swing { Beat, beats_in_bar, later, nudged, sooner }
 
@@ -35,7 +35,23 @@ pub fn number_in(id: Str) -> Int? {
   if 1 <= number < Int.max_value() and id == id_of(number) { number } else { none }
 }
 
+// Whether the puzzle can be won in its par, and in no fewer shoves.
+spec fn has_true_par(puzzle: Puzzle) -> Bool {
+  (any route: List<Shove> {
+    wins(puzzle.stack, puzzle.goal, puzzle.start, route) and route.size == puzzle.par
+  })
+    and every route: List<Shove> {
+      if wins(puzzle.stack, puzzle.goal, puzzle.start, route) { route.size >= puzzle.par }
+    }
+}
+
 pub fn piece(number: Int) -> Piece {
+  claim has_true_par(result.puzzle) and result.puzzle.par >= 4
+
+  // The number is all that an encore depends on.
+  claim never uses Random
+  claim never uses Clock
+
   var rng = random.new(number)
   loop {
     puzzle = deal(edit rng)
@@ -51,22 +67,34 @@ pub fn piece(number: Int) -> Piece {
 
 // Starts from the finished rhythm and works backward, so that there's always a way to win.
 fn deal(edit rng: Rng) -> Puzzle {
+  claim has_true_par(result)
+
   var notes = copy grooves[rng.below(grooves.size)]
   rng.shuffle(edit notes)
   stack = stack_of(boards_for(notes.size, edit rng), notes.map(note => note.voice))
   var start: Pattern = notes.map(note => note.beat)
-  for _ in 0..scrambling_tries {
+  prove wins(stack, :rhythm(notes), start, [])
+  for tried in 0..scrambling_tries {
+    invariant start.size == notes.size
+    invariant can_win_within(stack, :rhythm(notes), start, tried)
+
     shove = Shove {
       board: rng.below(stack.boards.size),
       beat: rng.below(beats_in_bar),
       side: :right,
     }
 
-    if before(stack, start, shove, edit rng) is some(earlier) { start = earlier }
+    if before(stack, start, shove, edit rng) is some(earlier) {
+      proof can_win_from_earlier(stack, :rhythm(notes), earlier, shove, tried)
+      start = earlier
+    }
   }
 
-  route =
-    shortest_route(stack, :rhythm(notes), start) else panic("the scramble can be played forward")
+  found = shortest_route(stack, :rhythm(notes), start)
+
+  // No claim needs this step. It shows that no link can lead to the panic below.
+  prove found is not none
+  route = found else panic("the scramble can be played forward")
   Puzzle { stack, start, goal: :rhythm(notes), par: route.size }
 }
 
@@ -84,8 +112,19 @@ fn boards_for(columns: Int, edit rng: Rng) -> List<(Int, Int)> {
 
 // A pattern that this shove turns into `after`. There may be several, or none.
 fn before(stack: Stack, after: Pattern, shove: Shove, edit rng: Rng) -> Pattern? {
+  claim if result is some(earlier) { stack.shoved(earlier, shove) == after }
+
   var earlier = copy after
   for column, point in after {
+    invariant earlier.size == after.size
+    invariant every i in 0..after.size {
+      if i < column and stack.carries(shove.board, i) {
+        nudged(earlier[i], shove.beat, shove.side) == after[i]
+      } else {
+        earlier[i] == after[i]
+      }
+    }
+
     if not stack.carries(shove.board, column) { continue }
     origins: List<Beat> = [sooner(point), later(point)].filter(
       origin => nudged(origin, shove.beat, shove.side) == point
@@ -94,4 +133,29 @@ fn before(stack: Stack, after: Pattern, shove: Shove, edit rng: Rng) -> Pattern?
   }
 
   earlier
+}
+
+spec fn can_win_within(stack: Stack, goal: Goal, start: Pattern, most: Int) -> Bool {
+  any route: List<Shove> { route.size <= most and wins(stack, goal, start, route) }
+}
+
+proof fn can_win_from_earlier(stack: Stack, goal: Goal, earlier: Pattern, shove: Shove, most: Int) {
+  require earlier.size == stack.voices.size and most < scrambling_tries
+  require can_win_within(stack, goal, stack.shoved(earlier, shove), most)
+  claim can_win_within(stack, goal, earlier, most + 1)
+
+  prove every rest: List<Shove> {
+    if rest.size <= most {
+      stack.after(earlier, [shove] + rest) == stack.after(stack.shoved(earlier, shove), rest)
+    }
+  } by {
+    if rest.size <= most { first_then_rest(stack, earlier, shove, rest) }
+  }
+}
+
+proof fn first_then_rest(stack: Stack, start: Pattern, first: Shove, rest: [Shove]) {
+  require rest.size < scrambling_tries
+  claim stack.after(start, [first] + rest) == stack.after(stack.shoved(start, first), rest)
+
+  if rest.size > 0 { first_then_rest(stack, start, first, rest[..rest.size - 1]) }
 }

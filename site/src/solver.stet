@@ -6,7 +6,7 @@ import ./swing { Beat, beats_in_bar }
 // The patterns that the search has only just reached, each with a route to it.
 type Frontier = Map<Pattern, List<Shove>>
 
-spec fn wins(stack: Stack, goal: Goal, start: [Beat], route: [Shove]) -> Bool {
+pub spec fn wins(stack: Stack, goal: Goal, start: [Beat], route: [Shove]) -> Bool {
   goal.is_met(stack.voices, stack.after(start, route))
 }
 
