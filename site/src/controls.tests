@@ -51,6 +51,15 @@ test "a shoved board rolls with those above it, while the hand waits on the shov
   expect transform_of(tab, ".hand") == [90.0]
 }
 
+test "undoing a shove rolls its board the other way" {
+  tab = open_piece("dembow")
+  shove_on(tab, 3, "maple left")
+  tab.click("Undo")
+  wait(130ms)
+  expect transform_of(tab, ".maple .load")[0].round() == 16.0
+    and transform_of(tab, ".hand") == [90.0]
+}
+
 test "shoves that come faster than the boards can roll all count" {
   tab = open_piece("one-chord")
   tab.double_click("Shove oak right")

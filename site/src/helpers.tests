@@ -46,6 +46,17 @@ pub fn beat_at(x: F64, y: F64) -> Int? {
   eighths.round().to_int().map(beat => beat % 8 + 1)
 }
 
+// Where the dial draws a metronome, in beats that are counted from 1, even between two of them.
+pub fn token_position(tab: BrowserTab, column: Int) -> F64 {
+  place = transform_of(tab, ".tokens > :nth-child({column + 1})")
+  (place[0].atan2(-place[1]) * 4.0 / pi + 8.0) % 8.0 + 1.0
+}
+
+// How far into the bar the dial's hand is. The drawing is rounded, but to less than a millisecond.
+pub fn hand_ms(tab: BrowserTab) -> Int {
+  (transform_of(tab, ".hand")[0] / 360.0 * 2000.0).round().to_int() else panic("it's an angle")
+}
+
 // Where the dial draws each metronome, from A onward.
 pub fn dial_beats(tab: BrowserTab) -> List<Int> {
   List.filled_by(tab.count(css(".token")), column => {

@@ -1,7 +1,10 @@
+import math { pi }
 import test_tabs { BrowserTab, css, wait }
 import ./helpers {
-  FakeSpeaker, angle_of, dial_beats, metronome, open_piece, shove_on, transform_of,
+  FakeSpeaker, angle_of, dial_beats, hand_ms, metronome, open_piece, shove_on, token_position,
+  transform_of,
 }
+import ./names { letter_of }
 import ./voice { Voice }
 
 with test_tabs, Speaker = FakeSpeaker {}
@@ -17,10 +20,10 @@ test "the page is silent until something is pressed, and then ticks from where t
   tab = open_piece("two-bells")
   wait(600ms)
   expect repeating().is_empty() and Speaker.wake.calls.is_empty()
-  hand_ms = (transform_of(tab, ".hand")[0] / 360.0 * 2000.0).round().to_int() else 0
+  hand = hand_ms(tab)
   tab.click(each("Turn on sound", "Beat 3"))
-  expect 550 < hand_ms <= 600
-  expect repeating() == [(:low_bell, 2250 - hand_ms), (:high_bell, 750 - hand_ms)]
+  expect 550 < hand <= 600
+  expect repeating() == [(:low_bell, 2250 - hand), (:high_bell, 750 - hand)]
   expect tab.is_visible("Mute")
 }
 
@@ -41,6 +44,77 @@ test "undoing and starting over change what's heard too" {
   tab.click(each("Undo", "Start over"))
   wait(550ms)
   expect repeating() == [(:low_bell, 250), (:high_bell, 750)]
+}
+
+test "starting over goes back to the top of the bar, even if the notes stay the same" {
+  tab = open_piece("two-bells")
+  shove_on(tab, 8, "oak right")
+  shove_on(tab, 8, "oak left")
+  expect dial_beats(tab) == [2, 4] and repeating() == [(:low_bell, 500), (:high_bell, 1000)]
+  tab.click("Start over")
+  expect repeating() == [(:low_bell, 250), (:high_bell, 750)]
+  wait(200ms)
+  expect 160 < hand_ms(tab) <= 200
+}
+
+test "the request is heard from the top of the bar, even if it's what is being played" {
+  tab = open_piece("heartbeat")
+  shove_on(tab, 1, "oak right")
+  shove_on(tab, 1, "oak right")
+  shove_on(tab, 8, "oak left")
+  expect dial_beats(tab) == [1, 2]
+
+  // The second press ends the request, and goes back to the top too.
+  for _ in 0..2 {
+    wait(700ms)
+    tab.click("Hear the request")
+    expect repeating() == [(:drum, 0), (:drum, 250)]
+    wait(200ms)
+    expect 160 < hand_ms(tab) <= 200
+  }
+}
+
+test "during a shove or its undoing, each metronome is drawn going from its old beat to its new" {
+  tab = open_piece("backbeat")
+  tab.click("Beat 5")
+  tab.click("Shove oak right")
+  expect_glide(tab, [2, 6, 7, 1], [1.0, -1.0, -1.0, 1.0])
+  tab.click("Undo")
+  expect_glide(tab, [3, 5, 6, 2], [-1.0, 1.0, 1.0, -1.0])
+  tab.click("Beat 1")
+  tab.click("Shove cherry right")
+  expect_glide(tab, [2, 6, 7, 1], [0.0, 0.0, 1.0, -1.0])
+}
+
+// Watches a whole jolt, in which each metronome should go this many beats from where it was.
+fn expect_glide(tab: BrowserTab, from: [Int], steps: [F64]) {
+  hand = F64(hand_ms(tab)) / 250.0 + 1.0
+
+  // Each wait leads to a moment at which between this much and that of the way has been gone.
+  for (pause, least, most) in [
+    (0ms, 0.0, 0.0),
+    (130ms, 0.05, 0.25),
+    (130ms, 0.4, 0.6),
+    (130ms, 0.75, 0.95),
+  ] {
+    wait(pause)
+    for column, beat in from {
+      drawn_at = token_position(tab, column)
+      gone = (drawn_at - F64(beat) + 12.0) % 8.0 - 4.0
+      expect (gone - steps[column] * (least + most) / 2.0).abs()
+        < (most - least) / 2.0 * steps[column].abs() + 0.01
+
+      // The pendulum shows the same as the dial does.
+      expect (
+        angle_of(tab, letter_of(column)) - 23.0 * ((hand - drawn_at - 0.5) * pi / 4.0).cos()
+      ).abs() < 0.1
+    }
+
+    // Nothing ticks meanwhile, so nothing is lit.
+    expect repeating().is_empty() and tab.count(css(`.lamp[opacity="0"]`)) == from.size
+  }
+
+  wait(160ms)
 }
 
 test "the picture follows the sound's clock, and not its own"
