@@ -1,0 +1,186 @@
+#!/usr/bin/env python3
+"""Listens to the built page, and checks that the ticks heard match the positions shown.
+
+The tests in site/src stop at a fake speaker. Here nothing is taken from the page's code: a tick is
+heard when its bell's pitch starts in the sound, and is shown when its lamp lights.
+"""
+import sys
+
+sys.dont_write_bytecode = True
+from studio import Studio
+
+PITCHES = {"Low bell": 349.23, "Middle bell": 440.0, "High bell": 523.25, "Top bell": 698.46}
+BEAT_MS, BAR_MS, FLASH_MS = 250, 2000, 225
+
+# A bell's pitch rises to a strength of 0.11, and is halfway there at the moment that it's struck.
+# An overtone, or the click of another bell, doesn't get near the top.
+RISING, STRUCK = 0.055, 0.09
+
+# A sound may be this far from its picture, which is under a frame.
+TOLERANCE_MS = 8
+
+# A sound that's stopped fades for this long, so as not to click.
+FADE_MS = 60
+
+
+class Recording:
+    def __init__(self, studio):
+        taken = studio.finish(list(PITCHES.values()))
+        self.frames, self.moments = taken["frames"], taken["moments"]
+        assert self.moments, "the page never started its sound"
+
+    def heard(self, start, end):
+        """Each tick between two times, as (time, voice)."""
+        ticks = []
+        for i, voice in enumerate(PITCHES):
+            was_loud, rose_at = False, self.moments[0]["ms"]
+            for moment in self.moments:
+                strength = moment["strengths"][i]
+                if strength < RISING:
+                    was_loud, rose_at = False, moment["ms"]
+                elif strength >= STRUCK and not was_loud:
+                    was_loud = True
+                    ticks.append((rose_at, voice))
+        return sorted(tick for tick in ticks if start - TOLERANCE_MS <= tick[0] < end)
+
+    def shown(self, start, end):
+        """The same for the lamps. A lamp fades steadily, so its first dimmer frame says when it lit."""
+        ticks = []
+        for before, frame in zip(self.frames, self.frames[1:]):
+            for voice, light in frame["lamps"].items():
+                lit_at = frame["ms"] - (1 - light) * FLASH_MS
+                is_new = before["lamps"][voice] == 1 or before["lamps"][voice] < light
+                if is_new and light < 1 and start <= lit_at < end:
+                    ticks.append((round(lit_at), voice))
+        return sorted(ticks)
+
+    def beat_at(self, time):
+        """The beat, counted from 1, that the dial's hand was on. It's none between beats."""
+        frame = next(frame for frame in self.frames if frame["ms"] >= time + TOLERANCE_MS)
+        in_bar = frame["hand"] / 360 * BAR_MS - (frame["ms"] - time)
+        beat = round(in_bar / BEAT_MS)
+        return beat % 8 + 1 if abs(in_bar - beat * BEAT_MS) <= TOLERANCE_MS else None
+
+    def expect_beats(self, start, end, expected):
+        """These bells are heard, in order, each with the hand on this beat. So is nothing else."""
+        heard = [(voice.split()[0], self.beat_at(time)) for time, voice in self.heard(start, end)]
+        assert heard == expected, f"heard {heard}, and not {expected}"
+
+    def expect_ticks(self, start, end, expected):
+        """The same, and each is heard just as its own lamp lights."""
+        self.expect_beats(start, end, expected)
+        heard, shown = (sorted(ticks(start, end), key=lambda it: it[::-1]) for ticks in (self.heard, self.shown))
+        assert len(heard) == len(shown) and all(
+            a[1] == b[1] and abs(a[0] - b[0]) <= TOLERANCE_MS for a, b in zip(heard, shown)
+        ), f"heard {heard}, but showed {shown}"
+
+    def peak(self, start, end):
+        return max(moment["peak"] for moment in self.moments if start <= moment["ms"] < end)
+
+    def expect_silence(self, start, end):
+        assert self.peak(start, end) < 0.0005, f"a sound of {self.peak(start, end):.4f} went on"
+
+
+# The bells of "clock-tower", as it starts.
+TOWER = [("Middle", 1), ("Top", 2), ("Low", 6), ("High", 7)]
+
+
+def ticks_stay_on_their_beats_bar_after_bar(studio):
+    # The longer delay is that of wireless headphones.
+    for latency_ms in (0, 200):
+        studio.open("clock-tower", latency_ms)
+        studio.wait(900)
+        start = studio.click("Turn on sound")
+        end = studio.wait(5 * BAR_MS + latency_ms)
+        studio.wait(100)
+        Recording(studio).expect_ticks(start, end, (TOWER[2:] + TOWER[:2]) * 5)
+
+
+def each_move_replaces_the_pattern_that_was_sounding(studio):
+    studio.open("clock-tower")
+    studio.click("Beat 7")
+    studio.wait(600)
+    shoved = studio.click("Shove oak left")
+    studio.wait(480 + 2 * BAR_MS - 100)
+    undone = studio.click("Undo")
+    studio.wait(480 + BAR_MS - 100)
+    studio.click("Shove cherry left")
+    studio.wait(100)
+    restarted = studio.click("Start over")
+    end = studio.wait(BAR_MS - 100)
+    studio.wait(50)
+    recording = Recording(studio)
+    recording.expect_ticks(shoved, undone, [("High", 8), ("Middle", 2), ("Top", 3), ("Low", 5)] * 2)
+    recording.expect_ticks(undone, restarted, TOWER[3:] + TOWER[:3])
+    recording.expect_ticks(restarted, end, TOWER)
+    assert studio.run("studio.loopCount()") == 4, "earlier loops were left running"
+
+
+def muting_holding_or_hiding_stops_the_ticks_until_it_is_undone(studio):
+    for stop, go_on in [
+        (lambda: studio.click("Mute"), lambda: studio.click("Turn on sound")),
+        (lambda: studio.click("Hold on beat 4"), lambda: studio.click("Hold on beat 4")),
+        (lambda: studio.set_hidden(True), lambda: studio.set_hidden(False)),
+    ]:
+        studio.open("clock-tower")
+        studio.click("Beat 4")
+        studio.wait(400)
+        stopped = stop()
+        studio.wait(2 * BAR_MS)
+        resumed = go_on()
+        end = studio.wait(BAR_MS)
+        studio.wait(50)
+        recording = Recording(studio)
+        assert recording.peak(stopped - 50, stopped) > 0.02
+        recording.expect_silence(stopped + FADE_MS, resumed)
+        recording.expect_ticks(resumed, end, TOWER[2:] + TOWER[:2])
+
+
+def a_held_beat_sounds_once_when_it_is_chosen(studio):
+    studio.open("clock-tower")
+    studio.click("Beat 3")
+    start = studio.click("Hold on beat 3")
+    studio.wait(300)
+    chosen = studio.click("Beat 7")
+    end = studio.wait(2 * BAR_MS)
+    heard = Recording(studio).heard(start, end)
+    assert [voice for _, voice in heard] == ["High bell"], f"heard {heard}"
+    assert abs(heard[0][0] - chosen) <= TOLERANCE_MS, f"heard {heard}, for a press at {chosen}"
+
+
+def the_request_is_heard_alone_on_its_own_beats(studio):
+    studio.open("clock-tower")
+    studio.click("Turn on sound")
+    studio.wait(900)
+    start = studio.click("Hear the request")
+    end = studio.wait(2 * BAR_MS - 100)
+    studio.wait(50)
+    Recording(studio).expect_beats(start, end, [("Top", 1), ("Middle", 3), ("High", 5), ("Low", 7)] * 2)
+
+
+def if_sound_is_refused_the_hand_goes_on_and_the_next_press_tries_again(studio):
+    studio.open("clock-tower")
+    studio.run("studio.refusesSound = true")
+    studio.click("Turn on sound")
+    studio.wait(1000)
+    studio.run("studio.refusesSound = false")
+    allowed = studio.click("Beat 3")
+    end = studio.wait(BAR_MS - 100)
+    studio.wait(50)
+    recording = Recording(studio)
+    hand = next(frame["hand"] for frame in recording.frames if frame["ms"] == allowed)
+    assert 170 < hand <= 180, f"after half a bar, the hand was at {hand} degrees"
+    recording.expect_ticks(allowed, end, TOWER)
+
+
+with Studio() as studio:
+    for test in [
+        ticks_stay_on_their_beats_bar_after_bar,
+        each_move_replaces_the_pattern_that_was_sounding,
+        muting_holding_or_hiding_stops_the_ticks_until_it_is_undone,
+        a_held_beat_sounds_once_when_it_is_chosen,
+        the_request_is_heard_alone_on_its_own_beats,
+        if_sound_is_refused_the_hand_goes_on_and_the_next_press_tries_again,
+    ]:
+        print(test.__name__.replace("_", " "), flush=True)
+        test(studio)

@@ -1,0 +1,163 @@
+// Runs in the page before its own code, and records what it plays and what it shows.
+//
+// The sound comes from the browser's real Web Audio, but is rendered offline a frame at a time,
+// and the page's frames are counted off in step with it. So a busy machine changes nothing.
+(() => {
+  // This isn't the page's own rate, so that its sounds are resampled as they are on most devices.
+  const rate = 48000;
+  const frameMs = 16;
+  const longestMs = 30000;
+
+  // A real timestamp is always a little out of date.
+  const staleMs = 40;
+
+  let now = 1000;
+  let isHidden = false;
+  let context = null;
+  let lastRequest = 0;
+  const requests = new Map();
+  const frames = [];
+
+  performance.now = () => now;
+  window.requestAnimationFrame = draw => (requests.set(++lastRequest, draw), lastRequest);
+  window.cancelAnimationFrame = request => requests.delete(request);
+  Object.defineProperty(document, "hidden", { get: () => isHidden });
+  Object.defineProperty(document, "visibilityState", { get: () => (isHidden ? "hidden" : "visible") });
+
+  // Like a real context that's made without permission, this one's clock stands still until it's resumed.
+  window.AudioContext = class extends OfflineAudioContext {
+    startedAt = null;
+    renderedMs = 0;
+
+    constructor() {
+      super(1, (longestMs * rate) / 1000, rate);
+      if (context) throw new Error("the page made a second AudioContext");
+      context = this;
+    }
+
+    get state() { return this.startedAt === null ? "suspended" : "running"; }
+
+    async resume() {
+      if (studio.refusesSound) throw new DOMException("Sound isn't allowed", "NotAllowedError");
+      this.startedAt ??= now;
+    }
+
+    getOutputTimestamp() {
+      const contextTime = this.currentTime - (studio.latencyMs + staleMs) / 1000;
+      return { contextTime, performanceTime: now - staleMs };
+    }
+
+    goOn() {
+      if (this.rendered) super.resume();
+      else this.rendered = this.startRendering();
+    }
+
+    async renderFrame() {
+      this.renderedMs += frameMs;
+
+      // A pause is rounded up to a whole block of samples, and a frame is six of those.
+      const paused = this.suspend((this.renderedMs - 1) / 1000);
+      this.goOn();
+      await paused;
+      if (Math.round(this.currentTime * 1000) !== this.renderedMs) throw new Error("the clocks parted");
+    }
+  };
+
+  // A source that's been turned down but not stopped can't be heard, and would pile up.
+  const sources = new Set();
+  const { start, stop } = AudioBufferSourceNode.prototype;
+  Object.assign(AudioBufferSourceNode.prototype, {
+    start(...rest) {
+      if (this.loop) sources.add(this);
+      start.apply(this, rest);
+    },
+    stop(when = 0) {
+      if (when < this.context.currentTime + 1) sources.delete(this);
+      stop.call(this, when);
+    },
+  });
+
+  const settle = () => scheduler.postTask(() => {}, { priority: "background" });
+
+  function shown() {
+    const lamps = {};
+    for (const metronome of document.querySelectorAll(".stage [role=img]")) {
+      const voice = metronome.ariaLabel.split(", ")[1];
+      lamps[voice] = Number(metronome.querySelector(".lamp").getAttribute("opacity"));
+    }
+
+    const hand = Number(document.querySelector(".hand").getAttribute("transform").match(/[\d.]+/));
+    return { ms: now, lamps, hand };
+  }
+
+  // How strongly a pitch sounds in the 40 ms around a sample.
+  function strength(samples, middle, hertz) {
+    const reach = 0.02 * rate;
+    let x = 0, y = 0;
+    for (let i = -reach; i < reach; i += 4) {
+      const level = (samples[middle + i] ?? 0) * (1 + Math.cos((Math.PI * i) / reach));
+      x += level * Math.cos((2 * Math.PI * hertz * i) / rate);
+      y += level * Math.sin((2 * Math.PI * hertz * i) / rate);
+    }
+
+    return (4 * Math.hypot(x, y)) / reach;
+  }
+
+  window.studio = {
+    // How long sound takes to get from the context to the ear.
+    latencyMs: 0,
+    refusesSound: false,
+    loopCount: () => sources.size,
+
+    async wait(ms) {
+      for (const end = now + ms; now < end; ) {
+        if (context?.state === "running") await context.renderFrame();
+        now += frameMs;
+        if (isHidden) continue;
+        const due = [...requests.values()];
+        requests.clear();
+        for (const draw of due) draw(now);
+        await settle();
+        frames.push(shown());
+      }
+
+      return now;
+    },
+
+    async click(label) {
+      const control = [...document.querySelectorAll("button, [role=button]")].find(
+        it => (it.ariaLabel ?? it.textContent.trim()) === label,
+      );
+      if (!control) throw new Error(`nothing is labeled "${label}"`);
+      control.dispatchEvent(new MouseEvent("click", { bubbles: true }));
+      await settle();
+      return now;
+    },
+
+    async setHidden(hidden) {
+      isHidden = hidden;
+      document.dispatchEvent(new Event("visibilitychange", { bubbles: true }));
+      await settle();
+      return now;
+    },
+
+    // Ends the recording. It has each frame that was shown, and what reached the ear in every
+    // other millisecond: the loudest sample, and the strength of each of these pitches.
+    async finish(pitches) {
+      const moments = [];
+      if (!context?.rendered) return { frames, moments };
+      context.goOn();
+      const samples = (await context.rendered).getChannelData(0);
+      for (let ms = 0; ms < context.renderedMs; ms += 2) {
+        const at = (ms * rate) / 1000;
+        moments.push({
+          ms: context.startedAt + ms + studio.latencyMs,
+          peak: Math.max(...samples.subarray(at, at + rate / 500).map(Math.abs)),
+          strengths: pitches.map(hertz => strength(samples, at, hertz)),
+        });
+      }
+
+      return { frames, moments };
+    },
+  };
+})();

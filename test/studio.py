@@ -1,0 +1,123 @@
+"""Opens the built site in Chromium, with studio.js to record it."""
+import fcntl
+import functools
+import http.server
+import json
+import os
+import pathlib
+import shutil
+import subprocess
+import tempfile
+import threading
+
+
+class QuietFiles(http.server.SimpleHTTPRequestHandler):
+    def log_message(self, *_):
+        pass
+
+
+def find_chromium():
+    names = [os.environ.get("CHROME"), os.environ.get("CHROME_PATH")]
+    names += ["chromium", "chromium-browser", "google-chrome", "chrome-headless-shell"]
+    for name in filter(None, names):
+        if path := shutil.which(name):
+            return path
+    raise SystemExit("This needs Chromium, on the PATH or in CHROME_PATH.")
+
+
+class Studio:
+    def __enter__(self):
+        files = functools.partial(QuietFiles, directory=os.environ["SITE"])
+        self.server = http.server.ThreadingHTTPServer(("127.0.0.1", 0), files)
+        self.profile = tempfile.TemporaryDirectory(ignore_cleanup_errors=True)
+        flags = ["--headless", "--remote-debugging-pipe", "--disable-background-networking"]
+        flags.append(f"--user-data-dir={self.profile.name}")
+        if os.environ.get("STET_NO_BROWSER_SANDBOX") == "1":
+            flags.append("--no-sandbox")
+
+        # Chromium takes commands on descriptor 3 and answers on 4, and quits when 3 is closed.
+        (its_input, commands), (answers, its_output) = os.pipe(), os.pipe()
+
+        def connect():
+            ends = [fcntl.fcntl(end, fcntl.F_DUPFD_CLOEXEC, 10) for end in (its_input, its_output)]
+            os.dup2(ends[0], 3)
+            os.dup2(ends[1], 4)
+
+        self.browser = subprocess.Popen(
+            [find_chromium(), *flags], preexec_fn=connect, close_fds=False, stderr=subprocess.DEVNULL
+        )
+        threading.Thread(target=self.server.serve_forever, daemon=True).start()
+        os.close(its_input)
+        os.close(its_output)
+        self.commands, self.answers = open(commands, "wb"), open(answers, "rb", buffering=0)
+        self.unread, self.last_id, self.session, self.tab = b"", 0, None, None
+        return self
+
+    def __exit__(self, *_):
+        self.commands.close()
+        try:
+            self.browser.wait(20)
+        except subprocess.TimeoutExpired:
+            self.browser.kill()
+        self.server.shutdown()
+        self.profile.cleanup()
+
+    def _receive(self):
+        while b"\0" not in self.unread:
+            more = self.answers.read(1 << 20)
+            if not more:
+                raise SystemExit("Chromium has quit.")
+            self.unread += more
+        message, self.unread = self.unread.split(b"\0", 1)
+        message = json.loads(message)
+        assert message.get("method") != "Runtime.exceptionThrown", message
+        return message
+
+    def _send(self, method, **params):
+        self.last_id += 1
+        command = {"id": self.last_id, "method": method, "params": params}
+        if not method.startswith("Target."):
+            command["sessionId"] = self.session
+        self.commands.write(json.dumps(command).encode() + b"\0")
+        self.commands.flush()
+        while (answer := self._receive()).get("id") != self.last_id:
+            pass
+        assert "result" in answer, answer
+        return answer["result"]
+
+    def run(self, code):
+        answer = self._send("Runtime.evaluate", expression=code, awaitPromise=True, returnByValue=True)
+        assert "exceptionDetails" not in answer, answer["result"].get("description")
+        return answer["result"].get("value")
+
+    def open(self, piece, latency_ms=0):
+        """Starts a new recording, in a new tab."""
+        earlier, self.tab = self.tab, self._send("Target.createTarget", url="about:blank")["targetId"]
+        if earlier:
+            self._send("Target.closeTarget", targetId=earlier)
+        self.session = self._send("Target.attachToTarget", targetId=self.tab, flatten=True)["sessionId"]
+        self._send("Page.enable")
+        self._send("Runtime.enable")
+        recorder = pathlib.Path(__file__).with_name("studio.js").read_text()
+        self._send("Page.addScriptToEvaluateOnNewDocument", source=recorder)
+        self._send("Page.navigate", url=f"http://127.0.0.1:{self.server.server_port}/?piece={piece}")
+        self.run("""(async () => {
+            for (let tries = 0; !document.querySelector(".hand"); tries++) {
+              if (tries == 6000) throw new Error("the page wasn't drawn");
+              await new Promise(done => setTimeout(done, 10));
+            }
+        })()""")
+        self.run(f"studio.latencyMs = {latency_ms}")
+
+    # Each of these returns the time at which it ended, in the page's milliseconds.
+    def wait(self, ms):
+        return self.run(f"studio.wait({ms})")
+
+    def click(self, label):
+        return self.run(f"studio.click({json.dumps(label)})")
+
+    def set_hidden(self, is_hidden):
+        return self.run(f"studio.setHidden({json.dumps(is_hidden)})")
+
+    def finish(self, pitches):
+        return self.run(f"studio.finish({json.dumps(pitches)})")
