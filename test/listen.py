@@ -138,7 +138,10 @@ def muting_holding_or_hiding_stops_the_ticks_until_it_is_undone(studio):
 
 def a_held_beat_sounds_once_when_it_is_chosen(studio):
     studio.open("clock-tower")
-    studio.click("Beat 3")
+
+    # Muting the rumble of a board mustn't silence later sounds.
+    for label in ["Shove oak left", "Mute", "Start over", "Turn on sound", "Beat 3"]:
+        studio.click(label)
     start = studio.click("Hold on beat 3")
     studio.wait(300)
     chosen = studio.click("Beat 7")
@@ -146,6 +149,20 @@ def a_held_beat_sounds_once_when_it_is_chosen(studio):
     heard = Recording(studio).heard(start, end)
     assert [voice for _, voice in heard] == ["High bell"], f"heard {heard}"
     assert abs(heard[0][0] - chosen) <= TOLERANCE_MS, f"heard {heard}, for a press at {chosen}"
+
+
+def muting_or_hiding_cuts_off_a_chord_or_a_held_bell(studio):
+    for labels in (["Beat 3", "Shove oak right"], ["Beat 4", "Hold on beat 4"]):
+        for stop in (lambda: studio.click("Mute"), lambda: studio.set_hidden(True)):
+            studio.open("two-bells")
+            for label in labels:
+                studio.click(label)
+            studio.wait(700)
+            stopped = stop()
+            end = studio.wait(BAR_MS)
+            recording = Recording(studio)
+            assert recording.peak(stopped - 50, stopped) > 0.01
+            recording.expect_silence(stopped + FADE_MS, end)
 
 
 def the_request_is_heard_alone_on_its_own_beats(studio):
@@ -179,6 +196,7 @@ with Studio() as studio:
         each_move_replaces_the_pattern_that_was_sounding,
         muting_holding_or_hiding_stops_the_ticks_until_it_is_undone,
         a_held_beat_sounds_once_when_it_is_chosen,
+        muting_or_hiding_cuts_off_a_chord_or_a_held_bell,
         the_request_is_heard_alone_on_its_own_beats,
         if_sound_is_refused_the_hand_goes_on_and_the_next_press_tries_again,
     ]:

@@ -8,6 +8,9 @@ pub port Speaker {
   wake()
   play(sound: Sound)
 
+  // Cuts off whatever `play` has left ringing.
+  damp()
+
   // Repeats these cues every bar, in place of any that were repeating.
   repeat(cues: [Cue])
 
@@ -24,11 +27,15 @@ var audio: AudioContext? = none
 var buffers = Map<Sound, AudioBuffer>()
 var playing: Loop? = none
 
+// Sounds that are played once all go through this.
+var ringing: GainNode? = none
+
 pub data WebSpeaker {}
 
 pub WebSpeaker is Speaker {
   fn wake(self) { wake_audio() }
   fn play(self, sound: Sound) { play_once(sound) }
+  fn damp(self) { damp_ringing() }
   fn repeat(self, cues: [Cue]) { replace_loop(cues) }
   fn heard_ms(self) -> Size? { heard_of_loop() }
 }
@@ -48,8 +55,16 @@ action wake_audio() {
 fn play_once(sound: Sound) {
   context = @audio else return
   source = AudioBufferSourceNode(context, buffer: buffer_of(sound))
-  source.connect(context.destination)
+  volume = @ringing else new_volume(context)
+  @ringing = volume
+  source.connect(volume)
   source.start()
+}
+
+fn damp_ringing() {
+  context = @audio else return
+  if @ringing is some(volume) { turn_down(volume, context.current_time) }
+  @ringing = none
 }
 
 // Each metronome is a buffer one bar long that loops by itself, so a busy page can't delay a tick.
@@ -61,8 +76,7 @@ fn replace_loop(cues: [Cue]) {
   sources = cues.map(
     cue => AudioBufferSourceNode(context, buffer: buffer_of(:tick(cue.voice)), loop_value: true)
   )
-  volume = GainNode(context)
-  volume.connect(context.destination)
+  volume = new_volume(context)
   started = context.current_time + lead
   for i, source in sources {
     source.connect(volume)
@@ -87,8 +101,16 @@ fn buffer_of(sound: Sound) -> AudioBuffer {
   buffer
 }
 
+fn new_volume(context: AudioContext) -> GainNode {
+  volume = GainNode(context)
+  volume.connect(context.destination)
+  volume
+}
+
+fn turn_down(volume: GainNode, now: F64) { volume.gain.set_target_at_time(0.0, now, 0.008) }
+
 fn Loop.fade_out(self, now: F64) {
-  @volume.gain.set_target_at_time(0.0, now, 0.008)
+  turn_down(@volume, now)
   for source in @sources { source.stop(now + 0.05) }
 }
 

@@ -29,6 +29,7 @@ var rewinds = 0
 var is_in_view = Window.is_visible()
 
 live instant = if @is_held { instant_of(play.beat) } else { @clock }
+live may_sound = @volume == :on and @is_in_view
 live is_swinging = not @is_held and @jolt is none and @is_in_view
 
 live notes = if @is_playing_request and play.game.puzzle.goal is :rhythm(asked) {
@@ -81,7 +82,7 @@ pub fn set_audible(is_audible: Bool) {
 }
 
 fn sound(it: Sound) {
-  if @volume == :on { Speaker.play(it) }
+  if @may_sound { Speaker.play(it) }
 }
 
 // Goes straight to the shove's beat, and stays there while the board rolls. So the pendulums are
@@ -137,6 +138,13 @@ task sound_held_beat {
   for note in @notes {
     if note.beat == play.beat { sound(:tick(note.voice)) }
   }
+}
+
+// A chord or a held bell rings for most of a bar, which mustn't outlast Mute or a hidden tab.
+task damp_when_silenced {
+  run while not @may_sound
+
+  Speaker.damp()
 }
 
 task follow_visibility {
