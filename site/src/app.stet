@@ -1,6 +1,8 @@
 import icons { Icon }
 import site
+import ./controls
 import ./dial { Dial }
+import ./game { Game }
 import ./help { Help }
 import ./keys
 import ./play
@@ -15,6 +17,15 @@ import ./transport
 const config = site.Config { base: "./" }
 
 with Speaker = WebSpeaker {}
+
+// No handler or task, on any screen, can go around the code that the other claims are about.
+claim never uses Speaker.repeat except [transport.keep_time]
+claim never uses Speaker.play except [transport.sound]
+claim never uses Game.shove except [controls.shove]
+claim never uses Storage.set except [play.shove]
+
+// Nothing is saved but for a shove that the game has taken.
+claim before Storage.set { Game.shove returned true }
 
 type Sheet = help | playbill
 

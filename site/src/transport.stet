@@ -118,6 +118,13 @@ pub fn rewind() {
 task keep_time {
   restart on @is_swinging, @notes, @volume, @rewinds
 
+  // All that loops was scheduled by `cues`, from the same instant that the picture counts from.
+  claim before Speaker.repeat(booked) { booked.is_empty() or schedule.cues returned booked }
+  claim before instant_after(start, _) {
+    Speaker.repeat called
+      and every schedule.cues(_, sound_start) returned _ { sound_start == start }
+  }
+
   from = @clock
   is_heard = @is_swinging and @volume == :on
   Speaker.repeat(if is_heard { schedule.cues(@notes, from) } else { [] })
