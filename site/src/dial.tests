@@ -1,5 +1,8 @@
 import test_tabs { BrowserTab, css, wait }
-import ./helpers { FakeSpeaker, dial_beats, metronome, open_piece, transform_of }
+import ./helpers {
+  FakeSpeaker, beat_at, dial_beats, metronome, number_of, numbers_in, open_piece, shove_on,
+  transform_of,
+}
 import ./program
 import ./speaker { Speaker }
 
@@ -86,4 +89,53 @@ test "only the token whose tick is sounding glows" {
 test "a forecast's trail runs along its track, the short way" {
   expect tracks.arc(0.0, 1.0, 100.0) == "M 0.0 -100.0 A 100 100 0 0 1 70.7 -70.7"
   expect tracks.arc(1.0, 0.0, 100.0) == "M 70.7 -70.7 A 100 100 0 0 0 0.0 -100.0"
+}
+
+test "a beat's button and its slice of the dial both lie on that beat, and choose it" {
+  tab = open_piece("two-bells")
+  for beat in reverse 1..=8 {
+    place = numbers_in(tab.attribute("Beat {beat}", "style") else "")
+    expect beat_at(place[0] - 50.0, place[1] - 50.0) == beat
+
+    // The slice's path has the two ends of its arc, and the beat is midway between them.
+    slice = css(":nth-child({beat} of .slice)")
+    path = numbers_in(tab.attribute(slice, "d") else "")
+    expect beat_at(path[2] + path[9], path[3] + path[10]) == beat
+    tab.fire_event(slice, "click")
+    expect tab.texts(css(".beat[aria-pressed=true]")) == ["{beat}"]
+  }
+}
+
+test "a note's outline is drawn across the tokens that may play it, and no others" {
+  tab = open_piece("boom-bap")
+
+  // The first, fourth and sixth notes are a drum's, a clap's and the bell's.
+  for (note, columns) in [(1, "136"), (4, "25"), (6, "4")] {
+    outline = ".outline:nth-of-type({note})"
+    outer = -number_of(tab, outline, "y")
+    inner = outer - number_of(tab, outline, "height")
+    across = [1, 2, 3, 4, 5, 6].filter(column => {
+      place = transform_of(tab, ".tokens > :nth-child({column})")
+      inner < place[0].hypot(place[1]) < outer
+    })
+
+    expect across.map(column => "{column}").join("") == columns
+  }
+}
+
+test "a part of the request isn't ticked while its voice has a note too many" {
+  tab = open_piece("gallop")
+
+  // This leaves the drums on 4 and 1, where only 1 was asked for.
+  shove_on(tab, 1, "maple right")
+  shove_on(tab, 2, "oak right")
+  expect dial_beats(tab)[0] == 4 and dial_beats(tab)[3] == 1
+  expect tab.count(css(".request .met")) == 0
+}
+
+test "unison isn't ticked until it's met" {
+  tab = open_piece("two-bells")
+  expect tab.count(css(".request .met")) == 0
+  shove_on(tab, 3, "oak right")
+  expect tab.count(css(".request .met")) == 1
 }

@@ -24,15 +24,19 @@ pub fn open_piece(id: Str) -> BrowserTab { open_tab("/?piece={id}") }
 
 pub fn metronome(letter: Str) -> Text { `[role=img][aria-label^="` + letter + `,"]` }
 
-// The numbers in an element's transform, in order.
+// The numbers in a transform, a path or a style, in order.
+pub fn numbers_in(text: Str) -> List<F64> {
+  var spaced: Text = text
+  for mark in ["(", ")", ":", "%"] { spaced = spaced.replace(mark, " ") }
+  spaced.split(' ').list().filter_map(word => word.to_float())
+}
+
 pub fn transform_of(tab: BrowserTab, selector: Str) -> List<F64> {
-  transform = tab.attribute(css(selector), "transform") else panic("it has no transform")
-  transform
-    .replace("(", " ")
-    .replace(")", " ")
-    .split(' ')
-    .list()
-    .filter_map(word => word.to_float())
+  numbers_in(tab.attribute(css(selector), "transform") else panic("it has no transform"))
+}
+
+pub fn number_of(tab: BrowserTab, selector: Str, attribute: Str) -> F64 {
+  (tab.attribute(css(selector), attribute) else "").to_float() else panic("it isn't a number")
 }
 
 // How many degrees to the right a metronome's pendulum is leaning.

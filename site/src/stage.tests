@@ -1,5 +1,5 @@
 import test_tabs { css, open_tab, wait }
-import ./helpers { angle_of, metronome, open_piece, transform_of }
+import ./helpers { angle_of, metronome, number_of, open_piece, transform_of }
 
 with test_tabs
 
@@ -23,4 +23,40 @@ test "a pendulum is at the right just after its tick, and at the left half a bar
   expect angle_of(tab, "A") > 22.5 and angle_of(tab, "B").abs() < 2.0
   wait(1s)
   expect angle_of(tab, "A") < -22.5
+}
+
+test "each board is drawn under just the metronomes that it moves" {
+  tab = open_piece("dembow")
+  (wood, carried) = each(("oak", "ABCDE"), ("cherry", "AB"), ("maple", "CDE"), ("ash", "DE"))
+  timber = ".{wood} .load > g:has(> .wood)"
+  left = transform_of(tab, timber)[0]
+  right = left + number_of(tab, "{timber} > rect:first-child", "width")
+  letters = ["A", "B", "C", "D", "E"]
+  expect letters.filter(letter => left < transform_of(tab, metronome(letter))[0] < right).join("")
+    == carried
+
+  tab.hover("Shove {wood} left")
+  expect letters.filter(letter => tab.count(css("{metronome(letter)} .fate")) == 1).join("")
+    == carried
+}
+
+test "a handle is at the end that it shoves toward, and its arrow points that way" {
+  tab = open_piece("two-bells")
+  expect transform_of(tab, "#shove-0-left")[0] < transform_of(tab, "#shove-0-right")[0]
+  expect tab.count(css(`#shove-0-left .arrow[d^="M 11 0 H -11"]`)) == 1
+  expect tab.count(css(`#shove-0-right .arrow[d^="M -11 0 H 11"]`)) == 1
+}
+
+test "a metronome and its token on the dial have one letter, and the color of their voice" {
+  tab = open_piece("boom-bap")
+  (drum, clap, bell) = ("240, 112, 90", "244, 192, 78", "247, 154, 196")
+  for column, color in [drum, clap, drum, bell, clap, drum] {
+    letter = "ABCDEF"[column..column + 1]
+    token = ".tokens > :nth-child({column + 1})"
+    expect tab.texts(css("{metronome(letter)} .letter")) == [letter]
+    expect tab.texts(css("{token} text")) == [letter]
+    for drawing in ["{metronome(letter)} .metronome", token] {
+      expect tab.attribute(css(drawing), "style") == "color: rgb({color});"
+    }
+  }
 }

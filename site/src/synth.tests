@@ -47,3 +47,13 @@ test "no stage clips when all of it ticks at once" {
     expect peak(together) < 1.0
   }
 }
+
+// A wave that crosses zero more often sounds higher.
+test "the drum is low, the wood block is high, and the clap is a hiss above both" {
+  crossings = [Voice.drum, :block, :clap].map(voice => {
+    wave = during(samples(:tick(voice)), 20, 70)
+    List.filled_by(wave.size - 1, i => i).count(i => wave[i] * wave[i + 1] < 0.0)
+  })
+
+  expect crossings[0] < 20 and 80 < crossings[1] < 120 and crossings[2] > 200
+}
