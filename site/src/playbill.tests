@@ -25,6 +25,8 @@ test "a perfect win has three stars, and leads on to the next piece" {
 test "a won piece takes no more shoves, but can be undone" {
   tab = open_piece("two-bells")
   win_two_bells(tab, 0)
+  tab.fire_event("Shove oak right", "pointerenter")
+  expect tab.count(css(".fate")) == 0
   tab.fire_event("Shove oak right", "click")
   expect dial_beats(tab) == [3, 3] and tally(tab) == "1 shove"
   tab.click("Undo")
@@ -108,3 +110,18 @@ test "an encore can be won by its hints, and then the next is offered" {
   tab.click("Next piece")
   expect title(tab) == "Encore 2"
 }
+
+test "each piece's stars go by its own par, and the encore on offer is the first not yet won" {
+  tab = open_blank_tab()
+  tab.store(
+    :local,
+    "scores",
+    `{"fewest":{"two-bells":4,"gallop":7,"encore-1":9,"encore-2":9,"encore-4":9}}`,
+  )
+  tab.visit("/?piece=boom-bap")
+  tab.click("Program")
+  expect tab.texts(css(".total")) == ["3 of 48 stars"]
+  expect tab.texts(css(".encore b")) == ["Encore 3"]
+}
+
+test "each encore leads to the next" { expect repertoire.id_after("encore-41") == "encore-42" }

@@ -59,3 +59,41 @@ test "a hint counts the shoves that are left" {
   wait(100ms)
   expect status(tab).ends_with("and it takes 3 more after that.")
 }
+
+test "a rhythm that's early, or out by several beats, is described so" {
+  tab = open_piece("heartbeat")
+  shove_on(tab, 1, "oak right")
+  expect status(tab) == "That's the right rhythm, but it's 1 beat early."
+  shove_on(tab, 8, "oak right")
+  expect status(tab) == "That's the right rhythm, but it's 2 beats early."
+}
+
+test "two of one voice are named if the request needs each on a beat of its own" {
+  tab = open_piece("stomp-stomp-clap")
+  shove_on(tab, 3, "oak right")
+  expect status(tab).starts_with("A and B are in step on the same board")
+}
+
+test "a hint isn't carried over to another piece" {
+  tab = open_piece("one-chord")
+  tab.click("Hint")
+  wait(100ms)
+  expect tab.count(css(".hinted")) == 1
+  tab.click("Program")
+  tab.click(css("dialog a", showing: "Two bells"))
+  wait(100ms)
+  expect status(tab).starts_with("Choose a beat") and tab.count(css(".hint")) == 0
+}
+
+test "a win is only called perfect in par, and its stars go by how far over it was" {
+  tab = open_piece("two-bells")
+
+  // Each of these carries both bells one beat sooner, and leaves them two apart.
+  wasted = each(1, 2, 3)
+  for beat in [1, 8, 7][..wasted] { shove_on(tab, beat, "oak right") }
+  shove_on(tab, [2, 1, 8][wasted - 1], "oak right")
+  stars = if wasted == 3 { 1 } else { 2 }
+  expect status(tab) == "That's it, in {wasted + 1} shoves! It can be done in 1."
+  expect tab.name_of(css(".award .stars")) == "{stars} of 3 stars"
+  expect tab.count(css(".award .earned")) == stars
+}

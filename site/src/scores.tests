@@ -31,6 +31,6 @@ test "only a win is saved, and only for the piece that was won" {
   shove_on(tab, 1, "oak right")
   expect tab.stored(:local, "scores") is none
   shove_on(tab, 1, "oak left")
-  shove_on(tab, 3, "oak right")
-  expect tab.stored(:local, "scores") == `{"fewest":{"two-bells":3}}`
+  win_two_bells(tab, 2)
+  expect tab.stored(:local, "scores") == `{"fewest":{"two-bells":7}}`
 }

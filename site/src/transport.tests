@@ -145,6 +145,24 @@ test "held pendulums sound only the ticks of each beat that's chosen" {
   expect repeating().is_empty() and played() == [:tick(:high_bell), :tick(:low_bell)]
 }
 
+test "a shove of held pendulums sounds what it brings to their beat, once the board has settled" {
+  tab = open_piece("two-bells")
+  tab.click("Hold on beat 1")
+  tab.click("Shove oak right")
+  expect played() == [:rumble]
+  wait(550ms)
+  expect played() == [:rumble, :tick(:low_bell)]
+}
+
+test "starting over while held sounds what it brings back to the chosen beat" {
+  tab = open_piece("two-bells")
+  shove_on(tab, 1, "oak right")
+  tab.click("Beat 4")
+  tab.click("Hold on beat 4")
+  tab.click("Start over")
+  expect played() == [:rumble, :tick(:high_bell)]
+}
+
 test "a win lets go of held pendulums, and is greeted with a chord" {
   tab = open_piece("two-bells")
   tab.click("Hold on beat 1")
