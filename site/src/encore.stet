@@ -116,7 +116,6 @@ fn before(stack: Stack, after: Pattern, shove: Shove, edit rng: Rng) -> Pattern?
 
   var earlier = copy after
   for column, point in after {
-    invariant earlier.size == after.size
     invariant every i in 0..after.size {
       if i < column and stack.carries(shove.board, i) {
         nudged(earlier[i], shove.beat, shove.side) == after[i]
