@@ -27,7 +27,7 @@ It's written in Stet, whose pages are experimental. It has been tried only in Ch
 | You win by unison or the requested rhythm. | A game is won just when its pattern meets the goal. Unison is met just when all share a beat, and a rhythm just when the notes played are the notes asked for. A rhythm that's right but early or late is always noticed, by the fewest beats. | What the page shows and says for each. |
 | Par is the fewest shoves, and hints are right. | If the solver gives a route, it wins and none is shorter. If it gives none, no route of any length wins. Every encore can be won, and its par is the fewest shoves and at least four. | That each of the sixteen pieces' pars is the solver's, and that the page shows the solver's answer. |
 | A link always gives the same puzzle. | An encore is made without the clock or the device's random numbers. | That the first 300 encores, which use every groove, stay the same in every detail, and that four of them, up to the largest, start the same on the page. That the pieces keep their ids, order and pars. |
-| Playing again can't spoil a score. | Recording a win keeps the lower count. It changes no other piece's score, adds none, and takes away no star. A count earns the stars that are given below. The page saves nothing except after a shove that the game has taken. | That the page records just the wins, each with its own piece and count. Saving and loading, also from two tabs. The stars that are drawn. |
+| Playing again can't spoil a score. | Recording a win keeps the lower count. It changes no other piece's score, adds none, and takes away no star. A count earns the stars that are given below. The scores are only saved after a shove that the game has taken. | That the page records just the wins, each with its own piece and count. Saving and loading, also from two tabs. The stars that are drawn. |
 
 The proofs are about calls that return. They don't say that the page never panics, or that the solver or the making of an encore ever ends. The two about what the page loops and saves also rely on Stet's model of a page, which is experimental. No rule is left to a check at run time.
 
