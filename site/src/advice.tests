@@ -14,3 +14,75 @@ test "a hint that's slow to come leaves alone a beat that has been chosen since"
   wait(100ms)
   expect status(tab) == "Shove oak right on beat 3, to finish." and chosen_beat(tab) == "5"
 }
+
+type Number = Int where 1 <= it <= 8
+type Move = ask | choose(Number) | shove(is_right: Bool) | undo | start_over
+
+// A listener who doesn't pause makes the next move while the page is still thinking.
+data Turn { move: Move, pauses: Bool }
+type Turns = List<Turn> where it.size <= 10
+
+data Model {
+  // The beat of each shove.
+  history: List<Text> = [],
+  chosen: Text = "1",
+
+  // Whether the latest move was to ask for a hint.
+  has_just_asked: Bool = false,
+}
+
+fn Model.make(edit self, tab: BrowserTab, move: Move) {
+  match move {
+    :ask => tab.press("h")
+    :choose(number) => {
+      tab.press("{number}")
+      @chosen = "{number}"
+    }
+    :shove(is_right) => {
+      tab.fire_event("Shove oak {if is_right { "right" } else { "left" }}", "click")
+      @history.push(@chosen)
+    }
+    :undo => {
+      tab.press("u")
+      @chosen = @history.pop() else return
+    }
+    :start_over => {
+      tab.press("s")
+      if @history.is_empty() { return }
+      @history.clear()
+    }
+  }
+
+  @has_just_asked = move == :ask
+}
+
+// The beat that the prompter's hint names, if it's giving one.
+fn hinted_beat(tab: BrowserTab) -> Text? {
+  words = status(tab)
+  if not words.starts_with("Shove ") { return none }
+  (try words.cut_text("on beat ").1).first_bytes(1)
+}
+
+fn Model.expect_same(edit self, tab: BrowserTab) {
+  if @has_just_asked and hinted_beat(tab) is some(beat) { @chosen = beat }
+  expect chosen_beat(tab) == @chosen
+}
+
+// The oak board alone can't win this piece, so every shove is taken.
+test "the beat is the one that was chosen last, however long a hint takes" (turns: Turns) {
+  set_time_limit(120s)
+  var model = Model {}
+  tab = open_piece("backbeat")
+  tab.set_frame_rate(10)
+  for turn in turns {
+    model.make(tab, turn.move)
+    model.expect_same(tab)
+    if turn.pauses {
+      wait(100ms)
+      model.expect_same(tab)
+    }
+  }
+
+  wait(100ms)
+  model.expect_same(tab)
+}
