@@ -29,6 +29,7 @@ fn outlook_of(game: Game) -> Outlook {
 task look_ahead {
   restart on play.game
 
+  leave_beat_alone()
   game = copy play.game
   found = (await worker.run(() => outlook_of(game))) else outlook_of(game)
   @finding = (game, found)
@@ -41,3 +42,6 @@ pub action ask_for_hint() {
   await until @outlook != :unknown
   if @hint is some(shove) { play.choose_beat(shove.beat) }
 }
+
+// A hint that's still on its way mustn't overrule what the listener has done since asking for it.
+pub fn leave_beat_alone() { ask_for_hint.stop() }

@@ -31,6 +31,7 @@ pub fn drop_aim() { @aim = none }
 
 pub fn choose_beat(beat: Beat) {
   transport.wake()
+  advice.leave_beat_alone()
   play.choose_beat(beat)
 }
 
