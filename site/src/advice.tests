@@ -15,6 +15,16 @@ test "a hint that's slow to come leaves alone a beat that has been chosen since"
   expect status(tab) == "Shove oak right on beat 3, to finish." and chosen_beat(tab) == "5"
 }
 
+test "starting over after a hint doesn't give the answer away again" {
+  tab = open_piece("two-bells")
+  tab.click("Hint")
+  wait(100ms)
+  tab.click(css(".hinted"))
+  tab.click("Start over")
+  wait(100ms)
+  expect status(tab).starts_with("Choose a beat") and tab.count(css(".hinted")) == 0
+}
+
 type Number = Int where 1 <= it <= 8
 type Move = ask | choose(Number) | shove(is_right: Bool) | undo | start_over
 
