@@ -26,7 +26,7 @@ test "starting over after a hint doesn't give the answer away again" {
 }
 
 type Number = Int where 1 <= it <= 8
-type Move = ask | choose(Number) | shove(is_right: Bool) | undo | start_over
+type Move = ask | choose(Number) | shove(is_right: Bool) | undo | start_over | leave_and_return
 
 // A listener who doesn't pause makes the next move while the page is still thinking.
 data Turn { move: Move, pauses: Bool }
@@ -39,6 +39,9 @@ data Model {
 
   // Whether the latest move was to ask for a hint.
   has_just_asked: Bool = false,
+
+  // Whether a hint has been asked for since the game last changed.
+  wants_hint: Bool = false,
 }
 
 fn Model.make(edit self, tab: BrowserTab, move: Move) {
@@ -61,9 +64,16 @@ fn Model.make(edit self, tab: BrowserTab, move: Move) {
       if @history.is_empty() { return }
       @history.clear()
     }
+    :leave_and_return => {
+      tab.click("Program")
+      tab.click(css("dialog a", showing: "Two bells"))
+      tab.back()
+      self = Model {}
+    }
   }
 
   @has_just_asked = move == :ask
+  if move is not :choose(_) { @wants_hint = @has_just_asked }
 }
 
 // The beat that the prompter's hint names, if it's giving one.
@@ -76,10 +86,12 @@ fn hinted_beat(tab: BrowserTab) -> Text? {
 fn Model.expect_same(edit self, tab: BrowserTab) {
   if @has_just_asked and hinted_beat(tab) is some(beat) { @chosen = beat }
   expect chosen_beat(tab) == @chosen
+  is_hinting = status(tab) == "Thinking…" or hinted_beat(tab) is not none
+  expect is_hinting == (@wants_hint and tab.count(css(".stuck")) == 0)
 }
 
 // The oak board alone can't win this piece, so every shove is taken.
-test "the beat is the one that was chosen last, however long a hint takes" (turns: Turns) {
+test "a hint lasts until the game changes, and the beat is the one chosen last" (turns: Turns) {
   set_time_limit(120s)
   var model = Model {}
   tab = open_piece("backbeat")
