@@ -7,10 +7,11 @@ import ./stack { Shove }
 
 pub type Outlook = unknown | route(List<Shove>) | dead_end
 
-// A finding and a request for a hint each keep the game that they're about, so neither can be
-// applied to a later one.
+// A finding keeps the game that it's about, so it can't be applied to a different one.
 var finding: (Game, Outlook)? = none
-var asked_about: Game? = none
+
+// A hint lasts until the game changes, and doesn't come back if the same game comes round again.
+pub var is_hint_wanted = false
 
 pub live outlook = if @finding is some((game, found)) and game == play.game {
   found
@@ -18,7 +19,6 @@ pub live outlook = if @finding is some((game, found)) and game == play.game {
   :unknown
 }
 
-pub live is_hint_wanted = @asked_about == play.game
 pub live hint = if @is_hint_wanted and @outlook is :route(route) { route.first() } else { none }
 
 fn outlook_of(game: Game) -> Outlook {
@@ -29,7 +29,7 @@ fn outlook_of(game: Game) -> Outlook {
 task look_ahead {
   restart on play.game
 
-  leave_beat_alone()
+  @is_hint_wanted = false
   game = copy play.game
   found = (await worker.run(() => outlook_of(game))) else outlook_of(game)
   @finding = (game, found)
@@ -38,10 +38,10 @@ task look_ahead {
 pub action ask_for_hint() {
   restart if running
 
-  @asked_about = play.game
+  @is_hint_wanted = true
   await until @outlook != :unknown
   if @hint is some(shove) { play.choose_beat(shove.beat) }
 }
 
-// A hint that's still on its way mustn't overrule what the listener has done since asking for it.
+// A hint that's still on its way mustn't overrule a beat that's been chosen since it was asked for.
 pub fn leave_beat_alone() { ask_for_hint.stop() }
