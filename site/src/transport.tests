@@ -127,6 +127,21 @@ test "the picture follows the sound's clock, and not its own"
   expect tab.attribute(css("{metronome("B")} .lamp"), "opacity") == "1"
 }
 
+test "a tick at the very start of a loop isn't shown until it has reached the ear"
+    with Speaker = FakeSpeaker { stuck_at_ms: 0 } {
+  tab = open_piece("two-bells")
+  shove_on(tab, 3, "oak right")
+  expect repeating() == [(:low_bell, 0), (:high_bell, 0)]
+  expect tab.count(css(`.lamp[opacity="0"]`)) == 2 and tab.count(css(`.note[opacity="0"]`)) == 2
+
+  tab.click("Program")
+  tab.click(css("dialog a", showing: "Heartbeat"))
+  tab.click("Hear the request")
+  wait(100ms)
+  expect repeating() == [(:drum, 0), (:drum, 250)]
+  expect tab.count(css(`.outline[fill-opacity="0.3"]`)) == 2
+}
+
 test "a muted page stays silent through shoves" {
   tab = open_piece("two-bells")
   tab.click("Turn on sound")
