@@ -44,13 +44,12 @@ class Recording:
         return sorted(tick for tick in ticks if start - TOLERANCE_MS <= tick[0] < end)
 
     def shown(self, start, end):
-        """The same for the lamps. A lamp fades steadily, so its first dimmer frame says when it lit."""
+        """The same for the lamps. A lamp fades steadily, so its first frame says when it lit."""
         ticks = []
         for before, frame in zip(self.frames, self.frames[1:]):
             for voice, light in frame["lamps"].items():
                 lit_at = frame["ms"] - (1 - light) * FLASH_MS
-                is_new = before["lamps"][voice] == 1 or before["lamps"][voice] < light
-                if is_new and light < 1 and start <= lit_at < end:
+                if before["lamps"][voice] < light and start <= lit_at < end:
                     ticks.append((round(lit_at), voice))
         return sorted(ticks)
 
@@ -114,6 +113,20 @@ def each_move_replaces_the_pattern_that_was_sounding(studio):
     recording.expect_ticks(undone, restarted, TOWER[3:] + TOWER[:3])
     recording.expect_ticks(restarted, end, TOWER)
     assert studio.run("studio.loopCount()") == 4, "earlier loops were left running"
+
+
+def a_tick_on_the_beat_that_a_loop_starts_from_is_lit_as_it_is_heard(studio):
+    for labels, rolling_ms, expected in [
+        (["Beat 5", "Shove oak right"], 480, [("Low", 5), ("High", 6), ("Middle", 2), ("Top", 3)]),
+        (["Beat 7", "Shove oak left", "Undo"], 480, TOWER[3:] + TOWER[:3]),
+        (["Beat 7", "Shove oak left", "Start over"], 0, TOWER),
+    ]:
+        studio.open("clock-tower", latency_ms=200)
+        for label in labels:
+            start = studio.click(label)
+        end = studio.wait(rolling_ms + BAR_MS - 50)
+        studio.wait(50)
+        Recording(studio).expect_ticks(start, end, expected)
 
 
 def muting_holding_or_hiding_stops_the_ticks_until_it_is_undone(studio):
@@ -194,6 +207,7 @@ with Studio() as studio:
     for test in [
         ticks_stay_on_their_beats_bar_after_bar,
         each_move_replaces_the_pattern_that_was_sounding,
+        a_tick_on_the_beat_that_a_loop_starts_from_is_lit_as_it_is_heard,
         muting_holding_or_hiding_stops_the_ticks_until_it_is_undone,
         a_held_beat_sounds_once_when_it_is_chosen,
         muting_or_hiding_cuts_off_a_chord_or_a_held_bell,
