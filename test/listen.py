@@ -116,15 +116,16 @@ def each_move_replaces_the_pattern_that_was_sounding(studio):
 
 
 def a_tick_on_the_beat_that_a_loop_starts_from_is_lit_as_it_is_heard(studio):
+    latency_ms = 200
     for labels, rolling_ms, expected in [
         (["Beat 5", "Shove oak right"], 480, [("Low", 5), ("High", 6), ("Middle", 2), ("Top", 3)]),
         (["Beat 7", "Shove oak left", "Undo"], 480, TOWER[3:] + TOWER[:3]),
         (["Beat 7", "Shove oak left", "Start over"], 0, TOWER),
     ]:
-        studio.open("clock-tower", latency_ms=200)
+        studio.open("clock-tower", latency_ms)
         for label in labels:
             start = studio.click(label)
-        end = studio.wait(rolling_ms + BAR_MS - 50)
+        end = studio.wait(rolling_ms + latency_ms + BAR_MS - 100)
         studio.wait(50)
         Recording(studio).expect_ticks(start, end, expected)
 

@@ -66,7 +66,7 @@ view Halves() {
 view Outline(note: Note) {
   live is_played = goal.notes_played(@voices, play.game.pattern).has(note)
   live shade = if transport.is_playing_request {
-    0.3 + 0.7 * motion.flash(F64(note.beat), transport.position)
+    0.3 + 0.7 * motion.flash(F64(note.beat), transport.heard_to)
   } else if @is_played {
     0.3
   } else {

@@ -99,7 +99,7 @@ view Player(column: Size, floor: F64) {
     } else if transport.jolt is none {
       <RisingNote
         color={@voice.color}
-        age={motion.in_bar(transport.position - F64(@point)) / motion.bar}
+        age={motion.in_bar(transport.heard_to - F64(@point)) / motion.bar}
       />
     }
     if controls.foreseen[column] != @point {

@@ -26,6 +26,10 @@ pub var is_playing_request = false
 
 var clock: Instant = 0
 var rewinds = 0
+
+// A loop's sound takes a while to reach the ear, and the clock waits at its start until then.
+var is_awaiting_sound = false
+
 var is_in_view = Window.is_visible()
 
 live instant = if @is_held { instant_of(play.beat) } else { @clock }
@@ -40,6 +44,9 @@ live notes = if @is_playing_request and play.game.puzzle.goal is :rhythm(asked) 
 
 pub live position = F64(@instant) / F64(beat_ms)
 
+// Whatever marks a tick goes by this. It stops just short of a tick that's still on its way.
+pub live heard_to = if @is_awaiting_sound { @position - 0.001 } else { @position }
+
 // The point at which to draw a metronome, which is between two beats during a jolt.
 pub fn point_of(column: Int) -> F64 {
   point = play.game.pattern[column]
@@ -53,7 +60,7 @@ pub fn lean_of(column: Int) -> F64 {
 
 pub fn flash_of(column: Int) -> F64 {
   if @jolt is none and not @is_playing_request {
-    motion.flash(point_of(column), @position)
+    motion.flash(point_of(column), @heard_to)
   } else {
     0.0
   }
@@ -128,12 +135,14 @@ task keep_time {
   from = @clock
   is_heard = @is_swinging and @volume == :on
   Speaker.repeat(if is_heard { schedule.cues(@notes, from) } else { [] })
+  @is_awaiting_sound = is_heard
   if not @is_swinging { return }
   started = await Window.next_frame()
   loop {
     by_frames = (await Window.next_frame() - started).to_int_clamped(0, Size.largest())
-    @clock =
-      instant_after(from, if is_heard { Speaker.heard_ms() else by_frames } else { by_frames })
+    elapsed_ms = if is_heard { Speaker.heard_ms() else by_frames } else { by_frames }
+    @clock = instant_after(from, elapsed_ms)
+    @is_awaiting_sound = is_heard and elapsed_ms == 0
   }
 }
 
