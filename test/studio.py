@@ -70,7 +70,9 @@ class Studio:
             self.unread += more
         message, self.unread = self.unread.split(b"\0", 1)
         message = json.loads(message)
-        assert message.get("method") != "Runtime.exceptionThrown", message
+        if message.get("method") == "Runtime.exceptionThrown":
+            details = message["params"]["exceptionDetails"]
+            raise AssertionError(details.get("exception", {}).get("description", details["text"]))
         return message
 
     def _send(self, method, **params):
