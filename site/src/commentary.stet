@@ -10,6 +10,9 @@ pub fn instruction(shove: Shove) -> Text {
 }
 
 pub fn latest_shove(game: Game) -> Text? {
+  // A game of any length can be reported, as long as its boards and metronomes have names.
+  claim never panics except [letter_of, wood_of]
+
   shove = try game.route.last()
   before = game.puzzle.stack.after(game.puzzle.start, game.route[..game.route.size - 1])
   var hurried = List<Text>(), delayed = List<Text>()

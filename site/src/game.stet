@@ -30,6 +30,7 @@ pub fn Game.is_won(self) -> Bool {
 
 // Returns false if the game is already won, so that a stray press can't spoil the rhythm.
 pub fn Game.shove(edit self, shove: Shove) -> Bool {
+  claim never panics
   claim result == not old @is_won()
   claim if result {
     @puzzle == old @puzzle
@@ -48,6 +49,7 @@ pub fn Game.shove(edit self, shove: Shove) -> Bool {
 // Takes back the latest shove, and returns it. The opposite shove wouldn't do, since it can't part
 // metronomes that have met, so this plays the others again.
 pub fn Game.undo(edit self) -> Shove? {
+  claim never panics
   claim result == old @route.last()
   claim @puzzle == old @puzzle and @route == (old @route)[..max(old @route.size - 1, 0)]
 
