@@ -14,7 +14,7 @@ pub fn latest_shove(game: Game) -> Text? {
   claim never panics except [letter_of, wood_of]
 
   shove = try game.route.last()
-  before = game.puzzle.stack.after(game.puzzle.start, game.route[..game.route.size - 1])
+  before = game.puzzle.stack.replay(game.puzzle.start, game.route[..game.route.size - 1])
   var hurried = List<Text>(), delayed = List<Text>()
   for column, point in game.pattern {
     if point == sooner(before[column]) {

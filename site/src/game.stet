@@ -54,6 +54,6 @@ pub fn Game.undo(edit self) -> Shove? {
   claim @puzzle == old @puzzle and @route == (old @route)[..max(old @route.size - 1, 0)]
 
   last = try @route.pop()
-  @pattern = @puzzle.stack.after(@puzzle.start, @route)
+  @pattern = @puzzle.stack.replay(@puzzle.start, @route)
   last
 }

@@ -73,12 +73,27 @@ pub fn Stack.shoved(self, pattern: [Beat], shove: Shove) -> Pattern {
 }
 
 // The pattern that a run of shoves leaves.
-pub fn Stack.after(self, start: [Beat], route: [Shove]) -> Pattern {
+pub spec fn Stack.after(self, start: [Beat], route: [Shove]) -> Pattern {
+  require start.size <= Size.max_items()  // This is true of any list that a page can hold.
   claim result.size == start.size
   claim if route.is_empty() { result == start }
 
   last = route.last() else return copy start
   @shoved(@after(start, route[..route.size - 1]), last)
+}
+
+// Works that out in a loop, since a run can be longer than a browser's stack is deep.
+pub fn Stack.replay(self, start: [Beat], route: [Shove]) -> Pattern {
+  claim result == @after(start, route)
+
+  var pattern: Pattern = start
+  for made, shove in route {
+    invariant pattern == @after(start, route[..made])
+
+    pattern = @shoved(pattern, shove)
+  }
+
+  pattern
 }
 
 // Two metronomes that are in step on the same board never separate, whatever is shoved.

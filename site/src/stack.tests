@@ -15,8 +15,8 @@ test "a shove of an upper board leaves alone what's under it and beside it" {
 test "shoves take effect in the order that they were made" {
   first = Shove { board: 1, beat: 0, side: :right }
   second = Shove { board: 0, beat: 3, side: :right }
-  expect stack.after([0, 3, 4, 7], [first, second]) == [1, 3, 4, 0]
-  expect stack.after([0, 3, 4, 7], [second, first]) == [1, 1, 2, 0]
+  expect stack.replay([0, 3, 4, 7], [first, second]) == [1, 3, 4, 0]
+  expect stack.replay([0, 3, 4, 7], [second, first]) == [1, 1, 2, 0]
 }
 
 test "a metronome stands on the highest board that's under it" {
