@@ -118,6 +118,11 @@ class Studio:
     def click(self, label):
         return self.run(f"studio.click({json.dumps(label)})")
 
+    def mouse(self, step, x, y, button="none", buttons=0):
+        """`step` is Moved, Pressed or Released, and `buttons` has a bit for each that's down after it."""
+        self._send("Input.dispatchMouseEvent", type=f"mouse{step}", x=x, y=y, button=button, buttons=buttons)
+        return self.wait(1)
+
     def set_hidden(self, is_hidden):
         return self.run(f"studio.setHidden({json.dumps(is_hidden)})")
 
