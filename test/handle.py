@@ -1,6 +1,7 @@
 #!/usr/bin/env python3
 """Handles the built page in ways that the tests in site/src can't."""
 import json
+import random
 import sys
 
 sys.dont_write_bytecode = True
@@ -28,6 +29,36 @@ def a_drag_that_is_never_let_go_does_not_make_the_next_click_a_shove(studio):
     assert text_of(studio, ".tally b") == "0 shoves"
 
 
+def only_a_drag_with_the_main_button_is_shown_and_only_its_release_shoves(studio):
+    studio.open("backbeat")
+    middle, y = middle_of(studio, ".oak .wood")
+    rng, x, shoves, story = random.Random(1), middle, 0, []
+
+    # The oak board alone can't win this piece, so every shove is taken.
+    for _ in range(40):
+        button, bit = rng.choice([("left", 1), ("left", 1), ("middle", 4), ("right", 2)])
+        stops = [middle + rng.choice([-60, -10, 0, 10, 60]) for _ in range(rng.randrange(3))]
+        is_release_heard = rng.random() < 0.6
+        story.append((button, [round(stop - x) for stop in stops], is_release_heard))
+
+        pressed_at, is_pulled = x, False
+        studio.mouse("Pressed", x, y, button, bit)
+        for x in stops:
+            studio.mouse("Moved", x, y, button, bit)
+            is_pulled = button == "left" and abs(x - pressed_at) >= 16
+            assert (text_of(studio, ".fate") is not None) == is_pulled, story
+        if is_release_heard:
+            studio.mouse("Released", x, y, button)
+            shoves += is_pulled
+
+        studio.mouse("Moved", x, y + 1)
+        studio.wait(550 if is_pulled else 0)
+        assert text_of(studio, ".tally b").split()[0] == str(shoves), story
+        assert text_of(studio, ".fate") is None, story
+
+    assert shoves > 0
+
+
 # A browser's stack is far shallower than that of a native test.
 def an_attempt_can_be_of_any_length(studio):
     studio.open("two-bells")
@@ -48,6 +79,7 @@ def an_attempt_can_be_of_any_length(studio):
 with Studio() as studio:
     for test in [
         a_drag_that_is_never_let_go_does_not_make_the_next_click_a_shove,
+        only_a_drag_with_the_main_button_is_shown_and_only_its_release_shoves,
         an_attempt_can_be_of_any_length,
     ]:
         print(test.__name__.replace("_", " "), flush=True)
