@@ -39,6 +39,16 @@ test "a drag that's brought back does nothing" {
   expect tally(tab) == "0 shoves" and tab.count(css(".fate")) == 0
 }
 
+test "a finger shoves a board by dragging it, or a metronome on it" {
+  tab = open_piece("backbeat")
+  (x, y) = each((432.0, -102.0), (360.0, -140.0))
+  tab.finger_down(stage, x, y)
+  tab.finger_move(stage, 300.0, y)
+  tab.finger_up()
+  wait(550ms)
+  expect dial_beats(tab) == [2, 6, 6, 2] and tally(tab) == "1 shove"
+}
+
 test "a touch that's interrupted does nothing, and a second finger is ignored" {
   tab = open_piece("backbeat")
   tab.finger_down(stage, 432.0, -102.0)

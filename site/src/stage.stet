@@ -58,6 +58,8 @@ view Storey(board: Size) {
       on.pointermove={dragging.follow(event)}
       on.pointerup={dragging.finish(event)}
       on.pointercancel={dragging.interrupt(event)}
+      // This is all that's heard of a button that came up behind a menu or another window.
+      on.lostpointercapture={dragging.interrupt(event)}
     >
       <Rollers plank={@plank} rolled={@travel.1}/>
       <Timber plank={@plank} wood={wood_of(board)}/>
