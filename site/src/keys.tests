@@ -22,6 +22,14 @@ test "a digit, the arrow keys and Enter make a shove, and U takes it back" {
   expect tally(tab) == "0 shoves"
 }
 
+test "an arrow key goes on from the handle that has the focus, after the pointer has left it" {
+  tab = open_piece("dembow")
+  tab.click("Shove maple left")
+  tab.hover("Beat 4")
+  tab.press("right")
+  expect tab.is_focused("Shove maple right")
+}
+
 test "the other letters do what the help says" {
   tab = open_piece("heartbeat")
   tab.press("m")
