@@ -62,3 +62,49 @@ test "N goes on from a win" {
   for key in ["3", "right", "enter", "n"] { tab.press(key) }
   expect tab.address() == "/?piece=one-chord" and dial_beats(tab) == [2, 8, 4, 6]
 }
+
+type Level = Int where 0 <= it < 4
+type Way = left | right | up | down
+type Move = arrow(Way) | point_at(Level, Side) | point_away | click(Level, Side) | change_piece
+type Moves = List<Move> where it.size <= 8
+
+fn handle(board: Int, side: Side) -> Text { css("#shove-{board}-{side.name}") }
+
+// Both of these pieces have four boards.
+test "an arrow key takes one step from the focus and shows that shove, whatever came before" (
+  moves: Moves,
+) {
+  set_time_limit(120s)
+  tab = open_piece("staircase")
+  tab.click("Program")
+  tab.click(css("dialog a", showing: "Dembow"))
+  tab.press("right")
+  var board = 0, side = Side.right, is_on_first = false
+  for move in moves {
+    match move {
+      :arrow(way) => {
+        tab.press(way.name)
+        match way {
+          :left => side = :left
+          :right => side = :right
+          :up => board = min(board + 1, 3)
+          :down => board = max(board - 1, 0)
+        }
+
+        expect tab.is_focused(handle(board, side))
+        expect tab.attribute(css(".aimed"), "id") == "shove-{board}-{side.name}"
+      }
+      :point_at(level, end) => tab.hover(handle(level, end))
+      :point_away => tab.hover("Beat 4")
+      :click(level, end) => {
+        tab.click(handle(level, end))
+        tab.press("s")
+        (board, side) = (level, end)
+      }
+      :change_piece => {
+        if is_on_first { tab.forward() } else { tab.back() }
+        is_on_first = not is_on_first
+      }
+    }
+  }
+}
