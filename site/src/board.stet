@@ -57,6 +57,9 @@ pub view Handle(board: Size, side: Side, plank: Plank, shift: F64) {
       if event.key is "Enter" | " " {
         event.prevent_default()
         if not event.repeat { controls.shove(board, side) }
+      } else if event.key.starts_with("Arrow") {
+        // The page's keys hear this next and step from the aim, which the pointer may have taken.
+        controls.take_aim(board, side)
       }
     }
     on.pointerenter={controls.take_aim(board, side)}

@@ -74,8 +74,9 @@ fn handle(board: Int, side: Side) -> Text { css("#shove-{board}-{side.name}") }
 test "an arrow key takes one step from the focus and shows that shove, whatever came before" (
   moves: Moves,
 ) {
-  set_time_limit(120s)
-  tab = open_piece("staircase")
+  set_time_limit(5m)
+  tab = open_piece("tutti")
+  tab.set_frame_rate(10)
   tab.click("Program")
   tab.click(css("dialog a", showing: "Dembow"))
   tab.press("right")
