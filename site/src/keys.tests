@@ -43,6 +43,15 @@ test "the other letters do what the help says" {
   expect status(tab).starts_with("Shove oak")
 }
 
+test "the sound stays muted if M is held down a little too long" {
+  tab = open_piece("two-bells")
+  tab.click("Turn on sound")
+  tab.key_down("m")
+  tab.key_repeat("m")
+  tab.key_up("m")
+  expect tab.is_visible("Turn on sound")
+}
+
 test "keys do nothing to the game while the help is open" {
   tab = open_piece("two-bells")
   tab.click("How to play")
