@@ -1,5 +1,5 @@
 import test_tabs { css, wait }
-import ./helpers { FakeSpeaker, dial_beats, open_piece, status, tally }
+import ./helpers { FakeSpeaker, dial_beats, open_piece, shove_on, status, tally }
 import ./speaker { Speaker }
 
 with test_tabs, Speaker = FakeSpeaker {}
@@ -50,6 +50,22 @@ test "the sound stays muted if M is held down a little too long" {
   tab.key_repeat("m")
   tab.key_up("m")
   expect tab.is_visible("Turn on sound")
+}
+
+test "a key that's held down acts once, except that Undo and the climb through the boards go on" {
+  tab = open_piece("dembow")
+  for _ in 0..3 { shove_on(tab, 2, "oak right") }
+  commands = letter_keys + other_keys + beat_keys
+  command = commands[each(0..commands.size)]
+  key = command.keys.replace("mod+", "")
+  if key != command.keys { tab.key_down("ctrl") }
+  tab.key_down(key)
+  wait(50ms)
+  once = (tab.screen(), Speaker.repeat.calls.size)
+  tab.key_repeat(key)
+  wait(50ms)
+  goes_on = command.id is :undo | :climb(1)
+  expect ((tab.screen(), Speaker.repeat.calls.size) != once) == goes_on
 }
 
 test "keys do nothing to the game while the help is open" {
