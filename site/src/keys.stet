@@ -45,6 +45,7 @@ var listener = Listener()
 
 pub fn press(event: KeyEvent) {
   deed = @listener.press(event, letter_keys + other_keys + beat_keys) else return
+  if event.repeat and deed is not :undo | :climb(_) { return }
   match deed {
     :beat(beat) => controls.choose_beat(beat)
     :climb(step) =>
