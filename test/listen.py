@@ -204,6 +204,17 @@ def if_sound_is_refused_the_hand_goes_on_and_the_next_press_tries_again(studio):
     recording.expect_ticks(allowed, end, TOWER)
 
 
+def a_held_beat_that_was_refused_its_sound_is_not_heard_on_a_later_one(studio):
+    studio.open("clock-tower")
+    studio.run("studio.refusesSound = true")
+    studio.click("Hold on beat 1")
+    studio.run("studio.refusesSound = false")
+    allowed = studio.click("Beat 7")
+    end = studio.wait(BAR_MS)
+    heard = Recording(studio).heard(allowed, end)
+    assert [voice for _, voice in heard] == ["High bell"], f"heard {heard}"
+
+
 with Studio() as studio:
     for test in [
         ticks_stay_on_their_beats_bar_after_bar,
@@ -214,6 +225,7 @@ with Studio() as studio:
         muting_or_hiding_cuts_off_a_chord_or_a_held_bell,
         the_request_is_heard_alone_on_its_own_beats,
         if_sound_is_refused_the_hand_goes_on_and_the_next_press_tries_again,
+        a_held_beat_that_was_refused_its_sound_is_not_heard_on_a_later_one,
     ]:
         print(test.__name__.replace("_", " "), flush=True)
         test(studio)
