@@ -4,6 +4,7 @@
 The tests in site/src stop at a fake speaker. Here nothing is taken from the page's code: a tick is
 heard when its bell's pitch starts in the sound, and is shown when its lamp lights.
 """
+import itertools
 import sys
 
 sys.dont_write_bytecode = True
@@ -215,6 +216,27 @@ def a_held_beat_that_was_refused_its_sound_is_not_heard_on_a_later_one(studio):
     assert [voice for _, voice in heard] == ["High bell"], f"heard {heard}"
 
 
+def nothing_that_was_refused_is_heard_later(studio):
+    # These make a tick, a rumble and a chord, and each ends with the pendulums held.
+    for labels, pause in itertools.product(
+        [
+            ["Beat 2", "Hold on beat 2"],
+            ["Hold on beat 1", "Shove oak left"],
+            ["Beat 3", "Shove oak right", "Beat 1", "Hold on beat 1"],
+        ],
+        [[], ["Mute", "Turn on sound"]],
+    ):
+        studio.open("two-bells")
+        studio.run("studio.refusesSound = true")
+        for label in labels + pause:
+            studio.click(label)
+            studio.wait(550)
+        studio.run("studio.refusesSound = false")
+        allowed = studio.click("Beat 8")
+        end = studio.wait(BAR_MS)
+        Recording(studio).expect_silence(allowed, end)
+
+
 with Studio() as studio:
     for test in [
         ticks_stay_on_their_beats_bar_after_bar,
@@ -226,6 +248,7 @@ with Studio() as studio:
         the_request_is_heard_alone_on_its_own_beats,
         if_sound_is_refused_the_hand_goes_on_and_the_next_press_tries_again,
         a_held_beat_that_was_refused_its_sound_is_not_heard_on_a_later_one,
+        nothing_that_was_refused_is_heard_later,
     ]:
         print(test.__name__.replace("_", " "), flush=True)
         test(studio)
