@@ -46,8 +46,9 @@ action wake_audio() {
   if @audio is none and window.supports("AudioContext") { @audio = AudioContext() }
   context = @audio else return
 
-  // If the browser refuses, the next press tries again.
+  // If the browser refuses, the next press tries again, and by then this one's sounds are stale.
   if context.state != :running {
+    damp_ringing()
     await context.resume() catch _ {}
   }
 }
@@ -63,14 +64,14 @@ fn play_once(sound: Sound) {
 
 fn damp_ringing() {
   context = @audio else return
-  if @ringing is some(volume) { turn_down(volume, context.current_time) }
+  if @ringing is some(volume) { turn_down(volume, context) }
   @ringing = none
 }
 
 // Each metronome is a buffer one bar long that loops by itself, so a busy page can't delay a tick.
 fn replace_loop(cues: [Cue]) {
   context = @audio else return
-  if @playing is some(earlier) { earlier.fade_out(context.current_time) }
+  if @playing is some(earlier) { earlier.fade_out(context) }
 
   // Making a buffer takes a while, so that's done before the clock is read.
   sources = cues.map(
@@ -107,11 +108,18 @@ fn new_volume(context: AudioContext) -> GainNode {
   volume
 }
 
-fn turn_down(volume: GainNode, now: F64) { volume.gain.set_target_at_time(0.0, now, 0.008) }
+// A context that isn't running would keep the fade for later, and play it when it started.
+fn turn_down(volume: GainNode, context: AudioContext) {
+  if context.state == :running {
+    volume.gain.set_target_at_time(0.0, context.current_time, 0.008)
+  } else {
+    volume.disconnect()
+  }
+}
 
-fn Loop.fade_out(self, now: F64) {
-  turn_down(@volume, now)
-  for source in @sources { source.stop(now + 0.05) }
+fn Loop.fade_out(self, context: AudioContext) {
+  turn_down(@volume, context)
+  for source in @sources { source.stop(context.current_time + 0.05) }
 }
 
 // Wireless headphones can be most of a beat behind the context's own clock.
