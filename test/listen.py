@@ -25,8 +25,8 @@ FADE_MS = 60
 
 
 class Recording:
-    def __init__(self, studio):
-        taken = studio.finish(list(PITCHES.values()))
+    def __init__(self, studio, pitches=PITCHES.values()):
+        taken = studio.finish(list(pitches))
         self.frames, self.moments = taken["frames"], taken["moments"]
         assert self.moments, "the page never started its sound"
 
@@ -79,6 +79,12 @@ class Recording:
 
     def expect_silence(self, start, end):
         assert self.peak(start, end) < 0.0005, f"a sound of {self.peak(start, end):.4f} went on"
+
+    def expect_fade(self, start):
+        """The sound dies away from this time, and isn't stopped dead either then or later."""
+        before = self.peak(start - 10, start)
+        assert self.peak(start + 4, start + 10) > 0.2 * before, "it stopped with a click"
+        assert self.peak(start + 35, start + 50) < 0.03 * before, "it didn't fade"
 
 
 # The bells of "clock-tower", as it starts.
@@ -147,6 +153,7 @@ def muting_holding_or_hiding_stops_the_ticks_until_it_is_undone(studio):
         studio.wait(50)
         recording = Recording(studio)
         assert recording.peak(stopped - 50, stopped) > 0.02
+        recording.expect_fade(stopped)
         recording.expect_silence(stopped + FADE_MS, resumed)
         recording.expect_ticks(resumed, end, TOWER[2:] + TOWER[:2])
 
@@ -177,6 +184,7 @@ def muting_or_hiding_cuts_off_a_chord_or_a_held_bell(studio):
             end = studio.wait(BAR_MS)
             recording = Recording(studio)
             assert recording.peak(stopped - 50, stopped) > 0.01
+            recording.expect_fade(stopped)
             recording.expect_silence(stopped + FADE_MS, end)
 
 
@@ -188,6 +196,22 @@ def the_request_is_heard_alone_on_its_own_beats(studio):
     end = studio.wait(2 * BAR_MS - 100)
     studio.wait(50)
     Recording(studio).expect_beats(start, end, [("Top", 1), ("Middle", 3), ("High", 5), ("Low", 7)] * 2)
+
+
+def the_drum_the_clap_and_the_wood_block_are_each_heard_on_their_own_beats(studio):
+    studio.open("encore-77")
+    studio.click("Hear the request")
+    studio.wait(2 * BAR_MS - 100)
+    recording = Recording(studio, pitches=[75, 880])
+
+    # Each has died away before the next beat. A drum then hums, a block rings, and a clap does neither.
+    heard, moments = [], recording.moments
+    for i, moment in enumerate(moments[1:], 1):
+        if moment["peak"] > 0.05 > recording.peak(moment["ms"] - 100, moment["ms"]):
+            hum, ring = moments[i + 50]["strengths"][0], moments[i + 10]["strengths"][1]
+            voice = "Drum" if hum > 0.05 else "Wood block" if ring > 0.05 else "Clap"
+            heard.append((voice, recording.beat_at(moment["ms"])))
+    assert heard == [("Drum", 1), ("Wood block", 4), ("Clap", 5), ("Drum", 7)] * 2, f"heard {heard}"
 
 
 def if_sound_is_refused_the_hand_goes_on_and_the_next_press_tries_again(studio):
@@ -246,6 +270,7 @@ with Studio() as studio:
         a_held_beat_sounds_once_when_it_is_chosen,
         muting_or_hiding_cuts_off_a_chord_or_a_held_bell,
         the_request_is_heard_alone_on_its_own_beats,
+        the_drum_the_clap_and_the_wood_block_are_each_heard_on_their_own_beats,
         if_sound_is_refused_the_hand_goes_on_and_the_next_press_tries_again,
         a_held_beat_that_was_refused_its_sound_is_not_heard_on_a_later_one,
         nothing_that_was_refused_is_heard_later,
