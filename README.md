@@ -8,13 +8,21 @@ A puzzle that you can hear. Metronomes stand on boards that roll on other boards
 
 There are sixteen pieces, and then as many encores as you like. *How to play* lists the keys. All the sound is synthesized in the page, and the only thing saved is your best scores, in your own browser.
 
-It's written in Stet, whose pages are experimental. It has been tried only in Chromium. These commands need Node 22.15 or later, and the tests need Chromium too. The script in test/ also needs Python 3.10 or later, on Linux or macOS.
+It's written in Stet, whose pages are experimental. It has been tried only in Chromium. These commands need Node 22.15 or later, and the tests need Chromium too. The scripts in test/ also need Python 3.10 or later, on Linux or macOS.
 
     stet run --watch       # serves it at http://127.0.0.1:8080
     stet test              # runs the tests
-    stet test --scripts    # also listens to the built page
+    stet test --scripts    # also listens to the built page, and handles it
     stet prove             # proves the claims
     stet release           # writes the site to site/dist, which works from any folder
+
+## Open questions
+
+The brief doesn't settle these, so they're for its owner.
+
+- **Should an unfinished attempt be kept?** A reload, going to another piece and *Start over* each drop it without asking, and Undo can't bring it back. It could be saved with the scores.
+- **Should a drag that starts on an arrow move the board?** It counts as a press of that arrow, so pulling the left arrow a little to the right shoves left, and pulling it further does nothing. The arrows take up about half of a short board. If it were a drag, sliding off an arrow would no longer cancel a press.
+- **Will the page share its site with others?** The scores are saved under the name "scores", which the whole site shares, so this page and another that used that name would overwrite each other. A longer name would mean carrying over the scores that people have.
 
 ## The rules that it keeps
 
@@ -22,19 +30,20 @@ It's written in Stet, whose pages are experimental. It has been tried only in Ch
 |-|-|-|
 | A shove moves each metronome above its board by exactly one step, chosen by its swing. | Each one in the board's columns goes one beat sooner if it swings with the shove, and one later if it doesn't. No other moves. It swings right on just the beat of its tick and the three before. | That a press makes the shove that it names. That the pendulums, arrows, boards and dial are drawn the way that the rule has them, also while a board rolls. |
 | Two in step on the same board never separate. | They stay in step through any run of shoves. Two on one board that are an odd number of beats apart stay so. A pair that's picked to explain a dead end is in step on one board. | That each piece's boards lie wholly on those below. That the pair is the reason for the dead end, and the words about it. |
-| The ticks heard match the positions shown. | Each note is scheduled for just those milliseconds at which the picture's clock is on its beat, from any starting point and for any length of time. Whatever the speaker is told to loop was scheduled so, from the instant that the picture counts from. | That the notes scheduled are those shown, that the loop starts afresh whenever it should, and that the picture follows the sound's clock. All of the Web Audio code, and the silence when it's muted, held or hidden. |
-| Hesitation costs nothing. | A game's pattern is always what its list of shoves makes of the start, and a shove is only a board, a beat and a side. | That the page makes the same shove whenever it's pressed, and none by itself. |
+| The ticks heard match the positions shown. | Each note is scheduled for just those milliseconds at which the picture's clock is on its beat, from any starting point and for any length of time. Whatever the speaker is told to loop was scheduled so, from the instant that the picture counts from. | That the notes scheduled are those shown, that the loop starts afresh whenever it should, that the picture follows the sound's clock, and that no lamp lights before its looping tick is heard. The single ticks of a held beat. All of the Web Audio code, and the silence when it's muted, held or hidden. |
+| Hesitation costs nothing. | A game's pattern is always what its list of shoves makes of the start, and a shove is only a board, a beat and a side. | That the page makes the same shove whenever it's pressed, and none by itself. That a slow hint doesn't overrule a beat that's been chosen since. |
 | You win by unison or the requested rhythm. | A game is won just when its pattern meets the goal. Unison is met just when all share a beat, and a rhythm just when the notes played are the notes asked for. A rhythm that's right but early or late is always noticed, by the fewest beats. | What the page shows and says for each. |
 | Par is the fewest shoves, and hints are right. | If the solver gives a route, it wins and none is shorter. If it gives none, no route of any length wins. Every encore can be won, and its par is the fewest shoves and at least four. | That each of the sixteen pieces' pars is the solver's, and that the page shows the solver's answer. |
 | A link always gives the same puzzle. | An encore is made without the clock or the device's random numbers. | That the first 300 encores, which use every groove, stay the same in every detail, and that four of them, up to the largest, start the same on the page. That the pieces keep their ids, order and pars. |
 | Playing again can't spoil a score. | Recording a win keeps the lower count. It changes no other piece's score, adds none, and takes away no star. A count earns the stars that are given below. The scores are only saved after a shove that the game has taken. | That the page records just the wins, each with its own piece and count. Saving and loading, also from two tabs. The stars that are drawn. |
 
-The proofs are about calls that return. They don't say that the page never panics, or that the solver or the making of an encore ever ends. The two about what the page loops and saves also rely on Stet's model of a page, which is experimental. No rule is left to a check at run time.
+However long an attempt is, the game's own code for taking a shove, undoing it and putting it into words is proved not to panic, apart from naming a board or a metronome. The other proofs are about calls that return. They don't say that the rest of the page never panics, or that the solver or the making of an encore ever ends. The two about what the page loops and saves also rely on Stet's model of a page, which is experimental. No rule is left to a check at run time.
 
-Two tests cover most of what isn't proved:
+These tests cover most of what isn't proved:
 
 - site/src/play.tests makes random runs of moves, many of them while a board is still rolling. After each it compares what's shown, and what a fake speaker has been told to loop, with a plain model.
-- test/listen.py records the built page's real Web Audio, rendered offline in Chromium. It finds each bell by its pitch, and requires it to sound within 8 ms of its lamp and of the dial's hand, also with the delay of wireless headphones. It tells only the bells apart, and the sound device's clock is simulated. Nothing judges how good it sounds.
+- test/listen.py records the built page's real Web Audio, rendered offline in Chromium. It finds each bell by its pitch, and requires it to sound within 8 ms of its lamp and of the dial's hand, also with the delay of wireless headphones. The drum, the clap and the wood block are compared with the hand alone, in one request. The sound device's clock is simulated, and nothing judges how good it sounds.
+- site/src/advice.tests and site/src/keys.tests make random runs of hints, and of arrow keys mixed with the pointer. test/handle.py drags the built page's boards with each mouse button, and plays an attempt of 10,000 shoves.
 
 ## Where the brief was silent
 
@@ -43,12 +52,16 @@ Two tests cover most of what isn't proved:
 - A shove takes effect at once. The bar jumps to its beat, waits there without ticking while the board rolls, and goes on.
 - Unison may be on any beat, but a rhythm has to be on the beats that it names. The page says so when it's right but early or late. Any metronome with the right voice may play a note, and spare ones may double up.
 - Undo and hints are free. A win in par earns three stars, one within two more shoves earns two, and any other earns one. A won piece takes no more shoves until it's undone or started over.
+- A hint chooses its beat when it comes, unless you've chosen one since asking. It stays on show until the game changes.
+- The arrow keys step from the handle that has the focus. A key that's held down acts once, except for Undo and the up and down arrows.
+- A drag does nothing if the page misses its release, as it may behind a menu.
 - Every piece is open from the start. A reload keeps the piece and the scores, but not an unfinished attempt.
-- Sound starts when you first choose a beat, shove or hold, unless you've muted it. *Hear the request* turns it on even then, and the metronomes rest meanwhile, so that what's shown is still what's heard. A hidden tab is silent, and hiding it or muting cuts off whatever is still ringing.
+- Sound starts when you first choose a beat, shove or hold, unless you've muted it. *Hear the request* turns it on even then, and the metronomes rest meanwhile, so that what's shown is still what's heard. A hidden tab is silent, and hiding it or muting cuts off whatever is still ringing. If the browser holds the sound back, the next press that asks for sound drops what was waiting.
+- A held beat's lamps light as soon as it's chosen, so with wireless headphones its ticks come a little after them.
 
 ## The code
 
-It's all in site/src, apart from the script in test/.
+It's all in site/src, apart from the scripts in test/.
 
 | Part | Files |
 |-|-|

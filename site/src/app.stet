@@ -18,7 +18,8 @@ const config = site.Config { base: "./" }
 
 with Speaker = WebSpeaker {}
 
-// No handler or task, on any screen, can go around the code that the other claims are about.
+// Only these loop or play through the speaker, shove or save. The claims don't say who may call
+// them, or keep other code from using Web Audio itself.
 claim never uses Speaker.repeat except [transport.keep_time]
 claim never uses Speaker.play except [transport.sound]
 claim never uses Game.shove except [controls.shove]

@@ -78,7 +78,7 @@ pub fn play_request() {
   @is_playing_request = true
 }
 
-// Every press calls this, so that the sound starts unless it's been muted.
+// Choosing a beat, shoving and holding call this, so that the sound starts unless it's been muted.
 pub fn wake() {
   if @volume != :muted { set_audible(true) }
 }
