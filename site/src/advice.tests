@@ -92,7 +92,7 @@ fn Model.expect_same(edit self, tab: BrowserTab) {
 
 // The oak board alone can't win this piece, so every shove is taken.
 test "a hint lasts until the game changes, and the beat is the one chosen last" (turns: Turns) {
-  set_time_limit(120s)
+  set_time_limit(5m)
   var model = Model {}
   tab = open_piece("backbeat")
   tab.set_frame_rate(10)

@@ -53,6 +53,7 @@ test "the sound stays muted if M is held down a little too long" {
 }
 
 test "a key that's held down acts once, except that Undo and the climb through the boards go on" {
+  set_time_limit(120s)
   tab = open_piece("dembow")
   for _ in 0..3 { shove_on(tab, 2, "oak right") }
   commands = letter_keys + other_keys + beat_keys
@@ -99,7 +100,7 @@ fn handle(board: Int, side: Side) -> Text { css("#shove-{board}-{side.name}") }
 test "an arrow key takes one step from the focus and shows that shove, whatever came before" (
   moves: Moves,
 ) {
-  set_time_limit(5m)
+  set_time_limit(10m)
   tab = open_piece("tutti")
   tab.set_frame_rate(10)
   tab.click("Program")

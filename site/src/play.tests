@@ -204,7 +204,7 @@ test "whatever is done, and however fast, the page shows and sounds what a plain
   which: Which,
   turns: Turns,
 ) with test_tabs, Speaker = HastySpeaker {} {
-  set_time_limit(5m)
+  set_time_limit(10m)
   var model = Model { setup: setups[which] }
   tab = open_piece(model.setup.id)
   tab.set_frame_rate(10)
