@@ -16,14 +16,6 @@ It's written in Stet, whose pages are experimental. It has been tried only in Ch
     stet prove             # proves the claims
     stet release           # writes the site to site/dist, which works from any folder
 
-## Open questions
-
-The brief doesn't settle these, so they're for its owner.
-
-- **Should an unfinished attempt be kept?** A reload, going to another piece and *Start over* each drop it without asking, and Undo can't bring it back. It could be saved with the scores.
-- **Should a drag that starts on an arrow move the board?** It counts as a press of that arrow, so pulling the left arrow a little to the right shoves left, and pulling it further does nothing. The arrows take up about half of a short board. If it were a drag, sliding off an arrow would no longer cancel a press.
-- **Will the page share its site with others?** The scores are saved under the name "scores", which the whole site shares, so this page and another that used that name would overwrite each other. A longer name would mean carrying over the scores that people have.
-
 ## The rules that it keeps
 
 | Rule | What's proved | What's only tested |
@@ -55,7 +47,8 @@ These tests cover most of what isn't proved:
 - A hint chooses its beat when it comes, unless you've chosen one since asking. It stays on show until the game changes.
 - The arrow keys step from the handle that has the focus. A key that's held down acts once, except for Undo and the up and down arrows.
 - A drag does nothing if the page misses its release, as it may behind a menu.
-- Every piece is open from the start. A reload keeps the piece and the scores, but not an unfinished attempt.
+- Every piece is open from the start. A reload keeps the piece and the scores. An unfinished attempt isn't kept, since a win takes only a few shoves.
+- The page has its site to itself, so the scores are saved under the plain name "scores".
 - Sound starts when you first choose a beat, shove or hold, unless you've muted it. *Hear the request* turns it on even then, and the metronomes rest meanwhile, so that what's shown is still what's heard. A hidden tab is silent, and hiding it or muting cuts off whatever is still ringing. If the browser holds the sound back, the next press that asks for sound drops what was waiting.
 - A held beat's lamps light as soon as it's chosen, so with wireless headphones its ticks come a little after them.
 
