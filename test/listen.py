@@ -261,6 +261,30 @@ def nothing_that_was_refused_is_heard_later(studio):
         Recording(studio).expect_silence(allowed, end)
 
 
+def let_go_of_two_bells(studio, hold_ups):
+    """Requires every tick to be on its beat, and all to be there once the page is running again."""
+    studio.open("two-bells")
+    studio.click("Beat 2")
+    studio.click("Hold on beat 2")
+    let_go = studio.wait(BAR_MS)
+    running = studio.click_held_up("Hold on beat 2", hold_ups)
+    studio.wait(2 * BAR_MS + 100)
+    recording = Recording(studio)
+    beats = {"Low": 2, "High": 4}
+    for time, voice in recording.heard(let_go, running + 2 * BAR_MS):
+        assert recording.beat_at(time) == beats[voice.split()[0]], f"{voice} was off its beat, for {hold_ups}"
+    lit = [voice.split()[0] for _, voice in recording.shown(running, running + 2 * BAR_MS)]
+    assert sorted(lit) == ["High", "High", "Low", "Low"], f"{lit} lit, for {hold_ups}"
+    recording.expect_ticks(running, running + 2 * BAR_MS, [(voice, beats[voice]) for voice in lit])
+
+
+def a_bell_is_not_left_late_by_a_page_that_was_held_up_as_it_started_a_voice(studio):
+    for voice, ms in itertools.product([1, 2], [200, 2500]):
+        call = f"AudioBufferSourceNode.start {voice}"
+        let_go_of_two_bells(studio, {call: ms})
+        assert call in studio.run("studio.calls"), "the page wasn't held up"
+
+
 with Studio() as studio:
     for test in [
         ticks_stay_on_their_beats_bar_after_bar,
@@ -274,6 +298,7 @@ with Studio() as studio:
         if_sound_is_refused_the_hand_goes_on_and_the_next_press_tries_again,
         a_held_beat_that_was_refused_its_sound_is_not_heard_on_a_later_one,
         nothing_that_was_refused_is_heard_later,
+        a_bell_is_not_left_late_by_a_page_that_was_held_up_as_it_started_a_voice,
     ]:
         print(test.__name__.replace("_", " "), flush=True)
         test(studio)

@@ -29,6 +29,10 @@
     startedAt = null;
     renderedMs = 0;
 
+    // This is ahead of what's been rendered while the page is being held up.
+    clockMs = 0;
+    callsPutOff = [];
+
     constructor() {
       super(1, (longestMs * rate) / 1000, rate);
       if (context) throw new Error("the page made a second AudioContext");
@@ -37,13 +41,18 @@
 
     get state() { return this.startedAt === null ? "suspended" : "running"; }
 
+    get currentTime() {
+      mayHoldUp("currentTime");
+      return this.clockMs / 1000;
+    }
+
     async resume() {
       if (studio.refusesSound) throw new DOMException("Sound isn't allowed", "NotAllowedError");
       this.startedAt ??= now;
     }
 
     getOutputTimestamp() {
-      const contextTime = this.currentTime - (studio.latencyMs + staleMs) / 1000;
+      const contextTime = (this.clockMs - studio.latencyMs - staleMs) / 1000;
       return { contextTime, performanceTime: now - staleMs };
     }
 
@@ -53,15 +62,51 @@
     }
 
     async renderFrame() {
-      this.renderedMs += frameMs;
+      for (const [ms, call] of this.callsPutOff.splice(0)) {
+        await this.renderTo(ms);
+        call();
+      }
 
-      // A pause is rounded up to a whole block of samples, and a frame is six of those.
-      const paused = this.suspend((this.renderedMs - 1) / 1000);
+      await this.renderTo((this.clockMs += frameMs));
+    }
+
+    async renderTo(ms) {
+      if (ms === this.renderedMs) return;
+      this.renderedMs = ms;
+
+      // A pause is rounded up to a whole block of samples, and 8 ms is three of those.
+      const paused = this.suspend((ms - 1) / 1000);
       this.goOn();
       await paused;
-      if (Math.round(this.currentTime * 1000) !== this.renderedMs) throw new Error("the clocks parted");
+      if (Math.round(super.currentTime * 1000) !== ms) throw new Error("the clocks parted");
     }
   };
+
+  // The page can be held up just before any call of Web Audio. Nothing can be rendered until its
+  // code returns, so the clocks jump, and its later calls are put off until the sound gets there.
+  function mayHoldUp(name) {
+    if (!studio.holdUps) return;
+    const call = `${name} ${studio.calls.filter(it => it.startsWith(`${name} `)).length + 1}`;
+    const ms = 8 * Math.ceil((studio.holdUps[call] ?? 0) / 8);
+    studio.calls.push(call);
+    now += ms;
+    context.clockMs += ms;
+  }
+
+  for (const { prototype } of [AudioNode, AudioScheduledSourceNode, AudioBufferSourceNode, AudioParam]) {
+    for (const [name, member] of Object.entries(Object.getOwnPropertyDescriptors(prototype))) {
+      const part = member.set ? "set" : "value";
+      const real = member[part];
+      if (typeof real !== "function" || name === "constructor") continue;
+      member[part] = function (...rest) {
+        mayHoldUp(`${this.constructor.name}.${name}`);
+        if (context.clockMs === context.renderedMs) return real.apply(this, rest);
+        context.callsPutOff.push([context.clockMs, () => real.apply(this, rest)]);
+        return name === "connect" ? rest[0] : this;
+      };
+      Object.defineProperty(prototype, name, member);
+    }
+  }
 
   // A source that's been turned down but not stopped can't be heard, and would pile up.
   const sources = new Set();
@@ -72,7 +117,7 @@
       start.apply(this, rest);
     },
     stop(when = 0) {
-      if (when < this.context.currentTime + 1) sources.delete(this);
+      if (when < context.clockMs / 1000 + 1) sources.delete(this);
       stop.call(this, when);
     },
   });
@@ -108,6 +153,11 @@
     latencyMs: 0,
     refusesSound: false,
     loopCount: () => sources.size,
+
+    // While this is set, calls are listed, as in "GainNode.connect 2" for the second of its kind.
+    // It says how many milliseconds the page is held up for, before some of them.
+    holdUps: null,
+    calls: [],
 
     async wait(ms) {
       for (const end = now + ms; now < end; ) {

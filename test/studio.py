@@ -118,6 +118,14 @@ class Studio:
     def click(self, label):
         return self.run(f"studio.click({json.dumps(label)})")
 
+    def click_held_up(self, label, hold_ups):
+        """Clicks and draws a frame, with the page held up as studio.js describes."""
+        self.run(f"studio.holdUps = {json.dumps(hold_ups)}")
+        self.click(label)
+        end = self.wait(1)
+        self.run("studio.holdUps = null")
+        return end
+
     def mouse(self, step, x, y, button="none", buttons=0):
         """`step` is Moved, Pressed or Released, and `buttons` has a bit for each that's down after it."""
         self._send("Input.dispatchMouseEvent", type=f"mouse{step}", x=x, y=y, button=button, buttons=buttons)
