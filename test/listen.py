@@ -5,6 +5,7 @@ The tests in site/src stop at a fake speaker. Here nothing is taken from the pag
 heard when its bell's pitch starts in the sound, and is shown when its lamp lights.
 """
 import itertools
+import random
 import sys
 
 sys.dont_write_bytecode = True
@@ -16,6 +17,9 @@ BEAT_MS, BAR_MS, FLASH_MS = 250, 2000, 225
 # A bell's pitch rises to a strength of 0.11, and is halfway there at the moment that it's struck.
 # An overtone, or the click of another bell, doesn't get near the top.
 RISING, STRUCK = 0.055, 0.09
+
+# It has died down below this strength after this long.
+RINGING, RINGING_MS = 0.03, 550
 
 # A sound may be this far from its picture, which is under a frame.
 TOLERANCE_MS = 8
@@ -73,6 +77,15 @@ class Recording:
         assert len(heard) == len(shown) and all(
             a[1] == b[1] and abs(a[0] - b[0]) <= TOLERANCE_MS for a, b in zip(heard, shown)
         ), f"heard {heard}, but showed {shown}"
+
+    def expect_whole_ticks(self, start, end, voices):
+        """These bells ring only just after they've been struck, so no tick comes in partway through."""
+        ticks = self.heard(start, end)
+        for moment in self.moments:
+            for voice, strength in zip(PITCHES, moment["strengths"]):
+                if voice in voices and start <= moment["ms"] < end - 50 and strength > RINGING:
+                    is_struck = any(it == voice and -20 < moment["ms"] - time < RINGING_MS for time, it in ticks)
+                    assert is_struck, f"{voice} rang at {moment['ms']}, but the ticks were {ticks}"
 
     def peak(self, start, end):
         return max(moment["peak"] for moment in self.moments if start <= moment["ms"] < end)
@@ -273,9 +286,11 @@ def let_go_of_two_bells(studio, hold_ups):
     beats = {"Low": 2, "High": 4}
     for time, voice in recording.heard(let_go, running + 2 * BAR_MS):
         assert recording.beat_at(time) == beats[voice.split()[0]], f"{voice} was off its beat, for {hold_ups}"
+    recording.expect_whole_ticks(let_go, running + 2 * BAR_MS, ["Low bell", "High bell"])
     lit = [voice.split()[0] for _, voice in recording.shown(running, running + 2 * BAR_MS)]
     assert sorted(lit) == ["High", "High", "Low", "Low"], f"{lit} lit, for {hold_ups}"
     recording.expect_ticks(running, running + 2 * BAR_MS, [(voice, beats[voice]) for voice in lit])
+    assert studio.run("studio.loopCount()") == 2, f"a loop was left running, for {hold_ups}"
 
 
 def a_bell_is_not_left_late_by_a_page_that_was_held_up_as_it_started_a_voice(studio):
@@ -283,6 +298,22 @@ def a_bell_is_not_left_late_by_a_page_that_was_held_up_as_it_started_a_voice(stu
         call = f"AudioBufferSourceNode.start {voice}"
         let_go_of_two_bells(studio, {call: ms})
         assert call in studio.run("studio.calls"), "the page wasn't held up"
+
+
+# The calls are whichever the page makes, so this needs no change if it books its ticks another way.
+def ticks_are_on_their_beats_wherever_and_however_long_the_page_is_held_up(studio):
+    let_go_of_two_bells(studio, {})
+    calls, rng = studio.run("studio.calls"), random.Random(1)
+    lengths = [40, 200, 720, 2500]
+
+    # It's held up before each call, then on both sides of each, and then again and again.
+    for call in calls:
+        let_go_of_two_bells(studio, {call: rng.choice(lengths)})
+    for pair in zip(calls, calls[1:]):
+        let_go_of_two_bells(studio, {call: rng.choice(lengths[1:]) for call in pair})
+    for _ in range(8):
+        later_calls = [f"{call.split()[0]} {rng.randint(1, 6)}" for call in rng.sample(calls, 6)]
+        let_go_of_two_bells(studio, {call: rng.choice(lengths) for call in later_calls})
 
 
 with Studio() as studio:
@@ -299,6 +330,7 @@ with Studio() as studio:
         a_held_beat_that_was_refused_its_sound_is_not_heard_on_a_later_one,
         nothing_that_was_refused_is_heard_later,
         a_bell_is_not_left_late_by_a_page_that_was_held_up_as_it_started_a_voice,
+        ticks_are_on_their_beats_wherever_and_however_long_the_page_is_held_up,
     ]:
         print(test.__name__.replace("_", " "), flush=True)
         test(studio)
