@@ -22,7 +22,7 @@ It's written in Stet, whose pages are experimental. It has been tried only in Ch
 |-|-|-|
 | A shove moves each metronome above its board by exactly one step, chosen by its swing. | Each one in the board's columns goes one beat sooner if it swings with the shove, and one later if it doesn't. No other moves. It swings right on just the beat of its tick and the three before. | That a press makes the shove that it names. That the pendulums, arrows, boards and dial are drawn the way that the rule has them, also while a board rolls. |
 | Two in step on the same board never separate. | They stay in step through any run of shoves. Two on one board that are an odd number of beats apart stay so. A pair that's picked to explain a dead end is in step on one board. | That each piece's boards lie wholly on those below. That the pair is the reason for the dead end, and the words about it. |
-| The ticks heard match the positions shown. | Each note is scheduled for just those milliseconds at which the picture's clock is on its beat, from any starting point and for any length of time. Whatever the speaker is told to loop was scheduled so, from the instant that the picture counts from. | That the notes scheduled are those shown, that the loop starts afresh whenever it should, that the picture follows the sound's clock, and that no lamp lights before its looping tick is heard. The single ticks of a held beat. All of the Web Audio code, and the silence when it's muted, held or hidden. |
+| The ticks heard match the positions shown. | Each note is scheduled for just those milliseconds at which the picture's clock is on its beat, from any starting point and for any length of time. Whatever the speaker is told to loop was scheduled so, from the instant that the picture counts from. The tick that's picked for a late voice to come in on is one of its own, and the next there is. | That the notes scheduled are those shown, that the loop starts afresh whenever it should, that the picture follows the sound's clock, and that no lamp lights before its looping tick is heard. That the ticks stay on their beats when the page is held up. The single ticks of a held beat. All of the Web Audio code, and the silence when it's muted, held or hidden. |
 | Hesitation costs nothing. | A game's pattern is always what its list of shoves makes of the start, and a shove is only a board, a beat and a side. | That the page makes the same shove whenever it's pressed, and none by itself. That a slow hint doesn't overrule a beat that's been chosen since. |
 | You win by unison or the requested rhythm. | A game is won just when its pattern meets the goal. Unison is met just when all share a beat, and a rhythm just when the notes played are the notes asked for. A rhythm that's right but early or late is always noticed, by the fewest beats. | What the page shows and says for each. |
 | Par is the fewest shoves, and hints are right. | If the solver gives a route, it wins and none is shorter. If it gives none, no route of any length wins. Every encore can be won, and its par is the fewest shoves and at least four. | That each of the sixteen pieces' pars is the solver's, and that the page shows the solver's answer. |
@@ -35,6 +35,7 @@ These tests cover most of what isn't proved:
 
 - site/src/play.tests makes random runs of moves, many of them while a board is still rolling. After each it compares what's shown, and what a fake speaker has been told to loop, with a plain model.
 - test/listen.py records the built page's real Web Audio, rendered offline in Chromium. It finds each bell by its pitch, and requires it to sound within 8 ms of its lamp and of the dial's hand, also with the delay of wireless headphones. The drum, the clap and the wood block are compared with the hand alone, in one request. The sound device's clock is simulated, and nothing judges how good it sounds.
+- test/hold_up.py makes the same recordings with the page held up for up to 2.5 s, before and after each call of Web Audio that starts a loop.
 - site/src/advice.tests and site/src/keys.tests make random runs of hints, and of arrow keys mixed with the pointer. test/handle.py drags the built page's boards with each mouse button, and plays an attempt of 10,000 shoves.
 
 ## Where the brief was silent
@@ -50,6 +51,7 @@ These tests cover most of what isn't proved:
 - Every piece is open from the start. A reload keeps the piece and the scores. An unfinished attempt isn't kept, since a win takes only a few shoves.
 - The page has its site to itself, so the scores are saved under the plain name "scores".
 - Sound starts when you first choose a beat, shove or hold, unless you've muted it. *Hear the request* turns it on even then, and the metronomes rest meanwhile, so that what's shown is still what's heard. A hidden tab is silent, and hiding it or muting cuts off whatever is still ringing. If the browser holds the sound back, the next press that asks for sound drops what was waiting.
+- If the page is held up as it starts a loop, a tick that it's too late for is left out or cut short, and that metronome comes in on its beat in a later bar.
 - A held beat's lamps light as soon as it's chosen, so with wireless headphones its ticks come a little after them.
 
 ## The code

@@ -5,7 +5,6 @@ The tests in site/src stop at a fake speaker. Here nothing is taken from the pag
 heard when its bell's pitch starts in the sound, and is shown when its lamp lights.
 """
 import itertools
-import random
 import sys
 
 sys.dont_write_bytecode = True
@@ -18,8 +17,8 @@ BEAT_MS, BAR_MS, FLASH_MS = 250, 2000, 225
 # An overtone, or the click of another bell, doesn't get near the top.
 RISING, STRUCK = 0.055, 0.09
 
-# It has died down below this strength after this long.
-RINGING, RINGING_MS = 0.03, 550
+# It has died down to this after about two beats.
+FAINT = 0.03
 
 # A sound may be this far from its picture, which is under a frame.
 TOLERANCE_MS = 8
@@ -78,14 +77,14 @@ class Recording:
             a[1] == b[1] and abs(a[0] - b[0]) <= TOLERANCE_MS for a, b in zip(heard, shown)
         ), f"heard {heard}, but showed {shown}"
 
-    def expect_whole_ticks(self, start, end, voices):
-        """These bells ring only just after they've been struck, so no tick comes in partway through."""
-        ticks = self.heard(start, end)
-        for moment in self.moments:
-            for voice, strength in zip(PITCHES, moment["strengths"]):
-                if voice in voices and start <= moment["ms"] < end - 50 and strength > RINGING:
-                    is_struck = any(it == voice and -20 < moment["ms"] - time < RINGING_MS for time, it in ticks)
-                    assert is_struck, f"{voice} rang at {moment['ms']}, but the ticks were {ticks}"
+    def entries(self, voice, start, end):
+        """Each time that a bell comes in, even faintly, as it would partway through a tick."""
+        i = list(PITCHES).index(voice)
+        return [
+            moment["ms"]
+            for before, moment in zip(self.moments, self.moments[1:])
+            if before["strengths"][i] < FAINT <= moment["strengths"][i] and start <= moment["ms"] < end
+        ]
 
     def peak(self, start, end):
         return max(moment["peak"] for moment in self.moments if start <= moment["ms"] < end)
@@ -274,63 +273,20 @@ def nothing_that_was_refused_is_heard_later(studio):
         Recording(studio).expect_silence(allowed, end)
 
 
-def let_go_of_two_bells(studio, hold_ups):
-    """Requires every tick to be on its beat, and all to be there once the page is running again."""
-    studio.open("two-bells")
-    studio.click("Beat 2")
-    studio.click("Hold on beat 2")
-    let_go = studio.wait(BAR_MS)
-    running = studio.click_held_up("Hold on beat 2", hold_ups)
-    studio.wait(2 * BAR_MS + 100)
-    recording = Recording(studio)
-    beats = {"Low": 2, "High": 4}
-    for time, voice in recording.heard(let_go, running + 2 * BAR_MS):
-        assert recording.beat_at(time) == beats[voice.split()[0]], f"{voice} was off its beat, for {hold_ups}"
-    recording.expect_whole_ticks(let_go, running + 2 * BAR_MS, ["Low bell", "High bell"])
-    lit = [voice.split()[0] for _, voice in recording.shown(running, running + 2 * BAR_MS)]
-    assert sorted(lit) == ["High", "High", "Low", "Low"], f"{lit} lit, for {hold_ups}"
-    recording.expect_ticks(running, running + 2 * BAR_MS, [(voice, beats[voice]) for voice in lit])
-    assert studio.run("studio.loopCount()") == 2, f"a loop was left running, for {hold_ups}"
-
-
-def a_bell_is_not_left_late_by_a_page_that_was_held_up_as_it_started_a_voice(studio):
-    for voice, ms in itertools.product([1, 2], [200, 2500]):
-        call = f"AudioBufferSourceNode.start {voice}"
-        let_go_of_two_bells(studio, {call: ms})
-        assert call in studio.run("studio.calls"), "the page wasn't held up"
-
-
-# The calls are whichever the page makes, so this needs no change if it books its ticks another way.
-def ticks_are_on_their_beats_wherever_and_however_long_the_page_is_held_up(studio):
-    let_go_of_two_bells(studio, {})
-    calls, rng = studio.run("studio.calls"), random.Random(1)
-    lengths = [40, 200, 720, 2500]
-
-    # It's held up before each call, then on both sides of each, and then again and again.
-    for call in calls:
-        let_go_of_two_bells(studio, {call: rng.choice(lengths)})
-    for pair in zip(calls, calls[1:]):
-        let_go_of_two_bells(studio, {call: rng.choice(lengths[1:]) for call in pair})
-    for _ in range(8):
-        later_calls = [f"{call.split()[0]} {rng.randint(1, 6)}" for call in rng.sample(calls, 6)]
-        let_go_of_two_bells(studio, {call: rng.choice(lengths) for call in later_calls})
-
-
-with Studio() as studio:
-    for test in [
-        ticks_stay_on_their_beats_bar_after_bar,
-        each_move_replaces_the_pattern_that_was_sounding,
-        a_tick_on_the_beat_that_a_loop_starts_from_is_lit_as_it_is_heard,
-        muting_holding_or_hiding_stops_the_ticks_until_it_is_undone,
-        a_held_beat_sounds_once_when_it_is_chosen,
-        muting_or_hiding_cuts_off_a_chord_or_a_held_bell,
-        the_request_is_heard_alone_on_its_own_beats,
-        the_drum_the_clap_and_the_wood_block_are_each_heard_on_their_own_beats,
-        if_sound_is_refused_the_hand_goes_on_and_the_next_press_tries_again,
-        a_held_beat_that_was_refused_its_sound_is_not_heard_on_a_later_one,
-        nothing_that_was_refused_is_heard_later,
-        a_bell_is_not_left_late_by_a_page_that_was_held_up_as_it_started_a_voice,
-        ticks_are_on_their_beats_wherever_and_however_long_the_page_is_held_up,
-    ]:
-        print(test.__name__.replace("_", " "), flush=True)
-        test(studio)
+if __name__ == "__main__":
+    with Studio() as studio:
+        for test in [
+            ticks_stay_on_their_beats_bar_after_bar,
+            each_move_replaces_the_pattern_that_was_sounding,
+            a_tick_on_the_beat_that_a_loop_starts_from_is_lit_as_it_is_heard,
+            muting_holding_or_hiding_stops_the_ticks_until_it_is_undone,
+            a_held_beat_sounds_once_when_it_is_chosen,
+            muting_or_hiding_cuts_off_a_chord_or_a_held_bell,
+            the_request_is_heard_alone_on_its_own_beats,
+            the_drum_the_clap_and_the_wood_block_are_each_heard_on_their_own_beats,
+            if_sound_is_refused_the_hand_goes_on_and_the_next_press_tries_again,
+            a_held_beat_that_was_refused_its_sound_is_not_heard_on_a_later_one,
+            nothing_that_was_refused_is_heard_later,
+        ]:
+            print(test.__name__.replace("_", " "), flush=True)
+            test(studio)

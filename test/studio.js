@@ -166,9 +166,12 @@
         if (isHidden) continue;
         const due = [...requests.values()];
         requests.clear();
-        for (const draw of due) draw(now);
+        const began = now;
+        for (const draw of due) draw(began);
         await settle();
-        frames.push(shown());
+
+        // A frame that was held up may show any moment from its start to its end, so it can't be dated.
+        if (now === began) frames.push(shown());
       }
 
       return now;

@@ -22,6 +22,14 @@ spec fn Cue.sounds_at(self, elapsed_ms: Size) -> Bool {
   elapsed_ms >= @delay_ms and (elapsed_ms - @delay_ms) % bar_ms == 0
 }
 
+// The first of its ticks that comes no sooner than this.
+pub fn Cue.next_tick(self, earliest_ms: Size) -> Size {
+  claim result >= earliest_ms and @sounds_at(result)
+  claim every elapsed_ms in earliest_ms..result { not @sounds_at(elapsed_ms) }
+
+  earliest_ms + (@delay_ms - earliest_ms).floor_mod(bar_ms)
+}
+
 pub fn cues(notes: [Note], from: Instant) -> List<Cue> {
   claim result.size == notes.size
 

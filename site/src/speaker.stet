@@ -2,6 +2,7 @@
 import browser
 import ./schedule { Cue, bar_ms }
 import ./synth { Sound, sample_rate }
+import ./voice { Voice }
 
 pub port Speaker {
   // A browser allows sound only once this has been called for a click or a key press.
@@ -21,7 +22,10 @@ pub port Speaker {
 // Ticks are booked this many seconds ahead, so that the first isn't late.
 const lead = 0.03
 
-data Loop { started: F64, volume: GainNode, sources: List<AudioBufferSourceNode> }
+// A time to stop that never comes, in seconds.
+const never_ending = 1e9
+
+data Loop { started: F64, volume: GainNode, sources: List<AudioScheduledSourceNode> }
 
 var audio: AudioContext? = none
 var buffers = Map<Sound, AudioBuffer>()
@@ -74,24 +78,61 @@ fn replace_loop(cues: [Cue]) {
   if @playing is some(earlier) { earlier.fade_out(context) }
 
   // Making a buffer takes a while, so that's done before the clock is read.
-  sources = cues.map(
-    cue => AudioBufferSourceNode(context, buffer: buffer_of(:tick(cue.voice)), loop_value: true)
-  )
-  volume = new_volume(context)
-  started = context.current_time + lead
-  for i, source in sources {
-    source.connect(volume)
-    source.start(started + F64(cues[i].delay_ms) / 1000.0)
+  for cue in cues { _ = buffer_of(:tick(cue.voice)) }
+  var made = Loop { volume: new_volume(context), started: context.current_time + lead, sources: [] }
+  for cue in cues { made.add(cue, context) }
+  @playing = made
+}
+
+// If the page is held up until it's too late for a tick, the voice comes in on a later one.
+fn Loop.add(edit self, cue: Cue, context: AudioContext) {
+  var tick_ms: Size = cue.delay_ms, notice = 0.0
+  while not @start_on_time(cue.voice, @started + F64(tick_ms) / 1000.0, context) {
+    tick_ms = cue.next_tick(@ms_at(context.current_time + notice))
+
+    // This grows so that a page that's held up at every try gets there in the end.
+    notice = 2.0 * notice + lead
+  }
+}
+
+// Starts a voice at just this time, or returns false. A source whose time has passed starts at once
+// and stays late for ever, and the page may be held up between any two calls, so no look at the
+// clock can rule that out. Instead the voice plays through a gate, which is held open by a latch
+// that stops when the voice is due. That's only called off if the voice was started in time, and
+// calling it off too late does nothing.
+fn Loop.start_on_time(edit self, voice: Voice, time: F64, context: AudioContext) -> Bool {
+  gate = GainNode(context, gain: 0.0)
+  gate.connect(@volume)
+  latch = ConstantSourceNode(context)
+  latch.connect(gate.gain)
+  latch.start()
+  latch.stop(time)
+
+  source = AudioBufferSourceNode(context, buffer: buffer_of(:tick(voice)), loop_value: true)
+  source.start(time)
+  source.connect(gate)
+  if context.current_time < time { latch.stop(never_ending) }
+
+  is_on_time = context.current_time < time
+  if is_on_time {
+    @sources += [source, latch]
+  } else {
+    source.stop()
+    latch.stop()
   }
 
-  @playing = Loop { started, volume, sources }
+  is_on_time
+}
+
+fn Loop.ms_at(self, time: F64) -> Size {
+  ((time - @started) * 1000.0).to_int_clamped(0, Size.largest())
 }
 
 fn heard_of_loop() -> Size? {
   context = try @audio
-  started = try @playing?.started
+  current = try @playing
   if context.state != :running { return none }
-  ((time_at_the_ear(context) - started) * 1000.0).to_int_clamped(0, Size.largest())
+  current.ms_at(time_at_the_ear(context))
 }
 
 fn buffer_of(sound: Sound) -> AudioBuffer {

@@ -138,11 +138,13 @@ task keep_time {
   @is_awaiting_sound = is_heard
   if not @is_swinging { return }
   started = await Window.next_frame()
+  var frame = started
   loop {
-    by_frames = (await Window.next_frame() - started).to_int_clamped(0, Size.largest())
+    by_frames = (frame - started).to_int_clamped(0, Size.largest())
     elapsed_ms = if is_heard { Speaker.heard_ms() else by_frames } else { by_frames }
     @clock = instant_after(from, elapsed_ms)
     @is_awaiting_sound = is_heard and elapsed_ms == 0
+    frame = await Window.next_frame()
   }
 }
 
