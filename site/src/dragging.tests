@@ -73,3 +73,69 @@ test "a drag doesn't carry over to another piece" {
   tab.point_at(stage, 300.0, -42.0)
   expect tab.count(css(".fate")) == 0
 }
+
+// A mouse or a finger, which is moved by pixels from where it pressed.
+data Hand { tab: BrowserTab, is_finger: Bool, x: F64, y: F64 }
+
+const window = css(".theater")
+
+// Presses the middle of the target.
+fn press(tab: BrowserTab, target: Str, is_finger: Bool) -> Hand {
+  box = tab.bounding_box(target)
+  (x, y) = ((box.x + box.width / 2.0).round(), (box.y + box.height / 2.0).round())
+  if is_finger {
+    tab.finger_down(window, x, y)
+  } else {
+    tab.point_at(window, x, y)
+    tab.pointer_down()
+  }
+
+  Hand { tab, is_finger, x, y }
+}
+
+fn Hand.move(self, right: F64, down: F64 = 0.0) {
+  if @is_finger {
+    @tab.finger_move(window, @x + right, @y + down)
+  } else {
+    @tab.point_at(window, @x + right, @y + down)
+  }
+}
+
+fn Hand.let_go(self) {
+  if @is_finger { @tab.finger_up() } else { @tab.pointer_up() }
+  wait(550ms)
+}
+
+test "a board that's pulled by an arrow is shoved once, the way that it's pulled" {
+  set_time_limit(2m)
+  (arrow, pull, beats) = each(
+    ("oak left", 25.0, [1, 6, 8]),
+    ("oak left", 100.0, [1, 6, 8]),
+    ("cherry right", -25.0, [8, 4, 2]),
+    ("oak left", -25.0, [7, 4, 2]),
+    ("oak left", 10.0, [7, 4, 2]),
+  )
+  tab = open_piece("upstairs")
+  hand = press(tab, "Shove {arrow}", each(false, true))
+  hand.move(pull)
+  hand.let_go()
+  expect dial_beats(tab) == beats and tally(tab) == "1 shove"
+}
+
+test "an arrow that's pulled and brought back, or slid off, does nothing until it's pressed again" {
+  set_time_limit(2m)
+  tab = open_piece("upstairs")
+  hand = press(tab, "Shove oak left", each(false, true))
+  if each(true, false) {
+    hand.move(40.0)
+    hand.move(0.0)
+  } else {
+    hand.move(0.0, down: -70.0)
+  }
+
+  hand.let_go()
+  expect tally(tab) == "0 shoves"
+  if hand.is_finger { tab.tap("Shove oak left") } else { tab.click("Shove oak left") }
+  wait(550ms)
+  expect dial_beats(tab) == [7, 4, 2] and tally(tab) == "1 shove"
+}
