@@ -1,5 +1,6 @@
 #!/usr/bin/env python3
 """Handles the built page in ways that the tests in site/src can't."""
+import itertools
 import json
 import random
 import sys
@@ -59,6 +60,25 @@ def only_a_drag_with_the_main_button_is_shown_and_only_its_release_shoves(studio
     assert shoves > 0
 
 
+def only_the_main_button_works_an_arrow_and_only_if_its_release_is_heard(studio):
+    studio.open("backbeat")
+    middle, y = middle_of(studio, "#shove-0-left")
+    shoves = 0
+    for (button, bit), pull, is_release_heard in itertools.product(
+        [("left", 1), ("middle", 4), ("right", 2)], [None, 5, 60], [False, True]
+    ):
+        x = middle + (pull or 0)
+        studio.mouse("Pressed", middle, y, button, bit)
+        if pull:
+            studio.mouse("Moved", x, y, button, bit)
+        if is_release_heard:
+            studio.mouse("Released", x, y, button)
+            shoves += button == "left"
+
+        studio.mouse("Moved", x, y + 1)
+        assert text_of(studio, ".tally b").split()[0] == str(shoves), (button, pull, is_release_heard)
+
+
 # A browser's stack is far shallower than that of a native test.
 def an_attempt_can_be_of_any_length(studio):
     studio.open("two-bells")
@@ -80,6 +100,7 @@ with Studio() as studio:
     for test in [
         a_drag_that_is_never_let_go_does_not_make_the_next_click_a_shove,
         only_a_drag_with_the_main_button_is_shown_and_only_its_release_shoves,
+        only_the_main_button_works_an_arrow_and_only_if_its_release_is_heard,
         an_attempt_can_be_of_any_length,
     ]:
         print(test.__name__.replace("_", " "), flush=True)

@@ -128,7 +128,8 @@ class Studio:
 
     def mouse(self, step, x, y, button="none", buttons=0):
         """`step` is Moved, Pressed or Released, and `buttons` has a bit for each that's down after it."""
-        self._send("Input.dispatchMouseEvent", type=f"mouse{step}", x=x, y=y, button=button, buttons=buttons)
+        details = dict(x=x, y=y, button=button, buttons=buttons, clickCount=int(step != "Moved"))
+        self._send("Input.dispatchMouseEvent", type=f"mouse{step}", **details)
         return self.wait(1)
 
     def set_hidden(self, is_hidden):

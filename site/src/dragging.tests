@@ -103,7 +103,7 @@ fn Hand.move(self, right: F64, down: F64 = 0.0) {
 
 fn Hand.let_go(self) {
   if @is_finger { @tab.finger_up() } else { @tab.pointer_up() }
-  wait(550ms)
+  wait(650ms)
 }
 
 test "a board that's pulled by an arrow is shoved once, the way that it's pulled" {
@@ -138,4 +138,71 @@ test "an arrow that's pulled and brought back, or slid off, does nothing until i
   if hand.is_finger { tab.tap("Shove oak left") } else { tab.click("Shove oak left") }
   wait(550ms)
   expect dial_beats(tab) == [7, 4, 2] and tally(tab) == "1 shove"
+}
+
+// These lie on both sides of the 16 px that a drag needs.
+const pulls: List<F64> = [0.0, 10.0, -10.0, 15.0, -15.0, 16.0, -16.0, 25.0, -25.0, 100.0, -100.0]
+
+type Pull = Int where 0 <= it < pulls.size
+
+table Height | down: F64 {
+  level      | 0.0
+  lower      | 22.0
+  clear      | -70.0
+}
+
+data Stop { pull: Pull, height: Height }
+type Stops = List<Stop> where it.size <= 3
+
+// A gesture that has no arrow begins on the wood.
+data Gesture { is_upper: Bool, arrow: Side?, is_finger: Bool, stops: Stops }
+type Gestures = List<Gesture> where 1 <= it.size <= 2
+
+// What each shove on beat 1 makes of "backbeat".
+table outcome(is_upper: Bool, side: Side?) -> List<Int> {
+  _     | none         => [2, 6, 7, 1]
+  false | some(:left)  => [3, 5, 6, 2]
+  false | some(:right) => [1, 7, 8, 8]
+  true  | some(:left)  => [2, 6, 6, 2]
+  true  | some(:right) => [2, 6, 8, 8]
+}
+
+fn Gesture.try_on(self, tab: BrowserTab) {
+  wood = if @is_upper { "cherry" } else { "oak" }
+  target = @arrow.map(side => "Shove {wood} {side.name}") else css(".{wood} .wood")
+  hand = press(tab, target, @is_finger)
+  var due = @arrow, is_drag = @arrow is none
+  for stop in @stops {
+    // A finger that goes up or down the wood is scrolling the page.
+    height = if @is_finger and @arrow is none { Height.level } else { stop.height }
+    pull = pulls[stop.pull]
+    hand.move(pull, down: height.down)
+    if pull.abs() >= 16.0 {
+      is_drag = true
+      due = if pull > 0.0 { :right } else { :left }
+    } else {
+      due = if is_drag or height == :clear { none } else { @arrow }
+    }
+
+    shown = if tab.count(css(".aimed")) > 0 { some(tab.name_of(css(".aimed"))) } else { none }
+    expect shown == due.map(side => "Shove {wood} {side.name}")
+    expect tally(tab) == "0 shoves"
+  }
+
+  hand.let_go()
+  expect dial_beats(tab) == outcome(@is_upper, due)
+  expect tally(tab) == if due is none { "0 shoves" } else { "1 shove" }
+}
+
+test "any press or drag shows one shove or none, never against the pull, and makes just that" (
+  gestures: Gestures,
+) {
+  set_time_limit(10m)
+  tab = open_piece("backbeat")
+  tab.set_frame_rate(20)
+  for gesture in gestures {
+    gesture.try_on(tab)
+    tab.hover("Beat 4")
+    tab.press("s")
+  }
 }
