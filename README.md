@@ -3,7 +3,7 @@
 A puzzle that you can hear. Metronomes stand on boards that roll on other boards, and each ticks on one of the eight beats of a bar. Shove the boards until the clatter becomes the rhythm that you were asked for.
 
 1. **Choose a beat** on the dial. The arrow over each metronome shows which way it swings on that beat, and *Hold* stops the pendulums there.
-2. **Shove a board,** by the arrow at either end or by dragging it. Pointing at an arrow, or dragging without letting go, shows what would happen.
+2. **Shove a board,** by pressing the arrow at either end, or by dragging any part of it, arrows included. Pointing at an arrow, or dragging without letting go, shows what would happen.
 3. **Listen.** Whatever was swinging with the shove now ticks a beat sooner, and whatever was swinging against it ticks a beat later.
 
 There are sixteen pieces, and then as many encores as you like. *How to play* lists the keys. All the sound is synthesized in the page, and the only thing saved is your best scores, in your own browser.
@@ -20,7 +20,7 @@ It's written in Stet, whose pages are experimental. It has been tried only in Ch
 
 | Rule | What's proved | What's only tested |
 |-|-|-|
-| A shove moves each metronome above its board by exactly one step, chosen by its swing. | Each one in the board's columns goes one beat sooner if it swings with the shove, and one later if it doesn't. No other moves. It swings right on just the beat of its tick and the three before. | That a press makes the shove that it names. That the pendulums, arrows, boards and dial are drawn the way that the rule has them, also while a board rolls. |
+| A shove moves each metronome above its board by exactly one step, chosen by its swing. | Each one in the board's columns goes one beat sooner if it swings with the shove, and one later if it doesn't. No other moves. It swings right on just the beat of its tick and the three before. | That a press makes the shove that it names, that a drag never shoves against the pull, and that neither makes more than one. That the pendulums, arrows, boards and dial are drawn the way that the rule has them, also while a board rolls. |
 | Two in step on the same board never separate. | They stay in step through any run of shoves. Two on one board that are an odd number of beats apart stay so. A pair that's picked to explain a dead end is in step on one board. | That each piece's boards lie wholly on those below. That the pair is the reason for the dead end, and the words about it. |
 | The ticks heard match the positions shown. | Each note is scheduled for just those milliseconds at which the picture's clock is on its beat, from any starting point and for any length of time. Whatever the speaker is told to loop was scheduled so, from the instant that the picture counts from. The tick that's picked for a late voice to come in on is one of its own, and the next there is. | That the notes scheduled are those shown, that the loop starts afresh whenever it should, that the picture follows the sound's clock, and that no lamp lights before its looping tick is heard. That the ticks stay on their beats when the page is held up. The single ticks of a held beat. All of the Web Audio code, and the silence when it's muted, held or hidden. |
 | Hesitation costs nothing. | A game's pattern is always what its list of shoves makes of the start, and a shove is only a board, a beat and a side. | That the page makes the same shove whenever it's pressed, and none by itself. That a slow hint doesn't overrule a beat that's been chosen since. |
@@ -36,7 +36,7 @@ These tests cover most of what isn't proved:
 - site/src/play.tests makes random runs of moves, many of them while a board is still rolling. After each it compares what's shown, and what a fake speaker has been told to loop, with a plain model.
 - test/listen.py records the built page's real Web Audio, rendered offline in Chromium. It finds each bell by its pitch, and requires it to sound within 8 ms of its lamp and of the dial's hand, also with the delay of wireless headphones. The drum, the clap and the wood block are compared with the hand alone, in one request. The sound device's clock is simulated, and nothing judges how good it sounds.
 - test/hold_up.py makes the same recordings with the page held up for up to 2.5 s, before and after each call of Web Audio that starts a loop.
-- site/src/advice.tests and site/src/keys.tests make random runs of hints, and of arrow keys mixed with the pointer. test/handle.py drags the built page's boards with each mouse button, and plays an attempt of 10,000 shoves.
+- site/src/advice.tests and site/src/keys.tests make random runs of hints, and of arrow keys mixed with the pointer. site/src/dragging.tests presses and drags at random, with a mouse and a finger. test/handle.py drags the built page's boards with each mouse button, and plays an attempt of 10,000 shoves.
 
 ## Where the brief was silent
 
@@ -47,7 +47,8 @@ These tests cover most of what isn't proved:
 - Undo and hints are free. A win in par earns three stars, one within two more shoves earns two, and any other earns one. A won piece takes no more shoves until it's undone or started over.
 - A hint chooses its beat when it comes, unless you've chosen one since asking. It stays on show until the game changes.
 - The arrow keys step from the handle that has the focus. A key that's held down acts once, except for Undo and the up and down arrows.
-- A drag does nothing if the page misses its release, as it may behind a menu.
+- A drag needs 16 px sideways, and does nothing if it's brought back to less. A press on an arrow that has gone that far is a drag, whichever arrow it was. One that never does is a press of that arrow if it's let go there, and otherwise nothing. A finger on an arrow doesn't scroll the page.
+- A press or a drag does nothing if the page misses its release, as it may behind a menu.
 - Every piece is open from the start. A reload keeps the piece and the scores. An unfinished attempt isn't kept, since a win takes only a few shoves.
 - The page has its site to itself, so the scores are saved under the plain name "scores".
 - Sound starts when you first choose a beat, shove or hold, unless you've muted it. *Hear the request* turns it on even then, and the metronomes rest meanwhile, so that what's shown is still what's heard. A hidden tab is silent, and hiding it or muting cuts off whatever is still ringing. If the browser holds the sound back, the next press that asks for sound drops what was waiting.

@@ -13,8 +13,12 @@ def text_of(studio, selector):
     return studio.run(f"document.querySelector({json.dumps(selector)})?.textContent")
 
 
+def box_of(studio, selector):
+    return studio.run(f"document.querySelector({json.dumps(selector)}).getBoundingClientRect().toJSON()")
+
+
 def middle_of(studio, selector):
-    box = studio.run(f"document.querySelector({json.dumps(selector)}).getBoundingClientRect().toJSON()")
+    box = box_of(studio, selector)
     return box["x"] + box["width"] / 2, box["y"] + box["height"] / 2
 
 
@@ -78,6 +82,18 @@ def only_the_main_button_works_an_arrow_and_only_if_its_release_is_heard(studio)
         studio.mouse("Moved", x, y + 1)
         assert text_of(studio, ".tally b").split()[0] == str(shoves), (button, pull, is_release_heard)
 
+    # However many presses have had no click, one that comes with no pointer still counts.
+    studio.click("Shove oak left")
+    assert text_of(studio, ".tally b").split()[0] == str(shoves + 1)
+
+
+def a_tap_that_just_misses_an_arrow_is_still_a_press(studio):
+    studio.open("upstairs")
+    studio.be_phone(390, 800)
+    box = box_of(studio, "#shove-0-left")
+    studio.tap(box["x"] + 12, box["bottom"] + 3)
+    assert text_of(studio, ".tally b") == "1 shove"
+
 
 # A browser's stack is far shallower than that of a native test.
 def an_attempt_can_be_of_any_length(studio):
@@ -101,6 +117,7 @@ with Studio() as studio:
         a_drag_that_is_never_let_go_does_not_make_the_next_click_a_shove,
         only_a_drag_with_the_main_button_is_shown_and_only_its_release_shoves,
         only_the_main_button_works_an_arrow_and_only_if_its_release_is_heard,
+        a_tap_that_just_misses_an_arrow_is_still_a_press,
         an_attempt_can_be_of_any_length,
     ]:
         print(test.__name__.replace("_", " "), flush=True)

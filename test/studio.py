@@ -132,6 +132,17 @@ class Studio:
         self._send("Input.dispatchMouseEvent", type=f"mouse{step}", **details)
         return self.wait(1)
 
+    def be_phone(self, width, height):
+        self._send("Emulation.setDeviceMetricsOverride", width=width, height=height, deviceScaleFactor=2, mobile=True)
+        self._send("Emulation.setTouchEmulationEnabled", enabled=True)
+        return self.wait(1)
+
+    def tap(self, x, y):
+        """Taps with a fingertip, which is 24 px across."""
+        self._send("Input.dispatchTouchEvent", type="touchStart", touchPoints=[dict(x=x, y=y, radiusX=12, radiusY=12)])
+        self._send("Input.dispatchTouchEvent", type="touchEnd", touchPoints=[])
+        return self.wait(1)
+
     def set_hidden(self, is_hidden):
         return self.run(f"studio.setHidden({json.dumps(is_hidden)})")
 

@@ -12,6 +12,10 @@
 .roller { fill: var(--brass); stroke: var(--dark-brass); stroke-width: 2; stroke-linecap: round }
 
 .handle { color: var(--cream); cursor: pointer; outline: none; transition: opacity 0.4s }
+
+/* A finger that slips up or down an arrow isn't scrolling. Only a block can say so. */
+.handle { display: block; touch-action: pinch-zoom }
+
 .reach { fill: transparent }
 .plate { fill: #4a2c14; stroke: #2b1808; stroke-width: 1.5; transition: fill 0.12s }
 

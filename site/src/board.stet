@@ -2,6 +2,7 @@
 import ./advice
 import ./arrow { Arrow }
 import ./controls { Aim }
+import ./dragging
 import ./layout { Plank, plank_height, roller_radius }
 import ./names { Wood, wood_of }
 import ./play
@@ -36,8 +37,8 @@ pub view Rollers(plank: Plank, rolled: F64) {
   }
 }
 
-// The button at one end of a board. Its picture goes with the board, but the area to press stays
-// under the pointer.
+// The button at one end of a board, by which the board can also be dragged. Its picture goes with
+// the board, but the area to press stays under the pointer.
 pub view Handle(board: Size, side: Side, plank: Plank, shift: F64) {
   live x = if side == :left { plank.left + 32.0 } else { plank.right - 32.0 }
   live shove = Shove { board, beat: play.beat, side }
@@ -52,7 +53,17 @@ pub view Handle(board: Size, side: Side, plank: Plank, shift: F64) {
     aria-label="Shove {wood_of(board).name} {side.name}"
     aria-disabled={play.is_won}
     transform="translate({@x} {plank.top + plank_height / 2.0})"
-    on.click={controls.shove(board, side)}
+    on.pointerdown={dragging.begin(board, event, arrow: side)}
+    on.pointermove={dragging.follow(event)}
+    on.pointerup={
+      dragging.finish(event)
+
+      // A mouse that stays on the arrow goes on showing its shove.
+      if dragging.is_over(event) { controls.take_aim(board, side) }
+    }
+    on.pointercancel={dragging.interrupt(event)}
+    on.lostpointercapture={dragging.interrupt(event)}
+    on.click={dragging.click(board, side, event.click_count)}
     on.keydown={
       if event.key is "Enter" | " " {
         event.prevent_default()

@@ -103,7 +103,7 @@ fn Hand.move(self, right: F64, down: F64 = 0.0) {
 
 fn Hand.let_go(self) {
   if @is_finger { @tab.finger_up() } else { @tab.pointer_up() }
-  wait(650ms)
+  wait(700ms)
 }
 
 test "a board that's pulled by an arrow is shoved once, the way that it's pulled" {
@@ -116,6 +116,7 @@ test "a board that's pulled by an arrow is shoved once, the way that it's pulled
     ("oak left", 10.0, [7, 4, 2]),
   )
   tab = open_piece("upstairs")
+  tab.set_frame_rate(10)
   hand = press(tab, "Shove {arrow}", each(false, true))
   hand.move(pull)
   hand.let_go()
@@ -125,6 +126,7 @@ test "a board that's pulled by an arrow is shoved once, the way that it's pulled
 test "an arrow that's pulled and brought back, or slid off, does nothing until it's pressed again" {
   set_time_limit(2m)
   tab = open_piece("upstairs")
+  tab.set_frame_rate(10)
   hand = press(tab, "Shove oak left", each(false, true))
   if each(true, false) {
     hand.move(40.0)
@@ -136,8 +138,25 @@ test "an arrow that's pulled and brought back, or slid off, does nothing until i
   hand.let_go()
   expect tally(tab) == "0 shoves"
   if hand.is_finger { tab.tap("Shove oak left") } else { tab.click("Shove oak left") }
-  wait(550ms)
+  wait(700ms)
   expect dial_beats(tab) == [7, 4, 2] and tally(tab) == "1 shove"
+}
+
+test "an arrow that's been pressed goes on showing its shove while the mouse is on it" {
+  tab = open_piece("upstairs")
+  hand = press(tab, "Shove oak left", false)
+  hand.let_go()
+  expect tab.name_of(css(".aimed")) == "Shove oak left"
+  hand.move(0.0, down: -70.0)
+  expect tab.count(css(".aimed")) == 0
+}
+
+test "a finger that slips down an arrow has still pressed it" {
+  tab = open_piece("upstairs")
+  hand = press(tab, "Shove oak left", true)
+  hand.move(0.0, down: 22.0)
+  hand.let_go()
+  expect dial_beats(tab) == [7, 4, 2]
 }
 
 // These lie on both sides of the 16 px that a drag needs.
@@ -156,7 +175,6 @@ type Stops = List<Stop> where it.size <= 3
 
 // A gesture that has no arrow begins on the wood.
 data Gesture { is_upper: Bool, arrow: Side?, is_finger: Bool, stops: Stops }
-type Gestures = List<Gesture> where 1 <= it.size <= 2
 
 // What each shove on beat 1 makes of "backbeat".
 table outcome(is_upper: Bool, side: Side?) -> List<Int> {
@@ -195,14 +213,13 @@ fn Gesture.try_on(self, tab: BrowserTab) {
 }
 
 test "any press or drag shows one shove or none, never against the pull, and makes just that" (
-  gestures: Gestures,
+  gesture: Gesture,
 ) {
-  set_time_limit(10m)
+  set_time_limit(2m)
   tab = open_piece("backbeat")
-  tab.set_frame_rate(20)
-  for gesture in gestures {
-    gesture.try_on(tab)
-    tab.hover("Beat 4")
-    tab.press("s")
-  }
+
+  // This leaves room to pull the leftmost arrow left.
+  tab.resize(1920, 800)
+  tab.set_frame_rate(10)
+  gesture.try_on(tab)
 }

@@ -19,7 +19,7 @@ pub view Help(on.close) {
       </li>
       <li>
         <b>"Shove a board."</b>
-        " Press the arrow at either end, or drag the board. The shove lands on your beat, however long you take."
+        " Press the arrow at either end, or drag the board by any part of it. The shove lands on your beat, however long you take."
       </li>
       <li>
         <b>"Everything above it moves by one beat."</b>
