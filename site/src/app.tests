@@ -11,6 +11,21 @@ test "the widest piece fits a small phone, a tablet and a laptop" {
   expect not tab.bounding_box(css(".dial")).overlaps(tab.bounding_box(css("svg.stage")))
 }
 
+test "on a phone, everything that's played with is in sight and big enough to press" {
+  tab = open_piece(each("boom-bap", "staircase"))
+  (width, height) = each((360, 640), (390, 800), (800, 390))
+  tab.resize(width, height)
+  parts = tab.bounding_boxes(css(".request, svg.stage, .dial, .prompter, .tally, .buttons button"))
+  expect parts.size == 10
+  for i, part in parts {
+    expect part.x >= 0.0 and part.x + part.width <= F64(width)
+    expect part.y >= 0.0 and part.y + part.height <= F64(height)
+    expect not parts[..i].any(other => other.overlaps(part))
+  }
+
+  for box in tab.bounding_boxes(css(".handle, .beat")) { expect min(box.width, box.height) >= 24.0 }
+}
+
 test "on a short phone the moves stay on one line, in front of the dial" {
   tab = open_piece("stomp-stomp-clap")
   tab.resize(340, 640)
