@@ -1,0 +1,119 @@
+#!/usr/bin/env python3
+"""Looks at the built page as Chromium draws it."""
+import random
+import sys
+
+sys.dont_write_bytecode = True
+from studio import Studio
+
+PHONES = [(360, 640), (390, 800), (800, 390)]
+
+# These have every groove, and every stack of boards that an encore can have. The last has the
+# longest title.
+ENCORES = [1, 2, 4, 5, 6, 9, 10, 11, 17, 20, 33, 52, 77, 2**63 - 2]
+
+# Lists whatever a player couldn't see or press, going by what's on top at each point.
+FAULTS = """(() => {
+  const faults = [];
+  const all = selector => [...document.querySelectorAll(selector)];
+  const box = it => it.getBoundingClientRect();
+  const name = it => it.ariaLabel ?? it.textContent;
+  const holds = (a, b) => b.left >= a.left - 0.5 && b.right <= a.right + 0.5 && b.top >= a.top - 0.5 && b.bottom <= a.bottom + 0.5;
+  const isOnTop = (it, x, y) => it.contains(document.elementFromPoint(x, y));
+  const steps = [0.15, 0.3, 0.5, 0.7, 0.85];
+
+  const page = document.documentElement;
+  if (page.scrollHeight > innerHeight || page.scrollWidth > innerWidth) faults.push("the page scrolls");
+
+  for (const it of all("h2, .request li, .stage, .dial, .beat, .prompter > *, .tally, .buttons button")) {
+    const { x, y, width, height } = box(it);
+    if (!width || !holds(new DOMRect(0, 0, innerWidth, innerHeight), box(it))) faults.push(`${name(it)} is out of sight`);
+    else if (!steps.every(i => steps.every(j => isOnTop(it, x + i * width, y + j * height)))) faults.push(`${name(it)} is covered`);
+  }
+
+  for (const [outer, inner] of [[".prompter", ":scope > *"], [".stage", ".wood, .case, .instrument, .tag"]]) {
+    for (const it of all(outer)[0].querySelectorAll(inner)) {
+      if (!holds(box(all(outer)[0]), box(it))) faults.push(`${name(it)} spills out of ${outer}`);
+    }
+  }
+
+  for (const it of all(".prompter p, .buttons button")) {
+    if (it.scrollWidth > it.clientWidth || it.scrollHeight > it.clientHeight + 1) faults.push(`${name(it)} is cut off`);
+  }
+
+  // The browser looks a pixel to the right and down from a point, so these stop short of the edge.
+  for (const it of all(".handle, .beat")) {
+    const { x, y, width, height } = box(it);
+    const offsets = [-11, -6, 0, 6, 11];
+    const isFree = offsets.every(i => offsets.every(j =>
+      (it.matches(".beat") && i && j) || isOnTop(it, x + width / 2 + i, y + height / 2 + j)));
+    if (Math.min(width, height) < 24 || !isFree) faults.push(`${name(it)} is too small to press`);
+  }
+
+  return faults;
+})()"""
+
+
+def has(studio, selector):
+    return studio.run(f"document.querySelector('{selector}') !== null")
+
+
+def ask_for_hint(studio):
+    """Returns false at a dead end. The solver runs in a worker, which takes real time."""
+    studio.click("Hint")
+    studio.run("""(async () => {
+        while (!document.querySelector(".hinted, .stuck")) await new Promise(done => setTimeout(done, 2));
+    })()""")
+    return has(studio, ".hinted")
+
+
+def expect_all_in_sight(studio, sizes, when):
+    for size in sizes:
+        studio.be_phone(*size)
+        assert not (faults := studio.run(FAULTS)), f"in {when}, at {size}: {faults}"
+
+
+def all_is_in_sight_in_every_piece_whatever_the_prompter_says(studio):
+    studio.open("two-bells")
+    studio.click("Program")
+    pieces = studio.run("[...document.querySelectorAll('.pieces a')].map(link => link.search.split('=')[1])")
+    assert len(pieces) == 16
+    rng, dead_ends = random.Random(1), 0
+    for piece in pieces + [f"encore-{number}" for number in ENCORES]:
+        # Nor may more room put anything out of sight.
+        width, height = rng.choice(PHONES)
+        larger = [(width + rng.randrange(most), height + rng.randrange(most)) for most in (100, 300, 700)]
+        studio.open(piece)
+        studio.click("Turn on sound")
+        studio.click("Mute")
+        expect_all_in_sight(studio, PHONES + larger, f"{piece} as it starts")
+
+        for _ in range(8):
+            studio.click(f"Beat {rng.randint(1, 8)}")
+            studio.click("Shove oak right")
+            if has(studio, ".award"):
+                break
+            if not ask_for_hint(studio):
+                dead_ends += 1
+                expect_all_in_sight(studio, PHONES, f"{piece} at a dead end")
+                studio.click("Undo")
+                break
+
+        is_first = True
+        while not has(studio, ".award") and ask_for_hint(studio):
+            expect_all_in_sight(studio, PHONES if is_first else [], f"{piece} with a hint")
+            studio.click(studio.run("document.querySelector('.hinted').ariaLabel"))
+            is_first = False
+
+        assert has(studio, ".prompter a"), f"{piece} wasn't won"
+        studio.wait(500)
+        studio.run("document.querySelector('.award').getAnimations().forEach(it => it.finish())")
+        expect_all_in_sight(studio, PHONES + larger, f"{piece} once it's won")
+
+    assert dead_ends > 10
+
+
+with Studio() as studio:
+    for test in [all_is_in_sight_in_every_piece_whatever_the_prompter_says]:
+        print(test.__name__.replace("_", " "), flush=True)
+        test(studio)
