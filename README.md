@@ -37,6 +37,7 @@ These tests cover most of what isn't proved:
 - test/listen.py records the built page's real Web Audio, rendered offline in Chromium. It finds each bell by its pitch, and requires it to sound within 8 ms of its lamp and of the dial's hand, also with the delay of wireless headphones. The drum, the clap and the wood block are compared with the hand alone, in one request. The sound device's clock is simulated, and nothing judges how good it sounds.
 - test/hold_up.py makes the same recordings with the page held up for up to 2.5 s, before and after each call of Web Audio that starts a loop.
 - site/src/advice.tests and site/src/keys.tests make random runs of hints, and of arrow keys mixed with the pointer. site/src/dragging.tests presses and drags at random, with a mouse and a finger. test/handle.py drags the built page's boards with each mouse button, and plays an attempt of 10,000 shoves.
+- test/look.py plays every piece, and an encore of each groove and stack, on three sizes of touch screen and on random larger ones. It requires that nothing is covered, cut off or too small. It has only the fonts of the machine that runs it.
 
 ## Where the brief was silent
 
@@ -49,6 +50,7 @@ These tests cover most of what isn't proved:
 - The arrow keys step from the handle that has the focus. A key that's held down acts once, except for Undo and the up and down arrows.
 - A drag needs 16 px sideways, and does nothing if it's brought back to less. A press on an arrow that has gone that far is a drag, whichever arrow it was. One that never does is a press of that arrow if it's let go there, and otherwise nothing. A finger on an arrow doesn't scroll the page.
 - A press or a drag does nothing if the page misses its release, as it may behind a menu.
+- In a window of at least 360x640 or 800x390, the request, the stage, the dial, the prompter, the count and the buttons are all in sight at once, and each arrow and beat is at least 24 px both ways to press. Where the remark or the dial's legend doesn't fit, *About* shows them. A smaller window may scroll.
 - Every piece is open from the start. A reload keeps the piece and the scores. An unfinished attempt isn't kept, since a win takes only a few shoves.
 - The page has its site to itself, so the scores are saved under the plain name "scores".
 - Sound starts when you first choose a beat, shove or hold, unless you've muted it. *Hear the request* turns it on even then, and the metronomes rest meanwhile, so that what's shown is still what's heard. A hidden tab is silent, and hiding it or muting cuts off whatever is still ringing. If the browser holds the sound back, the next press that asks for sound drops what was waiting.

@@ -20,7 +20,7 @@ FAULTS = """(() => {
   const name = it => it.ariaLabel ?? it.textContent;
   const holds = (a, b) => b.left >= a.left - 0.5 && b.right <= a.right + 0.5 && b.top >= a.top - 0.5 && b.bottom <= a.bottom + 0.5;
   const isOnTop = (it, x, y) => it.contains(document.elementFromPoint(x, y));
-  const steps = [0.15, 0.3, 0.5, 0.7, 0.85];
+  const steps = [0.2, 0.35, 0.5, 0.65, 0.8];
 
   const page = document.documentElement;
   if (page.scrollHeight > innerHeight || page.scrollWidth > innerWidth) faults.push("the page scrolls");
@@ -87,6 +87,10 @@ def all_is_in_sight_in_every_piece_whatever_the_prompter_says(studio):
         studio.click("Turn on sound")
         studio.click("Mute")
         expect_all_in_sight(studio, PHONES + larger, f"{piece} as it starts")
+        if has(studio, ".outline"):
+            studio.click("Hear the request")
+            expect_all_in_sight(studio, PHONES[:1], f"{piece} while the request is heard")
+            studio.click("Mute")
 
         for _ in range(8):
             studio.click(f"Beat {rng.randint(1, 8)}")

@@ -7,9 +7,16 @@ main { display: grid; grid-template: minmax(0, 1fr) / minmax(0, 1fr) clamp(19rem
 .house, .desk { display: grid; grid-template: auto minmax(0, 1fr) auto / minmax(0, 1fr) }
 .desk { border-left: 1px solid var(--line); background: var(--night) }
 
-hgroup, .asked { margin: 0; padding: 1.25rem 1.5rem 0 }
+.billing, .asked { padding: 1.25rem 1.5rem 0 }
+.billing { position: relative }
+hgroup { margin: 0 }
 h2 { font: 700 2.2rem / 1.15 var(--font-heading) }
 hgroup p { max-width: 46rem; color: var(--dim); font-size: 1rem }
+
+.unfold { display: none; position: absolute; top: 0.25rem; right: 0.25rem; min-height: 1.75rem; padding-block: 0; color: var(--dim) }
+.about { background: var(--night) }
+.about h3 { margin: 0; color: var(--dim); font-size: 0.75rem; letter-spacing: 0.12em; text-transform: uppercase }
+.about p { margin: 0.4rem 0 1rem; color: var(--cream); font-size: 1rem }
 
 @property --beam { syntax: "<color>"; inherits: false; initial-value: #3a5873aa }
 
@@ -46,7 +53,7 @@ hgroup p { max-width: 46rem; color: var(--dim); font-size: 1rem }
 @media (width < 48rem) or (height < 36rem) {
   header { gap: 0; padding: 0.25rem 0.75rem }
   h1 { font-size: 1.1rem }
-  hgroup, .asked { padding: 0.4rem 0.75rem 0 }
+  .billing, .asked { padding: 0.4rem 0.75rem 0 }
   h2 { font-size: 1.4rem }
   hgroup p { font-size: 0.875rem; line-height: 1.3 }
   .spotlight { padding-top: 0 }
@@ -56,26 +63,79 @@ hgroup p { max-width: 46rem; color: var(--dim); font-size: 1rem }
   .moves, .playback { padding: 0 0.75rem 0.5rem }
 }
 
-@media (height < 36rem) and (orientation: landscape) {
-  .legend { display: none }
-}
-
-/* On a narrow screen the stage is above the dial, and the moves stay in reach at the bottom. */
-@media (width < 40rem) or ((orientation: portrait) and (width < 62rem)) {
-  .theater { height: auto; min-height: 100dvh; grid-template-columns: minmax(0, 1fr) }
-  main { display: flex; flex-direction: column }
+/* On a narrow screen the stage is above the dial, and the moves stay in reach at the bottom. On a
+   short one, it's beside the dial and the moves run under both. */
+@media (width < 40rem) or ((orientation: portrait) and (width < 62rem)) or (height < 36rem) {
+  .theater { min-height: 38rem; grid-template-columns: minmax(0, 1fr) }
   .house, .desk { display: contents }
 
-  .spotlight { order: 1; height: max(14rem, min(30svh, 58vw)) }
-  .clock { order: 2; height: clamp(17rem, 35svh, 30rem); background: var(--night) }
-  .playback { order: 3; flex: 1; background: var(--night) }
+  /* The stage's least height keeps the arrows of four storeys 24 px tall. */
+  main {
+    grid-template:
+      "billing billing" auto
+      "asked asked" auto
+      "stage stage" minmax(13.75rem, 1fr)
+      "clock clock" minmax(0, 1.15fr)
+      "playback playback" auto
+      "moves moves" auto
+      / minmax(0, 1fr) 6.5rem;
+  }
+
+  .billing { grid-area: billing }
+  .asked { grid-area: asked }
+  .spotlight { grid-area: stage }
+  .clock { grid-area: clock; background: var(--night) }
+  .playback { grid-area: playback; background: var(--night) }
 
   .moves {
-    order: 4;
+    grid-area: moves;
     position: sticky;
     bottom: 0;
     z-index: 1;
     border-top: 1px solid var(--line);
     background: var(--ink);
   }
+
+  @media (height < 56rem) {
+    .legend { display: none }
+    .unfold { display: inline-flex }
+    hgroup h2 { margin-right: 5rem }
+  }
+
+  /* With less height still, the dial's buttons stand beside it. */
+  @media (height < 48rem) {
+    main {
+      grid-template:
+        "billing billing" auto
+        "asked asked" auto
+        "stage stage" minmax(13.75rem, 1fr)
+        "clock playback" minmax(0, 1.15fr)
+        "moves moves" auto
+        / minmax(0, 1fr) 6.5rem;
+    }
+
+    hgroup p { display: none }
+    .billing, .asked { padding-top: 0.2rem }
+    .moves { padding-bottom: 0.3rem }
+    header { padding-block: 0.1rem }
+    header :global(button), .moves :global(:is(button, a)) { min-height: 2.25rem; padding-block: 0 }
+    .playback { display: grid; align-content: center; padding: 0 0.75rem 0 0.25rem }
+    .playback :global(button) { flex: 100%; height: auto; padding-block: 0.3rem; white-space: normal }
+  }
+}
+
+@media (width >= 40rem) and (height < 36rem) {
+  .theater { min-height: 22rem }
+
+  main {
+    grid-template:
+      "billing asked asked" auto
+      "stage asked asked" auto
+      "stage clock playback" minmax(0, 1fr)
+      "moves moves moves" auto
+      / minmax(0, 7fr) minmax(0, 4fr) 6.5rem;
+  }
+
+  .asked { background: var(--night) }
+  .moves { display: grid; grid-template-columns: minmax(0, 1fr) auto; gap: 1rem; padding-bottom: 0 }
 }

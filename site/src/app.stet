@@ -1,5 +1,6 @@
 import icons { Icon }
 import site
+import widgets/dialog
 import ./controls
 import ./dial { Dial }
 import ./game { Game }
@@ -28,6 +29,8 @@ claim never uses Storage.set except [play.shove]
 // Nothing is saved but for a shove that the game has taken.
 claim before Storage.set { Game.shove returned true }
 
+const legend = "Choose a beat to shove on. Those in the light half will be swinging right, and those in the dark half left."
+
 type Sheet = help | playbill
 
 view Page() {
@@ -36,10 +39,7 @@ view Page() {
     <TopBar/>
     <main>
       <div class="house">
-        <hgroup>
-          <h2>{play.piece.title}</h2>
-          <p>{play.piece.remark}</p>
-        </hgroup>
+        <Billing/>
         <div class="spotlight" class.lit={play.is_won}><Stage/><Caption/></div>
         <div class="moves"><Prompter/><Moves/></div>
       </div>
@@ -47,9 +47,7 @@ view Page() {
         <div class="asked"><Request/></div>
         <div class="clock"><Dial/></div>
         <div class="playback">
-          <p class="legend">
-            "Choose a beat to shove on. Those in the light half will be swinging right, and those in the dark half left."
-          </p>
+          <p class="legend">{legend}</p>
           <Playback/>
         </div>
       </div>
@@ -72,6 +70,30 @@ view TopBar() {
   </header>
   if @open == :help { <Help on.close={@open = none}/> }
   if @open == :playbill { <Playbill on.close={@open = none}/> }
+}
+
+// Where there's no room for the remark or the legend, a button beside the title opens them.
+view Billing() {
+  var is_open = false
+
+  <div class="billing">
+    <hgroup>
+      <h2>{play.piece.title}</h2>
+      <p>{play.piece.remark}</p>
+    </hgroup>
+    <button class="ghost unfold" aria-label="About this piece" on.click={@is_open = true}>
+      <Icon name={icons.info}/>"About"
+    </button>
+  </div>
+  if @is_open {
+    <dialog.Dialog class="about" aria-label="About this piece" on.close={@is_open = false}>
+      <h2>{play.piece.title}</h2>
+      <p>{play.piece.remark}</p>
+      <h3>"The dial"</h3>
+      <p>{legend}</p>
+      <button on.click={@is_open = false}>"Close"</button>
+    </dialog.Dialog>
+  }
 }
 
 view Caption() {

@@ -26,6 +26,25 @@ test "on a phone, everything that's played with is in sight and big enough to pr
   for box in tab.bounding_boxes(css(".handle, .beat")) { expect min(box.width, box.height) >= 24.0 }
 }
 
+test "the remark and the legend can be read at any size, if need be by a button" {
+  tab = open_piece("upstairs")
+  (width, height, is_folded) = each(
+    (360, 640, true),
+    (390, 800, true),
+    (800, 390, true),
+    (820, 1180, false),
+    (1280, 800, false),
+  )
+  tab.resize(width, height)
+  expect tab.is_visible("About this piece") == is_folded
+  if is_folded { tab.click("About this piece") }
+  words = tab.texts(css(if is_folded { "dialog p" } else { "hgroup p, .legend" }))
+  expect words.size == 2
+  expect words[0].starts_with("The top board moves") and words[1].starts_with("Choose a beat to")
+  if is_folded { tab.click("Close") }
+  expect tab.count(css("dialog")) == 0
+}
+
 test "on a short phone the moves stay on one line, in front of the dial" {
   tab = open_piece("stomp-stomp-clap")
   tab.resize(340, 640)

@@ -11,6 +11,9 @@
 
 .roller { fill: var(--brass); stroke: var(--dark-brass); stroke-width: 2; stroke-linecap: round }
 
+/* A roller would be in the way of the arrow below it. */
+.roller { pointer-events: none }
+
 .handle { color: var(--cream); cursor: pointer; outline: none; transition: opacity 0.4s }
 
 /* A finger that slips up or down an arrow isn't scrolling. Only a block can say so. */

@@ -3,7 +3,7 @@ import ./advice
 import ./arrow { Arrow }
 import ./controls { Aim }
 import ./dragging
-import ./layout { Plank, plank_height, roller_radius }
+import ./layout { Plank, plank_height, roller_radius, storey_height }
 import ./names { Wood, wood_of }
 import ./play
 import ./stack { Shove }
@@ -79,7 +79,7 @@ pub view Handle(board: Size, side: Side, plank: Plank, shift: F64) {
     on.keyup={if event.key == "Tab" { controls.take_aim(board, side) }}
     on.blur={if controls.aim == Aim { board, side } { controls.drop_aim() }}
   >
-    <rect class="reach" x="-44" y="-26" width="88" height="56"/>
+    <rect class="reach" x="-44" y={-storey_height / 2.0} width="88" height={storey_height}/>
     <g transform="translate({shift.to_fixed(1)} -1)">
       <rect class="plate" x="-27" y="-14" width="54" height="28" rx="6"/>
       <Arrow side={side}/>

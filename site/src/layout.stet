@@ -5,8 +5,8 @@ import ./stack { Stack }
 pub const column_width = 144.0
 pub const plank_height = 36.0
 pub const roller_radius = 12.0
+pub const storey_height = plank_height + 2.0 * roller_radius
 
-const storey_height = plank_height + 2.0 * roller_radius
 const headroom = 242.0
 const margin = 16.0
 

@@ -15,3 +15,9 @@ p { flex: 1; margin: 0; font-size: 1rem; line-height: 1.3 }
   .won p { font-size: 0.95rem }
   .award { font-size: 1.2rem }
 }
+
+@media (width < 62rem) and (height < 48rem) {
+  .prompter { gap: 0.5rem; height: 3rem }
+  p { line-height: 1.14 }
+  .won p { font-size: 0.875rem; line-height: 1.14 }
+}

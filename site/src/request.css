@@ -11,3 +11,9 @@ li.met::before { content: "✓" / "Done:" }
   ul { gap: 0 0.8rem; margin: 0 }
   li { font-size: 0.95rem }
 }
+
+/* Five parts fit on two lines of a phone. */
+@media (width < 26rem) or (height < 28rem) {
+  ul { column-gap: 0.6rem }
+  li { font-size: 0.875rem; line-height: 1.3 }
+}
