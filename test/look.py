@@ -53,6 +53,38 @@ FAULTS = """(() => {
   return faults;
 })()"""
 
+# Lists each pendulum that's lost against what's behind it in this picture, and each instrument that
+# runs into its halo.
+BLURS = """(async png => {
+  const picture = await createImageBitmap(new Blob([Uint8Array.from(atob(png), it => it.charCodeAt(0))]));
+  const pen = new OffscreenCanvas(picture.width, picture.height).getContext("2d");
+  pen.drawImage(picture, 0, 0);
+  const onScreen = (it, point) => DOMPoint.fromPoint(point).matrixTransform(it.getScreenCTM());
+  const light = ({ x, y }) => {
+    const [r, g, b] = [...pen.getImageData(x * devicePixelRatio, y * devicePixelRatio, 1, 1).data].map(it => (it / 255) ** 2.2);
+    return 0.2126 * r + 0.7152 * g + 0.0722 * b + 0.05;
+  };
+
+  const blurs = [];
+  for (const metronome of document.querySelectorAll(".metronome")) {
+    const [arm, halo] = [".arm", ".halo"].map(it => metronome.querySelector(it));
+    for (const y of [-52, -64, -76, -88, -98, -134, -142]) {
+      const at = x => light(onScreen(arm, { x, y }));
+      const standsOut = side => [2, 2.5, 3, 4].some(x => Math.max(at(0) / at(side * x), at(side * x) / at(0)) >= 3);
+      if (!standsOut(-1) || !standsOut(1)) blurs.push(`the rod of ${metronome.textContent} at ${y}`);
+    }
+
+    const { x, y, width } = halo.getBoundingClientRect();
+    const isClear = [...metronome.querySelectorAll(".instrument")].every(part => [...Array(40).keys()].every(i => {
+      const point = onScreen(part, part.getPointAtLength((part.getTotalLength() * i) / 40));
+      return Math.hypot(point.x - x - width / 2, point.y - y - width / 2) < width / 2 - 5 * halo.getScreenCTM().a;
+    }));
+    if (!isClear) blurs.push(`the instrument of ${metronome.textContent}`);
+  }
+
+  return blurs;
+})"""
+
 
 def has(studio, selector):
     return studio.run(f"document.querySelector('{selector}') !== null")
@@ -117,7 +149,26 @@ def all_is_in_sight_in_every_piece_whatever_the_prompter_says(studio):
     assert dead_ends > 10
 
 
+# These have every voice. Each tick is looked at as it's struck, and again as its lamp fades.
+def a_pendulum_and_what_it_strikes_stay_clear_through_a_tick(studio):
+    for piece, beats in [("upstairs", [5]), ("tutti", [5, 3, 7, 4, 6, 1]), ("habanera", [6])]:
+        studio.open(piece)
+        studio.be_phone(1280, 800)
+        studio.click("Turn on sound")
+        studio.click("Mute")
+        for beat in beats:
+            studio.click(f"Beat {beat}")
+            for pause in [0, 80]:
+                studio.click(f"Hold on beat {beat}")
+                studio.wait(pause)
+                blurs = studio.run(f"{BLURS}('{studio.picture()}')")
+                assert not blurs, f"in {piece}, {pause} ms after beat {beat}: {blurs}"
+
+
 with Studio() as studio:
-    for test in [all_is_in_sight_in_every_piece_whatever_the_prompter_says]:
+    for test in [
+        a_pendulum_and_what_it_strikes_stay_clear_through_a_tick,
+        all_is_in_sight_in_every_piece_whatever_the_prompter_says,
+    ]:
         print(test.__name__.replace("_", " "), flush=True)
         test(studio)

@@ -143,6 +143,10 @@ class Studio:
         self._send("Input.dispatchTouchEvent", type="touchEnd", touchPoints=[])
         return self.wait(1)
 
+    def picture(self):
+        """The window as a PNG, in base 64."""
+        return self._send("Page.captureScreenshot")["data"]
+
     def set_hidden(self, is_hidden):
         return self.run(f"studio.setHidden({json.dumps(is_hidden)})")
 
