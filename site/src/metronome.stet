@@ -8,18 +8,19 @@ fn tilt(lean: F64) -> Text { "rotate({(lean * widest_angle).to_fixed(2)} 0 -42)"
 
 pub view Metronome(column: Int, voice: Voice, lean: F64, flash: F64) {
   <g class="metronome" style.color={voice.color}>
-    <circle class="halo" cx="58" cy="-158" r={14.0 + 26.0 * (1.0 - flash)} opacity={flash}/>
+    <circle class="halo" cx="58" cy="-158" r={27.0 + 13.0 * (1.0 - flash)} opacity={flash}/>
     <path class="bracket" d="M 22 -92 C 50 -96 62 -116 60 -148"/>
     <Case letter={letter_of(column)} flash={flash}/>
     <g transform="translate(59 -158) rotate({-22.0 * flash}) scale({1.0 + 0.3 * flash})">
       <Instrument voice={voice}/>
     </g>
     <g class="arm" transform={tilt(lean)}>
+      <path class="rod-edge" d="M 0 -42 V -164"/>
       <path class="rod" d="M 0 -42 V -164"/>
       <path class="weight" d="M -10 -126 H 10 L 7 -106 H -7 Z"/>
-      <circle class="brass" cy="-165" r="4.5"/>
+      <circle class="knob" cy="-165" r="4.5"/>
     </g>
-    <circle class="brass" cy="-42" r="5"/>
+    <circle class="knob" cy="-42" r="5"/>
   </g>
 }
 
