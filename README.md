@@ -46,7 +46,7 @@ These tests cover most of what isn't proved:
 - A shove takes effect at once. The bar jumps to its beat, waits there without ticking while the board rolls, and goes on.
 - Unison may be on any beat, but a rhythm has to be on the beats that it names. The page says so when it's right but early or late. Any metronome with the right voice may play a note, and spare ones may double up.
 - Undo and hints are free. A win in par earns three stars, one within two more shoves earns two, and any other earns one. A won piece takes no more shoves until it's undone or started over.
-- A hint chooses its beat when it comes, unless you've chosen one since asking. It stays on show until the game changes.
+- A hint chooses its beat when it comes, unless you've chosen one since asking. It stays on show until the game changes. Its arrow is lit while its beat is chosen, and while another is, its beat has a dashed ring and a bulb on the dial.
 - The arrow keys step from the handle that has the focus. A key that's held down acts once, except for Undo and the up and down arrows.
 - A drag needs 16 px sideways, and does nothing if it's brought back to less. A press on an arrow that has gone that far is a drag, whichever arrow it was. One that never does is a press of that arrow if it's let go there, and otherwise nothing. A finger on an arrow doesn't scroll the page.
 - A press or a drag does nothing if the page misses its release, as it may behind a menu.

@@ -25,6 +25,28 @@ test "starting over after a hint doesn't give the answer away again" {
   expect status(tab).starts_with("Choose a beat") and tab.count(css(".hinted")) == 0
 }
 
+test "a hint's beat is marked while another is chosen, and its handle lit while it's chosen" {
+  tab = open_piece("upstairs")
+  tab.click("Hint")
+  wait(100ms)
+  words = status(tab)
+  expect words.starts_with("Shove oak right on beat 6")
+  expect tab.name_of(css(".hinted")) == "Shove oak right" and tab.count(css(".advised")) == 0
+
+  tab.click("Beat 3")
+  expect status(tab) == words and chosen_beat(tab) == "3" and tab.count(css(".hinted")) == 0
+  expect tab.texts(css(".advised:has(+ .bulb)")) == ["6"]
+  expect tab.attribute("Beat 6", "aria-description") == "The hint's beat"
+
+  tab.click("Beat 6")
+  expect tab.name_of(css(".hinted")) == "Shove oak right" and tab.count(css(".advised")) == 0
+
+  tab.click(each("Beat 3", "Beat 6"))
+  tab.click("Shove oak right")
+  wait(550ms)
+  expect tab.count(css(".advised, .bulb, .hinted")) == 0
+}
+
 type Number = Int where 1 <= it <= 8
 type Move = ask | choose(Number) | shove(is_right: Bool) | undo | start_over | leave_and_return
 
@@ -88,6 +110,9 @@ fn Model.expect_same(edit self, tab: BrowserTab) {
   expect chosen_beat(tab) == @chosen
   is_hinting = status(tab) == "Thinking…" or hinted_beat(tab) is not none
   expect is_hinting == (@wants_hint and tab.count(css(".stuck")) == 0)
+  marked: List<Text> = if hinted_beat(tab) is some(beat) and beat != @chosen { [beat] } else { [] }
+  expect tab.texts(css(".advised")) == marked
+  expect (tab.count(css(".hinted")) == 1) == (hinted_beat(tab) == @chosen)
 }
 
 // The oak board alone can't win this piece, so every shove is taken.

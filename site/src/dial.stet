@@ -1,5 +1,7 @@
 // The bar as a clock face. It shows when each metronome ticks and what's been asked for, and it's
 // where a beat is chosen.
+import icons { Icon }
+import ./advice
 import ./arrow { Arrow }
 import ./controls
 import ./goal { Note }
@@ -122,10 +124,13 @@ view Token(column: Int) {
 
 view BeatButton(beat: Beat) {
   live place = spot(F64(beat), 45.0)
+  live is_advised = advice.hint?.beat == beat and play.beat != beat
 
   <button
     class="plain beat"
+    class.advised={@is_advised}
     aria-label="Beat {beat + 1}"
+    aria-description={if @is_advised { "The hint's beat" }}
     aria-pressed={play.beat == beat}
     style.left="{50.0 + @place.x}%"
     style.top="{50.0 + @place.y}%"
@@ -133,4 +138,11 @@ view BeatButton(beat: Beat) {
   >
     "{beat + 1}"
   </button>
+  if @is_advised {
+    // It's a little further round the rim, where it hides nothing.
+    beside = spot(F64(beat) + 0.28, 45.0)
+    <span class="bulb" style.left="{50.0 + beside.x}%" style.top="{50.0 + beside.y}%">
+      <Icon name={icons.lightbulb}/>
+    </span>
+  }
 }
