@@ -149,6 +149,13 @@ def all_is_in_sight_in_every_piece_whatever_the_prompter_says(studio):
     assert dead_ends > 10
 
 
+def the_largest_stages_fit_where_one_layout_gives_way_to_another(studio):
+    sizes = [(360, 767), (360, 768), (360, 896), (641, 640), (672, 640), (768, 768), (768, 896), (768, 992), (800, 576)]
+    for piece in ["staircase", "boom-bap"]:
+        studio.open(piece)
+        expect_all_in_sight(studio, sizes, piece)
+
+
 # These have every voice. Each tick is looked at as it's struck, and again as its lamp fades.
 def a_pendulum_and_what_it_strikes_stay_clear_through_a_tick(studio):
     for piece, beats in [("upstairs", [5]), ("tutti", [5, 3, 7, 4, 6, 1]), ("habanera", [6])]:
@@ -169,6 +176,7 @@ with Studio() as studio:
     for test in [
         a_pendulum_and_what_it_strikes_stay_clear_through_a_tick,
         all_is_in_sight_in_every_piece_whatever_the_prompter_says,
+        the_largest_stages_fit_where_one_layout_gives_way_to_another,
     ]:
         print(test.__name__.replace("_", " "), flush=True)
         test(studio)

@@ -50,7 +50,7 @@ hgroup p { max-width: 46rem; color: var(--dim); font-size: 1rem }
 .clock { display: grid; place-content: center; padding: 1rem; container-type: size }
 .clock > :global(*) { width: min(100cqw, 100cqh) }
 
-@media (width < 48rem) or (height < 36rem) {
+@media (width < 48rem) or (height < 36rem) or ((orientation: portrait) and (height < 62rem)) {
   header { gap: 0; padding: 0.25rem 0.75rem }
   h1 { font-size: 1.1rem }
   .billing, .asked { padding: 0.4rem 0.75rem 0 }
@@ -65,7 +65,7 @@ hgroup p { max-width: 46rem; color: var(--dim); font-size: 1rem }
 
 /* On a narrow screen the stage is above the dial, and the moves stay in reach at the bottom. On a
    short one, it's beside the dial and the moves run under both. */
-@media (width < 40rem) or ((orientation: portrait) and (width < 62rem)) or (height < 36rem) {
+@media (width < 42rem) or ((orientation: portrait) and (width < 62rem)) or (height < 36rem) {
   .theater { min-height: 38rem; grid-template-columns: minmax(0, 1fr) }
   .house, .desk { display: contents }
 
