@@ -22,7 +22,7 @@ It's written in Stet, whose pages are experimental. It has been tried only in Ch
 |-|-|-|
 | A shove moves each metronome above its board by exactly one step, chosen by its swing. | Each one in the board's columns goes one beat sooner if it swings with the shove, and one later if it doesn't. No other moves. It swings right on just the beat of its tick and the three before. | That a press makes the shove that it names, that a drag never shoves against the pull, and that neither makes more than one. That the pendulums, arrows, boards and dial are drawn the way that the rule has them, also while a board rolls. |
 | Two in step on the same board never separate. | They stay in step through any run of shoves. Two on one board that are an odd number of beats apart stay so. A pair that's picked to explain a dead end is in step on one board. | That each piece's boards lie wholly on those below. That the pair is the reason for the dead end, and the words about it. |
-| The ticks heard match the positions shown. | Each note is scheduled for just those milliseconds at which the picture's clock is on its beat, from any starting point and for any length of time. Whatever the speaker is told to loop was scheduled so, from the instant that the picture counts from. The tick that's picked for a late voice to come in on is one of its own, and the next there is. | That the notes scheduled are those shown, that the loop starts afresh whenever it should, that the picture follows the sound's clock, and that no lamp lights before its looping tick is heard. That the ticks stay on their beats when the page is held up. The single ticks of a held beat. All of the Web Audio code, and the silence when it's muted, held or hidden. |
+| The ticks heard match the positions shown. | Each note is scheduled for just those milliseconds at which the picture's clock is on its beat, from any starting point and for any length of time. Whatever the speaker is told to loop was scheduled so, from the instant that the picture counts from. From any given time, the tick that's found for a late voice to come in on is its very next one. | That the notes scheduled are those shown, that the loop starts afresh whenever it should, that the picture follows the sound's clock, and that no lamp lights before its looping tick is heard. Noticing that a voice is late, and that the ticks stay on their beats when the page is held up. The single ticks of a held beat. All of the Web Audio code, and the silence when it's muted, held or hidden. |
 | Hesitation costs nothing. | A game's pattern is always what its list of shoves makes of the start, and a shove is only a board, a beat and a side. | That the page makes the same shove whenever it's pressed, and none by itself. That a slow hint doesn't overrule a beat that's been chosen since. |
 | You win by unison or the requested rhythm. | A game is won just when its pattern meets the goal. Unison is met just when all share a beat, and a rhythm just when the notes played are the notes asked for. A rhythm that's right but early or late is always noticed, by the fewest beats. | What the page shows and says for each. |
 | Par is the fewest shoves, and hints are right. | If the solver gives a route, it wins and none is shorter. If it gives none, no route of any length wins. Every encore can be won, and its par is the fewest shoves and at least four. | That each of the sixteen pieces' pars is the solver's, and that the page shows the solver's answer. |
