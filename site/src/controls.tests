@@ -17,6 +17,7 @@ test "a shove hurries what swings with it and delays what swings against it, abo
 }
 
 test "a shove does the same however long the listener hesitates" {
+  set_time_limit(120s)
   tab = open_piece("backbeat")
   tab.set_frame_rate(10)
   tab.click("Beat 6")

@@ -70,10 +70,11 @@ pub fn dial_beats(tab: BrowserTab) -> List<Int> {
   })
 }
 
-// Chooses a beat, shoves as in "oak left", and waits for the board to settle.
+// Chooses a beat, shoves as in "oak left", and waits for the board to settle. Its click has no
+// pointer, since a pointer's position would move the test to Chromium, which is far slower.
 pub fn shove_on(tab: BrowserTab, beat: Int, what: Str) {
   tab.click("Beat {beat}")
-  tab.click("Shove {what}")
+  tab.fire_event("Shove {what}", "click")
   wait(550ms)
 }
 

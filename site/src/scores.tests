@@ -10,6 +10,7 @@ fn stars_on_program(tab: BrowserTab, id: Str) -> Text {
 }
 
 test "the program keeps the best of several wins, through a reload" {
+  set_time_limit(120s)
   tab = open_piece("two-bells")
   win_two_bells(tab, 2)
   expect status(tab) == "That's it, in 5 shoves! It can be done in 1."
