@@ -57,6 +57,20 @@ These tests cover most of what isn't proved:
 - If the page is held up as it starts a loop, a tick that it's too late for is left out or cut short, and that metronome comes in on its beat in a later bar.
 - A held beat's lamps light as soon as it's chosen, so with wireless headphones its ticks come a little after them.
 
+## Composing
+
+*Compose*, in the Program, opens a draft that's copied from the start of the piece on stage, with its title. Closing it drops the draft, and brings that piece back as it was left.
+
+- A draft has two to six metronomes and one to four boards. Oak lies under them all, and each other board under two or more neighbors. Any two are side by side, or one is shorter and lies wholly on the other. Woods are named by left end, the longer board first.
+- A new metronome goes at the right, on Oak. Removing one shortens the boards under it. A board that's then under just one, or under the same ones as another, goes too.
+- The request is unison, or a rhythm on a grid that has a row for each voice with a metronome or a note. The marks come back if you choose unison and then rhythm again. Unison is heard on beat 1.
+- A title is a line of up to 30 characters as a reader counts them, so an emoji is one. More are cut off, and a pasted line break becomes a space. It's also cut at 2,000 bytes, which only a pile of accents reaches, so that any host takes its link. A blank one is "Untitled".
+- The verdict is the par, or else the first of these: a voice has more notes than metronomes, or metronomes but no notes; the start already wins; no run of shoves wins. Of several such voices, it names the first in the grid. *Play* and *Copy link* need a par.
+- *Find a start* changes only the starting beats, to one that's picked at random from the others with the chosen par. If there's no other it says so, and if there's none it gives the highest par, or the voice at fault. The highest is 0 if no shove can lead to the request. Any edit cancels it, even of the title, and so does choosing another par.
+- A link is the page's address with `?c=` and the whole piece, but not its par, which is worked out as it opens. One that's cut short, breaks the limits or has no par gets a message and no puzzle. An address that has `piece=` is never such a link.
+- A score belongs to the voices, boards, start and request, and is apart from those of the sixteen and the encores. After a win, *Next piece* leads to the first piece that you haven't won.
+- *Your pieces* gains a puzzle when you press *Play* or win it. Either puts it first, under that title, and it's listed once. Removing it keeps its score.
+
 ## The code
 
 It's all in site/src, apart from the scripts in test/.
