@@ -1,11 +1,14 @@
 // What the page tests share.
 import math { pi }
 import test_tabs { BrowserTab, css, open_tab, wait }
+import ./design { Design }
 import ./game { Puzzle }
 import ./goal { Note, notes_played }
 import ./names { letter_of }
+import ./repertoire
 import ./schedule { Cue }
 import ./speaker { Speaker }
+import ./stack { Board }
 import ./synth { Sound }
 
 // Real sound runs on real time, and a test's page doesn't, so most tests use this speaker.
@@ -95,12 +98,21 @@ pub fn win_two_bells(tab: BrowserTab, detours: Int) {
 // All of a puzzle in one line: its boards, each metronome's start, the request and the par. Beats
 // are counted from 1.
 pub fn in_full(puzzle: Puzzle) -> Text {
-  boards = puzzle.stack.boards.map(board => "{letter_of(board.first)}{letter_of(board.last)}")
   start = notes_played(puzzle.stack.voices, puzzle.start)
   request = if puzzle.goal is :rhythm(notes) { spelled(notes) } else { "unison" }
-  "{boards.join(" ")} | {spelled(start)} | {request} | {puzzle.par}"
+  "{spans(puzzle.stack.boards)} | {spelled(start)} | {request} | {puzzle.par}"
 }
 
 fn spelled(notes: [Note]) -> Text {
   notes.map(note => "{note.voice.name.replace("_bell", "")} {note.beat + 1}").join(", ")
+}
+
+// Each board's first and last metronome, as in "AD CD".
+pub fn spans(boards: [Board]) -> Text {
+  boards.map(board => "{letter_of(board.first)}{letter_of(board.last)}").join(" ")
+}
+
+pub fn design_of(id: Str) -> Design {
+  piece = repertoire.find(id) else panic("there's no such piece")
+  Design.copied_from(piece.puzzle) else panic("it's within the limits")
 }
