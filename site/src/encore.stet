@@ -4,7 +4,7 @@ import random { Rng }
 import ./game { Puzzle }
 import ./goal { Goal, Note, part }
 import ./program { Piece, stack_of }
-import ./solver { shortest_route, wins }
+import ./solver { has_true_par, shortest_route, wins }
 import ./stack { Pattern, Shove, Stack }
 import ./swing { Beat, beats_in_bar, later, nudged, sooner }
 
@@ -33,16 +33,6 @@ pub fn id_of(number: Int) -> Text { "encore-{number}" }
 pub fn number_in(id: Str) -> Int? {
   number = try (try id.strip_prefix("encore-")).to_int()
   if 1 <= number < Int.max_value() and id == id_of(number) { number } else { none }
-}
-
-// Whether the puzzle can be won in its par, and in no fewer shoves.
-spec fn has_true_par(puzzle: Puzzle) -> Bool {
-  (any route: List<Shove> {
-    wins(puzzle.stack, puzzle.goal, puzzle.start, route) and route.size == puzzle.par
-  })
-    and every route: List<Shove> {
-      if wins(puzzle.stack, puzzle.goal, puzzle.start, route) { route.size >= puzzle.par }
-    }
 }
 
 pub fn piece(number: Int) -> Piece {

@@ -3,13 +3,14 @@ import math { pi }
 import test_tabs { BrowserTab, css, open_tab, wait }
 import ./design { Design }
 import ./game { Puzzle }
-import ./goal { Note, notes_played }
+import ./goal { Goal, Note, notes_played, part }
 import ./names { letter_of }
 import ./repertoire
 import ./schedule { Cue }
 import ./speaker { Speaker }
 import ./stack { Board }
 import ./synth { Sound }
+import ./voice { Voice }
 
 // Real sound runs on real time, and a test's page doesn't, so most tests use this speaker.
 // It reports `stuck_at_ms` as the time that has been heard, whatever the page's own clock says.
@@ -115,4 +116,26 @@ pub fn spans(boards: [Board]) -> Text {
 pub fn design_of(id: Str) -> Design {
   piece = repertoire.find(id) else panic("there's no such piece")
   Design.copied_from(piece.puzzle) else panic("it's within the limits")
+}
+
+// Beats are counted from 1.
+pub fn starting_on(take design: Design, beats: [Int]) -> Design {
+  design.set_pattern(beats.map(beat => beat - 1))
+  design
+}
+
+// Backbeat's stack, with another request and D on 2. Its par is 3.
+pub fn hush() -> Design {
+  var design = starting_on(design_of("backbeat"), [2, 6, 7, 2])
+  design.set_goal(:rhythm(part(:drum, [1, 4]) + part(:clap, [3, 7])))
+  design
+}
+
+// Six voices on four storeys, which is as wide, tall and wordy as a piece can be. Its par is 9.
+pub fn tower() -> Design {
+  voices = [Voice.block, :clap, :low_bell, :middle_bell, :high_bell, :top_bell]
+  boards = List.filled_by(4, first => Board { first, last: 5 })
+  request = Goal.rhythm(notes_played(voices, [0, 2, 3, 4, 5, 7]))
+  Design.of(notes_played(voices, [3, 0, 0, 5, 0, 2]), boards, request)
+    else panic("it's within the limits")
 }

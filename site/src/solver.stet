@@ -1,4 +1,5 @@
 // Finds the fewest shoves that meet a goal, by a search that goes one shove deeper at a time.
+import ./game { Puzzle }
 import ./goal { Goal }
 import ./stack { Pattern, Shove, Stack }
 import ./swing { Beat, beats_in_bar }
@@ -8,6 +9,16 @@ type Frontier = Map<Pattern, List<Shove>>
 
 pub spec fn wins(stack: Stack, goal: Goal, start: [Beat], route: [Shove]) -> Bool {
   goal.is_met(stack.voices, stack.after(start, route))
+}
+
+// Whether the puzzle can be won in its par, and in no fewer shoves.
+pub spec fn has_true_par(puzzle: Puzzle) -> Bool {
+  (any route: List<Shove> {
+    wins(puzzle.stack, puzzle.goal, puzzle.start, route) and route.size == puzzle.par
+  })
+    and every route: List<Shove> {
+      if wins(puzzle.stack, puzzle.goal, puzzle.start, route) { route.size >= puzzle.par }
+    }
 }
 
 // Whether `seen` has every pattern that's one shove on from this one.
