@@ -139,3 +139,6 @@ pub fn tower() -> Design {
   Design.of(notes_played(voices, [3, 0, 0, 5, 0, 2]), boards, request)
     else panic("it's within the limits")
 }
+
+pub const hush_title = "Hush <b> & 100% #1 ü"
+pub const hush_code = "0402050115061103230003121648757368203c623e2026203130302520233120c3bcz"
