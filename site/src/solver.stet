@@ -121,7 +121,7 @@ spec fn follows(stack: Stack, frontier: Frontier, reached: Pattern, route: [Shov
 }
 
 // A shove to the left is the same as one to the right half a bar later, so those are left out.
-fn shoves_to_try(stack: Stack) -> List<Shove> {
+pub fn shoves_to_try(stack: Stack) -> List<Shove> {
   List.filled_by(stack.boards.size * beats_in_bar, i => Shove {
     board: i / beats_in_bar,
     beat: i % beats_in_bar,
