@@ -13,6 +13,13 @@ hgroup { margin: 0 }
 h2 { font: 700 2.2rem / 1.15 var(--font-heading) }
 hgroup p { max-width: 46rem; color: var(--dim); font-size: 1rem }
 
+/* A title is shown as it was typed, and may be one long word. */
+h2 { white-space: pre-wrap; overflow-wrap: anywhere }
+
+main.curtain { display: flex; flex-direction: column; align-items: center; justify-content: center; gap: 1rem; padding: 1.5rem; text-align: center }
+.curtain > * { max-width: 30rem; margin: 0 }
+.curtain p { color: var(--dim); font-size: 1rem }
+
 .unfold { display: none; position: absolute; top: 0.25rem; right: 0.25rem; min-height: 1.75rem; padding-block: 0; color: var(--dim) }
 .about { background: var(--night) }
 .about h3 { margin: 0; color: var(--dim); font-size: 0.75rem; letter-spacing: 0.12em; text-transform: uppercase }
@@ -100,6 +107,9 @@ hgroup p { max-width: 46rem; color: var(--dim); font-size: 1rem }
     .legend { display: none }
     .unfold { display: inline-flex }
     hgroup h2 { margin-right: 5rem }
+
+    /* About has it in full. */
+    h2.composed { overflow-x: clip; white-space: pre; text-overflow: ellipsis }
   }
 
   /* With less height still, the dial's buttons stand beside it. */

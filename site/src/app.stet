@@ -33,43 +33,62 @@ const legend = "Choose a beat to shove on. Those in the light half will be swing
 
 type Sheet = help | playbill
 
+var sheet: Sheet? = none
+
 view Page() {
   <div class="theater" on.keydown={keys.press(event)}>
-    <title>"{play.piece.title} · Nudge the Metronomes"</title>
     <TopBar/>
-    <main>
-      <div class="house">
-        <Billing/>
-        <div class="spotlight" class.lit={play.is_won}><Stage/><Caption/></div>
-        <div class="moves"><Prompter/><Moves/></div>
-      </div>
-      <div class="desk">
-        <div class="asked"><Request/></div>
-        <div class="clock"><Dial/></div>
-        <div class="playback">
-          <p class="legend">{legend}</p>
-          <Playback/>
-        </div>
-      </div>
-    </main>
+    if play.is_on_stage { <Performance/> } else { <Curtain/> }
   </div>
 }
 
-view TopBar() {
-  var open: Sheet? = none
+view Performance() {
+  <title>"{play.piece.title} · Nudge the Metronomes"</title>
+  <main>
+    <div class="house">
+      <Billing/>
+      <div class="spotlight" class.lit={play.is_won}><Stage/><Caption/></div>
+      <div class="moves"><Prompter/><Moves/></div>
+    </div>
+    <div class="desk">
+      <div class="asked"><Request/></div>
+      <div class="clock"><Dial/></div>
+      <div class="playback">
+        <p class="legend">{legend}</p>
+        <Playback/>
+      </div>
+    </div>
+  </main>
+}
 
+view Curtain() {
+  <title>"Nudge the Metronomes"</title>
+  <main class="curtain">
+    if play.curtain == :refused {
+      <h2>"This link can't be played"</h2>
+      <p role="alert">
+        "It may have been cut short or changed, or its piece can't be won. Ask for it again, or choose another piece."
+      </p>
+      <button class="primary" on.click={@sheet = :playbill}>"Open the Program"</button>
+    } else {
+      <p role="status">"Setting the stage…"</p>
+    }
+  </main>
+}
+
+view TopBar() {
   <header>
     <h1>"Nudge the Metronomes"</h1>
-    <button class="ghost" aria-label="How to play" on.click={@open = :help}>
+    <button class="ghost" aria-label="How to play" on.click={@sheet = :help}>
       <Icon name={icons.circle_question_mark}/><span class="wide-only">"How to play"</span>
     </button>
-    <button class="ghost" aria-label="Program" on.click={@open = :playbill}>
+    <button class="ghost" aria-label="Program" on.click={@sheet = :playbill}>
       <Icon name={icons.list_music}/><span class="wide-only">"Program"</span>
     </button>
     <SoundButton/>
   </header>
-  if @open == :help { <Help on.close={@open = none}/> }
-  if @open == :playbill { <Playbill on.close={@open = none}/> }
+  if @sheet == :help { <Help on.close={@sheet = none}/> }
+  if @sheet == :playbill { <Playbill on.close={@sheet = none}/> }
 }
 
 // Where there's no room for the remark or the legend, a button beside the title opens them.
@@ -78,7 +97,7 @@ view Billing() {
 
   <div class="billing">
     <hgroup>
-      <h2>{play.piece.title}</h2>
+      <h2 class.composed={play.code is not none}>{play.piece.title}</h2>
       <p>{play.piece.remark}</p>
     </hgroup>
     <button class="ghost unfold" aria-label="About this piece" on.click={@is_open = true}>

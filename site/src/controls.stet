@@ -1,9 +1,10 @@
 // What a listener can do. Buttons, gestures and keys all come here.
 import router
+import worker
 import ./advice
 import ./dragging
 import ./play
-import ./repertoire
+import ./repertoire { Work }
 import ./stack { Shove }
 import ./swing { Beat, Side }
 import ./transport
@@ -79,18 +80,33 @@ pub fn start_over() {
 }
 
 pub fn go_on() {
-  if play.is_won { router.push("?piece={repertoire.id_after(play.piece.id)}") }
+  if play.is_won { router.push("?piece={play.next_id}") }
 }
 
 task follow_address {
   restart on router.url
+
+  if play.code_at_address is some(code) {
+    if code != play.code { await open_link(copy code) }
+    return
+  }
 
   wanted = play.piece_at_address()
 
   // The address always names the piece, so that it can be shared and Back comes to the same one.
   if router.query("piece") != wanted.id { router.replace("?piece={wanted.id}") }
   if wanted.id == play.piece.id { return }
+  clear_stage()
+  play.open(wanted)
+}
+
+fn open_link(code: Text) {
+  clear_stage()
+  found = (await worker.run(() => repertoire.work_at(code))) else repertoire.work_at(code)
+  if found is some(work) { play.open_work(work) } else { play.refuse(code) }
+}
+
+fn clear_stage() {
   dragging.cancel()
   transport.rewind()
-  play.open(wanted)
 }

@@ -1,6 +1,6 @@
 // What the page tests share.
 import math { pi }
-import test_tabs { BrowserTab, css, open_tab, wait }
+import test_tabs { BrowserTab, becomes_true, css, open_tab, wait }
 import ./design { Design }
 import ./game { Puzzle }
 import ./goal { Goal, Note, notes_played, part }
@@ -142,3 +142,17 @@ pub fn tower() -> Design {
 
 pub const hush_title = "Hush <b> & 100% #1 ü"
 pub const hush_code = "0402050115061103230003121648757368203c623e2026203130302520233120c3bcz"
+
+// Waits for a link's par to be worked out.
+pub fn open_link(code: Str, browser: Str = "tab") -> BrowserTab {
+  tab = open_tab("/?c={code}", browser: browser)
+  expect becomes_true(30s, () => not tab.is_visible("Setting the stage…"))
+  tab
+}
+
+pub fn title_on_stage(tab: BrowserTab) -> Text { tab.texts(css("hgroup h2"))[0] }
+
+pub fn win_hush(tab: BrowserTab) {
+  shove_on(tab, 7, "oak right")
+  for _ in 0..2 { shove_on(tab, 3, "cherry right") }
+}

@@ -44,6 +44,7 @@ const beat_keys: List<Command<Deed>> = List.filled_by(beats_in_bar, beat => Comm
 var listener = Listener()
 
 pub fn press(event: KeyEvent) {
+  if not play.is_on_stage { return }
   deed = @listener.press(event, letter_keys + other_keys + beat_keys) else return
   if event.repeat and deed is not :undo | :climb(_) { return }
   match deed {

@@ -32,7 +32,7 @@ pub view Playbill(on.close) {
 view Ticket(piece: Piece, on.choose) {
   <a
     href="?piece={piece.id}"
-    aria-current={if piece.id == play.piece.id { "page" }}
+    aria-current={if play.is_on_stage and piece.id == play.piece.id { "page" }}
     on.click={on.choose()}
   >
     <svg viewBox="0 0 72 12" aria-hidden="true">

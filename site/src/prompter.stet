@@ -3,7 +3,6 @@ import icons { Icon }
 import ./advice
 import ./commentary
 import ./play
-import ./repertoire
 import ./scores { stars_for }
 import ./stars { StarRow }
 
@@ -42,7 +41,7 @@ pub view Prompter() {
       {@message}
     </p>
     if play.is_won {
-      <a class="button primary" href="?piece={repertoire.id_after(play.piece.id)}">
+      <a class="button primary" href="?piece={play.next_id}">
         "Next piece"<Icon name={icons.arrow_right}/>
       </a>
     }

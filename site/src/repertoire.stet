@@ -1,7 +1,11 @@
-// Everything that can be played, which is the program and then the encores.
+// Everything that can be played, which is the program, the encores and whatever has been composed.
+import ./composition { Composition, Title }
 import ./encore
+import ./link
 import ./program { Piece }
 import ./scores { Scores }
+import ./solver { has_true_par }
+import ./verdict { Solved, verdict_on }
 
 pub fn find(id: Str) -> Piece? {
   if encore.number_in(id) is some(number) { return encore.piece(number) }
@@ -21,7 +25,39 @@ pub fn next_encore(scores: Scores) -> Int {
   number
 }
 
+pub fn first_unwon_id(scores: Scores) -> Text {
+  program.pieces.first_where(piece => not scores.fewest.has(piece.id))?.id
+    else encore.id_of(next_encore(scores))
+}
+
 pub fn first_unwon(scores: Scores) -> Piece {
-  program.pieces.first_where(piece => not scores.fewest.has(piece.id))
-    else encore.piece(next_encore(scores))
+  find(first_unwon_id(scores)) else panic("it's the id of a piece or an encore")
+}
+
+// A composition that can be played.
+pub data Work { title: Title, solved: Solved }
+
+pub fn Work.composition(self) -> Composition {
+  Composition { title: @title, design: @solved.design }
+}
+
+pub fn Work.piece(self) -> Piece {
+  claim has_true_par(result.puzzle) and result.puzzle == @solved.puzzle()
+  claim result.id == link.id_of(@solved.design)
+
+  Piece {
+    id: link.id_of(@solved.design),
+    title: @composition().shown_title(),
+    remark: "This piece was composed by a player. Send a friend this page's address, and they'll get the same one.",
+    puzzle: @solved.puzzle(),
+  }
+}
+
+// Returns none if the link is damaged, or its piece has no par.
+pub fn work_at(code: Str) -> Work? {
+  claim if result is some(work) { link.code_of(work.composition()) == code }
+
+  composition = try link.read(code)
+  :playable(solved) = verdict_on(composition.design) else return none
+  Work { title: composition.title, solved }
 }

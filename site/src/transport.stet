@@ -33,8 +33,8 @@ var is_awaiting_sound = false
 var is_in_view = Window.is_visible()
 
 live instant = if @is_held { instant_of(play.beat) } else { @clock }
-live may_sound = @volume == :on and @is_in_view
-live is_swinging = not @is_held and @jolt is none and @is_in_view
+live may_sound = @volume == :on and @is_in_view and play.is_on_stage
+live is_swinging = not @is_held and @jolt is none and @is_in_view and play.is_on_stage
 
 live notes = if @is_playing_request and play.game.puzzle.goal is :rhythm(asked) {
   asked
