@@ -10,6 +10,8 @@ import ./play
 import ./playbill { Playbill }
 import ./prompter { Prompter }
 import ./request { Request }
+import ./scores { Scores }
+import ./shelf { Shelf }
 import ./speaker { Speaker, WebSpeaker }
 import ./stage { Stage }
 import ./toolbar { Moves, Playback, SoundButton }
@@ -24,10 +26,15 @@ with Speaker = WebSpeaker {}
 claim never uses Speaker.repeat except [transport.keep_time]
 claim never uses Speaker.play except [transport.sound]
 claim never uses Game.shove except [controls.shove]
-claim never uses Storage.set except [play.shove]
+claim never uses Storage.set except [play.shove, play.shelve, play.unshelve]
 
-// Nothing is saved but for a shove that the game has taken.
-claim before Storage.set { Game.shove returned true }
+// Nothing is saved but for a shove that the game has taken, or a change to Your pieces.
+claim before Storage.set {
+  Game.shove returned true or Shelf.add called or Shelf.remove called
+}
+
+// A score is only recorded for such a shove, so composing can't touch one.
+claim before Scores.record { Game.shove returned true }
 
 const legend = "Choose a beat to shove on. Those in the light half will be swinging right, and those in the dark half left."
 

@@ -156,3 +156,15 @@ pub fn win_hush(tab: BrowserTab) {
   shove_on(tab, 7, "oak right")
   for _ in 0..2 { shove_on(tab, 3, "cherry right") }
 }
+
+// Each of Your pieces as in "Again 3", with its stars.
+pub fn your_pieces(tab: BrowserTab) -> List<Text> {
+  tab.click("Program")
+  listed = List.filled_by(tab.count(css(".yours li")), i => {
+    row = ".yours li:nth-of-type({i + 1})"
+    "{tab.texts(css("{row} b"))[0]} {tab.count(css("{row} .earned"))}"
+  })
+
+  tab.click("Close")
+  listed
+}

@@ -6,7 +6,13 @@ h2 { margin: 0; font: 700 1.7rem var(--font-heading) }
 
 h3 { margin: 0.9rem 0 0; color: var(--dim); font-size: 0.75rem; letter-spacing: 0.12em; text-transform: uppercase }
 
-.pieces { display: grid; grid-template-columns: repeat(4, 1fr); gap: 0.5rem; margin-top: 0.4rem }
+.pieces, .yours { display: grid; grid-template-columns: repeat(4, minmax(0, 1fr)); gap: 0.5rem; margin: 0.4rem 0 0 }
+
+.yours { padding: 0; outline: none; list-style: none }
+.yours li { position: relative; display: grid; margin: 0 }
+.yours a { grid-template-rows: auto 1fr auto }
+.yours b { white-space: pre-wrap; overflow-wrap: anywhere }
+.yours button { position: absolute; top: 0; right: 0; width: 1.9rem; min-width: 0; height: 1.9rem; min-height: 0; padding: 0; color: var(--dim) }
 
 a {
   display: grid;
@@ -27,5 +33,5 @@ b { font: 700 1.05rem / 1.15 var(--font-heading) }
 .encore span { color: var(--dim) }
 
 @media (width < 44rem) {
-  .pieces { grid-template-columns: 1fr 1fr }
+  .pieces, .yours { grid-template-columns: repeat(2, minmax(0, 1fr)) }
 }

@@ -1,10 +1,14 @@
 // The dialog that lists the pieces.
+import icons { Icon }
 import widgets/dialog
 import ./encore
+import ./link
 import ./play
 import ./program { Piece }
 import ./repertoire
+import ./scores { Stars }
 import ./stars { StarRow }
+import ./voice { Voice }
 
 pub view Playbill(on.close) {
   live earned = program.pieces.sum(piece => play.stars_of(piece))
@@ -26,7 +30,36 @@ pub view Playbill(on.close) {
       <b>"Encore {@next_encore}"</b>
       <span>"A new puzzle, for as long as you want another"</span>
     </a>
+    <YourPieces on.choose={on.close()}/>
   </dialog.Dialog>
+}
+
+view YourPieces(on.choose) {
+  <h3>"Your pieces"</h3>
+
+  // This takes the focus when a piece is removed.
+  <ul class="yours" tabindex="-1" aria-label="Your pieces">
+    for entry in play.shelved.value.entries {
+      composition = link.read(entry.code) else continue
+      title = composition.shown_title()
+      <li>
+        <a
+          href="?c={entry.code}"
+          aria-current={if play.is_on_stage and entry.id == play.piece.id { "page" }}
+          on.click={on.choose()}
+        >
+          <Face
+            voices={composition.design.stack().voices}
+            title={title}
+            stars={play.saved.value.stars(entry.id, entry.par)}
+          />
+        </a>
+        <button class="ghost icon" aria-label="Remove {title}" on.click={play.unshelve(entry.id)}>
+          <Icon name={icons.x}/>
+        </button>
+      </li>
+    }
+  </ul>
 }
 
 view Ticket(piece: Piece, on.choose) {
@@ -35,12 +68,16 @@ view Ticket(piece: Piece, on.choose) {
     aria-current={if play.is_on_stage and piece.id == play.piece.id { "page" }}
     on.click={on.choose()}
   >
-    <svg viewBox="0 0 72 12" aria-hidden="true">
-      for i, voice in piece.puzzle.stack.voices key i {
-        <path d="M {12 * i} 12 l 3.5 -12 h 3 l 3.5 12 Z" fill={voice.color}/>
-      }
-    </svg>
-    <b>{piece.title}</b>
-    <StarRow stars={play.stars_of(piece)}/>
+    <Face voices={piece.puzzle.stack.voices} title={piece.title} stars={play.stars_of(piece)}/>
   </a>
+}
+
+view Face(voices: [Voice], title: Str, stars: Stars) {
+  <svg viewBox="0 0 72 12" aria-hidden="true">
+    for i, voice in voices key i {
+      <path d="M {12 * i} 12 l 3.5 -12 h 3 l 3.5 12 Z" fill={voice.color}/>
+    }
+  </svg>
+  <b>{title}</b>
+  <StarRow stars={stars}/>
 }

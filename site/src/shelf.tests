@@ -1,0 +1,76 @@
+import test_tabs { BrowserTab, css, open_blank_tab, wait }
+import ./composition { Composition, Title }
+import ./helpers {
+  design_of, hush, hush_code, hush_title, open_link, shove_on, title_on_stage, win_hush,
+  win_two_bells, your_pieces,
+}
+import ./link
+
+// These reload the page, so they have the real speaker, as those of the scores do.
+with test_tabs
+
+fn open_two_bells(title: Title) -> BrowserTab {
+  open_link(link.code_of(Composition { title, design: design_of("two-bells") }))
+}
+
+test "a link's piece is listed only once it's won, and adds nothing to the total" {
+  set_time_limit(120s)
+  tab = open_link(hush_code)
+  expect your_pieces(tab).is_empty()
+  win_hush(tab)
+  tab.reload()
+  expect your_pieces(tab) == ["{hush_title} 3"]
+  tab.visit("/")
+  tab.click("Program")
+  expect tab.texts(css(".total")) == ["0 of 48 stars"]
+  tab.click(css(".yours a"))
+  wait(100ms)
+  expect title_on_stage(tab) == hush_title and tab.address() == "/?c={hush_code}"
+}
+
+test "a piece that's removed keeps its score" {
+  set_time_limit(120s)
+  tab = open_link(link.code_of(Composition { title: "Again", design: hush() }))
+  win_hush(tab)
+  tab.click("Program")
+  tab.click("Remove Again")
+  tab.reload()
+  expect your_pieces(tab).is_empty()
+
+  tab.visit("/?c={hush_code}")
+  wait(100ms)
+  for beat in [1, 5] { shove_on(tab, beat, "oak right") }
+  win_hush(tab)
+  expect tab.name_of(css(".award .stars")) == "2 of 3 stars"
+  expect your_pieces(tab) == ["{hush_title} 3"]
+}
+
+test "tabs keep each other's pieces, and each puzzle is listed once, as it was last added" {
+  set_time_limit(120s)
+  (first, second, third) = (open_two_bells("One"), open_link(hush_code), open_two_bells(" "))
+  win_two_bells(first, 1)
+  win_hush(second)
+  expect your_pieces(first) == ["{hush_title} 3", "One 2"]
+  win_two_bells(third, 2)
+  expect your_pieces(second) == ["Untitled 2", "{hush_title} 3"]
+}
+
+test "a tab that missed another's save still keeps its piece" {
+  tab = open_two_bells("Mine")
+  theirs = Shelf { entries: [Entry { id: link.id_of(hush()), code: hush_code, par: 3 }] }
+  tab.store(:local, "pieces", json.encode(theirs), is_heard: false)
+  win_two_bells(tab, 0)
+  expect your_pieces(tab) == ["Mine 3", "{hush_title} 0"]
+}
+
+test "a damaged list leaves the scores alone, and has no say in a par" {
+  tab = open_blank_tab()
+  tab.store(:local, "scores", `{"fewest":{"gallop":5}}`)
+  wrong = [Entry { id: "a", code: "nonsense", par: 1 }, Entry { id: "b", code: hush_code, par: 1 }]
+  tab.store(:local, "pieces", each("rubbish", json.encode(Shelf { entries: wrong })))
+  tab.visit("/?c={hush_code}")
+  wait(100ms)
+  expect tab.texts(css(".tally")) == ["0 shoves (par 3)"]
+  tab.click("Program")
+  expect tab.texts(css(".total")) == ["3 of 48 stars"]
+}
