@@ -1,8 +1,10 @@
 import icons { Icon }
 import site
 import widgets/dialog
+import ./composer { Composer }
 import ./controls
 import ./dial { Dial }
+import ./drafting
 import ./game { Game }
 import ./help { Help }
 import ./keys
@@ -45,7 +47,13 @@ var sheet: Sheet? = none
 view Page() {
   <div class="theater" on.keydown={keys.press(event)}>
     <TopBar/>
-    if play.is_on_stage { <Performance/> } else { <Curtain/> }
+    if drafting.draft is some(draft) {
+      <Composer draft={draft}/>
+    } else if play.is_on_stage {
+      <Performance/>
+    } else {
+      <Curtain/>
+    }
   </div>
 }
 
@@ -89,7 +97,7 @@ view TopBar() {
     <button class="ghost" aria-label="How to play" on.click={@sheet = :help}>
       <Icon name={icons.circle_question_mark}/><span class="wide-only">"How to play"</span>
     </button>
-    <button class="ghost" aria-label="Program" on.click={@sheet = :playbill}>
+    <button id="program" class="ghost" aria-label="Program" on.click={@sheet = :playbill}>
       <Icon name={icons.list_music}/><span class="wide-only">"Program"</span>
     </button>
     <SoundButton/>

@@ -2,7 +2,9 @@
 import router
 import worker
 import ./advice
+import ./drafting
 import ./dragging
+import ./link
 import ./play
 import ./repertoire { Work }
 import ./stack { Shove }
@@ -83,9 +85,25 @@ pub fn go_on() {
   if play.is_won { router.push("?piece={play.next_id}") }
 }
 
+pub fn compose() {
+  clear_stage()
+  drafting.open(play.piece)
+}
+
+pub fn play_draft() {
+  work = copy drafting.work else return
+  drafting.close()
+  clear_stage()
+  play.open_work(work)
+  play.shelve(work)
+  code = link.code_of(work.composition())
+  if code != play.code_at_address { router.push("?c={code}") }
+}
+
 task follow_address {
   restart on router.url
 
+  drafting.close()
   if play.code_at_address is some(code) {
     if code != play.code { await open_link(copy code) }
     return

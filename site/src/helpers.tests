@@ -165,6 +165,24 @@ pub fn your_pieces(tab: BrowserTab) -> List<Text> {
     "{tab.texts(css("{row} b"))[0]} {tab.count(css("{row} .earned"))}"
   })
 
-  tab.click("Close")
+  tab.click(css("dialog button", text: "Close"))
   listed
+}
+
+pub fn compose(tab: BrowserTab) {
+  tab.click("Program")
+  tab.click(css("dialog button", text: "Compose"))
+}
+
+// Waits for the verdict on the draft.
+pub fn verdict_of(tab: BrowserTab) -> Text {
+  expect becomes_true(1m, () => tab.texts(css(".verdict")) != ["Thinking…"])
+  tab.texts(css(".verdict"))[0]
+}
+
+// The starting beats on the draft's stack, from A onward.
+pub fn draft_beats(tab: BrowserTab) -> List<Int> {
+  List.filled_by(tab.count(css(".sketch .tag")), column => {
+    tab.texts(css("{metronome(letter_of(column))} .tag"))[0].to_int() else panic("it's a beat")
+  })
 }

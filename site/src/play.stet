@@ -1,6 +1,7 @@
 // The piece that's open, the listener's attempt at it, and their scores.
 import router
 import storage
+import ./drafting
 import ./game { Game }
 import ./link
 import ./program { Piece }
@@ -38,7 +39,7 @@ pub live curtain: Curtain = if @code_at_address is none or @code_at_address == @
   :opening
 }
 
-pub live is_on_stage = @curtain == :up
+pub live is_on_stage = @curtain == :up and drafting.draft is none
 
 // The beat on which the next shove will land, whenever it's made.
 pub var beat: Beat = 0

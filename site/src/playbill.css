@@ -1,13 +1,14 @@
 .playbill { width: min(50rem, 100vw - 1.5rem); max-width: none; background: var(--night) }
 
-header { display: flex; align-items: center; gap: 1rem }
+header { display: flex; align-items: center; gap: 0 0.5rem }
 h2 { margin: 0; font: 700 1.7rem var(--font-heading) }
-.total { margin: 0 auto 0 0; color: var(--brass) }
+.total { margin: 0 auto 0 0.5rem; color: var(--brass) }
 
 h3 { margin: 0.9rem 0 0; color: var(--dim); font-size: 0.75rem; letter-spacing: 0.12em; text-transform: uppercase }
 
 .pieces, .yours { display: grid; grid-template-columns: repeat(4, minmax(0, 1fr)); gap: 0.5rem; margin: 0.4rem 0 0 }
 
+.none { margin: 0.4rem 0 0; color: var(--dim) }
 .yours { padding: 0; outline: none; list-style: none }
 .yours li { position: relative; display: grid; margin: 0 }
 .yours a { grid-template-rows: auto 1fr auto }
@@ -34,4 +35,10 @@ b { font: 700 1.05rem / 1.15 var(--font-heading) }
 
 @media (width < 44rem) {
   .pieces, .yours { grid-template-columns: repeat(2, minmax(0, 1fr)) }
+}
+
+@media (width < 32rem) {
+  header { flex-wrap: wrap }
+  h2 { margin-right: auto }
+  .total { order: 1; flex: 100%; margin: 0 }
 }

@@ -1,6 +1,8 @@
 // The dialog that lists the pieces.
 import icons { Icon }
 import widgets/dialog
+import ./controls
+import ./drafting
 import ./encore
 import ./link
 import ./play
@@ -14,29 +16,39 @@ pub view Playbill(on.close) {
   live earned = program.pieces.sum(piece => play.stars_of(piece))
   live next_encore = repertoire.next_encore(play.saved.value)
 
+  // A link to the address that's open changes nothing, so it wouldn't leave a draft by itself.
+  fn leave() {
+    drafting.close()
+    on.close()
+  }
+
   <dialog.Dialog class="playbill" aria-label="Program" on.close={on.close()}>
     <header>
       <h2>"Program"</h2>
       <p class="total">"{@earned} of {3 * program.pieces.size} stars"</p>
-      <button on.click={on.close()}>"Close"</button>
+      <button class="primary" on.click={on.close(); controls.compose()}>"Compose"</button>
+      <button autofocus on.click={on.close()}>"Close"</button>
     </header>
     for act in program.acts {
       <h3>{act.title}</h3>
       <div class="pieces">
-        for piece in act.pieces { <Ticket piece={piece} on.choose={on.close()}/> }
+        for piece in act.pieces { <Ticket piece={piece} on.choose={leave()}/> }
       </div>
     }
-    <a class="encore" href="?piece={encore.id_of(@next_encore)}" on.click={on.close()}>
+    <a class="encore" href="?piece={encore.id_of(@next_encore)}" on.click={leave()}>
       <b>"Encore {@next_encore}"</b>
       <span>"A new puzzle, for as long as you want another"</span>
     </a>
-    <YourPieces on.choose={on.close()}/>
+    <YourPieces on.choose={leave()}/>
   </dialog.Dialog>
 }
 
 view YourPieces(on.choose) {
   <h3>"Your pieces"</h3>
 
+  if play.shelved.value.entries.is_empty() {
+    <p class="none">"Compose a piece, or win one from a friend's link, and it's kept here."</p>
+  }
   // This takes the focus when a piece is removed.
   <ul class="yours" tabindex="-1" aria-label="Your pieces">
     for entry in play.shelved.value.entries {

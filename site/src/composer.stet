@@ -1,0 +1,70 @@
+// The screen on which a piece is composed, which takes the place of the piece on stage.
+import browser
+import icons { Icon }
+import ./composition { Composition, title_from }
+import ./controls
+import ./drafting
+import ./editors { Metronomes }
+import ./sketch { Sketch }
+
+pub view Composer(draft: Composition) {
+  <title>"Compose · Nudge the Metronomes"</title>
+  <main>
+    <div class="billing">
+      <h2 tabindex="-1" autofocus>"Compose"</h2>
+      <button
+        on.click={
+          drafting.close()
+          Window.focus("program")
+        }
+      >
+        "Close"
+      </button>
+    </div>
+    <div class="spotlight"><Sketch design={draft.design}/></div>
+    <div class="form">
+      <TitleField title={draft.title}/>
+      <div class="desk">
+        <Metronomes design={draft.design}/>
+      </div>
+    </div>
+    <Judgment/>
+  </main>
+}
+
+view TitleField(title: Str) {
+  var field: HTMLInputElement? = none
+
+  <label class="title">
+    "Title"
+    <input
+      placeholder="Untitled"
+      autocomplete="off"
+      value={title}
+      on.mount={@field = element}
+      on.input={
+        kept = title_from(value)
+        drafting.set_title(kept)
+
+        // A full title doesn't change, so the field wouldn't be drawn again.
+        if kept != value and @field is some(field) { field.value = kept }
+      }
+    />
+  </label>
+}
+
+view Judgment() {
+  <div class="judgment">
+    <p
+      role="status"
+      class="verdict"
+      class.playable={drafting.work is not none}
+      class.stuck={drafting.ruling is not none and drafting.work is none}
+    >
+      {drafting.ruling?.words() else "Thinking…"}
+    </p>
+    <button class="primary" disabled={drafting.work is none} on.click={controls.play_draft()}>
+      <Icon name={icons.play}/>"Play"
+    </button>
+  </div>
+}

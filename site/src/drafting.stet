@@ -1,0 +1,52 @@
+// The draft that's being composed, and what the page has worked out about it.
+import worker
+import ./composition { Composition, Title, title_from }
+import ./design { Design }
+import ./program { Piece }
+import ./repertoire { Work }
+import ./verdict { Verdict, verdict_on }
+
+pub var draft: Composition? = none
+
+// A verdict keeps the design that it's about, so it can't be shown for a different one.
+var judged: (Design, Verdict)? = none
+
+live present = @draft?.design
+
+// This is none while the page is thinking.
+pub live ruling = if @judged is some((design, found)) and design == @present {
+  found
+} else {
+  none
+}
+
+pub live work = if @draft is some(draft) and @ruling is some(:playable(solved)) {
+  Work { title: draft.title, solved }
+} else {
+  none
+}
+
+pub fn open(piece: Piece) {
+  design = Design.copied_from(piece.puzzle) else panic("every piece is within the limits")
+  @draft = Composition { title: title_from(piece.title), design }
+}
+
+pub fn close() { @draft = none }
+
+pub fn set_title(title: Title) {
+  if edit @draft is some(it) { it.title = title }
+}
+
+pub fn change(make_edit: fn(edit Design)) {
+  var changed = copy @draft else return
+  make_edit(edit changed.design)
+  @draft = changed
+}
+
+task judge {
+  restart on @present
+
+  design = copy @present else return
+  found = (await worker.run(() => verdict_on(design))) else verdict_on(design)
+  @judged = (design, found)
+}

@@ -1,0 +1,41 @@
+section { display: grid; align-content: start; gap: 0.25rem; container-type: inline-size }
+
+header { display: flex; flex-wrap: wrap; align-items: center; gap: 0.4rem; margin-bottom: 0.15rem }
+h3 { margin: 0 auto 0 0; color: var(--dim); font-size: 0.75rem; letter-spacing: 0.12em; text-transform: uppercase }
+
+button, select { height: var(--control); min-height: 0; padding-block: 0; font-size: 0.875rem }
+button { padding-inline: 0.65rem }
+.remove { width: var(--control); min-width: 0; padding: 0; color: var(--dim) }
+
+/* The start and the request have the same columns, so that their beats line up. */
+.line { display: grid; grid-template-columns: 9.25rem minmax(0, 1fr) var(--control); align-items: center; gap: 0.25rem 0.5rem }
+.name { display: flex; align-items: center; gap: 0.4rem; font: 700 1.05rem var(--font-heading) }
+.name b { flex: none; width: 1.1rem; font: inherit }
+.name select { flex: 1; min-width: 0; color: var(--cream); font-family: var(--font-sans); font-weight: 400 }
+
+.beats { display: grid; grid-template-columns: repeat(8, minmax(0, 1fr)); gap: 3px }
+.cell { display: grid; place-items: center; color: inherit; cursor: pointer; user-select: none }
+.cell > * { grid-area: 1 / 1 }
+.cell span { color: var(--dim); font-size: 0.875rem; font-weight: 700; pointer-events: none }
+
+.cell input {
+  appearance: none;
+  width: 100%;
+  height: var(--control);
+  margin: 0;
+  border: 1px solid #ffffff38;
+  border-radius: 6px;
+  background: var(--ink);
+  color: inherit;
+  cursor: inherit;
+}
+
+.cell input::before, .cell input::after { content: none }
+.cell input:hover { border-color: currentColor }
+.cell input:checked { border-color: currentColor; background: currentColor }
+.cell input:checked + span { color: var(--ink) }
+
+@container (width < 26rem) {
+  .line { grid-template-columns: minmax(0, 1fr) auto; margin-bottom: 0.4rem }
+  .beats { grid-area: 2 / 1 / auto / -1 }
+}
