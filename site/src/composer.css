@@ -25,6 +25,7 @@ h2 { margin: 0; outline: none; font: 700 2.2rem / 1.15 var(--font-heading) }
 .title { grid-area: title; display: flex; align-items: center; gap: 0.75rem; padding: 0 1.5rem; color: var(--dim); font-size: 0.75rem; font-weight: 600; letter-spacing: 0.12em; text-transform: uppercase }
 .title input { flex: 1; min-width: 0; max-width: 28rem; color: var(--cream); font: 700 1.1rem var(--font-heading) }
 
+.boards { grid-area: boards; padding: 0.75rem 1.5rem }
 .desk { grid-area: desk; display: grid; align-content: start; gap: 1rem; overflow-y: auto; padding: 1rem 1.25rem; border-left: 1px solid var(--line); background: var(--night) }
 
 .judgment { grid-area: judgment; display: flex; flex-wrap: wrap; align-items: center; gap: 0.5rem; padding: 0.75rem 1.5rem; border-top: 1px solid var(--line) }
@@ -46,7 +47,7 @@ h2 { margin: 0; outline: none; font: 700 2.2rem / 1.15 var(--font-heading) }
   h2 { font-size: 1.4rem }
   .spotlight { padding: 0 0.75rem }
   .form { grid-area: form; display: flex; flex-direction: column; gap: 1rem; overflow-y: auto; padding: 0.75rem; background: var(--night) }
-  .title, .desk { flex: none; overflow: visible; padding: 0; border: 0 }
+  .title, .boards, .desk { flex: none; overflow: visible; padding: 0; border: 0 }
   .judgment { gap: 0.3rem; padding: 0.4rem 0.75rem }
   .judgment :global(svg) { display: none }
   .stuck { font-size: 0.875rem }

@@ -4,7 +4,7 @@ import icons { Icon }
 import ./composition { Composition, title_from }
 import ./controls
 import ./drafting
-import ./editors { Metronomes }
+import ./editors { Boards, Metronomes, RequestGrid }
 import ./sketch { Sketch }
 
 pub view Composer(draft: Composition) {
@@ -24,8 +24,10 @@ pub view Composer(draft: Composition) {
     <div class="spotlight"><Sketch design={draft.design}/></div>
     <div class="form">
       <TitleField title={draft.title}/>
+      <div class="boards"><Boards design={draft.design}/></div>
       <div class="desk">
         <Metronomes design={draft.design}/>
+        <RequestGrid design={draft.design}/>
       </div>
     </div>
     <Judgment/>

@@ -2,11 +2,15 @@
 import worker
 import ./composition { Composition, Title, title_from }
 import ./design { Design }
+import ./goal { Note }
 import ./program { Piece }
 import ./repertoire { Work }
 import ./verdict { Verdict, verdict_on }
 
 pub var draft: Composition? = none
+
+// A rhythm's notes are kept here while the request is unison.
+var set_aside = List<Note>()
 
 // A verdict keeps the design that it's about, so it can't be shown for a different one.
 var judged: (Design, Verdict)? = none
@@ -29,6 +33,7 @@ pub live work = if @draft is some(draft) and @ruling is some(:playable(solved)) 
 pub fn open(piece: Piece) {
   design = Design.copied_from(piece.puzzle) else panic("every piece is within the limits")
   @draft = Composition { title: title_from(piece.title), design }
+  @set_aside = []
 }
 
 pub fn close() { @draft = none }
@@ -41,6 +46,16 @@ pub fn change(make_edit: fn(edit Design)) {
   var changed = copy @draft else return
   make_edit(edit changed.design)
   @draft = changed
+}
+
+pub fn ask_for_unison() {
+  if @present?.goal is some(:rhythm(notes)) { @set_aside = notes }
+  change(it => it.set_goal(:unison))
+}
+
+pub fn ask_for_rhythm() {
+  notes = copy @set_aside
+  if @present?.goal == :unison { change(it => it.set_goal(:rhythm(notes))) }
 }
 
 task judge {

@@ -1,10 +1,12 @@
-section { display: grid; align-content: start; gap: 0.25rem; container-type: inline-size }
+section { display: grid; align-content: start; gap: 0.25rem; outline: none; container-type: inline-size }
 
 header { display: flex; flex-wrap: wrap; align-items: center; gap: 0.4rem; margin-bottom: 0.15rem }
 h3 { margin: 0 auto 0 0; color: var(--dim); font-size: 0.75rem; letter-spacing: 0.12em; text-transform: uppercase }
 
 button, select { height: var(--control); min-height: 0; padding-block: 0; font-size: 0.875rem }
 button { padding-inline: 0.65rem }
+button[aria-pressed="true"] { border-color: var(--brass); background: var(--brass); color: var(--ink) }
+p { margin: 0; color: var(--dim); font-size: 0.875rem }
 .remove { width: var(--control); min-width: 0; padding: 0; color: var(--dim) }
 
 /* The start and the request have the same columns, so that their beats line up. */
@@ -34,6 +36,14 @@ button { padding-inline: 0.65rem }
 .cell input:hover { border-color: currentColor }
 .cell input:checked { border-color: currentColor; background: currentColor }
 .cell input:checked + span { color: var(--ink) }
+
+.laid, .room { display: flex; flex-wrap: wrap; align-items: center; gap: 0.3rem; min-height: var(--control); margin: 0.15rem 0 0; padding: 0; list-style: none }
+.laid li { display: flex; align-items: center; height: var(--control); margin: 0; border-radius: 6px; color: #2b1808; font-size: 0.875rem }
+.laid span { padding-inline: 0.6rem }
+.laid b { font-family: var(--font-heading); font-size: 1rem }
+.laid .remove { margin-left: -0.5rem; color: inherit }
+.laid .remove:hover { background: #0002 }
+.room p { margin-right: 0.2rem }
 
 @container (width < 26rem) {
   .line { grid-template-columns: minmax(0, 1fr) auto; margin-bottom: 0.4rem }

@@ -1,14 +1,15 @@
 // The controls for each part of a draft.
 import icons { Icon }
-import ./design { Design, fewest_metronomes, most_metronomes }
+import ./design { Design, fewest_metronomes, most_boards, most_metronomes }
 import ./drafting
 import ./goal { Note }
-import ./names { letter_of }
+import ./names { letter_of, wood_of }
+import ./stack { Board }
 import ./swing { beats_in_bar }
 import ./voice { Voice }
 
 pub view Metronomes(design: Design) {
-  <section aria-label="Metronomes">
+  <section aria-label="The start">
     <header>
       <h3>"The start"</h3>
       <button
@@ -61,4 +62,110 @@ view Player(column: Size, note: Note, may_go: Bool) {
       <Icon name={icons.x}/>
     </button>
   </div>
+}
+
+fn span_of(board: Board) -> Text {
+  between = if board.last == board.first + 1 { "and" } else { "to" }
+  "{letter_of(board.first)} {between} {letter_of(board.last)}"
+}
+
+// Only the boards that have a place are offered.
+pub view Boards(design: Design) {
+  live room = design.room_for_boards()
+
+  // This takes the focus when the button that had it goes.
+  <section aria-label="The boards" tabindex="-1">
+    <h3>"The boards"</h3>
+    <ul class="laid">
+      for place, board in design.boards key (board.first, board.last) {
+        wood = wood_of(place)
+        <li style.background-color={wood.color}>
+          <span><b>{wood.label}</b> " under {span_of(board)}"</span>
+          if place > 0 {
+            <button
+              class="ghost icon remove"
+              aria-label="Remove {wood.label}"
+              on.click={drafting.change(it => it.remove_board(board))}
+            >
+              <Icon name={icons.x}/>
+            </button>
+          }
+        </li>
+      }
+    </ul>
+    <div class="room">
+      <p>
+        if design.boards.size == most_boards {
+          "Four boards are the most."
+        } else if @room.is_empty() {
+          "Another board needs two or more neighbors, beside the others or wholly on one."
+        } else {
+          "Add one under"
+        }
+      </p>
+      for board in @room key (board.first, board.last) {
+        <button
+          aria-label="Add a board under {span_of(board)}"
+          on.click={drafting.change(it => it.add_board(board))}
+        >
+          {span_of(board)}
+        </button>
+      }
+    </div>
+  </section>
+}
+
+pub view RequestGrid(design: Design) {
+  <section aria-label="The request" tabindex="-1">
+    <header>
+      <h3>"The request"</h3>
+      <button aria-pressed={design.goal == :unison} on.click={drafting.ask_for_unison()}>
+        "Unison"
+      </button>
+      <button aria-pressed={design.goal != :unison} on.click={drafting.ask_for_rhythm()}>
+        "Rhythm"
+      </button>
+    </header>
+    match design.goal {
+      :unison => <p>"Everyone together, on any beat"</p>
+      :rhythm(notes) => {
+        // A voice that has lost its metronomes keeps its row until its notes are taken off.
+        used = (design.start + notes).map(it => it.voice)
+        voices = Voice.all.filter(voice => used.has(voice))
+        for voice in voices { <Part voice={voice} voices={voices} notes={notes}/> }
+      }
+    }
+  </section>
+}
+
+view Part(voice: Voice, voices: [Voice], notes: [Note]) {
+  <div class="line part" style.color={voice.color}>
+    <div class="name">{voice.label}</div>
+    <div class="beats" role="group" aria-label={voice.label}>
+      for beat in 0..beats_in_bar {
+        note = Note { voice, beat }
+        <label class="cell">
+          <input
+            type="checkbox"
+            id="note-{voice.name}-{beat}"
+            aria-label="{voice.label} on beat {beat + 1}"
+            checked={notes.has(note)}
+            on.change={drafting.change(it => it.toggle_note(note))}
+            on.keydown.left.prevent={go_to(voices, note, 0, -1)}
+            on.keydown.right.prevent={go_to(voices, note, 0, 1)}
+            on.keydown.up.prevent={go_to(voices, note, -1, 0)}
+            on.keydown.down.prevent={go_to(voices, note, 1, 0)}
+          />
+          <span>"{beat + 1}"</span>
+        </label>
+      }
+    </div>
+  </div>
+}
+
+// The arrow keys move about the grid, and go round at its edges.
+fn go_to(voices: [Voice], from: Note, rows: Int, beats: Int) {
+  row = voices.find(from.voice) else return
+  voice = voices[(row + rows).floor_mod(voices.size)]
+  Window.focus("note-{voice.name}-{(from.beat + beats).floor_mod(beats_in_bar)}")
 }

@@ -186,3 +186,12 @@ pub fn draft_beats(tab: BrowserTab) -> List<Int> {
     tab.texts(css("{metronome(letter_of(column))} .tag"))[0].to_int() else panic("it's a beat")
   })
 }
+
+// Composes `hush` from Backbeat.
+pub fn compose_hush() -> BrowserTab {
+  tab = open_piece("backbeat")
+  compose(tab)
+  for cell in ["Drum on beat 5", "Drum on beat 4", "Start D on beat 2"] { tab.click(cell) }
+  expect verdict_of(tab) == "The par is 3."
+  tab
+}
