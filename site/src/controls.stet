@@ -2,7 +2,7 @@
 import router
 import worker
 import ./advice
-import ./drafting
+import ./drafting { Audition }
 import ./dragging
 import ./link
 import ./play
@@ -88,6 +88,12 @@ pub fn go_on() {
 pub fn compose() {
   clear_stage()
   drafting.open(play.piece)
+}
+
+pub fn toggle_audition(part: Audition) {
+  drafting.toggle_audition(part)
+  if drafting.audition is not none { transport.set_audible(true) }
+  transport.rewind()
 }
 
 pub fn play_draft() {

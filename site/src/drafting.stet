@@ -9,6 +9,11 @@ import ./verdict { Verdict, verdict_on }
 
 pub var draft: Composition? = none
 
+// The part of the draft that's being heard.
+pub type Audition = start | request
+
+pub var audition: Audition? = none
+
 // A rhythm's notes are kept here while the request is unison.
 var set_aside = List<Note>()
 
@@ -30,13 +35,32 @@ pub live work = if @draft is some(draft) and @ruling is some(:playable(solved)) 
   none
 }
 
+pub live notes_heard: List<Note>? = if @present is some(design) and @audition is some(part) {
+  notes_of(design, part)
+} else {
+  none
+}
+
+// Unison may be on any beat, so it's heard on the first.
+fn notes_of(design: Design, part: Audition) -> List<Note> {
+  if part == :start { return design.start }
+  :rhythm(notes) = design.goal else return design.start.map(it => Note { ..it, beat: 0 })
+  notes
+}
+
 pub fn open(piece: Piece) {
   design = Design.copied_from(piece.puzzle) else panic("every piece is within the limits")
   @draft = Composition { title: title_from(piece.title), design }
   @set_aside = []
+  @audition = none
 }
 
-pub fn close() { @draft = none }
+pub fn close() {
+  @draft = none
+  @audition = none
+}
+
+pub fn toggle_audition(part: Audition) { @audition = if @audition == part { none } else { part } }
 
 pub fn set_title(title: Title) {
   if edit @draft is some(it) { it.title = title }

@@ -34,6 +34,8 @@ p { margin: 0; color: var(--dim); font-size: 0.875rem }
 
 .cell input::before, .cell input::after { content: none }
 .cell input:hover { border-color: currentColor }
+.cell.now input:not(:checked) { background: #33465a }
+.now input:checked { box-shadow: 0 0 0 2px #fff6dd }
 .cell input:checked { border-color: currentColor; background: currentColor }
 .cell input:checked + span { color: var(--ink) }
 

@@ -1,12 +1,28 @@
 // The controls for each part of a draft.
 import icons { Icon }
+import ./controls
 import ./design { Design, fewest_metronomes, most_boards, most_metronomes }
-import ./drafting
+import ./drafting { Audition }
 import ./goal { Note }
 import ./names { letter_of, wood_of }
 import ./stack { Board }
-import ./swing { beats_in_bar }
+import ./swing { Beat, beats_in_bar }
+import ./transport
 import ./voice { Voice }
+
+live beat_heard = transport.heard_to.floor().to_int()
+
+fn is_lit(part: Audition, beat: Beat) -> Bool { drafting.audition == part and @beat_heard == beat }
+
+view Hear(part: Audition) {
+  <button
+    aria-label="Hear the {part.name}"
+    aria-pressed={drafting.audition == part}
+    on.click={controls.toggle_audition(part)}
+  >
+    <Icon name={icons.ear}/>"Hear"
+  </button>
+}
 
 pub view Metronomes(design: Design) {
   <section aria-label="The start">
@@ -18,6 +34,7 @@ pub view Metronomes(design: Design) {
       >
         <Icon name={icons.plus}/>"Add a metronome"
       </button>
+      <Hear part={:start}/>
     </header>
     for column, note in design.start key column {
       <Player column={column} note={note} may_go={design.start.size > fewest_metronomes}/>
@@ -41,7 +58,7 @@ view Player(column: Size, note: Note, may_go: Bool) {
     </div>
     <div class="beats" role="radiogroup" aria-label="Starting beat of {@letter}">
       for beat in 0..beats_in_bar {
-        <label class="cell">
+        <label class="cell" class.now={is_lit(:start, beat)}>
           <input
             type="radio"
             name="start-{column}"
@@ -125,6 +142,7 @@ pub view RequestGrid(design: Design) {
       <button aria-pressed={design.goal != :unison} on.click={drafting.ask_for_rhythm()}>
         "Rhythm"
       </button>
+      <Hear part={:request}/>
     </header>
     match design.goal {
       :unison => <p>"Everyone together, on any beat"</p>
@@ -144,7 +162,7 @@ view Part(voice: Voice, voices: [Voice], notes: [Note]) {
     <div class="beats" role="group" aria-label={voice.label}>
       for beat in 0..beats_in_bar {
         note = Note { voice, beat }
-        <label class="cell">
+        <label class="cell" class.now={is_lit(:request, beat)}>
           <input
             type="checkbox"
             id="note-{voice.name}-{beat}"

@@ -1,4 +1,5 @@
 // Keeps time: where in the bar the pendulums are, whether they're swinging, and what's heard.
+import ./drafting
 import ./goal
 import ./motion
 import ./play
@@ -32,11 +33,18 @@ var is_awaiting_sound = false
 
 var is_in_view = Window.is_visible()
 
-live instant = if @is_held { instant_of(play.beat) } else { @clock }
+live instant = if @is_held and play.is_on_stage { instant_of(play.beat) } else { @clock }
 live may_sound = @volume == :on and @is_in_view and play.is_on_stage
-live is_swinging = not @is_held and @jolt is none and @is_in_view and play.is_on_stage
 
-live notes = if @is_playing_request and play.game.puzzle.goal is :rhythm(asked) {
+live is_swinging = @is_in_view and if play.is_on_stage {
+  not @is_held and @jolt is none
+} else {
+  drafting.audition is not none
+}
+
+live notes = if drafting.notes_heard is some(drafted) {
+  drafted
+} else if @is_playing_request and play.game.puzzle.goal is :rhythm(asked) {
   asked
 } else {
   goal.notes_played(play.stack.voices, play.game.pattern)

@@ -1,0 +1,77 @@
+import test_tabs { css, wait }
+import ./helpers { FakeSpeaker, angle_of, compose, compose_hush, metronome, open_piece }
+import ./speaker { Speaker }
+import ./voice { Voice }
+
+with test_tabs, Speaker = FakeSpeaker {}
+
+fn repeating() -> List<(Voice, Int)> {
+  latest = Speaker.repeat.calls.last() else return []
+  latest.args.cues.map(cue => (cue.voice, cue.delay_ms))
+}
+
+test "a draft's start or its request loops from the top of the bar, until it's pressed again" {
+  tab = compose_hush()
+  expect repeating().is_empty()
+  tab.click("Hear the start")
+  expect repeating() == [(:drum, 250), (:clap, 1250), (:drum, 1500), (:clap, 250)]
+  wait(600ms)
+  tab.click("Hear the request")
+  expect repeating() == [(:drum, 0), (:drum, 750), (:clap, 500), (:clap, 1500)]
+  tab.click("Hear the request")
+  expect repeating().is_empty()
+}
+
+test "what's heard is what's lit" with Speaker = FakeSpeaker { stuck_at_ms: 1500 } {
+  tab = compose_hush()
+  tab.click("Hear the start")
+  wait(100ms)
+  expect tab.attribute(css("{metronome("C")} .lamp"), "opacity") == "1"
+  expect tab.count(css(`.lamp[opacity="0"]`)) == 3 and angle_of(tab, "C") == 21.25
+  expect tab.texts(css(".player .now")) == ["7", "7", "7", "7"] and tab.count(css(".now")) == 4
+
+  tab.click("Hear the request")
+  wait(100ms)
+  expect tab.count(css(`.lamp[opacity="0"]`)) == 4 and angle_of(tab, "C") == 0.0
+  expect tab.texts(css(".part .now")) == ["7", "7"] and tab.count(css(".now")) == 2
+}
+
+test "an edit is heard at once, without going back to the top of the bar"
+    with Speaker = FakeSpeaker { stuck_at_ms: 500 } {
+  tab = open_piece("two-bells")
+  compose(tab)
+  tab.click("Hear the start")
+  wait(100ms)
+  tab.click("Start A on beat 8")
+  expect repeating() == [(:low_bell, 1250), (:high_bell, 250)]
+}
+
+test "a draft is heard even if the piece was muted or held, and is silent when muted or hidden" {
+  tab = open_piece("two-bells")
+  for label in ["Beat 3", "Hold on beat 3", "Mute"] { tab.click(label) }
+  compose(tab)
+  tab.click("Hear the request")
+  expect repeating() == [(:low_bell, 0), (:high_bell, 0)]
+  wait(400ms)
+  tab.click("Hear the start")
+  wait(400ms)
+  expect tab.texts(css(".now")) == ["2", "2"]
+  tab.hide()
+  expect repeating().is_empty()
+  tab.show()
+  tab.click("Mute")
+  expect repeating().is_empty()
+
+  tab.click("Close")
+  expect tab.attribute("Hold on beat 3", "aria-pressed") == "true"
+}
+
+test "a draft stops sounding when it's left" {
+  tab = compose_hush()
+  tab.click("Hear the request")
+  (way, last_clap) = each(("Close", 0), ("Play", 250))
+  tab.click(way)
+  expect repeating() == [(:drum, 250), (:clap, 1250), (:drum, 1500), (:clap, last_clap)]
+  compose(tab)
+  expect repeating().is_empty()
+}
