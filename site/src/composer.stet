@@ -4,7 +4,7 @@ import icons { Icon }
 import ./composition { Composition, title_from }
 import ./controls
 import ./drafting
-import ./editors { Boards, Metronomes, RequestGrid }
+import ./editors { Boards, Metronomes, RequestGrid, StartFinder }
 import ./sketch { Sketch }
 
 pub view Composer(draft: Composition) {
@@ -28,6 +28,7 @@ pub view Composer(draft: Composition) {
       <div class="desk">
         <Metronomes design={draft.design}/>
         <RequestGrid design={draft.design}/>
+        <StartFinder/>
       </div>
     </div>
     <Judgment/>

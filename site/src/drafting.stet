@@ -5,6 +5,7 @@ import ./design { Design }
 import ./goal { Note }
 import ./program { Piece }
 import ./repertoire { Work }
+import ./starts { Finding, find_start, highest_par_to_find }
 import ./verdict { Verdict, verdict_on }
 
 pub var draft: Composition? = none
@@ -17,17 +18,18 @@ pub var audition: Audition? = none
 // A rhythm's notes are kept here while the request is unison.
 var set_aside = List<Note>()
 
+pub var par_wanted = 1
+
+// What the latest search for a start came to. The next edit clears it.
+pub var finding: Finding? = none
+
 // A verdict keeps the design that it's about, so it can't be shown for a different one.
 var judged: (Design, Verdict)? = none
 
 live present = @draft?.design
 
 // This is none while the page is thinking.
-pub live ruling = if @judged is some((design, found)) and design == @present {
-  found
-} else {
-  none
-}
+pub live ruling = if @judged is some((design, found)) and design == @present { found } else { none }
 
 pub live work = if @draft is some(draft) and @ruling is some(:playable(solved)) {
   Work { title: draft.title, solved }
@@ -49,24 +51,30 @@ fn notes_of(design: Design, part: Audition) -> List<Note> {
 }
 
 pub fn open(piece: Piece) {
+  close()
   design = Design.copied_from(piece.puzzle) else panic("every piece is within the limits")
   @draft = Composition { title: title_from(piece.title), design }
   @set_aside = []
-  @audition = none
+  @par_wanted = min(piece.puzzle.par, highest_par_to_find)
 }
 
 pub fn close() {
+  drop_search()
   @draft = none
   @audition = none
 }
 
-pub fn toggle_audition(part: Audition) { @audition = if @audition == part { none } else { part } }
+pub fn toggle_audition(part: Audition) {
+  @audition = if @audition == part { none } else { part }
+}
 
 pub fn set_title(title: Title) {
+  drop_search()
   if edit @draft is some(it) { it.title = title }
 }
 
 pub fn change(make_edit: fn(edit Design)) {
+  drop_search()
   var changed = copy @draft else return
   make_edit(edit changed.design)
   @draft = changed
@@ -80,6 +88,27 @@ pub fn ask_for_unison() {
 pub fn ask_for_rhythm() {
   notes = copy @set_aside
   if @present?.goal == :unison { change(it => it.set_goal(:rhythm(notes))) }
+}
+
+pub fn choose_par(par: Int) {
+  drop_search()
+  @par_wanted = par
+}
+
+pub action search() {
+  restart if running
+
+  @finding = none
+  design = copy @present else return
+  (par, luck) = (@par_wanted, Random.below(1 << 30))
+  found = (await worker.run(() => find_start(design, par, luck))) else find_start(design, par, luck)
+  if found is :start(pattern) and edit @draft is some(it) { it.design.set_pattern(pattern) }
+  @finding = found
+}
+
+fn drop_search() {
+  search.stop()
+  @finding = none
 }
 
 task judge {

@@ -47,6 +47,11 @@ p { margin: 0; color: var(--dim); font-size: 0.875rem }
 .laid .remove:hover { background: #0002 }
 .room p { margin-right: 0.2rem }
 
+.finder div { display: flex; align-items: center; gap: 0.5rem; color: var(--dim); font-size: 0.875rem }
+.finder select { width: 4.5rem; color: var(--cream) }
+.finder p { min-height: 2.4em; line-height: 1.2 }
+.told { color: var(--brass) }
+
 @container (width < 26rem) {
   .line { grid-template-columns: minmax(0, 1fr) auto; margin-bottom: 0.4rem }
   .beats { grid-area: 2 / 1 / auto / -1 }

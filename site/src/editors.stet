@@ -6,6 +6,7 @@ import ./drafting { Audition }
 import ./goal { Note }
 import ./names { letter_of, wood_of }
 import ./stack { Board }
+import ./starts { highest_par_to_find }
 import ./swing { Beat, beats_in_bar }
 import ./transport
 import ./voice { Voice }
@@ -186,4 +187,30 @@ fn go_to(voices: [Voice], from: Note, rows: Int, beats: Int) {
   row = voices.find(from.voice) else return
   voice = voices[(row + rows).floor_mod(voices.size)]
   Window.focus("note-{voice.name}-{(from.beat + beats).floor_mod(beats_in_bar)}")
+}
+
+pub view StartFinder() {
+  <section class="finder" aria-label="Finding a start">
+    <div>
+      <button on.click={drafting.search()}><Icon name={icons.dices}/>"Find a start"</button>
+      "with par"
+      <select
+        aria-label="Par to find"
+        value={drafting.par_wanted}
+        on.change={drafting.choose_par(value)}
+      >
+        for par in 1..=highest_par_to_find { <option value="{par}">"{par}"</option> }
+      </select>
+    </div>
+    <p role="status" class.told={drafting.finding is not none}>
+      if drafting.search.running {
+        "Looking for a start…"
+      } else {
+        {
+          drafting.finding?.words(drafting.par_wanted)
+            else "Most starts can't be won. This changes only the starting beats."
+        }
+      }
+    </p>
+  </section>
 }
