@@ -35,6 +35,9 @@ h2 { margin: 0; outline: none; font: 700 2.2rem / 1.15 var(--font-heading) }
 .playable { color: var(--brass); font: 700 1.35rem / 1.2 var(--font-heading) }
 .stuck { color: #ffa08f }
 
+.copied { margin: 0; color: var(--dim); font-size: 0.8rem }
+.uncopied { flex: 100%; gap: 0.2rem; color: var(--dim); font-size: 0.8rem; font-weight: 400 }
+
 /* With less room the controls scroll as one, and the stack and the verdict stay in sight. */
 @media (width < 62rem) or (height < 36rem) {
   main {

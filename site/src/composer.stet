@@ -5,6 +5,7 @@ import ./composition { Composition, title_from }
 import ./controls
 import ./drafting
 import ./editors { Boards, Metronomes, RequestGrid, StartFinder }
+import ./link
 import ./sketch { Sketch }
 
 pub view Composer(draft: Composition) {
@@ -56,7 +57,23 @@ view TitleField(title: Str) {
   </label>
 }
 
+// A link that was asked for. It keeps the draft that it's for, so it isn't shown after an edit.
+data Offer { composition: Composition, address: Text, is_copied: Bool }
+
 view Judgment() {
+  var latest: Offer? = none
+  live offered = if @latest?.composition == drafting.draft { @latest } else { none }
+
+  action copy_link() {
+    restart if running
+
+    composition = drafting.work?.composition() else return
+    address = "{window.origin}{window.location.pathname}?c={link.code_of(composition)}"
+    @latest = none
+    is_copied = await Clipboard.write(address)
+    @latest = Offer { composition, address, is_copied }
+  }
+
   <div class="judgment">
     <p
       role="status"
@@ -66,8 +83,20 @@ view Judgment() {
     >
       {drafting.ruling?.words() else "Thinking…"}
     </p>
+    <p role="status" class="copied">
+      if @offered?.is_copied == true { "Link copied." }
+    </p>
+    <button disabled={drafting.work is none} on.click={copy_link()}>
+      <Icon name={icons.link}/>"Copy link"
+    </button>
     <button class="primary" disabled={drafting.work is none} on.click={controls.play_draft()}>
       <Icon name={icons.play}/>"Play"
     </button>
+    if @offered is some(offer) and not offer.is_copied {
+      <label class="uncopied">
+        "This browser wouldn't copy it, so here's the link to select."
+        <input readonly autofocus value={offer.address} on.mount={element.select()}/>
+      </label>
+    }
   </div>
 }

@@ -1,7 +1,7 @@
-import test_tabs { BrowserTab, css, wait }
+import test_tabs { BrowserTab, becomes_true, css, wait }
 import ./helpers {
-  FakeSpeaker, compose, dial_beats, draft_beats, hush_code, hush_title, metronome, open_link,
-  open_piece, shove_on, tally, title_on_stage, verdict_of, win_hush, your_pieces,
+  FakeSpeaker, compose, compose_hush, dial_beats, draft_beats, hush_code, hush_title, metronome,
+  open_link, open_piece, shove_on, tally, title_on_stage, verdict_of, win_hush, your_pieces,
 }
 import ./names { letter_of }
 import ./speaker { Speaker }
@@ -121,4 +121,23 @@ test "going Back leaves the draft" {
   compose(tab)
   tab.back()
   expect title_on_stage(tab) == "Two bells"
+}
+
+test "a copied link opens the very piece in a browser that has nothing saved" {
+  tab = compose_hush()
+  tab.type("Title", hush_title)
+  expect tab.is_visible("Turn on sound") and verdict_of(tab) == "The par is 3."
+  tab.click("Copy link")
+  expect becomes_true(5s, () => tab.is_visible("Link copied."))
+  (origin, code) = (tab.copied() else "").cut_text("/?c=")
+  expect origin.starts_with("http") and code == hush_code and your_pieces(tab).is_empty()
+
+  tab.type("Title", "Another")
+  expect not tab.is_visible("Link copied.")
+  tab.click("Start D on beat 1")
+  expect tab.is_disabled("Copy link")
+  expect verdict_of(tab) == "No run of shoves wins." and tab.is_disabled("Copy link")
+
+  friend = open_link(code else "", browser: "friend")
+  expect title_on_stage(friend) == hush_title and dial_beats(friend) == [2, 6, 7, 2]
 }
