@@ -4,13 +4,20 @@ import random
 import sys
 
 sys.dont_write_bytecode = True
-from studio import Studio
+from studio import TOWER, Studio, link_to
 
 PHONES = [(360, 640), (390, 800), (800, 390)]
 
 # These have every groove, and every stack of boards that an encore can have. The last has the
 # longest title.
 ENCORES = [1, 2, 4, 5, 6, 9, 10, 11, 17, 20, 33, 52, 77, 2**63 - 2]
+
+# These are the largest, the longest request in one voice, and the narrowest stack of four storeys.
+COMPOSED = [
+    TOWER,
+    link_to("🥁" * 30, ["middle"] * 6, [2, 4, 5, 6, 7, 8], "AF AE AD AB", [1, 2, 3, 4, 5, 6]),
+    link_to("", ["low", "middle", "high", "top", "block"], [1, 3, 4, 5, 6], "AE AD AC AB"),
+]
 
 # Lists whatever a player couldn't see or press, going by what's on top at each point.
 FAULTS = """(() => {
@@ -111,7 +118,7 @@ def all_is_in_sight_in_every_piece_whatever_the_prompter_says(studio):
     pieces = studio.run("[...document.querySelectorAll('.pieces a')].map(link => link.search.split('=')[1])")
     assert len(pieces) == 16
     rng, dead_ends = random.Random(1), 0
-    for piece in pieces + [f"encore-{number}" for number in ENCORES]:
+    for piece in pieces + [f"encore-{number}" for number in ENCORES] + COMPOSED:
         # Nor may more room put anything out of sight.
         width, height = rng.choice(PHONES)
         larger = [(width + rng.randrange(most), height + rng.randrange(most)) for most in (100, 300, 700)]
@@ -151,7 +158,7 @@ def all_is_in_sight_in_every_piece_whatever_the_prompter_says(studio):
 
 def the_largest_stages_fit_where_one_layout_gives_way_to_another(studio):
     sizes = [(360, 767), (360, 768), (360, 896), (641, 640), (672, 640), (768, 768), (768, 896), (768, 992), (800, 576)]
-    for piece in ["staircase", "boom-bap"]:
+    for piece in ["staircase", "boom-bap", TOWER]:
         studio.open(piece)
         expect_all_in_sight(studio, sizes, piece)
 

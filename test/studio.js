@@ -171,7 +171,7 @@
         await settle();
 
         // A frame that was held up may show any moment from its start to its end, so it can't be dated.
-        if (now === began) frames.push(shown());
+        if (now === began && document.querySelector(".hand")) frames.push(shown());
       }
 
       return now;

@@ -11,7 +11,14 @@ import tempfile
 import threading
 
 
+# The site has to work from any folder.
+FOLDER = "/games/nudge/"
+
+
 class QuietFiles(http.server.SimpleHTTPRequestHandler):
+    def translate_path(self, path):
+        return super().translate_path(path.removeprefix(FOLDER) if path.startswith(FOLDER) else "/missing")
+
     def log_message(self, *_):
         pass
 
@@ -23,6 +30,24 @@ def find_chromium():
         if path := shutil.which(name):
             return path
     raise SystemExit("This needs Chromium, on the PATH or in CHROME_PATH.")
+
+
+VOICES = ["drum", "clap", "block", "low", "middle", "high", "top"]
+
+
+def link_to(title, voices, start, boards, request=None):
+    """Beats are counted from 1, and boards are as in "AD CD". `request` has a beat for each voice, or is unison."""
+    def notes(beats):
+        return [16 * VOICES.index(voice) + beat - 1 for voice, beat in zip(voices, beats)]
+
+    spans = [16 * (ord(first) - ord("A")) + ord(last) - ord("A") for first, last in boards.split()]
+    asked = sorted(set(notes(request or [])))
+    sizes = [len(voices), len(spans), len(asked) + 1 if request else 0]
+    return f"?c={bytes(sizes + notes(start) + spans + asked).hex()}{title.encode().hex()}z"
+
+
+# This is as wide, tall and wordy as a piece can be.
+TOWER = link_to("W" * 30, ["block", "clap", *VOICES[3:]], [4, 1, 1, 6, 1, 3], "AF BF CF DF", [1, 3, 4, 5, 6, 8])
 
 
 class Studio:
@@ -93,7 +118,7 @@ class Studio:
         return answer["result"].get("value")
 
     def open(self, piece, latency_ms=0):
-        """Starts a new recording, in a new tab."""
+        """Starts a new recording, in a new tab. A composed piece is given by `link_to`."""
         earlier, self.tab = self.tab, self._send("Target.createTarget", url="about:blank")["targetId"]
         if earlier:
             self._send("Target.closeTarget", targetId=earlier)
@@ -102,7 +127,8 @@ class Studio:
         self._send("Runtime.enable")
         recorder = pathlib.Path(__file__).with_name("studio.js").read_text()
         self._send("Page.addScriptToEvaluateOnNewDocument", source=recorder)
-        self._send("Page.navigate", url=f"http://127.0.0.1:{self.server.server_port}/?piece={piece}")
+        query = piece if piece.startswith("?") else f"?piece={piece}"
+        self._send("Page.navigate", url=f"http://127.0.0.1:{self.server.server_port}{FOLDER}{query}")
         self.run("""(async () => {
             for (let tries = 0; !document.querySelector(".hand"); tries++) {
               if (tries == 6000) throw new Error("the page wasn't drawn");

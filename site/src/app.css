@@ -16,6 +16,9 @@ hgroup p { max-width: 46rem; color: var(--dim); font-size: 1rem }
 /* A title is shown as it was typed, and may be one long word. */
 h2 { white-space: pre-wrap; overflow-wrap: anywhere }
 
+/* Thirty wide letters take two lines, and nothing may take more of the stage's room. */
+h2.composed { display: -webkit-box; -webkit-box-orient: vertical; -webkit-line-clamp: 2; overflow: hidden; font-size: clamp(1.4rem, 2.4vw, 2.2rem); line-height: 1.25 }
+
 main.curtain { display: flex; flex-direction: column; align-items: center; justify-content: center; gap: 1rem; padding: 1.5rem; text-align: center }
 .curtain > * { max-width: 30rem; margin: 0 }
 .curtain p { color: var(--dim); font-size: 1rem }
@@ -109,7 +112,7 @@ main.curtain { display: flex; flex-direction: column; align-items: center; justi
     hgroup h2 { margin-right: 5rem }
 
     /* About has it in full. */
-    h2.composed { overflow-x: clip; white-space: pre; text-overflow: ellipsis }
+    h2.composed { display: block; white-space: pre; line-height: 1.15; text-overflow: ellipsis }
   }
 
   /* With less height still, the dial's buttons stand beside it. */

@@ -48,7 +48,7 @@ pub fn Work.piece(self) -> Piece {
   Piece {
     id: link.id_of(@solved.design),
     title: @composition().shown_title(),
-    remark: "This piece was composed by a player. Send a friend this page's address, and they'll get the same one.",
+    remark: "Composed by a player. To share it, send this page's address.",
     puzzle: @solved.puzzle(),
   }
 }
