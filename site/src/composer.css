@@ -23,7 +23,7 @@ h2 { margin: 0; outline: none; font: 700 2.2rem / 1.15 var(--font-heading) }
 .form { display: contents }
 
 .title { grid-area: title; display: flex; align-items: center; gap: 0.75rem; padding: 0 1.5rem; color: var(--dim); font-size: 0.75rem; font-weight: 600; letter-spacing: 0.12em; text-transform: uppercase }
-.title input { flex: 1; min-width: 0; max-width: 28rem; color: var(--cream); font: 700 1.1rem var(--font-heading) }
+.title input { flex: 1; min-width: 0; max-width: 36rem; color: var(--cream); font: 700 1.1rem var(--font-heading) }
 
 .boards { grid-area: boards; padding: 0.75rem 1.5rem }
 .desk { grid-area: desk; display: grid; align-content: start; gap: 1rem; overflow-y: auto; padding: 1rem 1.25rem; border-left: 1px solid var(--line); background: var(--night) }
@@ -37,6 +37,10 @@ h2 { margin: 0; outline: none; font: 700 2.2rem / 1.15 var(--font-heading) }
 
 .copied { margin: 0; color: var(--dim); font-size: 0.8rem }
 .uncopied { flex: 100%; gap: 0.2rem; color: var(--dim); font-size: 0.8rem; font-weight: 400 }
+
+@media (height >= 48rem) {
+  main { --control: 2.2rem }
+}
 
 /* With less room the controls scroll as one, and the stack and the verdict stay in sight. */
 @media (width < 62rem) or (height < 36rem) {

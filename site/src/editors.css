@@ -16,7 +16,7 @@ p { margin: 0; color: var(--dim); font-size: 0.875rem }
 .name select { flex: 1; min-width: 0; color: var(--cream); font-family: var(--font-sans); font-weight: 400 }
 
 .beats { display: grid; grid-template-columns: repeat(8, minmax(0, 1fr)); gap: 3px }
-.cell { display: grid; place-items: center; color: inherit; cursor: pointer; user-select: none }
+.cell { display: grid; grid-template-columns: minmax(0, 1fr); place-items: center; color: inherit; cursor: pointer; user-select: none }
 .cell > * { grid-area: 1 / 1 }
 .cell span { color: var(--dim); font-size: 0.875rem; font-weight: 700; pointer-events: none }
 

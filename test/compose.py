@@ -1,0 +1,123 @@
+#!/usr/bin/env python3
+"""Composes on the built page, with its real workers and at the largest size."""
+import json
+import sys
+
+sys.dont_write_bytecode = True
+from studio import FOLDER, TOWER, Studio
+
+VERDICT, REPORT = ".verdict", ".finder [role=status]"
+
+# Lists each control that can't be scrolled into sight and pressed, and whatever should stay in sight but doesn't.
+FAULTS = """(() => {
+  const faults = [];
+  const isOnTop = it => {
+    const { x, y, width, height } = it.getBoundingClientRect();
+    return Math.min(width, height) >= 24 && it.contains(document.elementFromPoint(x + width / 2, y + height / 2));
+  };
+
+  for (const it of document.querySelectorAll("main :is(button, input, select):enabled")) {
+    it.scrollIntoView({ block: "nearest" });
+    const lost = [it, ...document.querySelectorAll(".sketch, .verdict")].find(part => !isOnTop(part));
+    if (lost) faults.push(`${lost.ariaLabel ?? lost.textContent}, at ${it.ariaLabel ?? it.textContent}`);
+  }
+
+  for (const it of document.querySelectorAll("html, .form, .desk")) {
+    if (it.scrollWidth > it.clientWidth) faults.push(`${it.className} is too wide`);
+  }
+
+  return faults;
+})()"""
+
+
+def element(selector):
+    return f"document.querySelector({json.dumps(selector)})"
+
+
+def fill(studio, selector, value):
+    studio.run(f"""(field => {{
+        field.value = {json.dumps(value)};
+        for (const name of ["input", "change"]) field.dispatchEvent(new Event(name, {{ bubbles: true }}));
+    }})({element(selector)})""")
+    studio.wait(1)
+
+
+def tick(studio, label):
+    studio.run(element(f'[aria-label="{label}"]') + ".click()")
+    studio.wait(1)
+
+
+def settled(studio, selector):
+    """What a line says once the page has stopped thinking, which takes real time."""
+    return studio.run(f"""(async () => {{
+        while ({element(selector)}.textContent.endsWith("…")) await new Promise(done => setTimeout(done, 5));
+        return {element(selector)}.textContent;
+    }})()""")
+
+
+def compose_from(studio, piece):
+    studio.open(piece)
+    studio.click("Program")
+    studio.click("Compose")
+
+
+def the_largest_piece_is_composed_while_the_page_thinks(studio):
+    compose_from(studio, "two-bells")
+    for _ in range(4):
+        studio.click("Add a metronome")
+    for first in "CDB":
+        studio.click(f"Add a board under {first} to F")
+    studio.click("Rhythm")
+    voices = ["Wood block", "Clap", "Low bell", "Middle bell", "High bell", "Top bell"]
+    for letter, voice, start, asked in zip("ABCDEF", voices, [4, 1, 1, 6, 1, 3], [1, 3, 4, 5, 6, 8]):
+        fill(studio, f'[aria-label="Voice of {letter}"]', voice.lower().replace("wood ", "").replace(" ", "_"))
+        tick(studio, f"Start {letter} on beat {start}")
+        tick(studio, f"{voice} on beat {asked}")
+    fill(studio, ".title input", "W" * 31)
+    assert settled(studio, VERDICT) == "The par is 9."
+
+    fill(studio, ".finder select", "10")
+    studio.click("Find a start")
+    assert settled(studio, REPORT) == "No start has par 10. The highest is 9."
+    studio.click("Play")
+    assert studio.run("location.pathname + location.search") == FOLDER + TOWER
+
+
+def a_link_that_the_browser_will_not_copy_is_shown_and_selected(studio):
+    for clipboard in ["undefined", "{ writeText: () => Promise.reject(new DOMException('No', 'NotAllowedError')) }"]:
+        compose_from(studio, TOWER)
+        studio.run(f"void Object.defineProperty(navigator, 'clipboard', {{ value: {clipboard} }})")
+        studio.run("void (document.execCommand = () => false)")
+        settled(studio, VERDICT)
+        studio.click("Copy link")
+        studio.wait(50)
+        selected = studio.run("(it => it.value.slice(it.selectionStart, it.selectionEnd))(document.activeElement)")
+        assert selected == studio.run("location.origin") + FOLDER + TOWER, selected
+        studio.be_phone(360, 640)
+        assert not (faults := studio.run(FAULTS)), faults
+        fill(studio, ".title input", "Another")
+        assert studio.run(f"{element('.uncopied')} === null")
+
+
+def every_control_can_be_pressed_while_the_stack_and_the_verdict_stay_in_sight(studio):
+    compose_from(studio, TOWER)
+    for _ in range(2):
+        settled(studio, VERDICT)
+        for size in [(360, 640), (390, 800), (800, 390), (820, 1180), (992, 576), (1280, 720)]:
+            studio.be_phone(*size)
+            assert not (faults := studio.run(FAULTS)), f"at {size}: {faults}"
+
+        # Now the most boards are on offer, and a voice is at fault.
+        for _ in range(studio.run("document.querySelectorAll('.laid button').length")):
+            studio.click("Remove Cherry")
+        tick(studio, "Middle bell on beat 1")
+
+
+with Studio() as studio:
+    for test in [
+        the_largest_piece_is_composed_while_the_page_thinks,
+        a_link_that_the_browser_will_not_copy_is_shown_and_selected,
+        every_control_can_be_pressed_while_the_stack_and_the_verdict_stay_in_sight,
+    ]:
+        print(test.__name__.replace("_", " "), flush=True)
+        test(studio)
