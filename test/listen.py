@@ -8,7 +8,7 @@ import itertools
 import sys
 
 sys.dont_write_bytecode = True
-from studio import Studio
+from studio import Studio, link_to
 
 PITCHES = {"Low bell": 349.23, "Middle bell": 440.0, "High bell": 523.25, "Top bell": 698.46}
 BEAT_MS, BAR_MS, FLASH_MS = 250, 2000, 225
@@ -273,6 +273,33 @@ def nothing_that_was_refused_is_heard_later(studio):
         Recording(studio).expect_silence(allowed, end)
 
 
+def six_drums_together_do_not_clip_in_a_loop_or_on_a_held_beat(studio):
+    studio.open(link_to("", ["drum"] * 6, [3] * 6, "AF", [2] * 6))
+    looping = studio.click("Beat 3")
+    studio.wait(BAR_MS + 200)
+    held = studio.click("Hold on beat 3")
+    end = studio.wait(500)
+    recording = Recording(studio)
+    peaks = [recording.peak(looping, held), recording.peak(held, end)]
+    assert all(0.8 < peak < 1 for peak in peaks), peaks
+
+
+def a_draft_is_heard_alone_and_the_piece_is_silent_meanwhile(studio):
+    studio.open("two-bells")
+    studio.click("Beat 3")
+    studio.click("Shove oak right")
+    studio.wait(800)
+    studio.click("Program")
+    opened = studio.click("Compose")
+    studio.wait(BAR_MS)
+    asked = studio.click("Hear the start")
+    end = studio.wait(BAR_MS)
+    recording = Recording(studio)
+    recording.expect_silence(opened + FADE_MS, asked)
+    (low_at, low), (high_at, high) = recording.heard(asked, end)
+    assert (low, high) == ("Low bell", "High bell") and abs(high_at - low_at - 2 * BEAT_MS) <= TOLERANCE_MS
+
+
 if __name__ == "__main__":
     with Studio() as studio:
         for test in [
@@ -287,6 +314,8 @@ if __name__ == "__main__":
             if_sound_is_refused_the_hand_goes_on_and_the_next_press_tries_again,
             a_held_beat_that_was_refused_its_sound_is_not_heard_on_a_later_one,
             nothing_that_was_refused_is_heard_later,
+            six_drums_together_do_not_clip_in_a_loop_or_on_a_held_beat,
+            a_draft_is_heard_alone_and_the_piece_is_silent_meanwhile,
         ]:
             print(test.__name__.replace("_", " "), flush=True)
             test(studio)

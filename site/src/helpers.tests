@@ -18,7 +18,7 @@ pub data FakeSpeaker { stuck_at_ms: Size? = none }
 
 pub FakeSpeaker is Speaker {
   fn wake(self) {}
-  fn play(self, _sound: Sound) {}
+  fn play(self, _sound: Sound, _gain: F64) {}
   fn damp(self) {}
   fn repeat(self, _cues: [Cue]) {}
   fn heard_ms(self) -> Size? { @stuck_at_ms }

@@ -11,7 +11,7 @@ shared type HastySpeaker { played_ms: Size = 0 }
 
 HastySpeaker is Speaker {
   fn wake(self) {}
-  fn play(self, _sound: Sound) {}
+  fn play(self, _sound: Sound, _gain: F64) {}
   fn damp(self) {}
   fn repeat(edit self, _cues: [Cue]) { @played_ms = 0 }
 

@@ -26,7 +26,15 @@ pub view Playbill(on.close) {
     <header>
       <h2>"Program"</h2>
       <p class="total">"{@earned} of {3 * program.pieces.size} stars"</p>
-      <button class="primary" on.click={on.close(); controls.compose()}>"Compose"</button>
+      <button
+        class="primary"
+        on.click={
+          on.close()
+          controls.compose()
+        }
+      >
+        "Compose"
+      </button>
       <button autofocus on.click={on.close()}>"Close"</button>
     </header>
     for act in program.acts {
@@ -49,6 +57,7 @@ view YourPieces(on.choose) {
   if play.shelved.value.entries.is_empty() {
     <p class="none">"Compose a piece, or win one from a friend's link, and it's kept here."</p>
   }
+
   // This takes the focus when a piece is removed.
   <ul class="yours" tabindex="-1" aria-label="Your pieces">
     for entry in play.shelved.value.entries {

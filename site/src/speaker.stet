@@ -7,7 +7,7 @@ import ./voice { Voice }
 pub port Speaker {
   // A browser allows sound only once this has been called for a click or a key press.
   wake()
-  play(sound: Sound)
+  play(sound: Sound, gain: F64)
 
   // Cuts off whatever `play` has left ringing.
   damp()
@@ -38,7 +38,7 @@ pub data WebSpeaker {}
 
 pub WebSpeaker is Speaker {
   fn wake(self) { wake_audio() }
-  fn play(self, sound: Sound) { play_once(sound) }
+  fn play(self, sound: Sound, gain: F64) { play_once(sound, gain) }
   fn damp(self) { damp_ringing() }
   fn repeat(self, cues: [Cue]) { replace_loop(cues) }
   fn heard_ms(self) -> Size? { heard_of_loop() }
@@ -57,12 +57,14 @@ action wake_audio() {
   }
 }
 
-fn play_once(sound: Sound) {
+fn play_once(sound: Sound, gain: F64) {
   context = @audio else return
   source = AudioBufferSourceNode(context, buffer: buffer_of(sound))
   volume = @ringing else new_volume(context)
   @ringing = volume
-  source.connect(volume)
+  trim = GainNode(context, gain: gain)
+  trim.connect(volume)
+  source.connect(trim)
   source.start()
 }
 
@@ -79,7 +81,13 @@ fn replace_loop(cues: [Cue]) {
 
   // Making a buffer takes a while, so that's done before the clock is read.
   for cue in cues { _ = buffer_of(:tick(cue.voice)) }
-  var made = Loop { volume: new_volume(context), started: context.current_time + lead, sources: [] }
+  gain = synth.gain_for(cues.map(cue => cue.voice))
+  var made = Loop {
+    volume: new_volume(context, gain: gain),
+    started: context.current_time + lead,
+    sources: [],
+  }
+
   for cue in cues { made.add(cue, context) }
   @playing = made
 }
@@ -143,8 +151,8 @@ fn buffer_of(sound: Sound) -> AudioBuffer {
   buffer
 }
 
-fn new_volume(context: AudioContext) -> GainNode {
-  volume = GainNode(context)
+fn new_volume(context: AudioContext, gain: F64 = 1.0) -> GainNode {
+  volume = GainNode(context, gain: gain)
   volume.connect(context.destination)
   volume
 }

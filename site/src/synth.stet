@@ -11,13 +11,26 @@ pub type Sound = tick(Voice) | rumble | swell
 // A sound is shorter than a bar, so that it has died away before its metronome ticks again.
 const seconds_long = 1.8
 
-// This leaves room for a whole stage to tick at once without clipping.
+// This leaves room for the whole stage of any piece or encore to tick at once without clipping.
 const loudness = 0.24
 
-pub fn samples(sound: Sound) -> List<F32> {
+// A composed piece can be louder, as six drums are, and is turned down by this much so as not to
+// clip.
+pub fn gain_for(voices: [Voice]) -> F64 {
+  // Every tick is at its loudest by then.
+  waves = voices.map(voice => samples(:tick(voice), seconds: 0.05))
+  var peak = 0.0
+  for i in 0..(waves.first()?.size else 0) {
+    peak = max(peak, math.sum_of(waves, wave => F64(wave[i])).abs())
+  }
+
+  if peak < 1.0 { 1.0 } else { 0.95 / peak }
+}
+
+pub fn samples(sound: Sound, seconds: F64 = seconds_long) -> List<F32> {
   var rng = random.new(1), hiss = 0.0, murmur = 0.0
   var made = List<F32>()
-  for i in 0..(seconds_long * F64(sample_rate)).to_int_clamped(0, 1_000_000) {
+  for i in 0..(seconds * F64(sample_rate)).to_int_clamped(0, 1_000_000) {
     time = F64(i) / F64(sample_rate)
     noise = 2.0 * rng.float() - 1.0
     hiss += 0.35 * (noise - hiss)

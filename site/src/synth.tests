@@ -44,8 +44,31 @@ test "no stage clips when all of it ticks at once" {
       F32(math.sum_of(piece.puzzle.stack.voices, voice => F64(waves[Int(voice)][i])))
     })
 
-    expect peak(together) < 1.0
+    expect peak(together) < 1.0 and gain_for(piece.puzzle.stack.voices) == 1.0
   }
+}
+
+test "nor does any that can be composed, once it's turned down" {
+  set_time_limit(120s)
+  waves = Voice.all.map(voice => samples(:tick(voice), seconds: 0.25))
+  var stages: List<List<Voice>> = [[]]
+  for _ in 0..6 {
+    stages = stages.flat_map(stage => {
+      Voice.all
+        .filter(voice => stage.all(it => Int(it) <= Int(voice)))
+        .map(voice => stage + [voice])
+    })
+
+    for stage in stages {
+      together = List.filled_by(sample_rate / 4, i => {
+        F32(math.sum_of(stage, voice => F64(waves[Int(voice)][i])))
+      })
+
+      expect peak(together) * gain_for(stage) < 1.0 and gain_for(stage) > 0.7
+    }
+  }
+
+  expect stages.size == 924 and gain_for(List.filled(6, Voice.drum)) < 1.0
 }
 
 // A wave that crosses zero more often sounds higher.

@@ -36,11 +36,8 @@ var is_in_view = Window.is_visible()
 live instant = if @is_held and play.is_on_stage { instant_of(play.beat) } else { @clock }
 live may_sound = @volume == :on and @is_in_view and play.is_on_stage
 
-live is_swinging = @is_in_view and if play.is_on_stage {
-  not @is_held and @jolt is none
-} else {
-  drafting.audition is not none
-}
+live is_swinging = @is_in_view
+  and if play.is_on_stage { not @is_held and @jolt is none } else { drafting.audition is not none }
 
 live notes = if drafting.notes_heard is some(drafted) {
   drafted
@@ -96,8 +93,8 @@ pub fn set_audible(is_audible: Bool) {
   @volume = if is_audible { :on } else { :muted }
 }
 
-fn sound(it: Sound) {
-  if @may_sound { Speaker.play(it) }
+fn sound(it: Sound, gain: F64 = 1.0) {
+  if @may_sound { Speaker.play(it, gain) }
 }
 
 // Goes straight to the shove's beat, and stays there while the board rolls. So the pendulums are
@@ -161,8 +158,9 @@ task sound_held_beat {
   run while @is_held and @jolt is none
   restart on play.beat, @notes
 
+  gain = synth.gain_for(@notes.map(note => note.voice))
   for note in @notes {
-    if note.beat == play.beat { sound(:tick(note.voice)) }
+    if note.beat == play.beat { sound(:tick(note.voice), gain: gain) }
   }
 }
 
