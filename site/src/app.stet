@@ -12,8 +12,7 @@ import ./play
 import ./playbill { Playbill }
 import ./prompter { Prompter }
 import ./request { Request }
-import ./scores { Scores }
-import ./shelf { Shelf }
+import ./shelf
 import ./speaker { Speaker, WebSpeaker }
 import ./stage { Stage }
 import ./toolbar { Moves, Playback, SoundButton }
@@ -28,15 +27,11 @@ with Speaker = WebSpeaker {}
 claim never uses Speaker.repeat except [transport.keep_time]
 claim never uses Speaker.play except [transport.sound]
 claim never uses Game.shove except [controls.shove]
-claim never uses Storage.set except [play.shove, play.shelve, play.unshelve]
+claim never uses Storage.set except [play.shove, shelf.store]
 
-// Nothing is saved but for a shove that the game has taken, or a change to Your pieces.
-claim before Storage.set {
-  Game.shove returned true or Shelf.add called or Shelf.remove called
-}
-
-// A score is only recorded for such a shove, so composing can't touch one.
-claim before Scores.record { Game.shove returned true }
+// Nothing is saved but for a shove that the game has taken, apart from Your pieces, which have keys
+// of their own. So composing can't touch a score.
+claim before Storage.set(_, key, _) { Game.shove returned true or key.starts_with("piece/") }
 
 const legend = "Choose a beat to shove on. Those in the light half will be swinging right, and those in the dark half left."
 

@@ -1,5 +1,5 @@
 import test_tabs { css }
-import ./helpers { open_piece, shove_on, tally }
+import ./helpers { compose_hush, open_piece, shove_on, tally }
 
 with test_tabs
 
@@ -66,4 +66,9 @@ test "the boards stay where they are when the prompter has more to say" {
 test "the page survives being prodded at random" {
   set_time_limit(120s)
   open_piece("backbeat").run_random_steps(60)
+}
+
+test "so does the composer" {
+  set_time_limit(120s)
+  compose_hush().run_random_steps(40)
 }

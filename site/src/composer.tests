@@ -62,7 +62,8 @@ test "an exact copy is listed when it's played, and its stars are its own" {
   _ = verdict_of(tab)
   tab.click("Play")
   expect tab.address() == "/?c=03020037445002125570737461697273z"
-  expect your_pieces(tab) == ["Upstairs 0"]
+  tab.press("4")
+  expect tab.is_visible("Hold on beat 4") and your_pieces(tab) == ["Upstairs 0"]
   shove_on(tab, 6, "oak right")
   shove_on(tab, 7, "cherry right")
   expect your_pieces(tab) == ["Upstairs 3"]
@@ -140,4 +141,17 @@ test "a copied link opens the very piece in a browser that has nothing saved" {
 
   friend = open_link(code else "", browser: "friend")
   expect title_on_stage(friend) == hush_title and dial_beats(friend) == [2, 6, 7, 2]
+}
+
+test "a link keeps even an odd title as it was typed" {
+  tab = open_piece("two-bells")
+  compose(tab)
+  title = each("\u{feff}a  +b%20", "\u{202e}שלום \t\"'\\", "\u{0}z")
+  tab.type("Title", "")
+  tab.paste("Title", title)
+  expect verdict_of(tab) == "The par is 1."
+  tab.click("Play")
+  friend = open_link(tab.address().cut('=').1 else "", browser: "friend")
+  compose(friend)
+  expect friend.value("Title") == title
 }

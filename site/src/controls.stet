@@ -7,6 +7,7 @@ import ./dragging
 import ./link
 import ./play
 import ./repertoire { Work }
+import ./shelf
 import ./stack { Shove }
 import ./swing { Beat, Side }
 import ./transport
@@ -101,7 +102,7 @@ pub fn play_draft() {
   drafting.close()
   clear_stage()
   play.open_work(work)
-  play.shelve(work)
+  shelf.add(work)
   code = link.code_of(work.composition())
   if code != play.code_at_address { router.push("?c={code}") }
 }

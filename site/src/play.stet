@@ -7,14 +7,11 @@ import ./link
 import ./program { Piece }
 import ./repertoire { Work }
 import ./scores { Scores, Stars }
-import ./shelf { Entry, Shelf }
+import ./shelf
 import ./stack { Shove }
 import ./swing { Beat }
 
 pub live saved = storage.slot("scores", Scores {})
-
-// This is saved apart from the scores, so that nothing that's done to it can touch them.
-pub live shelved = storage.slot("pieces", Shelf {})
 
 pub var piece = piece_at_address()
 pub var game = Game(@piece.puzzle)
@@ -81,23 +78,11 @@ pub fn shove(made: Shove) -> Bool {
   if @is_won {
     (id, shoves) = (copy @piece.id, @game.route.size)
     @saved.change(it => it.record(id, shoves))
-    if @work is some(won) { shelve(won) }
+    if @work is some(won) { shelf.add(won) }
   }
 
   true
 }
-
-pub fn shelve(added: Work) {
-  entry = Entry {
-    id: link.id_of(added.solved.design),
-    code: link.code_of(added.composition()),
-    par: added.solved.par,
-  }
-
-  @shelved.change(it => it.add(entry))
-}
-
-pub fn unshelve(id: Text) { @shelved.change(it => it.remove(id)) }
 
 pub fn undo() -> Shove? { @game.undo() }
 

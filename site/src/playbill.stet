@@ -9,6 +9,7 @@ import ./play
 import ./program { Piece }
 import ./repertoire
 import ./scores { Stars }
+import ./shelf
 import ./stars { StarRow }
 import ./voice { Voice }
 
@@ -54,28 +55,30 @@ pub view Playbill(on.close) {
 view YourPieces(on.choose) {
   <h3>"Your pieces"</h3>
 
-  if play.shelved.value.entries.is_empty() {
+  if shelf.entries.is_empty() {
     <p class="none">"Compose a piece, or win one from a friend's link, and it's kept here."</p>
   }
 
+  if shelf.has_failed {
+    <p class="none" role="alert">"This browser wouldn't save your latest piece, so keep its link."</p>
+  }
   // This takes the focus when a piece is removed.
   <ul class="yours" tabindex="-1" aria-label="Your pieces">
-    for entry in play.shelved.value.entries {
-      composition = link.read(entry.code) else continue
-      title = composition.shown_title()
+    for entry in shelf.entries {
+      title = entry.composition.shown_title()
       <li>
         <a
-          href="?c={entry.code}"
+          href="?c={link.code_of(entry.composition)}"
           aria-current={if play.is_on_stage and entry.id == play.piece.id { "page" }}
           on.click={on.choose()}
         >
           <Face
-            voices={composition.design.stack().voices}
+            voices={entry.composition.design.stack().voices}
             title={title}
             stars={play.saved.value.stars(entry.id, entry.par)}
           />
         </a>
-        <button class="ghost icon" aria-label="Remove {title}" on.click={play.unshelve(entry.id)}>
+        <button class="ghost icon" aria-label="Remove {title}" on.click={shelf.remove(entry.id)}>
           <Icon name={icons.x}/>
         </button>
       </li>

@@ -1,8 +1,8 @@
 import test_tabs { BrowserTab, css, open_blank_tab, wait }
 import ./composition { Composition, Title }
 import ./helpers {
-  design_of, hush, hush_code, hush_title, open_link, shove_on, title_on_stage, win_hush,
-  win_two_bells, your_pieces,
+  compose, verdict_of, design_of, hush, hush_code, hush_title, open_link, shove_on, title_on_stage,
+  win_hush, win_two_bells, your_pieces,
 }
 import ./link
 
@@ -55,22 +55,38 @@ test "tabs keep each other's pieces, and each puzzle is listed once, as it was l
   expect your_pieces(second) == ["Untitled 2", "{hush_title} 3"]
 }
 
+// Neither has heard of the other's save, as if both came at the same moment.
 test "a tab that missed another's save still keeps its piece" {
   tab = open_two_bells("Mine")
-  theirs = Shelf { entries: [Entry { id: link.id_of(hush()), code: hush_code, par: 3 }] }
-  tab.store(:local, "pieces", json.encode(theirs), is_heard: false)
+  theirs = json.encode(Saved { code: hush_code, par: 3, rank: 1 })
+  tab.store(:local, "piece/{link.id_of(hush())}", theirs, is_heard: false)
   win_two_bells(tab, 0)
   expect your_pieces(tab) == ["Mine 3", "{hush_title} 0"]
+  expect tab.stored(:local, "piece/{link.id_of(hush())}") == theirs
 }
 
-test "a damaged list leaves the scores alone, and has no say in a par" {
+test "a damaged entry leaves the scores alone, and has no say in a par" {
   tab = open_blank_tab()
   tab.store(:local, "scores", `{"fewest":{"gallop":5}}`)
-  wrong = [Entry { id: "a", code: "nonsense", par: 1 }, Entry { id: "b", code: hush_code, par: 1 }]
-  tab.store(:local, "pieces", each("rubbish", json.encode(Shelf { entries: wrong })))
+  tab.store(:local, "piece/a", "rubbish")
+  tab.store(:local, "piece/b", json.encode(Saved { code: "nonsense", par: 1, rank: 1 }))
+  too_easy = json.encode(Saved { code: hush_code, par: 1, rank: 2 })
+  for id in ["gallop", link.id_of(hush())] { tab.store(:local, "piece/{id}", too_easy) }
   tab.visit("/?c={hush_code}")
   wait(100ms)
   expect tab.texts(css(".tally")) == ["0 shoves (par 3)"]
+  expect your_pieces(tab) == ["{hush_title} 0"]
   tab.click("Program")
   expect tab.texts(css(".total")) == ["3 of 48 stars"]
+}
+
+test "a piece that can't be saved is still played, and the Program says so" {
+  tab = open_link(hush_code)
+  tab.set_storage_full(true)
+  compose(tab)
+  _ = verdict_of(tab)
+  tab.click("Play")
+  expect title_on_stage(tab) == hush_title
+  tab.click("Program")
+  expect tab.has_text(css("dialog [role=alert]"), "wouldn't save")
 }
