@@ -27,7 +27,8 @@ fn outlook_of(game: Game) -> Outlook {
 }
 
 task look_ahead {
-  restart on play.game
+  // A composed copy is another piece, though its game is the same.
+  restart on play.game, play.piece
 
   @is_hint_wanted = false
   game = copy play.game

@@ -60,8 +60,11 @@ view YourPieces(on.choose) {
   }
 
   if shelf.has_failed {
-    <p class="none" role="alert">"This browser wouldn't save your latest piece, so keep its link."</p>
+    <p class="none" role="alert">
+      "This browser wouldn't save your latest piece, so keep its link."
+    </p>
   }
+
   // This takes the focus when a piece is removed.
   <ul class="yours" tabindex="-1" aria-label="Your pieces">
     for entry in shelf.entries {
