@@ -6,7 +6,7 @@ A puzzle that you can hear. Metronomes stand on boards that roll on other boards
 2. **Shove a board,** by pressing the arrow at either end, or by dragging any part of it, arrows included. Pointing at an arrow, or dragging without letting go, shows what would happen.
 3. **Listen.** Whatever was swinging with the shove now ticks a beat sooner, and whatever was swinging against it ticks a beat later.
 
-There are sixteen pieces, and then as many encores as you like. *How to play* lists the keys. All the sound is synthesized in the page, and the only thing saved is your best scores, in your own browser.
+There are sixteen pieces, and then as many encores as you like. You can also [compose](#composing) your own, and send it to a friend as a link. *How to play* lists the keys. All the sound is synthesized in the page, and the only things saved are your best scores and your own pieces, in your own browser.
 
 It's written in Stet, whose pages are experimental. It has been tried only in Chromium. These commands need Node 22.15 or later, and the tests need Chromium too. The scripts in test/ also need Python 3.10 or later, on Linux or macOS.
 
@@ -27,9 +27,13 @@ It's written in Stet, whose pages are experimental. It has been tried only in Ch
 | You win by unison or the requested rhythm. | A game is won just when its pattern meets the goal. Unison is met just when all share a beat, and a rhythm just when the notes played are the notes asked for. A rhythm that's right but early or late is always noticed, by the fewest beats. | What the page shows and says for each. |
 | Par is the fewest shoves, and hints are right. | If the solver gives a route, it wins and none is shorter. If it gives none, no route of any length wins. Every encore can be won, and its par is the fewest shoves and at least four. | That each of the sixteen pieces' pars is the solver's, and that the page shows the solver's answer. |
 | A link always gives the same puzzle. | An encore is made without the clock or the device's random numbers. | That the first 300 encores, which use every groove, stay the same in every detail, and that four of them, up to the largest, start the same on the page. That the pieces keep their ids, order and pars. |
-| Playing again can't spoil a score. | Recording a win keeps the lower count. It changes no other piece's score, adds none, and takes away no star. A count earns the stars that are given below. The scores are only saved after a shove that the game has taken. | That the page records just the wins, each with its own piece and count. Saving and loading, also from two tabs. The stars that are drawn. |
+| Playing again can't spoil a score. | Recording a win keeps the lower count. It changes no other piece's score, adds none, and takes away no star. A count earns the stars that are given below. Apart from *Your pieces*, nothing is saved but after a shove that the game has taken. | That the page records just the wins, each with its own piece and count. Saving and loading, also from two tabs. The stars that are drawn. |
+| No edit leaves a draft's boards unsound. | Every draft has two to six metronomes and one to four boards, in the woods' order. Oak is under all, the others are under two or more, and any two are side by side or one is shorter and on the other. A board is added just when that would still be so. | That the other edits do what they say, and that the controls and the picture show the draft. The title's limits. |
+| A composed piece can be won in its par and no fewer shoves, however its link was made. | That's so of every piece that's made from a draft or a link, and its par is at least 1. A verdict that the start already wins, or that no run of shoves does, is true. | That the page plays just those pieces, and shows only the present draft's verdict. Which voice is named. All of *Find a start*, which is compared with the solver on every start of small puzzles. |
+| A link gives everyone the very piece that was composed. | The code in a link reads back as the same title, voices, boards, start and request. Cut short anywhere, it reads as nothing. | That the address and the clipboard carry the code whole, that its form stays the same, and the message for a bad link. |
+| Composing never loses or worsens a score. | Anything that's saved without a shove has a key that starts with "piece/". Two composed puzzles have the same id just when their voices, boards, start and request are the same, and every such id starts with "composed-". | That the scores' key and the other pieces' ids don't start so. That the order of the edits doesn't matter. All of *Your pieces*, also from two tabs. |
 
-However long an attempt is, the game's own code for taking a shove, undoing it and putting it into words is proved not to panic, apart from naming a board or a metronome. The other proofs are about calls that return. They don't say that the rest of the page never panics, or that the solver or the making of an encore ever ends. The two about what the page loops and saves also rely on Stet's model of a page, which is experimental. No rule is left to a check at run time.
+However long an attempt is, the game's own code for taking a shove, undoing it and putting it into words is proved not to panic, apart from naming a board or a metronome. The other proofs are about calls that return. They don't say that the rest of the page never panics, or that the solver or the making of an encore ever ends. Those about what the page loops and saves also rely on Stet's model of a page, which is experimental. One rule is checked on every call: a link is only read if writing its piece gives the same link again.
 
 These tests cover most of what isn't proved:
 
@@ -37,7 +41,8 @@ These tests cover most of what isn't proved:
 - test/listen.py records the built page's real Web Audio, rendered offline in Chromium. It finds each bell by its pitch, and requires it to sound within 8 ms of its lamp and of the dial's hand, also with the delay of wireless headphones. The drum, the clap and the wood block are compared with the hand alone, in one request. The sound device's clock is simulated, and nothing judges how good it sounds.
 - test/hold_up.py makes the same recordings with the page held up for up to 2.5 s, before and after each call of Web Audio that starts a loop.
 - site/src/advice.tests and site/src/keys.tests make random runs of hints, and of arrow keys mixed with the pointer. site/src/dragging.tests presses and drags at random, with a mouse and a finger. test/handle.py drags the built page's boards with each mouse button, and plays an attempt of 10,000 shoves.
-- test/look.py plays every piece, and an encore of each groove and stack, on three sizes of touch screen and on random larger ones. It requires that nothing is covered, cut off or too small. It has only the fonts of the machine that runs it. It also reads a picture of each voice's tick, in which the pendulum and what it strikes have to stay clear.
+- site/src/drafting.tests mixes edits, searches and pauses at random, and compares each verdict with the draft on show. test/compose.py composes the largest piece on the built page, refuses it the clipboard, and requires that each of the composer's controls can be reached at six sizes.
+- test/look.py plays every piece, an encore of each groove and stack, and three of the largest composed pieces, on three sizes of touch screen and on random larger ones. It requires that nothing is covered, cut off or too small. It has only the fonts of the machine that runs it. It also reads a picture of each voice's tick, in which the pendulum and what it strikes have to stay clear.
 
 ## Where the brief was silent
 
@@ -52,19 +57,20 @@ These tests cover most of what isn't proved:
 - A press or a drag does nothing if the page misses its release, as it may behind a menu.
 - In a window of at least 360x640 or 800x390, the request, the stage, the dial, the prompter, the count and the buttons are all in sight at once, and each arrow and beat is at least 24 px both ways to press. Where the remark or the dial's legend doesn't fit, *About* shows them. A smaller window may scroll.
 - Every piece is open from the start. A reload keeps the piece and the scores. An unfinished attempt isn't kept, since a win takes only a few shoves.
-- The page has its site to itself, so the scores are saved under the plain name "scores".
+- The page has its site to itself, so the scores are saved under the plain name "scores", and each of *Your pieces* under "piece/" and its id.
 - Sound starts when you first choose a beat, shove or hold, unless you've muted it. *Hear the request* turns it on even then, and the metronomes rest meanwhile, so that what's shown is still what's heard. A hidden tab is silent, and hiding it or muting cuts off whatever is still ringing. If the browser holds the sound back, the next press that asks for sound drops what was waiting.
 - If the page is held up as it starts a loop, a tick that it's too late for is left out or cut short, and that metronome comes in on its beat in a later bar.
 - A held beat's lamps light as soon as it's chosen, so with wireless headphones its ticks come a little after them.
 
 ## Composing
 
-*Compose*, in the Program, opens a draft that's copied from the start of the piece on stage, with its title. Closing it drops the draft, and brings that piece back as it was left.
+*Compose*, in the Program, opens a draft that's copied from the start of the piece on stage, with its title. *Close* drops the draft, and brings that piece back as it was left. A reload, Back, or choosing a piece or *Compose* in the Program drops it too. If a bad link has left no piece on stage, the draft is of the one that was there before, or else the first that you haven't won.
 
 - A draft has two to six metronomes and one to four boards. Oak lies under them all, and each other board under two or more neighbors. Any two are side by side, or one is shorter and lies wholly on the other. Woods are named by left end, the longer board first.
 - A new metronome goes at the right, on Oak. Removing one shortens the boards under it. A board that's then under just one, or under the same ones as another, goes too.
 - The request is unison, or a rhythm on a grid that has a row for each voice with a metronome or a note. The marks come back if you choose unison and then rhythm again. Unison is heard on beat 1.
-- A title is a line of up to 30 characters as a reader counts them, so an emoji is one. More are cut off, and a pasted line break becomes a space. It's also cut at 2,000 bytes, which only a pile of accents reaches, so that any host takes its link. A blank one is "Untitled".
+- A title is a line of up to 30 characters as a reader counts them, so an emoji is one. More are cut off, and a pasted line break becomes a space. It's also cut at 2,000 bytes, which only a pile of accents reaches, so that any host takes its link. A blank one is "Untitled". On stage it has two lines, or one on a phone, where *About* has it in full.
+- Hearing a draft turns the sound on, even if it was muted. A stage that would clip with all of it ticking at once, such as six drums, is played a little more softly.
 - The verdict is the par, or else the first of these: a voice has more notes than metronomes, or metronomes but no notes; the start already wins; no run of shoves wins. Of several such voices, it names the first in the grid. *Play* and *Copy link* need a par.
 - *Find a start* changes only the starting beats, to one that's picked at random from the others with the chosen par. If there's no other it says so, and if there's none it gives the highest par, or the voice at fault. The highest is 0 if no shove can lead to the request. Any edit cancels it, even of the title, and so does choosing another par.
 - A link is the page's address with `?c=` and the whole piece, but not its par, which is worked out as it opens. One that's cut short, breaks the limits or has no par gets a message and no puzzle. An address that has `piece=` is never such a link.
@@ -78,15 +84,18 @@ It's all in site/src, apart from the scripts in test/.
 | Part | Files |
 |-|-|
 | The rules, with their claims | swing, stack, goal, game, solver, schedule, scores |
+| The rules of composing | design, composition, verdict, starts, link |
 | The puzzles | program, encore, repertoire |
 | Sound | voice, synth, speaker |
 | Geometry and words | motion, layout, tracks, names, commentary |
-| State and input | play, transport, advice, controls, dragging, keys |
-| Views | app, stage, board, metronome, dial, request, prompter, toolbar, playbill, help, stars, arrow |
+| State and input | play, transport, advice, controls, dragging, keys, drafting, shelf |
+| Views | app, stage, board, metronome, dial, request, prompter, toolbar, playbill, help, stars, arrow, composer, editors, sketch |
 
 It uses Stet's look, icons, dialog and shortcuts. It leaves out these parts:
 
 - extra/undo, because a game's list of shoves is already its history, and the claims are about that list.
 - Toasts, because a hint or a dead end should stay on show until the next move.
 - Tooltips, because the controls are labeled in words wherever there's room, and pointing at a handle already shows its effect.
-- list_keys, because the handles form a grid of boards and sides, and the arrow keys for it come through shortcuts.
+- list_keys, because the handles form a grid of boards and sides, and the arrow keys for it come through shortcuts. The request's grid also has two directions, and the starting beats are plain radio buttons.
+- extra/data_table, because the request's grid is rows of checkboxes with nothing to sort or filter, and *Your pieces* are cards like the Program's others.
+- range_slider, because it would let a board be dragged to places that it can't have. The composer offers just those that it can.

@@ -84,3 +84,11 @@ test "the arrow keys move about the grid" {
   tab.press("up")
   expect tab.is_focused("Drum on beat 2")
 }
+
+test "the arrow keys step a starting beat, and Enter adds a board without losing the focus" {
+  tab = compose_hush()
+  tab.press_in("Start A on beat 2", "right")
+  expect draft_beats(tab) == [3, 6, 7, 2]
+  tab.press_in("Add a board under A and B", "enter")
+  expect boards(tab).size == 3 and tab.is_focused(css(".boards section"))
+}
