@@ -39,13 +39,10 @@ spec fn may_follow(earlier: Board, later: Board) -> Bool {
 fn every_note() -> List<Note> {
   claim every note: Note { result.has(note) }
 
-  notes = List.filled_by(Voice.all.size * beats_in_bar, i => Note {
+  List.filled_by(Voice.all.size * beats_in_bar, i => Note {
     voice: Voice.all[i / beats_in_bar],
     beat: i % beats_in_bar,
   })
-
-  prove every note: Note { notes[Int(note.voice) * beats_in_bar + note.beat] == note }
-  notes
 }
 
 // These notes by voice and then by beat, once each.

@@ -88,6 +88,7 @@ pub proof fn cut_short_is_refused(composition: Composition, cut: Str) {
   require code_of(composition).starts_with(cut) and cut != code_of(composition)
   claim read(cut) is none
 
+  // Hex has no "z", so only a whole code ends in one.
   proof codec.hex_digits_match_bytes(bytes_of(composition.design) + composition.title.bytes)
 }
 
@@ -95,6 +96,7 @@ pub proof fn cut_short_is_refused(composition: Composition, cut: Str) {
 pub proof fn ids_differ(a: Design, b: Design) {
   claim (id_of(a) == id_of(b)) == (a == b)
 
+  // Each design can be read back from its id.
   proof design_reads_back(a, [])
   proof design_reads_back(b, [])
   proof codec.hex_round_trip(bytes_of(a))
