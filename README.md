@@ -6,7 +6,7 @@ A puzzle that you can hear. Metronomes stand on boards that roll on other boards
 2. **Shove a board,** by pressing the arrow at either end, or by dragging any part of it, arrows included. Pointing at an arrow, or dragging without letting go, shows what would happen.
 3. **Listen.** Whatever was swinging with the shove now ticks a beat sooner, and whatever was swinging against it ticks a beat later.
 
-There are sixteen pieces, and then as many encores as you like. You can also [compose](#composing) your own, and send it to a friend as a link. *How to play* lists the keys. All the sound is synthesized in the page, and the only things saved are your best scores and your own pieces, in your own browser.
+There are sixteen pieces, and then as many encores as you like. You can also [compose](#composing) your own, and send it to a friend as a link. *How to play* lists the keys. All the sound is synthesized in the page, and the only things saved are your best scores, your own pieces and the [tempo](#the-tempo), in your own browser.
 
 It's written in Stet, whose pages are experimental. It has been tried only in Chromium. These commands need Node 22.15 or later, and the tests need Chromium too. The scripts in test/ also need Python 3.10 or later, on Linux or macOS.
 
@@ -57,10 +57,20 @@ These tests cover most of what isn't proved:
 - A press or a drag does nothing if the page misses its release, as it may behind a menu.
 - In a window of at least 360x640 or 800x390, the request, the stage, the dial, the prompter, the count and the buttons are all in sight at once, and each arrow and beat is at least 24 px both ways to press. Where the remark or the dial's legend doesn't fit, *About* shows them. A smaller window may scroll.
 - Every piece is open from the start. A reload keeps the piece and the scores. An unfinished attempt isn't kept, since a win takes only a few shoves.
-- The page has its site to itself, so the scores are saved under the plain name "scores", and each of *Your pieces* under "piece/" and its id.
+- The page has its site to itself, so the scores are saved under the plain name "scores", the tempo under "tempo", and each of *Your pieces* under "piece/" and its id.
 - Sound starts when you first choose a beat, shove or hold, unless you've muted it. *Hear the request* turns it on even then, and the metronomes rest meanwhile, so that what's shown is still what's heard. A hidden tab is silent, and hiding it or muting cuts off whatever is still ringing. If the browser holds the sound back, the next press that asks for sound drops what was waiting.
 - If the page is held up as it starts a loop, a tick that it's too late for is left out or cut short, and that metronome comes in on its beat in a later bar.
 - A held beat's lamps light as soon as it's chosen, so with wireless headphones its ticks come a little after them.
+
+## The tempo
+
+*Slower* and *Faster* set how many of the dial's beats go by in a minute, from 80 to 320 in steps of 20. It starts at 240, and is true to one part in a hundred. One tempo serves every piece, *Hear the request* and a draft. It never changes a puzzle, a link, what a shove does, a score, or a voice's pitch.
+
+- A change takes effect at once, and the bar goes on from where it was. No tick is lost or heard twice, and a bell that's ringing rings on.
+- It isn't a move. The attempt, the chosen beat, Hold, a hint and the sound's being on or off stay as they were, and so does whatever is being heard. A board's roll, the chord of a win and a held beat's ticks take as long at any tempo.
+- The key `-` is Slower, and `+` or `=` is Faster, but not with Ctrl or Cmd. Like the other keys, they act only on a piece that's on stage, so Compose has just the buttons.
+- The buttons are always in sight, with the dial's or beside Compose's heading. On a phone they're − and +. At either end, that button is unavailable.
+- Each change is saved, and a page reads it only as it opens, so an open tab keeps its own. If what's saved isn't one of these tempos, it's 240. If the browser won't save it, it lasts until a reload. Links don't carry it.
 
 ## Composing
 
