@@ -13,15 +13,15 @@ import ./synth { Sound }
 import ./voice { Voice }
 
 // Real sound runs on real time, and a test's page doesn't, so most tests use this speaker.
-// It reports `stuck_at_ms` as the time that has been heard, whatever the page's own clock says.
-pub data FakeSpeaker { stuck_at_ms: Size? = none }
+// It reports `stuck_at` as the pulses that have been heard, whatever the page's own clock says.
+pub data FakeSpeaker { stuck_at: Size? = none }
 
 pub FakeSpeaker is Speaker {
   fn wake(self) {}
   fn play(self, _sound: Sound, _gain: F64) {}
   fn damp(self) {}
   fn repeat(self, _cues: [Cue]) {}
-  fn heard_ms(self) -> Size? { @stuck_at_ms }
+  fn pulses_heard(self) -> Size? { @stuck_at }
 }
 
 pub fn open_piece(id: Str) -> BrowserTab { open_tab("/?piece={id}") }
@@ -61,8 +61,8 @@ pub fn token_position(tab: BrowserTab, column: Int) -> F64 {
   (place[0].atan2(-place[1]) * 4.0 / pi + 8.0) % 8.0 + 1.0
 }
 
-// How far into the bar the dial's hand is. The drawing is rounded, but to less than a millisecond.
-pub fn hand_ms(tab: BrowserTab) -> Int {
+// How many pulses into the bar the dial's hand is. The drawing is rounded, but to less than one.
+pub fn hand_pulses(tab: BrowserTab) -> Int {
   (transform_of(tab, ".hand")[0] / 360.0 * 2000.0).round().to_int() else panic("it's an angle")
 }
 

@@ -1,23 +1,23 @@
 // Plays the page at random beside a plain model, which is written from the README's rules and calls
 // none of the game's code.
 import test_tabs { BrowserTab, css, wait }
-import ./helpers { dial_beats, hand_ms, metronome, open_piece, tally }
+import ./helpers { dial_beats, hand_pulses, metronome, open_piece, tally }
 import ./schedule { Cue }
 import ./speaker { Speaker }
 import ./synth { Sound }
 
 // Its clock runs faster than the page's, so a picture that went by its own would soon be wrong.
-shared type HastySpeaker { played_ms: Size = 0 }
+shared type HastySpeaker { played: Size = 0 }
 
 HastySpeaker is Speaker {
   fn wake(self) {}
   fn play(self, _sound: Sound, _gain: F64) {}
   fn damp(self) {}
-  fn repeat(edit self, _cues: [Cue]) { @played_ms = 0 }
+  fn repeat(edit self, _cues: [Cue]) { @played = 0 }
 
-  fn heard_ms(edit self) -> Size? {
-    @played_ms += 71
-    @played_ms
+  fn pulses_heard(edit self) -> Size? {
+    @played += 71
+    @played
   }
 }
 
@@ -168,16 +168,16 @@ fn Model.make(edit self, tab: BrowserTab, move: Move) {
 // Each tick that's booked, with where the hand will be when it sounds, in beats counted from 1.
 fn sounding(tab: BrowserTab) -> List<(Text, F64)> {
   booked = Speaker.repeat.calls.last() else return []
-  played_ms = if Speaker.heard_ms.calls.last() is some(asked)
+  played = if Speaker.pulses_heard.calls.last() is some(asked)
       and asked.start_index > booked.start_index {
     (asked.result else none) else 0
   } else {
     0
   }
 
-  hand = hand_ms(tab)
+  hand = hand_pulses(tab)
   booked.args.cues.map(
-    cue => (cue.voice.name, F64((hand + cue.delay_ms - played_ms).floor_mod(2000)) / 250.0 + 1.0)
+    cue => (cue.voice.name, F64((hand + cue.delay - played).floor_mod(2000)) / 250.0 + 1.0)
   )
 }
 
@@ -194,7 +194,7 @@ fn Model.expect_same(self, tab: BrowserTab) {
     expect dial_beats(tab) == if @hears_request { [] } else { @beats() }
   }
 
-  if @is_held { expect hand_ms(tab) == (@chosen - 1) * 250 }
+  if @is_held { expect hand_pulses(tab) == (@chosen - 1) * 250 }
   is_ticking = @is_on and not @is_held and not @is_rolling
   due = if not is_ticking { [] } else if @hears_request { @setup.request } else { @notes() }
   expect sounding(tab) == due.map(((voice, number)) => (voice, F64(number)))

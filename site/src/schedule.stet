@@ -1,33 +1,34 @@
 // When each tick sounds. The picture and the sound both start from one instant in the bar and count
-// the same milliseconds from there, and this file proves that they then agree for ever.
+// the same pulses from there, and this file proves that they then agree for ever.
 import ./goal { Note }
 import ./swing { Beat, beats_in_bar }
 import ./voice { Voice }
 
-pub const beat_ms = 250
-pub const bar_ms = beat_ms * beats_in_bar
+// Time is counted in pulses, which are fixed parts of a beat, however long that lasts.
+pub const pulses_in_beat = 250
+pub const pulses_in_bar = pulses_in_beat * beats_in_bar
 
-// Milliseconds into the bar.
-pub type Instant = Int where 0 <= it < bar_ms
+// Pulses into the bar.
+pub type Instant = Int where 0 <= it < pulses_in_bar
 
-pub fn instant_of(beat: Beat) -> Instant { beat * beat_ms }
+pub fn instant_of(beat: Beat) -> Instant { beat * pulses_in_beat }
 
-// Where the picture is, this long after it started from `from`.
-pub fn instant_after(from: Instant, elapsed_ms: Size) -> Instant { (from + elapsed_ms) % bar_ms }
+// Where the picture is, this many pulses after it started from `from`.
+pub fn instant_after(from: Instant, elapsed: Size) -> Instant { (from + elapsed) % pulses_in_bar }
 
-// A tick that first sounds after `delay_ms`, and then once in every bar.
-pub data Cue { voice: Voice, delay_ms: Instant }
+// A tick that first sounds after `delay` pulses, and then once in every bar.
+pub data Cue { voice: Voice, delay: Instant }
 
-spec fn Cue.sounds_at(self, elapsed_ms: Size) -> Bool {
-  elapsed_ms >= @delay_ms and (elapsed_ms - @delay_ms) % bar_ms == 0
+spec fn Cue.sounds_at(self, elapsed: Size) -> Bool {
+  elapsed >= @delay and (elapsed - @delay) % pulses_in_bar == 0
 }
 
 // The first of its ticks that comes no sooner than this.
-pub fn Cue.next_tick(self, earliest_ms: Size) -> Size {
-  claim result >= earliest_ms and @sounds_at(result)
-  claim every elapsed_ms in earliest_ms..result { not @sounds_at(elapsed_ms) }
+pub fn Cue.next_tick(self, earliest: Size) -> Size {
+  claim result >= earliest and @sounds_at(result)
+  claim every elapsed in earliest..result { not @sounds_at(elapsed) }
 
-  earliest_ms + (@delay_ms - earliest_ms).floor_mod(bar_ms)
+  earliest + (@delay - earliest).floor_mod(pulses_in_bar)
 }
 
 pub fn cues(notes: [Note], from: Instant) -> List<Cue> {
@@ -35,13 +36,13 @@ pub fn cues(notes: [Note], from: Instant) -> List<Cue> {
 
   // A note is heard when, and only when, the picture reaches its beat.
   claim every i, note in notes {
-    result[i].voice == note.voice and every elapsed_ms: Size {
-      result[i].sounds_at(elapsed_ms) == (instant_after(from, elapsed_ms) == note.beat * beat_ms)
+    result[i].voice == note.voice and every elapsed: Size {
+      result[i].sounds_at(elapsed) == (instant_after(from, elapsed) == note.beat * pulses_in_beat)
     }
   }
 
   notes.map(note => Cue {
     voice: note.voice,
-    delay_ms: (instant_of(note.beat) + bar_ms - from) % bar_ms,
+    delay: (instant_of(note.beat) + pulses_in_bar - from) % pulses_in_bar,
   })
 }

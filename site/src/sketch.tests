@@ -7,7 +7,7 @@ with test_tabs, Speaker = FakeSpeaker {}
 
 fn repeating() -> List<(Voice, Int)> {
   latest = Speaker.repeat.calls.last() else return []
-  latest.args.cues.map(cue => (cue.voice, cue.delay_ms))
+  latest.args.cues.map(cue => (cue.voice, cue.delay))
 }
 
 test "a draft's start or its request loops from the top of the bar, until it's pressed again" {
@@ -22,7 +22,7 @@ test "a draft's start or its request loops from the top of the bar, until it's p
   expect repeating().is_empty()
 }
 
-test "what's heard is what's lit" with Speaker = FakeSpeaker { stuck_at_ms: 1500 } {
+test "what's heard is what's lit" with Speaker = FakeSpeaker { stuck_at: 1500 } {
   tab = compose_hush()
   tab.click("Hear the start")
   wait(100ms)
@@ -37,7 +37,7 @@ test "what's heard is what's lit" with Speaker = FakeSpeaker { stuck_at_ms: 1500
 }
 
 test "an edit is heard at once, without going back to the top of the bar"
-    with Speaker = FakeSpeaker { stuck_at_ms: 500 } {
+    with Speaker = FakeSpeaker { stuck_at: 500 } {
   tab = open_piece("two-bells")
   compose(tab)
   tab.click("Hear the start")

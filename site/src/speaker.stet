@@ -1,6 +1,6 @@
 // Plays sounds with the browser's Web Audio.
 import browser
-import ./schedule { Cue, bar_ms }
+import ./schedule { Cue, pulses_in_bar }
 import ./synth { Sound, sample_rate }
 import ./voice { Voice }
 
@@ -16,7 +16,7 @@ pub port Speaker {
   repeat(cues: [Cue])
 
   // How much of the repeating sound has reached the ear. It's none if there's no sound to go by.
-  heard_ms() -> Size?
+  pulses_heard() -> Size?
 }
 
 // Ticks are booked this many seconds ahead, so that the first isn't late.
@@ -41,7 +41,7 @@ pub WebSpeaker is Speaker {
   fn play(self, sound: Sound, gain: F64) { play_once(sound, gain) }
   fn damp(self) { damp_ringing() }
   fn repeat(self, cues: [Cue]) { replace_loop(cues) }
-  fn heard_ms(self) -> Size? { heard_of_loop() }
+  fn pulses_heard(self) -> Size? { heard_of_loop() }
 }
 
 action wake_audio() {
@@ -94,9 +94,9 @@ fn replace_loop(cues: [Cue]) {
 
 // If the page is held up until it's too late for a tick, the voice comes in on a later one.
 fn Loop.add(edit self, cue: Cue, context: AudioContext) {
-  var tick_ms: Size = cue.delay_ms, notice = 0.0
-  while not @start_on_time(cue.voice, @started + F64(tick_ms) / 1000.0, context) {
-    tick_ms = cue.next_tick(@ms_at(context.current_time + notice))
+  var tick: Size = cue.delay, notice = 0.0
+  while not @start_on_time(cue.voice, @started + F64(tick) / 1000.0, context) {
+    tick = cue.next_tick(@pulses_at(context.current_time + notice))
 
     // This grows so that a page that's held up at every try gets there in the end.
     notice = 2.0 * notice + lead
@@ -132,7 +132,7 @@ fn Loop.start_on_time(edit self, voice: Voice, time: F64, context: AudioContext)
   is_on_time
 }
 
-fn Loop.ms_at(self, time: F64) -> Size {
+fn Loop.pulses_at(self, time: F64) -> Size {
   ((time - @started) * 1000.0).to_int_clamped(0, Size.largest())
 }
 
@@ -140,12 +140,12 @@ fn heard_of_loop() -> Size? {
   context = try @audio
   current = try @playing
   if context.state != :running { return none }
-  current.ms_at(time_at_the_ear(context))
+  current.pulses_at(time_at_the_ear(context))
 }
 
 fn buffer_of(sound: Sound) -> AudioBuffer {
   if @buffers.get(sound) is some(known) { return known }
-  buffer = AudioBuffer(length: sample_rate * bar_ms / 1000, sample_rate: sample_rate)
+  buffer = AudioBuffer(length: sample_rate * pulses_in_bar / 1000, sample_rate: sample_rate)
   buffer.copy_to_channel(synth.samples(sound), 0)
   @buffers[sound] = buffer
   buffer

@@ -3,7 +3,7 @@ import ./drafting
 import ./goal
 import ./motion
 import ./play
-import ./schedule { Instant, beat_ms, instant_after, instant_of }
+import ./schedule { Instant, pulses_in_beat, instant_after, instant_of }
 import ./speaker { Speaker }
 import ./stack { Pattern, Shove }
 import ./synth { Sound }
@@ -47,7 +47,7 @@ live notes = if drafting.notes_heard is some(drafted) {
   goal.notes_played(play.stack.voices, play.game.pattern)
 }
 
-pub live position = F64(@instant) / F64(beat_ms)
+pub live position = F64(@instant) / F64(pulses_in_beat)
 
 // Whatever marks a tick goes by this. It stops just short of a tick that's still on its way.
 pub live heard_to = if @is_awaiting_sound { @position - 0.001 } else { @position }
@@ -146,9 +146,9 @@ task keep_time {
   var frame = started
   loop {
     by_frames = (frame - started).to_int_clamped(0, Size.largest())
-    elapsed_ms = if is_heard { Speaker.heard_ms() else by_frames } else { by_frames }
-    @clock = instant_after(from, elapsed_ms)
-    @is_awaiting_sound = is_heard and elapsed_ms == 0
+    elapsed = if is_heard { Speaker.pulses_heard() else by_frames } else { by_frames }
+    @clock = instant_after(from, elapsed)
+    @is_awaiting_sound = is_heard and elapsed == 0
     frame = await Window.next_frame()
   }
 }

@@ -1,7 +1,7 @@
 import math { pi }
 import test_tabs { BrowserTab, css, wait }
 import ./helpers {
-  FakeSpeaker, angle_of, dial_beats, hand_ms, metronome, open_piece, shove_on, token_position,
+  FakeSpeaker, angle_of, dial_beats, hand_pulses, metronome, open_piece, shove_on, token_position,
   transform_of,
 }
 import ./names { letter_of }
@@ -11,7 +11,7 @@ with test_tabs, Speaker = FakeSpeaker {}
 
 fn repeating() -> List<(Voice, Int)> {
   latest = Speaker.repeat.calls.last() else return []
-  latest.args.cues.map(cue => (cue.voice, cue.delay_ms))
+  latest.args.cues.map(cue => (cue.voice, cue.delay))
 }
 
 fn played() -> List<Sound> { Speaker.play.calls.map(call => call.args.sound) }
@@ -20,7 +20,7 @@ test "the page is silent until something is pressed, and then ticks from where t
   tab = open_piece("two-bells")
   wait(600ms)
   expect repeating().is_empty() and Speaker.wake.calls.is_empty()
-  hand = hand_ms(tab)
+  hand = hand_pulses(tab)
   tab.click(each("Turn on sound", "Beat 3"))
   expect 550 < hand <= 600
   expect repeating() == [(:low_bell, 2250 - hand), (:high_bell, 750 - hand)]
@@ -54,7 +54,7 @@ test "starting over goes back to the top of the bar, even if the notes stay the 
   tab.click("Start over")
   expect repeating() == [(:low_bell, 250), (:high_bell, 750)]
   wait(200ms)
-  expect 160 < hand_ms(tab) <= 200
+  expect 160 < hand_pulses(tab) <= 200
 }
 
 test "the request is heard from the top of the bar, even if it's what is being played" {
@@ -70,7 +70,7 @@ test "the request is heard from the top of the bar, even if it's what is being p
     tab.click("Hear the request")
     expect repeating() == [(:drum, 0), (:drum, 250)]
     wait(200ms)
-    expect 160 < hand_ms(tab) <= 200
+    expect 160 < hand_pulses(tab) <= 200
   }
 }
 
@@ -88,7 +88,7 @@ test "during a shove or its undoing, each metronome is drawn going from its old 
 
 // Watches a whole jolt, in which each metronome should go this many beats from where it was.
 fn expect_glide(tab: BrowserTab, from: [Int], steps: [F64]) {
-  hand = F64(hand_ms(tab)) / 250.0 + 1.0
+  hand = F64(hand_pulses(tab)) / 250.0 + 1.0
 
   // Each wait leads to a moment at which between this much and that of the way has been gone.
   for (pause, least, most) in [
@@ -118,7 +118,7 @@ fn expect_glide(tab: BrowserTab, from: [Int], steps: [F64]) {
 }
 
 test "the picture follows the sound's clock, and not its own"
-    with Speaker = FakeSpeaker { stuck_at_ms: 6750 } {
+    with Speaker = FakeSpeaker { stuck_at: 6750 } {
   tab = open_piece("two-bells")
   tab.click("Turn on sound")
   wait(100ms)
@@ -128,7 +128,7 @@ test "the picture follows the sound's clock, and not its own"
 }
 
 test "a tick at the very start of a loop isn't shown until it has reached the ear"
-    with Speaker = FakeSpeaker { stuck_at_ms: 0 } {
+    with Speaker = FakeSpeaker { stuck_at: 0 } {
   tab = open_piece("two-bells")
   shove_on(tab, 3, "oak right")
   expect repeating() == [(:low_bell, 0), (:high_bell, 0)]
@@ -213,7 +213,7 @@ test "any move brings the metronomes back from hearing the request" {
   tab.click("Hear the request")
   tab.click(each("Hear the request", "Shove oak right", "Undo", "Start over"))
   wait(550ms)
-  expect repeating().map(((_, delay_ms)) => delay_ms / 250 + 1) == dial_beats(tab)
+  expect repeating().map(((_, delay)) => delay / 250 + 1) == dial_beats(tab)
 }
 
 test "unison has no request to hear" {
