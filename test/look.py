@@ -49,7 +49,7 @@ FAULTS = """(() => {
   }
 
   // The browser looks a pixel to the right and down from a point, so these stop short of the edge.
-  for (const it of all(".handle, .beat")) {
+  for (const it of all(".handle, .beat, .tempo button")) {
     const { x, y, width, height } = box(it);
     const offsets = [-11, -6, 0, 6, 11];
     const isFree = offsets.every(i => offsets.every(j =>

@@ -95,7 +95,7 @@ main.curtain { display: flex; flex-direction: column; align-items: center; justi
   .asked { grid-area: asked }
   .spotlight { grid-area: stage }
   .clock { grid-area: clock; background: var(--night) }
-  .playback { grid-area: playback; background: var(--night) }
+  .playback { grid-area: playback; padding-inline: 0.25rem; background: var(--night) }
 
   .moves {
     grid-area: moves;
@@ -132,8 +132,8 @@ main.curtain { display: flex; flex-direction: column; align-items: center; justi
     .moves { padding-bottom: 0.3rem }
     header { padding-block: 0.1rem }
     header :global(button), .moves :global(:is(button, a)) { min-height: 2.25rem; padding-block: 0 }
-    .playback { display: grid; align-content: center; padding: 0 0.75rem 0 0.25rem }
-    .playback :global(button) { flex: 100%; height: auto; padding-block: 0.3rem; white-space: normal }
+    .playback { display: grid; align-content: center; padding: 0 0.75rem 0 0 }
+    .playback :global(.buttons > button) { flex: 100%; height: auto; padding-block: 0.3rem; white-space: normal }
   }
 }
 

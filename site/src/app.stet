@@ -25,6 +25,7 @@ with Speaker = WebSpeaker {}
 // Only these loop or play through the speaker, shove or save. The claims don't say who may call
 // them, or keep other code from using Web Audio itself.
 claim never uses Speaker.repeat except [transport.keep_time]
+claim never uses Speaker.retime except [transport.change_tempo]
 claim never uses Speaker.play except [transport.sound]
 claim never uses Game.shove except [controls.shove]
 claim never uses Storage.set except [play.shove, shelf.store]

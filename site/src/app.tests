@@ -16,14 +16,16 @@ test "on a phone, everything that's played with is in sight and big enough to pr
   (width, height) = each((360, 640), (390, 800), (800, 390))
   tab.resize(width, height)
   parts = tab.bounding_boxes(css(".request, svg.stage, .dial, .prompter, .tally, .buttons button"))
-  expect parts.size == 10
+  expect parts.size == 12
   for i, part in parts {
     expect part.x >= 0.0 and part.x + part.width <= F64(width)
     expect part.y >= 0.0 and part.y + part.height <= F64(height)
     expect not parts[..i].any(other => other.overlaps(part))
   }
 
-  for box in tab.bounding_boxes(css(".handle, .beat")) { expect min(box.width, box.height) >= 24.0 }
+  for box in tab.bounding_boxes(css(".handle, .beat, .tempo button")) {
+    expect min(box.width, box.height) >= 24.0
+  }
 }
 
 test "the remark and the legend can be read at any size, if need be by a button" {

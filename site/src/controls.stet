@@ -10,6 +10,7 @@ import ./repertoire { Work }
 import ./shelf
 import ./stack { Shove }
 import ./swing { Beat, Side }
+import ./tempo { Step }
 import ./transport
 
 pub data Aim { board: Size, side: Side }
@@ -54,6 +55,8 @@ pub fn toggle_request() {
 }
 
 pub fn toggle_sound() { transport.set_audible(transport.volume != :on) }
+
+pub fn change_tempo(step: Step) { transport.change_tempo(step) }
 
 pub fn shove(board: Size, side: Side) {
   transport.wake()

@@ -10,6 +10,7 @@ import ./schedule { Cue }
 import ./speaker { Speaker }
 import ./stack { Board }
 import ./synth { Sound }
+import ./tempo { Tempo }
 import ./voice { Voice }
 
 // Real sound runs on real time, and a test's page doesn't, so most tests use this speaker.
@@ -20,7 +21,8 @@ pub FakeSpeaker is Speaker {
   fn wake(self) {}
   fn play(self, _sound: Sound, _gain: F64) {}
   fn damp(self) {}
-  fn repeat(self, _cues: [Cue]) {}
+  fn repeat(self, _cues: [Cue], _tempo: Tempo) {}
+  fn retime(self, _tempo: Tempo) {}
   fn pulses_heard(self) -> Size? { @stuck_at }
 }
 

@@ -5,6 +5,7 @@ import ./helpers { dial_beats, hand_pulses, metronome, open_piece, tally }
 import ./schedule { Cue }
 import ./speaker { Speaker }
 import ./synth { Sound }
+import ./tempo { Tempo }
 
 // Its clock runs faster than the page's, so a picture that went by its own would soon be wrong.
 shared type HastySpeaker { played: Size = 0 }
@@ -13,7 +14,8 @@ HastySpeaker is Speaker {
   fn wake(self) {}
   fn play(self, _sound: Sound, _gain: F64) {}
   fn damp(self) {}
-  fn repeat(edit self, _cues: [Cue]) { @played = 0 }
+  fn repeat(edit self, _cues: [Cue], _tempo: Tempo) { @played = 0 }
+  fn retime(self, _tempo: Tempo) {}
 
   fn pulses_heard(edit self) -> Size? {
     @played += 71
@@ -62,6 +64,7 @@ type Move =
   | request
   | sound
   | look_away
+  | change_tempo(is_faster: Bool)
 
 // A listener who doesn't pause makes the next move while a board is still rolling.
 data Turn { move: Move, pauses: Bool }
@@ -78,6 +81,7 @@ data Model {
   hears_request: Bool = false,
   is_on: Bool = false,
   is_muted: Bool = false,
+  tempo: Int = 240,
 }
 
 fn Model.beats(self) -> List<Int> { @history.last()?.1 else @setup.start }
@@ -162,6 +166,12 @@ fn Model.make(edit self, tab: BrowserTab, move: Move) {
       expect sounding(tab).is_empty()
       tab.show()
     }
+    :change_tempo(is_faster) => {
+      next = @tempo + if is_faster { 20 } else { -20 }
+      if not (80 <= next <= 320) { return }
+      tab.click(if is_faster { "Faster" } else { "Slower" })
+      @tempo = next
+    }
   }
 }
 
@@ -181,7 +191,18 @@ fn sounding(tab: BrowserTab) -> List<(Text, F64)> {
   )
 }
 
+// The tempo that the speaker was given last.
+fn sounding_tempo() -> Int? {
+  booked = try Speaker.repeat.calls.last()
+  if Speaker.retime.calls.last() is some(changed) and changed.start_index > booked.start_index {
+    return changed.args.tempo
+  }
+
+  booked.args.tempo
+}
+
 fn Model.expect_same(self, tab: BrowserTab) {
+  expect tab.texts(css(".tempo output")) == ["{@tempo}"] and sounding_tempo() == @tempo
   expect tally(tab) == @history.size.with_noun("shove", "shoves")
   expect tab.texts(css(".beat[aria-pressed=true]")) == ["{@chosen}"]
   expect tab.is_visible("Next piece") == @has_won() and tab.is_visible("Mute") == @is_on

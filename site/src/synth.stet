@@ -8,7 +8,8 @@ pub const sample_rate = 44_100
 // A rumble is a board rolling, and a swell is the chord that greets a win. Neither is like a tick.
 pub type Sound = tick(Voice) | rumble | swell
 
-// A sound is shorter than a bar, so that it has died away before its metronome ticks again.
+// A sound has died away by then. The fastest bars are shorter, and cut off the last whisper of a
+// bell as it's struck again.
 const seconds_long = 1.8
 
 // This leaves room for the whole stage of any piece or encore to tick at once without clipping.

@@ -6,6 +6,12 @@ button[aria-pressed="true"] { border-color: var(--brass); background: var(--bras
 .tally { margin: 0 auto 0 0; color: var(--dim); white-space: nowrap }
 .tally b { color: var(--cream); font: 700 1.35rem var(--font-heading) }
 
+/* Quick taps mustn't zoom a phone, and the number keeps its width so that the buttons stay put. */
+.tempo { display: flex; align-items: center; touch-action: manipulation }
+.tempo p { display: grid; width: 3.25rem; margin: 0; text-align: center }
+.tempo output { color: var(--cream); font: 700 1.2rem / 1 var(--font-heading) }
+.tempo small { color: var(--dim); font-size: 0.7rem; line-height: 1.1 }
+
 /* It keeps its width whatever it says, so that its neighbors stay put. */
 .sound { width: 9.4rem }
 
@@ -22,4 +28,13 @@ button[aria-pressed="true"] { border-color: var(--brass); background: var(--bras
 
   /* The words stay for screen readers. */
   .sound span { position: absolute; clip-path: inset(50%); width: 1px; overflow: hidden }
+}
+
+/* Signs take the place of the words, so that it fits beside the dial. */
+@media (width < 48rem) or (height < 36rem) {
+  .tempo button { flex: none; width: 1.75rem; min-width: 0; height: 2rem; min-height: 0; padding: 0 }
+  .tempo button :global(svg) { display: block; margin: 0 }
+  .tempo span { display: none }
+  .tempo p { width: 2.25rem }
+  .tempo output { font-size: 1.05rem }
 }

@@ -3,6 +3,7 @@ import icons { Icon }
 import ./advice
 import ./controls
 import ./play
+import ./tempo { Step, stepped }
 import ./transport
 
 pub view Moves() {
@@ -43,7 +44,26 @@ pub view Playback() {
         "Hear the request"
       </button>
     }
+    <TempoButtons/>
   </div>
+}
+
+pub view TempoButtons() {
+  <div class="tempo" role="group" aria-label="Tempo">
+    <StepButton step={:slower} label="Slower"><Icon name={icons.minus}/></StepButton>
+    <p><output>"{transport.tempo}"</output><small aria-hidden="true">"tempo"</small></p>
+    <StepButton step={:faster} label="Faster"><Icon name={icons.plus}/></StepButton>
+  </div>
+}
+
+view StepButton(step: Step, label: Str, children: view()) {
+  <button
+    aria-label={label}
+    disabled={stepped(transport.tempo, step) is none}
+    on.click={controls.change_tempo(step)}
+  >
+    children()<span>{label}</span>
+  </button>
 }
 
 pub view SoundButton() {

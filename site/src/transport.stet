@@ -7,6 +7,7 @@ import ./schedule { Instant, pulses_in_beat, instant_after, instant_of }
 import ./speaker { Speaker }
 import ./stack { Pattern, Shove }
 import ./synth { Sound }
+import ./tempo { Step, Tempo, pulses_a_second, stepped, usual }
 
 const jolt_ms = 480.0
 
@@ -18,6 +19,7 @@ pub type Volume = not_yet | on | muted
 
 pub var jolt: Jolt? = none
 pub var volume = Volume.not_yet
+pub var tempo: Tempo = usual
 
 // While they're held, the pendulums stand still at the chosen beat, to be studied.
 pub var is_held = false
@@ -93,6 +95,13 @@ pub fn set_audible(is_audible: Bool) {
   @volume = if is_audible { :on } else { :muted }
 }
 
+// The clock counts pulses, so the bar goes on from where it was.
+pub fn change_tempo(step: Step) {
+  next = stepped(@tempo, step) else return
+  @tempo = next
+  Speaker.retime(next)
+}
+
 fn sound(it: Sound, gain: F64 = 1.0) {
   if @may_sound { Speaker.play(it, gain) }
 }
@@ -131,7 +140,7 @@ task keep_time {
   restart on @is_swinging, @notes, @volume, @rewinds
 
   // All that loops was scheduled by `cues`, from the same instant that the picture counts from.
-  claim before Speaker.repeat(booked) { booked.is_empty() or schedule.cues returned booked }
+  claim before Speaker.repeat(booked, _) { booked.is_empty() or schedule.cues returned booked }
   claim before instant_after(start, _) {
     Speaker.repeat called
       and every schedule.cues(_, sound_start) returned _ { sound_start == start }
@@ -139,17 +148,18 @@ task keep_time {
 
   from = @clock
   is_heard = @is_swinging and @volume == :on
-  Speaker.repeat(if is_heard { schedule.cues(@notes, from) } else { [] })
+  Speaker.repeat(if is_heard { schedule.cues(@notes, from) } else { [] }, @tempo)
   @is_awaiting_sound = is_heard
   if not @is_swinging { return }
-  started = await Window.next_frame()
-  var frame = started
+  var frame = await Window.next_frame(), counted = 0.0
   loop {
-    by_frames = (frame - started).to_int_clamped(0, Size.largest())
+    by_frames = counted.to_int_clamped(0, Size.largest())
     elapsed = if is_heard { Speaker.pulses_heard() else by_frames } else { by_frames }
     @clock = instant_after(from, elapsed)
     @is_awaiting_sound = is_heard and elapsed == 0
-    frame = await Window.next_frame()
+    next_frame = await Window.next_frame()
+    counted += (next_frame - frame) * (pulses_a_second(@tempo) / 1000.0)
+    frame = next_frame
   }
 }
 
