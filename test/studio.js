@@ -108,16 +108,17 @@
     }
   }
 
-  // A source that's been turned down but not stopped can't be heard, and would pile up.
-  const sources = new Set();
+  // A source that's been turned down but not stopped can't be heard, and would pile up. This has the
+  // time at which each is to stop.
+  const sources = new Map();
   const { start, stop } = AudioBufferSourceNode.prototype;
   Object.assign(AudioBufferSourceNode.prototype, {
     start(...rest) {
-      if (this.loop) sources.add(this);
+      if (this.loop) sources.set(this, Infinity);
       start.apply(this, rest);
     },
     stop(when = 0) {
-      if (when < context.clockMs / 1000 + 1) sources.delete(this);
+      if (this.loop) sources.set(this, when);
       stop.call(this, when);
     },
   });
@@ -152,7 +153,7 @@
     // How long sound takes to get from the context to the ear.
     latencyMs: 0,
     refusesSound: false,
-    loopCount: () => sources.size,
+    loopCount: () => [...sources.values()].filter(when => when >= context.clockMs / 1000 + 1).length,
 
     // While this is set, calls are listed, as in "GainNode.connect 2" for the second of its kind.
     // It says how many milliseconds the page is held up for, before some of them.
