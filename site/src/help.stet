@@ -38,6 +38,6 @@ pub view Help(on.close) {
       <kbd>"Enter"</kbd>
       " shoves."
     </p>
-    <shortcuts.Sheet class="keys" commands={keys.letter_keys}/>
+    <shortcuts.Sheet class="keys" commands={keys.listed_keys}/>
   </dialog.Dialog>
 }

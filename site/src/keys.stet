@@ -3,6 +3,7 @@ import widgets/shortcuts { Command, Listener }
 import ./controls
 import ./play
 import ./swing { Beat, Side, beats_in_bar }
+import ./tempo { Step }
 
 pub type Deed =
   | beat(Beat)
@@ -15,9 +16,10 @@ pub type Deed =
   | request
   | sound
   | go_on
+  | tempo(Step)
 
 // The help lists these, and speaks of the beats and the arrow keys as a whole.
-pub const letter_keys: List<Command<Deed>> = [
+pub const listed_keys: List<Command<Deed>> = [
   Command { id: :undo, label: "Undo", keys: "u" },
   Command { id: :start_over, label: "Start over", keys: "s" },
   Command { id: :hint, label: "Hint", keys: "h" },
@@ -25,10 +27,16 @@ pub const letter_keys: List<Command<Deed>> = [
   Command { id: :request, label: "Hear the request", keys: "r" },
   Command { id: :sound, label: "Sound on or off", keys: "m" },
   Command { id: :go_on, label: "Next piece, after a win", keys: "n" },
+  Command { id: :tempo(:slower), label: "Slower", keys: "-" },
+  Command { id: :tempo(:faster), label: "Faster", keys: "plus" },
+  Command { id: :tempo(:faster), label: "Faster", keys: "=" },
 ]
 
 const other_keys: List<Command<Deed>> = [
   Command { id: :undo, label: "Undo", keys: "mod+z" },
+
+  // Most keyboards need Shift for a plus, and "plus" by itself is only the one without.
+  Command { id: :tempo(:faster), label: "Faster", keys: "shift+plus" },
   Command { id: :climb(1), label: "Next board", keys: "up" },
   Command { id: :climb(-1), label: "Previous board", keys: "down" },
   Command { id: :face(:left), label: "Aim left", keys: "left" },
@@ -45,7 +53,7 @@ var listener = Listener()
 
 pub fn press(event: KeyEvent) {
   if not play.is_on_stage { return }
-  deed = @listener.press(event, letter_keys + other_keys + beat_keys) else return
+  deed = @listener.press(event, listed_keys + other_keys + beat_keys) else return
   if event.repeat and deed is not :undo | :climb(_) { return }
   match deed {
     :beat(beat) => controls.choose_beat(beat)
@@ -59,6 +67,7 @@ pub fn press(event: KeyEvent) {
     :request => controls.toggle_request()
     :sound => controls.toggle_sound()
     :go_on => controls.go_on()
+    :tempo(step) => controls.change_tempo(step)
   }
 }
 

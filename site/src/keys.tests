@@ -56,10 +56,11 @@ test "a key that's held down acts once, except that Undo and the climb through t
   set_time_limit(120s)
   tab = open_piece("dembow")
   for _ in 0..3 { shove_on(tab, 2, "oak right") }
-  commands = letter_keys + other_keys + beat_keys
+  commands = listed_keys + other_keys + beat_keys
   command = commands[each(0..commands.size)]
-  key = command.keys.replace("mod+", "")
-  if key != command.keys { tab.key_down("ctrl") }
+  key = command.keys.replace("mod+", "").replace("shift+", "").replace("plus", "+")
+  if command.keys.starts_with("mod+") { tab.key_down("ctrl") }
+  if command.keys.starts_with("shift+") { tab.key_down("shift") }
   tab.key_down(key)
   wait(50ms)
   once = (tab.screen(), Speaker.repeat.calls.size)

@@ -167,10 +167,8 @@ fn Model.make(edit self, tab: BrowserTab, move: Move) {
       tab.show()
     }
     :change_tempo(is_faster) => {
-      next = @tempo + if is_faster { 20 } else { -20 }
-      if not (80 <= next <= 320) { return }
-      tab.click(if is_faster { "Faster" } else { "Slower" })
-      @tempo = next
+      tab.press(if is_faster { "=" } else { "-" })
+      @tempo = if is_faster { min(@tempo + 20, 320) } else { max(@tempo - 20, 80) }
     }
   }
 }

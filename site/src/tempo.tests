@@ -125,3 +125,44 @@ test "the request is heard at the tempo, and goes on through a change" {
   expect tab.attribute("Hear the request", "aria-pressed") == "true"
   expect_bar_of(tab, 3s)
 }
+
+test "plus and equals go as far as 320 without a sound, and minus comes back" {
+  tab = open_piece("two-bells")
+  for key in ["+", "+", "=", "="] { tab.press(key) }
+  expect shown(tab) == 320 and tab.is_disabled("Faster")
+  tab.press("+")
+  expect shown(tab) == 320 and tab.is_visible("Turn on sound") and tally(tab) == "0 shoves"
+  tab.press("ctrl+-")
+  expect shown(tab) == 320
+  tab.press("-")
+  expect shown(tab) == 300
+}
+
+test "a plus is Faster with Shift, and without as on a number pad" {
+  tab = open_piece("two-bells")
+  if each(true, false) { tab.key_down("shift") }
+  tab.key_down("+")
+  expect shown(tab) == 260
+}
+
+test "with Ctrl or Cmd the keys are left to the browser" {
+  tab = open_piece("two-bells")
+  tab.key_down(each("ctrl", "meta"))
+  tab.press(each("-", "+", "="))
+  expect shown(tab) == 240
+}
+
+test "the keys still work once the button that had the focus is unavailable" {
+  tab = open_piece("two-bells")
+  set_to(tab, 80)
+  tab.press("-")
+  tab.press("+")
+  expect shown(tab) == 100
+}
+
+test "the help lists the keys" {
+  tab = open_piece("two-bells")
+  tab.click("How to play")
+  expect tab.texts(css(".keys dt"))[7..] == ["Slower", "Faster", "Faster"]
+  expect tab.texts(css(".keys dd"))[7..] == ["-", "+", "="]
+}
