@@ -28,11 +28,11 @@ claim never uses Speaker.repeat except [transport.keep_time]
 claim never uses Speaker.retime except [transport.change_tempo]
 claim never uses Speaker.play except [transport.sound]
 claim never uses Game.shove except [controls.shove]
-claim never uses Storage.set except [play.shove, shelf.store]
+claim never uses Storage.set except [play.shove, shelf.store, transport.change_tempo]
 
-// Nothing is saved but for a shove that the game has taken, apart from Your pieces, which have keys
-// of their own. So composing can't touch a score.
-claim before Storage.set(_, key, _) { Game.shove returned true or key.starts_with("piece/") }
+// Nothing is saved but for a shove that the game has taken, apart from Your pieces and the tempo,
+// which have keys of their own. So neither can touch a score.
+claim before Storage.set(_, key, _) { Game.shove returned true or key.starts_with("piece/") or key == "tempo" }
 
 const legend = "Choose a beat to shove on. Those in the light half will be swinging right, and those in the dark half left."
 

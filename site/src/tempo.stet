@@ -8,7 +8,18 @@ import ./synth { sample_rate }
 pub type Tempo = Int where 80 <= it <= 320 and it % 20 == 0
 
 pub const slowest: Tempo = 80
-pub const usual: Tempo = 240
+const usual: Tempo = 240
+
+pub fn from_saved(text: Str?) -> Tempo {
+  claim if text?.to_int() is some(number) and 80 <= number <= 320 and number % 20 == 0 {
+    result == number
+  } else {
+    result == 240
+  }
+
+  number = text?.to_int() else return usual
+  Tempo.of(number) else usual
+}
 
 pub type Step = slower | faster
 

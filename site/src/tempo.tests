@@ -1,33 +1,11 @@
-import test_tabs { BrowserTab, css, wait }
-import ./helpers { FakeSpeaker, dial_beats, hand_pulses, open_piece, shove_on, status, tally }
+import test_tabs { css, wait }
+import ./helpers {
+  FakeSpeaker, dial_beats, expect_bar_of, hand_pulses, open_piece, set_tempo, shove_on, status,
+  tally, tempo_shown,
+}
 import ./speaker { Speaker }
 
 with test_tabs, Speaker = FakeSpeaker {}
-
-fn shown(tab: BrowserTab) -> Int {
-  tab.texts(css(".tempo output"))[0].to_int() else panic("it's a number")
-}
-
-fn set_to(tab: BrowserTab, wanted: Int) {
-  gap = wanted - shown(tab)
-  for _ in 0..gap.abs() / 20 {
-    tab.click(if gap < 0 { "Slower" } else { "Faster" })
-  }
-
-  expect shown(tab) == wanted
-}
-
-// The hand goes halfway round in half of this time, and all the way in all of it. A frame's worth
-// of the slack is for when it's looked at.
-fn expect_bar_of(tab: BrowserTab, length: Duration) {
-  wait(50ms)
-  from = hand_pulses(tab)
-  for gone in [1000, 0] {
-    wait(length / 2)
-    off_by = (hand_pulses(tab) - from - gone + 1000).floor_mod(2000) - 1000
-    expect off_by.abs() * length.ms() <= 2000 * 20
-  }
-}
 
 fn tempo_of_loop() -> Int? {
   latest = try Speaker.repeat.calls.last()
@@ -36,14 +14,14 @@ fn tempo_of_loop() -> Int? {
 
 test "a bar lasts 2 s at first, 4 s at 120 and 6 s at 80, where Slower is unavailable" {
   tab = open_piece("two-bells")
-  expect shown(tab) == 240
+  expect tempo_shown(tab) == 240
   expect_bar_of(tab, 2s)
   for (presses, tempo, bar) in [(6, 120, 4s), (2, 80, 6s)] {
     expect not tab.is_disabled("Slower")
     tab.click("Hold on beat 1")
     for _ in 0..presses { tab.click("Slower") }
     tab.click("Hold on beat 1")
-    expect shown(tab) == tempo and tempo_of_loop() == tempo
+    expect tempo_shown(tab) == tempo and tempo_of_loop() == tempo
     expect_bar_of(tab, bar)
   }
 
@@ -53,7 +31,7 @@ test "a bar lasts 2 s at first, 4 s at 120 and 6 s at 80, where Slower is unavai
 test "at every tempo, the hand passes that many beats in a minute" {
   tempo = 20 * each(4..=16)
   tab = open_piece("two-bells")
-  set_to(tab, tempo)
+  set_tempo(tab, tempo)
   expect_bar_of(tab, 8m / tempo)
   expect tab.is_disabled("Faster") == (tempo == 320)
 }
@@ -64,7 +42,7 @@ test "a change takes effect at once, and the bar goes on from where it was" {
   if is_heard { tab.click("Turn on sound") }
   wait(700ms)
   (hand, loops) = (hand_pulses(tab), Speaker.repeat.calls.size)
-  set_to(tab, 120)
+  set_tempo(tab, 120)
   expect hand > 650 and hand_pulses(tab) == hand
   wait(400ms)
   expect (hand_pulses(tab) - hand - 200).abs() <= 10
@@ -81,7 +59,7 @@ test "a change leaves the attempt, the beat, Hold and a hint as they were" {
   tab.click("Hint")
   wait(100ms)
   (hint, sounds) = (status(tab), Speaker.play.calls.size)
-  set_to(tab, 120)
+  set_tempo(tab, 120)
   wait(1s)
   expect dial_beats(tab) == [7, 6, 8] and tally(tab) == "1 shove"
   expect tab.attribute("Hold on beat 7", "aria-pressed") == "true" and hand_pulses(tab) == 1500
@@ -91,7 +69,7 @@ test "a change leaves the attempt, the beat, Hold and a hint as they were" {
   shove_on(tab, 7, "cherry right")
   expect tab.count(css(".award .earned")) == 3
   tab.click("Next piece")
-  expect shown(tab) == 120 and tempo_of_loop() == 120
+  expect tempo_shown(tab) == 120 and tempo_of_loop() == 120
 }
 
 test "a hint that's on its way still chooses its beat" {
@@ -105,23 +83,23 @@ test "a hint that's on its way still chooses its beat" {
 
 test "a board takes as long to roll at any tempo, even one that's changed meanwhile" {
   tab = open_piece("two-bells")
-  set_to(tab, each(80, 300))
+  set_tempo(tab, each(80, 300))
   tab.fire_event("Shove oak right", "click")
   wait(200ms)
   tab.click("Faster")
   wait(250ms)
   expect tempo_of_loop() is none
   wait(100ms)
-  expect tempo_of_loop() == shown(tab)
+  expect tempo_of_loop() == tempo_shown(tab)
 }
 
 test "the request is heard at the tempo, and goes on through a change" {
   tab = open_piece("backbeat")
-  set_to(tab, 120)
+  set_tempo(tab, 120)
   tab.click("Hear the request")
   expect tempo_of_loop() == 120
   expect_bar_of(tab, 4s)
-  set_to(tab, 160)
+  set_tempo(tab, 160)
   expect tab.attribute("Hear the request", "aria-pressed") == "true"
   expect_bar_of(tab, 3s)
 }
@@ -129,35 +107,35 @@ test "the request is heard at the tempo, and goes on through a change" {
 test "plus and equals go as far as 320 without a sound, and minus comes back" {
   tab = open_piece("two-bells")
   for key in ["+", "+", "=", "="] { tab.press(key) }
-  expect shown(tab) == 320 and tab.is_disabled("Faster")
+  expect tempo_shown(tab) == 320 and tab.is_disabled("Faster")
   tab.press("+")
-  expect shown(tab) == 320 and tab.is_visible("Turn on sound") and tally(tab) == "0 shoves"
+  expect tempo_shown(tab) == 320 and tab.is_visible("Turn on sound") and tally(tab) == "0 shoves"
   tab.press("ctrl+-")
-  expect shown(tab) == 320
+  expect tempo_shown(tab) == 320
   tab.press("-")
-  expect shown(tab) == 300
+  expect tempo_shown(tab) == 300
 }
 
 test "a plus is Faster with Shift, and without as on a number pad" {
   tab = open_piece("two-bells")
   if each(true, false) { tab.key_down("shift") }
   tab.key_down("+")
-  expect shown(tab) == 260
+  expect tempo_shown(tab) == 260
 }
 
 test "with Ctrl or Cmd the keys are left to the browser" {
   tab = open_piece("two-bells")
   tab.key_down(each("ctrl", "meta"))
   tab.press(each("-", "+", "="))
-  expect shown(tab) == 240
+  expect tempo_shown(tab) == 240
 }
 
 test "the keys still work once the button that had the focus is unavailable" {
   tab = open_piece("two-bells")
-  set_to(tab, 80)
+  set_tempo(tab, 80)
   tab.press("-")
   tab.press("+")
-  expect shown(tab) == 100
+  expect tempo_shown(tab) == 100
 }
 
 test "the help lists the keys" {
@@ -165,4 +143,9 @@ test "the help lists the keys" {
   tab.click("How to play")
   expect tab.texts(css(".keys dt"))[7..] == ["Slower", "Faster", "Faster"]
   expect tab.texts(css(".keys dd"))[7..] == ["-", "+", "="]
+}
+
+test "every tempo is read back as it was saved" {
+  tempo = 20 * each(4..=16)
+  expect from_saved("{tempo}") == tempo
 }

@@ -7,9 +7,10 @@ import ./schedule { Instant, pulses_in_beat, instant_after, instant_of }
 import ./speaker { Speaker }
 import ./stack { Pattern, Shove }
 import ./synth { Sound }
-import ./tempo { Step, Tempo, pulses_a_second, stepped, usual }
+import ./tempo { Step, from_saved, pulses_a_second, stepped }
 
 const jolt_ms = 480.0
+const tempo_key = "tempo"
 
 // A shove that's being acted out. The game has already made it, and `before` is what it changed.
 pub data Jolt { shove: Shove, before: Pattern, progress: F64 = 0.0 }
@@ -19,7 +20,9 @@ pub type Volume = not_yet | on | muted
 
 pub var jolt: Jolt? = none
 pub var volume = Volume.not_yet
-pub var tempo: Tempo = usual
+
+// What's saved is read just once, so a tab that's open keeps its own.
+pub var tempo = from_saved(Storage.get(:local, tempo_key))
 
 // While they're held, the pendulums stand still at the chosen beat, to be studied.
 pub var is_held = false
@@ -97,9 +100,16 @@ pub fn set_audible(is_audible: Bool) {
 
 // The clock counts pulses, so the bar goes on from where it was.
 pub fn change_tempo(step: Step) {
+  // It saves nothing but the tempo, and doesn't wake the speaker or start a loop afresh.
+  claim before Storage.set(_, key, _) { key == "tempo" }
+  claim never uses Speaker except [Speaker.retime]
+
   next = stepped(@tempo, step) else return
   @tempo = next
   Speaker.retime(next)
+
+  // If the browser won't keep it, it still holds until a reload.
+  _ = Storage.set(:local, tempo_key, "{next}")
 }
 
 fn sound(it: Sound, gain: F64 = 1.0) {
