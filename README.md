@@ -41,7 +41,7 @@ These tests cover most of what isn't proved:
 - test/listen.py records the built page's real Web Audio, rendered offline in Chromium. It finds each bell by its pitch, and requires it to sound within 8 ms of its lamp and of the dial's hand, also with the delay of wireless headphones. The drum, the clap and the wood block are compared with the hand alone, in one request. The sound device's clock is simulated, and nothing judges how good it sounds.
 - test/hold_up.py makes the same recordings with the page held up for up to 2.5 s, before and after each call of Web Audio that starts a loop.
 - site/src/advice.tests and site/src/keys.tests make random runs of hints, and of arrow keys mixed with the pointer. site/src/dragging.tests presses and drags at random, with a mouse and a finger. test/handle.py drags the built page's boards with each mouse button, and plays an attempt of 10,000 shoves.
-- site/src/drafting.tests mixes edits, searches and pauses at random, and compares each verdict with the draft on show. test/compose.py composes the largest piece on the built page, refuses it the clipboard, and requires that each of the composer's controls can be reached at six sizes.
+- site/src/drafting.tests mixes edits, searches and pauses at random, and compares each verdict with the draft on show. test/compose.py composes the largest piece on the built page, refuses it the clipboard, and requires that each of the composer's controls can be reached at eight sizes.
 - test/look.py plays every piece, an encore of each groove and stack, and three of the largest composed pieces, on three sizes of touch screen and on random larger ones. It requires that nothing is covered, cut off or too small. It has only the fonts of the machine that runs it. It also reads a picture of each voice's tick, in which the pendulum and what it strikes have to stay clear.
 
 ## Where the brief was silent
@@ -69,7 +69,7 @@ These tests cover most of what isn't proved:
 - A change takes effect at once, and the bar goes on from where it was. No tick is lost or heard twice, and a bell that's ringing rings on.
 - It isn't a move. The attempt, the chosen beat, Hold, a hint and the sound's being on or off stay as they were, and so does whatever is being heard. A board's roll, the chord of a win and a held beat's ticks take as long at any tempo.
 - The key `-` is Slower, and `+` or `=` is Faster, but not with Ctrl or Cmd. Like the other keys, they act only on a piece that's on stage, so Compose has just the buttons.
-- The buttons are always in sight, with the dial's or beside Compose's heading. On a phone they're − and +. At either end, that button is unavailable.
+- The buttons are always in sight, with the dial's or beside Compose's heading. On a smaller screen they're − and +. At either end, that button is unavailable.
 - Each change is saved, and a page reads it only as it opens, so an open tab keeps its own. If what's saved isn't one of these tempos, it's 240. If the browser won't save it, it lasts until a reload. Links don't carry it.
 
 ## Composing

@@ -103,7 +103,7 @@ def every_control_can_be_pressed_while_the_stack_and_the_verdict_stay_in_sight(s
     compose_from(studio, TOWER)
     for _ in range(2):
         settled(studio, VERDICT)
-        for size in [(360, 640), (390, 800), (800, 390), (820, 1180), (992, 576), (1280, 720)]:
+        for size in [(360, 640), (390, 800), (667, 375), (800, 390), (800, 600), (820, 1180), (992, 576), (1280, 720)]:
             studio.be_phone(*size)
             assert not (faults := studio.run(FAULTS)), f"at {size}: {faults}"
 

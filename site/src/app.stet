@@ -32,7 +32,9 @@ claim never uses Storage.set except [play.shove, shelf.store, transport.change_t
 
 // Nothing is saved but for a shove that the game has taken, apart from Your pieces and the tempo,
 // which have keys of their own. So neither can touch a score.
-claim before Storage.set(_, key, _) { Game.shove returned true or key.starts_with("piece/") or key == "tempo" }
+claim before Storage.set(_, key, _) {
+  Game.shove returned true or key.starts_with("piece/") or key == "tempo"
+}
 
 const legend = "Choose a beat to shove on. Those in the light half will be swinging right, and those in the dark half left."
 

@@ -10,8 +10,8 @@ main {
     / minmax(0, 1fr) clamp(30rem, 42vw, 42rem);
 }
 
-.billing { grid-area: billing; display: flex; align-items: center; justify-content: space-between; padding: 1rem 1.5rem 0.5rem }
-h2 { margin: 0; outline: none; font: 700 2.2rem / 1.15 var(--font-heading) }
+.billing { grid-area: billing; display: flex; flex-wrap: wrap; align-items: center; gap: 0 0.75rem; padding: 1rem 1.5rem 0.5rem }
+h2 { margin: 0 auto 0 0; outline: none; font: 700 2.2rem / 1.15 var(--font-heading) }
 
 .spotlight {
   grid-area: stage;

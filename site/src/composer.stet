@@ -7,12 +7,14 @@ import ./drafting
 import ./editors { Boards, Metronomes, RequestGrid, StartFinder }
 import ./link
 import ./sketch { Sketch }
+import ./toolbar { TempoButtons }
 
 pub view Composer(draft: Composition) {
   <title>"Compose · Nudge the Metronomes"</title>
   <main>
     <div class="billing">
       <h2 tabindex="-1" autofocus>"Compose"</h2>
+      <TempoButtons/>
       <button
         on.click={
           drafting.close()

@@ -222,3 +222,13 @@ pub fn expect_bar_of(tab: BrowserTab, length: Duration) {
     expect off_by.abs() * length.ms() <= 2000 * 20
   }
 }
+
+// The tempo that the speaker was given last.
+pub fn sounding_tempo() -> Int? {
+  booked = try Speaker.repeat.calls.last()
+  if Speaker.retime.calls.last() is some(changed) and changed.start_index > booked.start_index {
+    return changed.args.tempo
+  }
+
+  booked.args.tempo
+}

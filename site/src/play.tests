@@ -1,7 +1,7 @@
 // Plays the page at random beside a plain model, which is written from the README's rules and calls
 // none of the game's code.
 import test_tabs { BrowserTab, css, wait }
-import ./helpers { dial_beats, hand_pulses, metronome, open_piece, tally }
+import ./helpers { dial_beats, hand_pulses, metronome, open_piece, sounding_tempo, tally }
 import ./schedule { Cue }
 import ./speaker { Speaker }
 import ./synth { Sound }
@@ -187,16 +187,6 @@ fn sounding(tab: BrowserTab) -> List<(Text, F64)> {
   booked.args.cues.map(
     cue => (cue.voice.name, F64((hand + cue.delay - played).floor_mod(2000)) / 250.0 + 1.0)
   )
-}
-
-// The tempo that the speaker was given last.
-fn sounding_tempo() -> Int? {
-  booked = try Speaker.repeat.calls.last()
-  if Speaker.retime.calls.last() is some(changed) and changed.start_index > booked.start_index {
-    return changed.args.tempo
-  }
-
-  booked.args.tempo
 }
 
 fn Model.expect_same(self, tab: BrowserTab) {

@@ -1,7 +1,7 @@
-import test_tabs { css, wait }
+import test_tabs { becomes_true, css, wait }
 import ./helpers {
-  FakeSpeaker, dial_beats, expect_bar_of, hand_pulses, open_piece, set_tempo, shove_on, status,
-  tally, tempo_shown,
+  FakeSpeaker, compose, dial_beats, expect_bar_of, hand_pulses, open_link, open_piece, set_tempo,
+  shove_on, sounding_tempo, status, tally, tempo_shown, verdict_of,
 }
 import ./speaker { Speaker }
 
@@ -9,7 +9,7 @@ with test_tabs, Speaker = FakeSpeaker {}
 
 fn tempo_of_loop() -> Int? {
   latest = try Speaker.repeat.calls.last()
-  if latest.args.cues.is_empty() { none } else { latest.args.tempo }
+  if latest.args.cues.is_empty() { none } else { sounding_tempo() }
 }
 
 test "a bar lasts 2 s at first, 4 s at 120 and 6 s at 80, where Slower is unavailable" {
@@ -148,4 +148,50 @@ test "the help lists the keys" {
 test "every tempo is read back as it was saved" {
   tempo = 20 * each(4..=16)
   expect from_saved("{tempo}") == tempo
+}
+
+test "a draft is heard at the tempo, which its buttons change and its keys don't" {
+  tab = open_piece("backbeat")
+  set_tempo(tab, 120)
+  compose(tab)
+  tab.click("Hear the start")
+  expect tempo_of_loop() == 120
+
+  // In a bar of 4 s, beat 2 is lit from 0.5 s to 1 s.
+  for _ in 0..2 {
+    wait(750ms)
+    expect tab.texts(css(".player .now")) == ["2", "2", "2", "2"]
+    wait(3250ms)
+  }
+
+  for key in ["-", "=", "+"] {
+    tab.press(key)
+    tab.press_in("Title", key)
+    expect tempo_shown(tab) == 120
+  }
+
+  tab.type("Title", "A-B + C=")
+  expect tab.value("Title") == "A-B + C=" and tempo_shown(tab) == 120
+  set_tempo(tab, 160)
+  expect tab.attribute("Hear the start", "aria-pressed") == "true"
+  expect tempo_of_loop() == 160
+  tab.click("Close")
+  expect tempo_shown(tab) == 160 and tempo_of_loop() == 160
+}
+
+test "a draft's link is the same at any tempo, and opens at 240 where nothing is saved" {
+  tab = open_piece("backbeat")
+  compose(tab)
+  expect verdict_of(tab).starts_with("The par is")
+  var links = List<Text>()
+  for tempo in [240, 120] {
+    set_tempo(tab, tempo)
+    tab.click("Copy link")
+    expect becomes_true(5s, () => tab.is_visible("Link copied."))
+    links.push(tab.copied() else panic("it was copied"))
+  }
+
+  expect links[0] == links[1]
+  (_, code) = links[1].cut_text("/?c=")
+  expect tempo_shown(open_link(code else panic("it has a code"), browser: "friend")) == 240
 }

@@ -30,8 +30,8 @@ button[aria-pressed="true"] { border-color: var(--brass); background: var(--bras
   .sound span { position: absolute; clip-path: inset(50%); width: 1px; overflow: hidden }
 }
 
-/* Signs take the place of the words, so that it fits beside the dial. */
-@media (width < 48rem) or (height < 36rem) {
+/* Signs take the place of the words, so that it fits beside the dial or a heading. */
+@media (width < 62rem) or (height < 36rem) {
   .tempo button { flex: none; width: 1.75rem; min-width: 0; height: 2rem; min-height: 0; padding: 0 }
   .tempo button :global(svg) { display: block; margin: 0 }
   .tempo span { display: none }
