@@ -51,9 +51,14 @@ const beat_keys: List<Command<Deed>> = List.filled_by(beats_in_bar, beat => Comm
 
 var listener = Listener()
 
+// This is apart from `press` so that the proof about what's saved needn't look into the keys.
+fn deed_for(event: KeyEvent) -> Deed? {
+  @listener.press(event, listed_keys + other_keys + beat_keys)
+}
+
 pub fn press(event: KeyEvent) {
   if not play.is_on_stage { return }
-  deed = @listener.press(event, listed_keys + other_keys + beat_keys) else return
+  deed = deed_for(event) else return
   if event.repeat and deed is not :undo | :climb(_) { return }
   match deed {
     :beat(beat) => controls.choose_beat(beat)

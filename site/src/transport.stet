@@ -3,7 +3,7 @@ import ./drafting
 import ./goal
 import ./motion
 import ./play
-import ./schedule { Instant, pulses_in_beat, instant_after, instant_of }
+import ./schedule { Instant, instant_after, instant_of, pulses_in_beat }
 import ./speaker { Speaker }
 import ./stack { Pattern, Shove }
 import ./synth { Sound }
