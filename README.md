@@ -22,16 +22,17 @@ It's written in Stet, whose pages are experimental. It has been tried only in Ch
 |-|-|-|
 | A shove moves each metronome above its board by exactly one step, chosen by its swing. | Each one in the board's columns goes one beat sooner if it swings with the shove, and one later if it doesn't. No other moves. It swings right on just the beat of its tick and the three before. | That a press makes the shove that it names, that a drag never shoves against the pull, and that neither makes more than one. That the pendulums, arrows, boards and dial are drawn the way that the rule has them, also while a board rolls. |
 | Two in step on the same board never separate. | They stay in step through any run of shoves. Two on one board that are an odd number of beats apart stay so. A pair that's picked to explain a dead end is in step on one board. | That each piece's boards lie wholly on those below. That the pair is the reason for the dead end, and the words about it. |
-| The ticks heard match the positions shown. | Each note is scheduled for just those milliseconds at which the picture's clock is on its beat, from any starting point and for any length of time. Whatever the speaker is told to loop was scheduled so, from the instant that the picture counts from. From any given time, the tick that's found for a late voice to come in on is its very next one. | That the notes scheduled are those shown, that the loop starts afresh whenever it should, that the picture follows the sound's clock, and that no lamp lights before its looping tick is heard. Noticing that a voice is late, and that the ticks stay on their beats when the page is held up. The single ticks of a held beat. All of the Web Audio code, and the silence when it's muted, held or hidden. |
+| The ticks heard match the positions shown. | Time is counted in pulses, 250 to a beat at any tempo. Each note is scheduled for just those pulses at which the picture's clock is on its beat, from any starting point and for any length of time. Whatever the speaker is told to loop was scheduled so, from the instant that the picture counts from. From any given time, the tick that's found for a late voice to come in on is its very next one. | That the notes scheduled are those shown, that the loop starts afresh whenever it should, that the picture follows the sound's clock, and that no lamp lights before its looping tick is heard. Turning pulses into seconds, also while the tempo changes. Noticing that a voice is late, and that the ticks stay on their beats when the page is held up. The single ticks of a held beat. All of the Web Audio code, and the silence when it's muted, held or hidden. |
 | Hesitation costs nothing. | A game's pattern is always what its list of shoves makes of the start, and a shove is only a board, a beat and a side. | That the page makes the same shove whenever it's pressed, and none by itself. That a slow hint doesn't overrule a beat that's been chosen since. |
 | You win by unison or the requested rhythm. | A game is won just when its pattern meets the goal. Unison is met just when all share a beat, and a rhythm just when the notes played are the notes asked for. A rhythm that's right but early or late is always noticed, by the fewest beats. | What the page shows and says for each. |
 | Par is the fewest shoves, and hints are right. | If the solver gives a route, it wins and none is shorter. If it gives none, no route of any length wins. Every encore can be won, and its par is the fewest shoves and at least four. | That each of the sixteen pieces' pars is the solver's, and that the page shows the solver's answer. |
 | A link always gives the same puzzle. | An encore is made without the clock or the device's random numbers. | That the first 300 encores, which use every groove, stay the same in every detail, and that four of them, up to the largest, start the same on the page. That the pieces keep their ids, order and pars. |
-| Playing again can't spoil a score. | Recording a win keeps the lower count. It changes no other piece's score, adds none, and takes away no star. A count earns the stars that are given below. Apart from *Your pieces*, nothing is saved but after a shove that the game has taken. | That the page records just the wins, each with its own piece and count. Saving and loading, also from two tabs. The stars that are drawn. |
+| Playing again can't spoil a score. | Recording a win keeps the lower count. It changes no other piece's score, adds none, and takes away no star. A count earns the stars that are given below. Apart from *Your pieces* and the tempo, nothing is saved but after a shove that the game has taken. | That the page records just the wins, each with its own piece and count. Saving and loading, also from two tabs. The stars that are drawn. |
 | No edit leaves a draft's boards unsound. | Every draft has two to six metronomes and one to four boards, in the woods' order. Oak is under all, the others are under two or more, and any two are side by side or one is shorter and on the other. A board is added just when that would still be so. | That the other edits do what they say, and that the controls and the picture show the draft. The title's limits. |
 | A composed piece can be won in its par and no fewer shoves, however its link was made. | That's so of every piece that's made from a draft or a link, and its par is at least 1. A verdict that the start already wins, or that no run of shoves does, is true. | That the page plays just those pieces, and shows only the present draft's verdict. Which voice is named. All of *Find a start*, which is compared with the solver on every start of small puzzles. |
 | A link gives everyone the very piece that was composed. | The code in a link reads back as the same title, voices, boards, start and request. Cut short anywhere, it reads as nothing. | That the address and the clipboard carry the code whole, that its form stays the same, and the message for a bad link. |
-| Composing never loses or worsens a score. | Anything that's saved without a shove has a key that starts with "piece/". Two composed puzzles have the same id just when their voices, boards, start and request are the same, and every such id starts with "composed-". | That the scores' key and the other pieces' ids don't start so. That the order of the edits doesn't matter. All of *Your pieces*, also from two tabs. |
+| Composing never loses or worsens a score. | Anything that's saved without a shove has a key that starts with "piece/", or is "tempo". Two composed puzzles have the same id just when their voices, boards, start and request are the same, and every such id starts with "composed-". | That the scores' key is neither, and that the other pieces' ids don't start with "composed-". That the order of the edits doesn't matter. All of *Your pieces*, also from two tabs. |
+| The tempo changes only how fast the bar goes. | It's always from 80 to 320 in twenties, and a step is 20, with none past either end. Saved text that isn't such a number gives 240. The length that's worked out for a bar is true to one part in ten thousand. The code that changes the tempo saves under no key but "tempo", and only asks the speaker to change its pace. | That the sound and the picture take that long, that each bell keeps its pitch, and that a change loses or doubles no tick. That the attempt, a shove, a link and a score stay the same. The buttons and keys, and remembering it, also from two tabs. |
 
 However long an attempt is, the game's own code for taking a shove, undoing it and putting it into words is proved not to panic, apart from naming a board or a metronome. The other proofs are about calls that return. They don't say that the rest of the page never panics, or that the solver or the making of an encore ever ends. Those about what the page loops and saves also rely on Stet's model of a page, which is experimental. One rule is checked on every call: a link is only read if writing its piece gives the same link again.
 
@@ -40,6 +41,7 @@ These tests cover most of what isn't proved:
 - site/src/play.tests makes random runs of moves, many of them while a board is still rolling. After each it compares what's shown, and what a fake speaker has been told to loop, with a plain model.
 - test/listen.py records the built page's real Web Audio, rendered offline in Chromium. It finds each bell by its pitch, and requires it to sound within 8 ms of its lamp and of the dial's hand, also with the delay of wireless headphones. The drum, the clap and the wood block are compared with the hand alone, in one request. The sound device's clock is simulated, and nothing judges how good it sounds.
 - test/hold_up.py makes the same recordings with the page held up for up to 2.5 s, before and after each call of Web Audio that starts a loop.
+- test/pace.py makes them at all thirteen tempos, and with the tempo changed at random, also while the page is held up. It checks the bells' pitches at four tempos. The drum, the clap and the wood block are only listened to at 240.
 - site/src/advice.tests and site/src/keys.tests make random runs of hints, and of arrow keys mixed with the pointer. site/src/dragging.tests presses and drags at random, with a mouse and a finger. test/handle.py drags the built page's boards with each mouse button, and plays an attempt of 10,000 shoves.
 - site/src/drafting.tests mixes edits, searches and pauses at random, and compares each verdict with the draft on show. test/compose.py composes the largest piece on the built page, refuses it the clipboard, and requires that each of the composer's controls can be reached at eight sizes.
 - test/look.py plays every piece, an encore of each groove and stack, and three of the largest composed pieces, on three sizes of touch screen and on random larger ones. It requires that nothing is covered, cut off or too small. It has only the fonts of the machine that runs it. It also reads a picture of each voice's tick, in which the pendulum and what it strikes have to stay clear.
@@ -66,7 +68,7 @@ These tests cover most of what isn't proved:
 
 *Slower* and *Faster* set how many of the dial's beats go by in a minute, from 80 to 320 in steps of 20. It starts at 240, and is true to one part in a hundred. One tempo serves every piece, *Hear the request* and a draft. It never changes a puzzle, a link, what a shove does, a score, or a voice's pitch.
 
-- A change takes effect at once, and the bar goes on from where it was. No tick is lost or heard twice, and a bell that's ringing rings on.
+- A change takes effect at once, and the bar goes on from where it was. No tick is lost or heard twice, and a bell that's ringing rings on. If the page is held up just then, a tick may still come at the old tempo, or be left out.
 - It isn't a move. The attempt, the chosen beat, Hold, a hint and the sound's being on or off stay as they were, and so does whatever is being heard. A board's roll, the chord of a win and a held beat's ticks take as long at any tempo.
 - The key `-` is Slower, and `+` or `=` is Faster, but not with Ctrl or Cmd. Like the other keys, they act only on a piece that's on stage, so Compose has just the buttons.
 - The buttons are always in sight, with the dial's or beside Compose's heading. On a smaller screen they're − and +. At either end, that button is unavailable.
@@ -93,7 +95,7 @@ It's all in site/src, apart from the scripts in test/.
 
 | Part | Files |
 |-|-|
-| The rules, with their claims | swing, stack, goal, game, solver, schedule, scores |
+| The rules, with their claims | swing, stack, goal, game, solver, schedule, tempo, scores |
 | The rules of composing | design, composition, verdict, starts, link |
 | The puzzles | program, encore, repertoire |
 | Sound | voice, synth, speaker |
@@ -108,4 +110,5 @@ It uses Stet's look, icons, dialog and shortcuts. It leaves out these parts:
 - Tooltips, because the controls are labeled in words wherever there's room, and pointing at a handle already shows its effect.
 - list_keys, because the handles form a grid of boards and sides, and the arrow keys for it come through shortcuts. The request's grid also has two directions, and the starting beats are plain radio buttons.
 - extra/data_table, because the request's grid is rows of checkboxes with nothing to sort or filter, and *Your pieces* are cards like the Program's others.
+- A popover for the tempo, because its buttons fit in sight on a phone.
 - range_slider, because it would let a board be dragged to places that it can't have. The composer offers just those that it can.
