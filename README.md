@@ -41,7 +41,7 @@ These tests cover most of what isn't proved:
 - site/src/play.tests makes random runs of moves, many of them while a board is still rolling. After each it compares what's shown, and what a fake speaker has been told to loop, with a plain model.
 - test/listen.py records the built page's real Web Audio, rendered offline in Chromium. It finds each bell by its pitch, and requires it to sound within 8 ms of its lamp and of the dial's hand, also with the delay of wireless headphones. The drum, the clap and the wood block are compared with the hand alone, in one request. The sound device's clock is simulated, and nothing judges how good it sounds.
 - test/hold_up.py makes the same recordings with the page held up for up to 2.5 s, before and after each call of Web Audio that starts a loop.
-- test/pace.py makes them at all thirteen tempos, and with the tempo changed at random, also while the page is held up. It checks the bells' pitches at four tempos. The drum, the clap and the wood block are only listened to at 240.
+- test/pace.py records the bells at all thirteen tempos, and with the tempo changed at random, also while the page is held up. It checks two bells' pitches closely at four tempos. The drum, the clap and the wood block are only listened to at 240.
 - site/src/advice.tests and site/src/keys.tests make random runs of hints, and of arrow keys mixed with the pointer. site/src/dragging.tests presses and drags at random, with a mouse and a finger. test/handle.py drags the built page's boards with each mouse button, and plays an attempt of 10,000 shoves.
 - site/src/drafting.tests mixes edits, searches and pauses at random, and compares each verdict with the draft on show. test/compose.py composes the largest piece on the built page, refuses it the clipboard, and requires that each of the composer's controls can be reached at eight sizes.
 - test/look.py plays every piece, an encore of each groove and stack, and three of the largest composed pieces, on three sizes of touch screen and on random larger ones. It requires that nothing is covered, cut off or too small. It has only the fonts of the machine that runs it. It also reads a picture of each voice's tick, in which the pendulum and what it strikes have to stay clear.
