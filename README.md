@@ -18,23 +18,25 @@ It's written in Stet, whose pages are experimental. It has been tried only in Ch
 
 ## The rules that it keeps
 
+The proofs cover what the game works out. For every rule, it's only tested that a press or a key reaches the right code, and that the page shows, says and plays the answer. The last column has each rule's other gaps.
+
 | Rule | What's proved | What's only tested |
 |-|-|-|
-| A shove moves each metronome above its board by exactly one step, chosen by its swing. | Each one in the board's columns goes one beat sooner if it swings with the shove, and one later if it doesn't. No other moves. It swings right on just the beat of its tick and the three before. | That a press makes the shove that it names, that a drag never shoves against the pull, and that neither makes more than one. That the pendulums, arrows, boards and dial are drawn the way that the rule has them, also while a board rolls. |
-| Two in step on the same board never separate. | They stay in step through any run of shoves. Two on one board that are an odd number of beats apart stay so. A pair that's picked to explain a dead end is in step on one board. | That each piece's boards lie wholly on those below. That the pair is the reason for the dead end, and the words about it. |
-| The ticks heard match the positions shown. | Time is counted in pulses, 250 to a beat at any tempo. Each note is scheduled for just those pulses at which the picture's clock is on its beat, from any starting point and for any length of time. Whatever the speaker is told to loop was scheduled so, from the instant that the picture counts from. From any given time, the tick that's found for a late voice to come in on is its very next one. | That the notes scheduled are those shown, that the loop starts afresh whenever it should, that the picture follows the sound's clock, and that no lamp lights before its looping tick is heard. Turning pulses into seconds, also while the tempo changes. Noticing that a voice is late, and that the ticks stay on their beats when the page is held up. The single ticks of a held beat. All of the Web Audio code, and the silence when it's muted, held or hidden. |
-| Hesitation costs nothing. | A game's pattern is always what its list of shoves makes of the start, and a shove is only a board, a beat and a side. | That the page makes the same shove whenever it's pressed, and none by itself. That a slow hint doesn't overrule a beat that's been chosen since. |
-| You win by unison or the requested rhythm. | A game is won just when its pattern meets the goal. Unison is met just when all share a beat, and a rhythm just when the notes played are the notes asked for. A rhythm that's right but early or late is always noticed, by the fewest beats. | What the page shows and says for each. |
-| Par is the fewest shoves, and hints are right. | If the solver gives a route, it wins and none is shorter. If it gives none, no route of any length wins. Every encore can be won, and its par is the fewest shoves and at least four. | That each of the sixteen pieces' pars is the solver's, and that the page shows the solver's answer. |
-| A link always gives the same puzzle. | An encore is made without the clock or the device's random numbers. | That the first 300 encores, which use every groove, stay the same in every detail, and that four of them, up to the largest, start the same on the page. That the pieces keep their ids, order and pars. |
-| Playing again can't spoil a score. | Recording a win keeps the lower count. It changes no other piece's score, adds none, and takes away no star. A count earns the stars that are given below. Apart from *Your pieces* and the tempo, nothing is saved but after a shove that the game has taken. | That the page records just the wins, each with its own piece and count. Saving and loading, also from two tabs. The stars that are drawn. |
-| No edit leaves a draft's boards unsound. | Every draft has two to six metronomes and one to four boards, in the woods' order. Oak is under all, the others are under two or more, and any two are side by side or one is shorter and on the other. A board is added just when that would still be so. | That the other edits do what they say, and that the controls and the picture show the draft. The title's limits. |
-| A composed piece can be won in its par and no fewer shoves, however its link was made. | That's so of every piece that's made from a draft or a link, and its par is at least 1. A verdict that the start already wins, or that no run of shoves does, is true. | That the page plays just those pieces, and shows only the present draft's verdict. Which voice is named. All of *Find a start*, which is compared with the solver on every start of small puzzles. |
-| A link gives everyone the very piece that was composed. | The code in a link reads back as the same title, voices, boards, start and request. Cut short anywhere, it reads as nothing. | That the address and the clipboard carry the code whole, that its form stays the same, and the message for a bad link. |
-| Composing never loses or worsens a score. | Anything that's saved without a shove has a key that starts with "piece/", or is "tempo". Two composed puzzles have the same id just when their voices, boards, start and request are the same, and every such id starts with "composed-". | That the scores' key is neither, and that the other pieces' ids don't start with "composed-". That the order of the edits doesn't matter. All of *Your pieces*, also from two tabs. |
-| The tempo changes only how fast the bar goes. | It's always from 80 to 320 in twenties, and a step is 20, with none past either end. Saved text that isn't such a number gives 240. The length that's worked out for a bar is true to one part in ten thousand. The code that changes the tempo saves under no key but "tempo", and only asks the speaker to change its pace. | That the sound and the picture take that long, that each bell keeps its pitch, and that a change loses or doubles no tick. That the attempt, a shove, a link and a score stay the same. The buttons and keys, and remembering it, also from two tabs. |
+| A shove moves each metronome above its board by exactly one step, chosen by its swing. | Each one above the board goes one beat sooner if it swings with the shove, and one later if it doesn't. No other moves. It swings right on just the beat of its tick and the three before. | That a drag never shoves against the pull, and that a press or a drag makes at most one shove. |
+| Two in step on the same board never separate. | They stay in step through any run of shoves. Two on one board that are an odd number of beats apart stay an odd number apart. A pair that's picked to explain a dead end is in step on one board. | That each piece's boards lie wholly on those below. That the pair is the reason for the dead end. |
+| The ticks heard match the positions shown. | Each looping tick is scheduled for its own beat and no other, however long it plays. The schedule and the picture count from the same place in the bar. The tick that's worked out for a late metronome to come in on is its very next one. | That every metronome is scheduled, on the beat that's shown, and again after each change. All timing in seconds, so that sound and picture stay together at any tempo and when the page is held up. That no lamp lights before its looping tick is heard. A held beat's ticks, and the silence when it's muted, held or hidden. |
+| Hesitation costs nothing. | Where the metronomes are follows from the start and the shoves alone. A shove is only a board, a beat and a side, with no time. | That the page makes no shove by itself. That a slow hint doesn't overrule a beat that's been chosen since. |
+| You win by unison or the requested rhythm. | Unison is won just when all share a beat, and a rhythm just when the notes played are the notes asked for. If a rhythm is right but early or late, the game can always tell, and by the fewest beats. | That the page points this out, which it does unless it's showing a hint or a dead end. |
+| Par is the fewest shoves, and hints are right. | If the solver gives a route, it wins and none is shorter. If it gives none, no route of any length wins. Every encore can be won, and its par is the fewest shoves and at least four. | That the sixteen pieces' pars are the solver's. That a hint or a dead end is the solver's answer for the present position. |
+| A link to a piece or an encore always gives the same puzzle. | An encore is made without the clock or the device's random numbers. | That the first 300 encores, which use every groove, stay the same in every detail, and that four of them, up to the largest, start the same on the page. That the sixteen pieces keep their addresses, order and pars. |
+| Playing again can't spoil a score. | Recording a win keeps the lower count. It changes no other piece's score, adds none, and takes away no star. A count earns the stars that are given below. | That just the wins are recorded, each with its own piece and count. Saving and loading, also from two tabs. |
+| A draft's boards always stack properly. | Every draft has two to six metronomes and one to four boards, in the woods' order. Oak is under all, the others are under two or more, and any two are side by side or one is shorter and on the other. A board can be added just when that would still be so. | That the other edits do what they say. The title's limits. |
+| A composed piece can be won in its par and no fewer shoves, however its link was made. | That's so of every draft or link that's accepted, and its par is at least 1. A verdict that the start already wins, or that no run of shoves does, is true. | That a draft or link which can be won is accepted. The verdicts that name a voice. That the verdict on show is the present draft's. All of *Find a start*, which is compared with the solver on every start of small puzzles. |
+| A link gives everyone the very piece that was composed. | The code in a link reads back as the same title, voices, boards, start and request. Cut short anywhere, it reads as nothing. | That the address and the clipboard carry the code whole, and that old links go on working. |
+| Composing never loses or worsens a score. | Unless you've just shoved, nothing is saved but under the names kept for *Your pieces* and the tempo. Two composed puzzles have the same name for their score just when their voices, boards, start and request are the same. | That the scores are saved apart from those two, and that listing a piece after a win leaves them alone. That a composed piece never shares a score with one of the sixteen or an encore. That the order of the edits doesn't matter. All of *Your pieces*, also from two tabs. |
+| The tempo changes only how fast the bar goes. | It's always from 80 to 320 in twenties, and a step is 20, with none past either end. A saved tempo that isn't one of these gives 240. The length that's worked out for a bar is true to one part in ten thousand. The code that changes the tempo saves only under the tempo's own name. | That a bar really takes that long, and that each bell keeps its pitch. That a change doesn't turn the sound on, restart the bar, or lose or double a tick. That it leaves the attempt, shoves, links and scores alone. Remembering it, also from two tabs. |
 
-However long an attempt is, the game's own code for taking a shove, undoing it and putting it into words is proved not to panic, apart from naming a board or a metronome. The other proofs are about calls that return. They don't say that the rest of the page never panics, or that the solver or the making of an encore ever ends. Those about what the page loops and saves also rely on Stet's model of a page, which is experimental. One rule is checked on every call: a link is only read if writing its piece gives the same link again.
+Taking a shove, undoing it and putting it into words are proved never to panic, however long the attempt, apart from naming a board or a metronome. It isn't proved that the rest of the page never panics, or that the solver or the making of an encore always finishes. The proofs about what the page loops and saves rely on Stet's model of a page, which is experimental. One rule is checked on every call: a link is only read if writing its piece gives the same link again.
 
 These tests cover most of what isn't proved:
 
