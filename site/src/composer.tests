@@ -115,6 +115,20 @@ test "the piece is silent and deaf to its keys meanwhile, and comes back as it w
   expect tab.stored_keys(:local).is_empty()
 }
 
+test "a piece that's opened in another tab leaves the draft, and one chosen for this tab drops it" {
+  tab = open_piece("upstairs")
+  compose(tab)
+  tab.click("Add a metronome")
+  tab.click("Program")
+  tab.key_down("ctrl")
+  tab.click(css("dialog a", showing: "Backbeat"))
+  tab.key_up("ctrl")
+  expect draft_beats(tab) == [8, 5, 1, 1] and tab.count(css("dialog")) == 1
+
+  tab.click(css("dialog a", showing: "Upstairs"))
+  expect draft_beats(tab).is_empty() and title_on_stage(tab) == "Upstairs"
+}
+
 test "going Back leaves the draft" {
   tab = open_piece("two-bells")
   tab.click("Program")
