@@ -9,10 +9,15 @@ import shutil
 import subprocess
 import tempfile
 import threading
+import time
 
 
 # The site has to work from any folder.
 FOLDER = "/games/nudge/"
+
+# Chromium's bits for the keys that are held.
+CTRL, META, SHIFT = 2, 4, 8
+KEY_CODES = {"Enter": 13}
 
 
 class QuietFiles(http.server.SimpleHTTPRequestHandler):
@@ -157,6 +162,30 @@ class Studio:
         details = dict(x=x, y=y, button=button, buttons=buttons, clickCount=int(step != "Moved"))
         self._send("Input.dispatchMouseEvent", type=f"mouse{step}", **details)
         return self.wait(1)
+
+    def click_on(self, element, button="left", held=0):
+        """Clicks with the mouse in the middle of an element, which is given as code."""
+        self.run(f"{element}.scrollIntoView({{ block: 'nearest' }})")
+        x, y = self.run(f"(it => [it.x + it.width / 2, it.y + it.height / 2])({element}.getBoundingClientRect())")
+        for step in ["mousePressed", "mouseReleased"]:
+            self._send("Input.dispatchMouseEvent", type=step, x=x, y=y, button=button, clickCount=1, modifiers=held)
+        return self.wait(1)
+
+    def press(self, key, held=0):
+        for step in ["rawKeyDown", "keyUp"]:
+            self._send("Input.dispatchKeyEvent", type=step, key=key, windowsVirtualKeyCode=KEY_CODES[key], modifiers=held)
+        return self.wait(1)
+
+    def close_tab_at(self, address):
+        """Waits for another tab to open at this address, and closes it."""
+        for _ in range(1200):
+            for tab in self._send("Target.getTargets")["targetInfos"]:
+                if tab["url"] == address and tab["targetId"] != self.tab:
+                    self._send("Target.closeTarget", targetId=tab["targetId"])
+                    self._send("Page.bringToFront")
+                    return self.wait(1)
+            time.sleep(0.05)
+        raise AssertionError(f"no other tab opened at {address}")
 
     def be_phone(self, width, height):
         self._send("Emulation.setDeviceMetricsOverride", width=width, height=height, deviceScaleFactor=2, mobile=True)

@@ -1,6 +1,8 @@
 import random
 import test_tabs { BrowserTab, becomes_true, css, wait }
-import ./helpers { FakeSpeaker, compose, compose_hush, draft_beats, verdict_of }
+import ./helpers {
+  FakeSpeaker, compose, compose_hush, draft_beats, open_piece, verdict_of, win_two_bells,
+}
 import ./goal { part }
 import ./names { letter_of }
 import ./speaker { Speaker }
@@ -113,4 +115,23 @@ test "however edits and thinking interleave, a verdict is about the draft on sho
   found = verdict_on(design_shown(tab))
   expect verdict_of(tab) == found.words() and tab.is_enabled("Play") == (found is :playable(_))
   if report(tab).starts_with("Found") { expect found.words() == "The par is 4." }
+}
+
+test "nothing that another tab does changes this tab's draft" {
+  set_time_limit(120s)
+  tab = compose_hush()
+  (screen, design) = (tab.screen(), design_shown(tab))
+  tab.hide()
+  other = open_piece("two-bells")
+  win_two_bells(other, 0)
+  other.click("Slower")
+  compose(other)
+  other.type("Title", "Other")
+  _ = verdict_of(other)
+  other.click("Play")
+  other.click("Program")
+  other.click("Remove Other")
+  tab.show()
+  wait(1s)
+  expect tab.screen() == screen and design_shown(tab) == design and tab.value("Title") == "Backbeat"
 }
