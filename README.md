@@ -78,7 +78,7 @@ These tests cover most of what isn't proved:
 
 ## Composing
 
-*Compose*, in the Program, opens a draft that's copied from the start of the piece on stage, with its title. *Close* drops the draft, and brings that piece back as it was left. A reload, Back, or choosing a piece or *Compose* in the Program drops it too. If a bad link has left no piece on stage, the draft is of the one that was there before, or else the first that you haven't won.
+*Compose*, in the Program, opens a draft that's copied from the start of the piece on stage, with its title. *Close* drops the draft, and brings that piece back as it was left. A reload, Back, or choosing a piece for this tab or *Compose* in the Program drops it too. Opening a piece in another tab or window leaves this tab as it was, with the Program open, and nothing that another tab does touches the draft. If a bad link has left no piece on stage, the draft is of the one that was there before, or else the first that you haven't won.
 
 - A draft has two to six metronomes and one to four boards. Oak lies under them all, and each other board under two or more neighbors. Any two are side by side, or one is shorter and lies wholly on the other. Woods are named by left end, the longer board first.
 - A new metronome goes at the right, on Oak. Removing one shortens the boards under it. A board that's then under just one, or under the same ones as another, goes too.

@@ -44,12 +44,21 @@ pub view Playbill(on.close) {
         for piece in act.pieces { <Ticket piece={piece} on.choose={leave()}/> }
       </div>
     }
-    <a class="encore" href="?piece={encore.id_of(@next_encore)}" on.click={leave()}>
+    <a
+      class="encore"
+      href="?piece={encore.id_of(@next_encore)}"
+      on.click={if is_for_this_tab(event) { leave() }}
+    >
       <b>"Encore {@next_encore}"</b>
       <span>"A new puzzle, for as long as you want another"</span>
     </a>
     <YourPieces on.choose={leave()}/>
   </dialog.Dialog>
+}
+
+// With a key held, a click is the browser's to act on, as by opening the link in another tab.
+fn is_for_this_tab(click: PointerEvent) -> Bool {
+  not (click.ctrl or click.meta or click.shift or click.alt)
 }
 
 view YourPieces(on.choose) {
@@ -73,7 +82,7 @@ view YourPieces(on.choose) {
         <a
           href="?c={link.code_of(entry.composition)}"
           aria-current={if play.is_on_stage and entry.id == play.piece.id { "page" }}
-          on.click={on.choose()}
+          on.click={if is_for_this_tab(event) { on.choose() }}
         >
           <Face
             voices={entry.composition.design.stack().voices}
@@ -93,7 +102,7 @@ view Ticket(piece: Piece, on.choose) {
   <a
     href="?piece={piece.id}"
     aria-current={if play.is_on_stage and piece.id == play.piece.id { "page" }}
-    on.click={on.choose()}
+    on.click={if is_for_this_tab(event) { on.choose() }}
   >
     <Face voices={piece.puzzle.stack.voices} title={piece.title} stars={play.stars_of(piece)}/>
   </a>
