@@ -78,3 +78,55 @@ test "text that isn't scores at all is none, and is set aside at the next win"
   expect tab.stored(:local, "scores") == `{"fewest":{"two-bells":1}}`
   expect tab.stored(:local, "scores.unread") == saved
 }
+
+// Things that could be saved for a piece, and the score that each of them is.
+table Count | written: Str               | shoves: Int? {
+  one       | "1"                        | 1
+  four      | "4"                        | 4
+  many      | "10000"                    | 10000
+  pointed   | "3.0"                      | 3
+  raised    | "2e1"                      | 20
+  zero      | "0"                        | none
+  negative  | "-1"                       | none
+  lowest    | "-9223372036854775808"     | none
+  fraction  | "2.5"                      | none
+  nearly    | "0.9999999999999999999999" | none
+  huge      | "1e400"                    | none
+  quoted    | `"2"`                      | none
+  long_text | `"9007199254740993"`       | none
+  surrogate | `"\ud800"`                 | none
+  null      | "null"                     | none
+  truth     | "true"                     | none
+  list      | "[1]"                      | none
+  object    | `{"a":1,"a":2}`            | none
+}
+
+// With so few, a piece is often saved twice.
+table Scored | id: Str     | par: Int {
+  two_bells  | "two-bells" | 1
+  upstairs   | "upstairs"  | 2
+  backbeat   | "backbeat"  | 4
+}
+
+type Counts = List<(Scored, Count)> where it.size <= 8
+
+test "whatever is saved beside it, a piece has its best undamaged count, also after a win" (
+  counts: Counts,
+) with Speaker = FakeSpeaker {} {
+  set_time_limit(120s)
+  members = counts.map(((piece, count)) => "{json.quote(piece.id)}:{count.written}")
+  tab = open_with(`{"fewest":{` + members.join(",") + "}}")
+  var expected = Map<Text, Int>()
+  tab.click("Program")
+  for piece in Scored.all {
+    best = counts.filter(it => it.0 == piece).filter_map(it => it.1.shoves).min()
+    stars = best.map(shoves => stars_for(shoves, piece.par)) else 0
+    expect stars_on_program(tab, piece.id) == "{stars} of 3 stars"
+    if best is some(shoves) { expected[piece.id] = shoves }
+  }
+
+  tab.click("Close")
+  win_two_bells(tab, 0)
+  expected["two-bells"] = 1
+  expect json.try_decode<Scores>(tab.stored(:local, "scores") else "")?.fewest == expected
+}
