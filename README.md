@@ -30,6 +30,7 @@ The proofs cover what the game works out. For every rule, it's only tested that 
 | Par is the fewest shoves, and hints are right. | If the solver gives a route, it wins and none is shorter. If it gives none, no route of any length wins. Every encore can be won, and its par is the fewest shoves and at least four. | That the sixteen pieces' pars are the solver's. That a hint or a dead end is the solver's answer for the present position. |
 | A link to a piece or an encore always gives the same puzzle. | An encore is made without the clock or the device's random numbers. | That the first 300 encores, which use every groove, stay the same in every detail, and that four of them, up to the largest, start the same on the page. That the sixteen pieces keep their addresses, order and pars. |
 | Playing again can't spoil a score. | Recording a win keeps the lower count. It changes no other piece's score, adds none, and takes away no star. A count earns the stars that are given below. | That just the wins are recorded, each with its own piece and count. Saving and loading, also from two tabs. |
+| A damaged score costs no other. | Of the whole numbers found in what's saved, each piece gets its lowest that's at least 1, and otherwise no score. No saved text gives a score under 1. | Finding those numbers in the text, whatever is beside them. That the next win saves them all again. |
 | A draft's boards always stack properly. | Every draft has two to six metronomes and one to four boards, in the woods' order. Oak is under all, the others are under two or more, and any two are side by side or one is shorter and on the other. A board can be added just when that would still be so. | That the other edits do what they say. The title's limits. |
 | A composed piece can be won in its par and no fewer shoves, however its link was made. | That's so of every draft or link that's accepted, and its par is at least 1. A verdict that the start already wins, or that no run of shoves does, is true. | That a draft or link which can be won is accepted. The verdicts that name a voice. That the verdict on show is the present draft's. All of *Find a start*, which is compared with the solver on every start of small puzzles. |
 | A link gives everyone the very piece that was composed. | The code in a link reads back as the same title, voices, boards, start and request. Cut short anywhere, it reads as nothing. | That the address and the clipboard carry the code whole, and that old links go on working. |
@@ -61,6 +62,7 @@ These tests cover most of what isn't proved:
 - A press or a drag does nothing if the page misses its release, as it may behind a menu.
 - In a window of at least 360x640 or 800x390, the request, the stage, the dial, the prompter, the count and the buttons are all in sight at once, and each arrow and beat is at least 24 px both ways to press. Where the remark or the dial's legend doesn't fit, *About* shows them. A smaller window may scroll.
 - Every piece is open from the start. A reload keeps the piece and the scores. An unfinished attempt isn't kept, since a win takes only a few shoves.
+- A saved count that isn't a whole number of at least 1 is no score, and costs no other piece its own. The same goes for one that's too large for 64 bits. If a piece is saved twice, its better count stands. Text that isn't scores at all gives none, and the next win moves it to "scores.unread".
 - The page has its site to itself, so the scores are saved under the plain name "scores", the tempo under "tempo", and each of *Your pieces* under "piece/" and its id.
 - Sound starts when you first choose a beat, shove or hold, unless you've muted it. *Hear the request* turns it on even then, and the metronomes rest meanwhile, so that what's shown is still what's heard. A hidden tab is silent, and hiding it or muting cuts off whatever is still ringing. If the browser holds the sound back, the next press that asks for sound drops what was waiting.
 - If the page is held up as it starts a loop, a tick that it's too late for is left out or cut short, and that metronome comes in on its beat in a later bar.

@@ -11,7 +11,7 @@ import ./shelf
 import ./stack { Shove }
 import ./swing { Beat }
 
-pub live saved = storage.slot("scores", Scores {})
+pub live saved = storage.slot("scores", Scores {}, from_text: scores.from_saved)
 
 pub var piece = piece_at_address()
 pub var game = Game(@piece.puzzle)

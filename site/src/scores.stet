@@ -7,6 +7,56 @@ pub type Stars = Int where 0 <= it <= 3
 pub data Scores { fewest: Map<Text, Int> = Map() }
 Scores is Json
 
+// Returns none if the text isn't scores at all. A damaged count is no score, and the rest are read.
+pub fn from_saved(text: Str) -> Scores? {
+  claim if result is some(found) {
+    every _, best in found.fewest { best >= 1 }
+  }
+
+  // What the page wrote itself is read by its type, so that check goes on comparing that with
+  // saved/.
+  if json.try_decode<Scores>(text) is some(whole) and json.encode(whole) == text {
+    return best_of(whole.fewest.map((id, count) => (id, count)))
+  }
+
+  best_of(try counts_in(text))
+}
+
+// Each whole number that's saved, with its piece's id.
+fn counts_in(text: Str) -> List<(Text, Int)>? {
+  // Neither a repeated name nor a count's deep nesting may stop the others from being read.
+  options = json.Options { allow_duplicates: true, keep_deeper_raw: true }
+  saved = json.parse_with(text, options) catch _ { return none }
+  var counts = List<(Text, Int)>()
+  for part in try saved.root().as_object() {
+    if part.name != "fewest" or not part.value.has_value() { continue }
+    for entry in try part.value.as_object() {
+      if entry.value.value() is not :number(_) { continue }
+      count = entry.value.decimal(Int.min_value(), Int.max_value(), places: 0) catch _ { continue }
+      counts.push((entry.name, count))
+    }
+  }
+
+  counts
+}
+
+fn best_of(counts: [(Text, Int)]) -> Scores {
+  // No count of 1 or more is lost or made worse, whatever the others are.
+  claim every (id, count) in counts {
+    count < 1 or (result.fewest.get(id) is some(best) and best <= count)
+  }
+
+  // A piece has no score but one that was saved for it, and none that a win couldn't give.
+  claim every id, best in result.fewest { best >= 1 and counts.has((id, best)) }
+
+  var scores = Scores {}
+  for (id, count) in counts {
+    if count >= 1 { scores.record(id, count) }
+  }
+
+  scores
+}
+
 pub fn Scores.record(edit self, id: Str, shoves: Int) {
   claim @fewest.get(id) == min(shoves, (old @fewest).get(id) else shoves)
 

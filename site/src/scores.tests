@@ -115,7 +115,8 @@ test "whatever is saved beside it, a piece has its best undamaged count, also af
 ) with Speaker = FakeSpeaker {} {
   set_time_limit(120s)
   members = counts.map(((piece, count)) => "{json.quote(piece.id)}:{count.written}")
-  tab = open_with(`{"fewest":{` + members.join(",") + "}}")
+  saved = `{"fewest":{` + members.join(",") + "}}"
+  tab = open_with(saved)
   var expected = Map<Text, Int>()
   tab.click("Program")
   for piece in Scored.all {
@@ -127,6 +128,33 @@ test "whatever is saved beside it, a piece has its best undamaged count, also af
 
   tab.click("Close")
   win_two_bells(tab, 0)
-  expected["two-bells"] = 1
-  expect json.try_decode<Scores>(tab.stored(:local, "scores") else "")?.fewest == expected
+
+  // A win that betters nothing saves nothing.
+  if expected.get("two-bells") == 1 {
+    expect tab.stored(:local, "scores") == saved
+  } else {
+    expected["two-bells"] = 1
+    expect json.try_decode<Scores>(tab.stored(:local, "scores") else "")?.fewest == expected
+  }
+}
+
+test "a count that's nested however deeply costs no other piece its score" {
+  deep = "[".repeat(20_000) + "]".repeat(20_000)
+  expect from_saved(`{"fewest":{"gallop":` + deep + `,"upstairs":3}}`)?.fewest.keys()
+    == ["upstairs"]
+}
+
+test "scores read back as they were saved" (wins: List<(Text, u32)>) {
+  var saved = Scores {}
+  for (id, detours) in wins { saved.record(id, Int(detours) + 1) }
+  expect from_saved(json.encode(saved)) == saved
+}
+
+test "saved text with no counts is no scores, but isn't unreadable" {
+  expect from_saved(each("\{}", `{"fewest":null}`, `{"fewest":{},"later":1}`)) == Scores {}
+}
+
+test "a piece that's saved twice has its better count" {
+  saved = each(`{"fewest":{"a":1,"a":1}}`, `{"fewest":{"a":1,"a":5}}`, `{"fewest":{"a":5,"a":1}}`)
+  expect from_saved(saved)?.fewest.get("a") == 1
 }
