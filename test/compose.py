@@ -5,9 +5,9 @@ import json
 import sys
 
 sys.dont_write_bytecode = True
-from studio import CTRL, FOLDER, META, SHIFT, TOWER, Studio
+from studio import CTRL, FOLDER, META, SHIFT, TOWER, Studio, link_to
 
-VERDICT, REPORT = ".verdict", ".finder [role=status]"
+VERDICT, REPORT, TITLE, LINK = ".verdict", ".finder [role=status]", ".title input", ".uncopied input"
 
 # Lists each control that can't be scrolled into sight and pressed, and whatever should stay in sight but doesn't.
 FAULTS = """(() => {
@@ -74,7 +74,7 @@ def the_largest_piece_is_composed_while_the_page_thinks(studio):
         fill(studio, f'[aria-label="Voice of {letter}"]', voice.lower().replace("wood ", "").replace(" ", "_"))
         tick(studio, f"Start {letter} on beat {start}")
         tick(studio, f"{voice} on beat {asked}")
-    fill(studio, ".title input", "W" * 31)
+    fill(studio, TITLE, "W" * 31)
     assert settled(studio, VERDICT) == "The par is 9."
 
     fill(studio, ".finder select", "10")
@@ -82,6 +82,42 @@ def the_largest_piece_is_composed_while_the_page_thinks(studio):
     assert settled(studio, REPORT) == "No start has par 10. The highest is 9."
     studio.click("Play")
     assert studio.run("location.pathname + location.search") == FOLDER + TOWER
+
+
+def selected(studio):
+    return studio.run("(it => it.value.slice(it.selectionStart, it.selectionEnd))(document.activeElement)")
+
+
+def has_focus(studio, selector):
+    return studio.run(f"document.activeElement.matches({json.dumps(selector)})")
+
+
+def ask_for_link(studio):
+    """Returns the query of the link that's selected once the browser has refused to copy it."""
+    studio.run("void (navigator.clipboard.writeText = () => Promise.reject(new DOMException('No', 'NotAllowedError')))")
+    studio.run("void (document.execCommand = () => false)")
+    settled(studio, VERDICT)
+    studio.click_on(element(".judgment button"))
+    studio.wait(50)
+    assert has_focus(studio, LINK)
+    return selected(studio).removeprefix(studio.run("location.origin") + FOLDER)
+
+
+def the_link_leaves_the_keyboard_alone_when_an_edit_is_taken_back(studio):
+    compose_from(studio, "upstairs")
+    ask_for_link(studio)
+    studio.click_on(element(TITLE))
+    studio.press("End")
+    studio.type("x")
+    studio.press("Backspace")
+    studio.type(" two")
+    assert studio.run(f"{element(TITLE)}.value") == "Upstairs two" and has_focus(studio, TITLE)
+
+    assert ask_for_link(studio) == link_to("Upstairs two", ["low", "middle", "high"], [8, 5, 1], "AC BC")
+    studio.click_on(element('[aria-label="Start A on beat 8"]'))
+    for key in ["ArrowLeft", "ArrowRight", "ArrowLeft"]:
+        studio.press(key)
+    assert has_focus(studio, '[aria-label="Start A on beat 7"]:checked')
 
 
 def a_link_that_the_browser_will_not_copy_is_shown_and_selected(studio):
@@ -92,11 +128,10 @@ def a_link_that_the_browser_will_not_copy_is_shown_and_selected(studio):
         settled(studio, VERDICT)
         studio.click("Copy link")
         studio.wait(50)
-        selected = studio.run("(it => it.value.slice(it.selectionStart, it.selectionEnd))(document.activeElement)")
-        assert selected == studio.run("location.origin") + FOLDER + TOWER, selected
+        assert selected(studio) == studio.run("location.origin") + FOLDER + TOWER, selected(studio)
         studio.be_phone(360, 640)
         assert not (faults := studio.run(FAULTS)), faults
-        fill(studio, ".title input", "Another")
+        fill(studio, TITLE, "Another")
         assert studio.run(f"{element('.uncopied')} === null")
 
 
@@ -163,6 +198,7 @@ with Studio() as studio:
     for test in [
         the_largest_piece_is_composed_while_the_page_thinks,
         a_link_that_the_browser_will_not_copy_is_shown_and_selected,
+        the_link_leaves_the_keyboard_alone_when_an_edit_is_taken_back,
         every_control_can_be_pressed_while_the_stack_and_the_verdict_stay_in_sight,
         whichever_link_is_opened_elsewhere_this_tab_stays_as_it_was,
     ]:

@@ -17,7 +17,7 @@ FOLDER = "/games/nudge/"
 
 # Chromium's bits for the keys that are held.
 CTRL, META, SHIFT = 2, 4, 8
-KEY_CODES = {"Enter": 13}
+KEY_CODES = {"Backspace": 8, "Enter": 13, " ": 32, "End": 35, "ArrowLeft": 37, "ArrowRight": 39}
 
 
 class QuietFiles(http.server.SimpleHTTPRequestHandler):
@@ -174,6 +174,12 @@ class Studio:
     def press(self, key, held=0):
         for step in ["rawKeyDown", "keyUp"]:
             self._send("Input.dispatchKeyEvent", type=step, key=key, windowsVirtualKeyCode=KEY_CODES[key], modifiers=held)
+        return self.wait(1)
+
+    def type(self, text):
+        """Types a character at a time, wherever the focus is."""
+        for character in text:
+            self._send("Input.dispatchKeyEvent", type="char", text=character)
         return self.wait(1)
 
     def close_tab_at(self, address):
