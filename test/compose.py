@@ -2,6 +2,7 @@
 """Composes on the built page, with its real workers and at the largest size."""
 import itertools
 import json
+import random
 import sys
 
 sys.dont_write_bytecode = True
@@ -120,6 +121,60 @@ def the_link_leaves_the_keyboard_alone_when_an_edit_is_taken_back(studio):
     assert has_focus(studio, '[aria-label="Start A on beat 7"]:checked')
 
 
+def use(studio, label, value=None):
+    """Gives the focus to a control, and then presses it or sets its value."""
+    studio.run(f"""(it => {{
+        it.focus();
+        if ({json.dumps(value)} === null) return it.click();
+        it.value = {json.dumps(value)};
+        for (const name of ["input", "change"]) it.dispatchEvent(new Event(name, {{ bubbles: true }}));
+    }})([...document.querySelectorAll("button, input, select")].find(
+        it => (it.ariaLabel ?? (it.labels[0] ?? it).textContent.trim()) === {json.dumps(label)},
+    ))""")
+    studio.wait(20)
+
+
+# Each way to edit a draft of Backbeat, and the way to take it back.
+EDITS = [
+    (["Title", "Another"], ["Title", "Backbeat"]),
+    (["Voice of A", "block"], ["Voice of A", "drum"]),
+    (["Start B on beat 3"], ["Start B on beat 6"]),
+    (["Drum on beat 2"], ["Drum on beat 2"]),
+    (["Add a metronome"], ["Remove E"]),
+    (["Remove Cherry"], ["Add a board under C and D"]),
+    (["Unison"], ["Rhythm"]),
+]
+
+
+def however_edits_are_made_and_taken_back_only_copy_link_gives_the_link_the_focus(studio):
+    compose_from(studio, "backbeat")
+    studio.run(f"window.taken = 0, addEventListener('focusin', event => taken += event.target.matches('{LINK}'))")
+    rng, link = random.Random(1), ask_for_link(studio)
+    for asked, first in enumerate(EDITS * 3, 1):
+        edits = [first] + rng.sample([it for it in EDITS if it != first], rng.randrange(3))
+        for step in [made for made, _ in edits] + [back for _, back in reversed(edits)]:
+            use(studio, *step)
+            assert studio.run("taken") == asked, step
+        assert ask_for_link(studio) == link, "the edits weren't all taken back"
+
+    # Nor does a new draft that's the same as the last.
+    for label in ["Program", "Compose"]:
+        use(studio, label)
+    assert studio.run("taken") == asked + 1
+
+
+def a_refusal_that_comes_late_does_not_interrupt_typing(studio):
+    compose_from(studio, "upstairs")
+    settled(studio, VERDICT)
+    studio.run("void (navigator.clipboard.writeText = () => new Promise((_, reject) => window.refuse = reject))")
+    studio.run("void (document.execCommand = () => false)")
+    studio.click_on(element(".judgment button"))
+    studio.click_on(element(TITLE))
+    studio.run("refuse(new DOMException('No', 'NotAllowedError'))")
+    studio.wait(50)
+    assert studio.run(f"{element(LINK)} !== null") and has_focus(studio, TITLE)
+
+
 def a_link_that_the_browser_will_not_copy_is_shown_and_selected(studio):
     for clipboard in ["undefined", "{ writeText: () => Promise.reject(new DOMException('No', 'NotAllowedError')) }"]:
         compose_from(studio, TOWER)
@@ -199,6 +254,8 @@ with Studio() as studio:
         the_largest_piece_is_composed_while_the_page_thinks,
         a_link_that_the_browser_will_not_copy_is_shown_and_selected,
         the_link_leaves_the_keyboard_alone_when_an_edit_is_taken_back,
+        however_edits_are_made_and_taken_back_only_copy_link_gives_the_link_the_focus,
+        a_refusal_that_comes_late_does_not_interrupt_typing,
         every_control_can_be_pressed_while_the_stack_and_the_verdict_stay_in_sight,
         whichever_link_is_opened_elsewhere_this_tab_stays_as_it_was,
     ]:
