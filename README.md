@@ -90,6 +90,7 @@ These tests cover most of what isn't proved:
 - The verdict is the par, or else the first of these: a voice has more notes than metronomes, or metronomes but no notes; the start already wins; no run of shoves wins. Of several such voices, it names the first in the grid. *Play* and *Copy link* need a par.
 - *Find a start* changes only the starting beats, to one that's picked at random from the others with the chosen par. If there's no other it says so, and if there's none it gives the highest par, or the voice at fault. The highest is 0 if no shove can lead to the request. Any edit cancels it, even of the title, and so does choosing another par.
 - A link is the page's address with `?c=` and the whole piece, but not its par, which is worked out as it opens. One that's cut short, breaks the limits or has no par gets a message and no puzzle. An address that has `piece=` is never such a link.
+- If the browser won't copy a link, it's shown to select, for as long as the draft is the one that it's for. It takes the focus only in answer to *Copy link*, and not then if you've gone to another field meanwhile.
 - A score belongs to the voices, boards, start and request, and is apart from those of the sixteen and the encores. After a win, *Next piece* leads to the first piece that you haven't won.
 - *Your pieces* gains a puzzle when you press *Play* or win it. Either puts it first, under that title, and it's listed once. Removing it keeps its score.
 

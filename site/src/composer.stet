@@ -74,6 +74,9 @@ view Judgment() {
     @latest = none
     is_copied = await Clipboard.write(address)
     @latest = Offer { composition, address, is_copied }
+
+    // The field can't take the focus as it appears, since taking back an edit shows it again.
+    if not is_copied { Window.focus("uncopied") }
   }
 
   <div class="judgment">
@@ -97,7 +100,12 @@ view Judgment() {
     if @offered is some(offer) and not offer.is_copied {
       <label class="uncopied">
         "This browser wouldn't copy it, so here's the link to select."
-        <input readonly autofocus value={offer.address} on.mount={element.select()}/>
+        <input
+          id="uncopied"
+          readonly
+          value={offer.address}
+          on.mount={element.on_focus(_ => element.select())}
+        />
       </label>
     }
   </div>
