@@ -249,15 +249,16 @@ def whichever_link_is_opened_elsewhere_this_tab_stays_as_it_was(studio):
         assert this_tab(studio) == before, (link, way)
 
 
-with Studio() as studio:
-    for test in [
-        the_largest_piece_is_composed_while_the_page_thinks,
-        a_link_that_the_browser_will_not_copy_is_shown_and_selected,
-        the_link_leaves_the_keyboard_alone_when_an_edit_is_taken_back,
-        however_edits_are_made_and_taken_back_only_copy_link_gives_the_link_the_focus,
-        a_refusal_that_comes_late_does_not_interrupt_typing,
-        every_control_can_be_pressed_while_the_stack_and_the_verdict_stay_in_sight,
-        whichever_link_is_opened_elsewhere_this_tab_stays_as_it_was,
-    ]:
-        print(test.__name__.replace("_", " "), flush=True)
-        test(studio)
+if __name__ == "__main__":
+    with Studio() as studio:
+        for test in [
+            the_largest_piece_is_composed_while_the_page_thinks,
+            a_link_that_the_browser_will_not_copy_is_shown_and_selected,
+            the_link_leaves_the_keyboard_alone_when_an_edit_is_taken_back,
+            however_edits_are_made_and_taken_back_only_copy_link_gives_the_link_the_focus,
+            a_refusal_that_comes_late_does_not_interrupt_typing,
+            every_control_can_be_pressed_while_the_stack_and_the_verdict_stay_in_sight,
+            whichever_link_is_opened_elsewhere_this_tab_stays_as_it_was,
+        ]:
+            print(test.__name__.replace("_", " "), flush=True)
+            test(studio)

@@ -198,6 +198,12 @@ class Studio:
         self._send("Emulation.setTouchEmulationEnabled", enabled=True)
         return self.wait(1)
 
+    def force_colors(self, scheme):
+        """Turns on a high-contrast theme, which is dark or light."""
+        features = [dict(name="forced-colors", value="active"), dict(name="prefers-color-scheme", value=scheme)]
+        self._send("Emulation.setEmulatedMedia", features=features)
+        return self.wait(1)
+
     def tap(self, x, y):
         """Taps with a fingertip, which is 24 px across."""
         self._send("Input.dispatchTouchEvent", type="touchStart", touchPoints=[dict(x=x, y=y, radiusX=12, radiusY=12)])

@@ -1,0 +1,65 @@
+#!/usr/bin/env python3
+"""Reads pictures of the built page in a high-contrast theme, which replaces most of its colors."""
+import sys
+
+sys.dont_write_bytecode = True
+from compose import compose_from, element
+from studio import Studio
+
+# For each of these elements in a picture, the share of it that stands out from the page's background.
+FILLS = """(async (png, selector) => {
+  const picture = await createImageBitmap(new Blob([Uint8Array.from(atob(png), it => it.charCodeAt(0))]));
+  const pen = new OffscreenCanvas(picture.width, picture.height).getContext("2d");
+  pen.drawImage(picture, 0, 0);
+  const scale = picture.width / innerWidth;
+  const background = getComputedStyle(document.body).backgroundColor.match(/\\d+/g).slice(0, 3);
+  return Object.fromEntries([...document.querySelectorAll(selector)].map(it => {
+    const { x, y, width, height } = it.getBoundingClientRect();
+    const { data } = pen.getImageData(...[x, y, width, height].map(length => length * scale));
+    let filled = 0;
+    for (let at = 0; at < data.length; at += 4) filled += background.some((level, i) => Math.abs(level - data[at + i]) > 128);
+    return [it.ariaLabel ?? it.textContent, filled / (data.length / 4)];
+  }));
+})"""
+
+
+def fills(studio, selector):
+    studio.run("document.getAnimations().filter(it => it instanceof CSSTransition).forEach(it => it.finish())")
+    return studio.run(f"{FILLS}('{studio.picture()}', '{selector}')")
+
+
+def looking_marked(studio, selector):
+    """A marked one is mostly filled and any other mostly empty, with nothing in between."""
+    found = fills(studio, selector)
+    assert found and all(share < 0.35 or share > 0.65 for share in found.values()), found
+    return [label for label, share in found.items() if share > 0.5]
+
+
+def compose_backbeat(studio, scheme):
+    compose_from(studio, "backbeat")
+    studio.be_phone(1280, 800)
+    studio.force_colors(scheme)
+
+
+def backbeats_marks_show_and_the_focus_is_not_one(studio, scheme):
+    marks = [f"Start {letter} on beat {beat}" for letter, beat in zip("ABCD", [2, 6, 7, 1])]
+    marks += ["Drum on beat 1", "Drum on beat 5", "Clap on beat 3", "Clap on beat 7"]
+    compose_backbeat(studio, scheme)
+    assert looking_marked(studio, ".cell input") == marks
+
+    studio.run(element("#note-drum-0") + ".focus()")
+    for key in ["ArrowRight", " "]:
+        studio.press(key)
+    assert "Drum on beat 2" in looking_marked(studio, ".cell input")
+    studio.press(" ")
+    assert looking_marked(studio, ".cell input") == marks
+    assert studio.run("document.querySelector(':focus-visible').ariaLabel") == "Drum on beat 2"
+
+
+with Studio() as studio:
+    for test in [
+        backbeats_marks_show_and_the_focus_is_not_one,
+    ]:
+        for scheme in ["dark", "light"]:
+            print(test.__name__.replace("_", " "), f"({scheme})", flush=True)
+            test(studio, scheme)
