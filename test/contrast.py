@@ -1,10 +1,11 @@
 #!/usr/bin/env python3
 """Reads pictures of the built page in a high-contrast theme, which replaces most of its colors."""
+import random
 import sys
 
 sys.dont_write_bytecode = True
 from compose import compose_from, element
-from studio import Studio
+from studio import TOWER, Studio
 
 # For each of these elements in a picture, the share of it that stands out from the page's background.
 FILLS = """(async (png, selector) => {
@@ -18,7 +19,7 @@ FILLS = """(async (png, selector) => {
     const { data } = pen.getImageData(...[x, y, width, height].map(length => length * scale));
     let filled = 0;
     for (let at = 0; at < data.length; at += 4) filled += background.some((level, i) => Math.abs(level - data[at + i]) > 128);
-    return [it.ariaLabel ?? it.textContent, filled / (data.length / 4)];
+    return [(it.closest(".cell")?.control ?? it).ariaLabel ?? it.textContent, filled / (data.length / 4)];
   }));
 })"""
 
@@ -56,9 +57,55 @@ def backbeats_marks_show_and_the_focus_is_not_one(studio, scheme):
     assert studio.run("document.querySelector(':focus-visible').ariaLabel") == "Drum on beat 2"
 
 
+def expect_to_look_as_they_are(studio, selector):
+    on = studio.run(f"""[...document.querySelectorAll('{selector}')]
+        .filter(it => it.checked || it.ariaPressed === "true" || it.ariaCurrent)
+        .map(it => it.ariaLabel ?? it.textContent)""")
+    assert on and (seen := looking_marked(studio, selector)) == on, f"{seen} look marked, but {on} are"
+
+
+# The controls are found by their kind, so this also covers any that the page gains.
+def whatever_is_on_looks_marked_and_nothing_else_does(studio, scheme):
+    switches = "[type=checkbox], [type=radio], [aria-pressed]"
+    studio.open("backbeat")
+    studio.be_phone(1280, 800)
+    studio.force_colors(scheme)
+    studio.click("Hold on beat 1")
+    expect_to_look_as_they_are(studio, switches)
+    studio.click("Program")
+    expect_to_look_as_they_are(studio, ".pieces a")
+
+    # The mouse and the focus are left on the last that was pressed, and a beat is being heard.
+    rng = random.Random(1)
+    compose_from(studio, TOWER)
+    studio.be_phone(1280, 800)
+    studio.force_colors(scheme)
+    for part in ["start", "request"] * 4:
+        studio.click(f"Hear the {part}")
+        for cell in rng.sample(range(96), 6):
+            studio.click_on(f"document.querySelectorAll('.cell input')[{cell}]")
+        studio.press(rng.choice(["ArrowLeft", "ArrowRight"]))
+        studio.wait(rng.randrange(1000))
+        expect_to_look_as_they_are(studio, switches)
+
+
+def each_cell_shows_its_number_and_whether_its_beat_is_being_heard(studio, scheme):
+    compose_backbeat(studio, scheme)
+    found = fills(studio, ".cell span")
+    assert len(found) == 48 and all(0.05 < share < 0.95 for share in found.values()), found
+
+    silent = fills(studio, ".cell input")
+    studio.click("Hear the start")
+    studio.wait(370)
+    changed = [label for label, share in fills(studio, ".cell input").items() if abs(share - silent[label]) > 0.03]
+    assert changed == [f"Start {letter} on beat 2" for letter in "ABCD"], changed
+
+
 with Studio() as studio:
     for test in [
         backbeats_marks_show_and_the_focus_is_not_one,
+        whatever_is_on_looks_marked_and_nothing_else_does,
+        each_cell_shows_its_number_and_whether_its_beat_is_being_heard,
     ]:
         for scheme in ["dark", "light"]:
             print(test.__name__.replace("_", " "), f"({scheme})", flush=True)
