@@ -61,6 +61,7 @@ These tests cover most of what isn't proved:
 - A drag needs 16 px sideways, and does nothing if it's brought back to less. A press on an arrow that has gone that far is a drag, whichever arrow it was. One that never does is a press of that arrow if it's let go there, and otherwise nothing. A finger on an arrow doesn't scroll the page.
 - A press or a drag does nothing if the page misses its release, as it may behind a menu.
 - In a window of at least 360x640 or 800x390, the request, the stage, the dial, the prompter, the count and the buttons are all in sight at once, and each arrow and beat is at least 24 px both ways to press. Where the remark or the dial's legend doesn't fit, *About* shows them. A smaller window may scroll.
+- In a high-contrast theme, a marked cell in Compose and the open piece's card are filled, the focus is a ring, and the beat that's being heard has a line above and below its number.
 - Every piece is open from the start. A reload keeps the piece and the scores. An unfinished attempt isn't kept, since a win takes only a few shoves.
 - A saved count that isn't a whole number of at least 1 is no score, and costs no other piece its own. The same goes for one that's too large for 64 bits. If a piece is saved twice, its better count stands. Text that isn't scores at all gives none, and the next win moves it to "scores.unread".
 - The page has its site to itself, so the scores are saved under the plain name "scores", the tempo under "tempo", and each of *Your pieces* under "piece/" and its id.

@@ -39,6 +39,13 @@ p { margin: 0; color: var(--dim); font-size: 0.875rem }
 .cell input:checked { border-color: currentColor; background: currentColor }
 .cell input:checked + span { color: var(--ink) }
 
+/* A high-contrast theme drops shadows, and any color but its own. It rings the focus, so a mark is a fill. */
+@media (forced-colors: active) {
+  .cell input:checked { background: CanvasText }
+  .cell input:checked + span { forced-color-adjust: none; color: Canvas }
+  .now span { padding-inline: 0.3em; border-block: 2px solid; line-height: 1.2 }
+}
+
 .laid, .room { display: flex; flex-wrap: wrap; align-items: center; gap: 0.3rem; min-height: var(--control); margin: 0.15rem 0 0; padding: 0; list-style: none }
 .laid li { display: flex; align-items: center; height: var(--control); margin: 0; border-radius: 6px; color: #2b1808; font-size: 0.875rem }
 .laid span { padding-inline: 0.6rem }

@@ -33,6 +33,13 @@ b { font: 700 1.05rem / 1.15 var(--font-heading) }
 .encore { margin-top: 1rem; gap: 0.1rem }
 .encore span { color: var(--dim) }
 
+/* A high-contrast theme gives every card a bright border, so the open piece's is filled. */
+@media (forced-colors: active) {
+  a[aria-current] { border-color: LinkText; background: LinkText; color: Canvas }
+  a[aria-current] :global(span) { color: inherit }
+  .yours button { background: ButtonFace }
+}
+
 @media (width < 44rem) {
   .pieces, .yours { grid-template-columns: repeat(2, minmax(0, 1fr)) }
 }
