@@ -182,6 +182,17 @@ class Studio:
             self._send("Input.dispatchKeyEvent", type="char", text=character)
         return self.wait(1)
 
+    def spell(self, spelling):
+        """Shows what's been spelled so far with an input method, and gives it up if that's nothing."""
+        end = len(spelling.encode("utf-16-le")) // 2
+        self._send("Input.imeSetComposition", text=spelling, selectionStart=end, selectionEnd=end)
+        return self.wait(1)
+
+    def insert(self, text):
+        """Enters text all at once, as a paste does. It takes the place of any spelling."""
+        self._send("Input.insertText", text=text)
+        return self.wait(1)
+
     def close_tab_at(self, address):
         """Waits for another tab to open at this address, and closes it."""
         for _ in range(1200):
