@@ -31,7 +31,8 @@ The proofs cover what the game works out. For every rule, it's only tested that 
 | A link to a piece or an encore always gives the same puzzle. | An encore is made without the clock or the device's random numbers. | That the first 300 encores, which use every groove, stay the same in every detail, and that four of them, up to the largest, start the same on the page. That the sixteen pieces keep their addresses, order and pars. |
 | Playing again can't spoil a score. | Recording a win keeps the lower count. It changes no other piece's score, adds none, and takes away no star. A count earns the stars that are given below. | That just the wins are recorded, each with its own piece and count. Saving and loading, also from two tabs. |
 | A damaged score costs no other. | Of the whole numbers found in what's saved, each piece gets its lowest that's at least 1, and otherwise no score. No saved text gives a score under 1. | Finding those numbers in the text, whatever is beside them. That the next win saves them all again. |
-| A draft's boards always stack properly. | Every draft has two to six metronomes and one to four boards, in the woods' order. Oak is under all, the others are under two or more, and any two are side by side or one is shorter and on the other. A board can be added just when that would still be so. | That the other edits do what they say. The title's limits. |
+| A draft's boards always stack properly. | Every draft has two to six metronomes and one to four boards, in the woods' order. Oak is under all, the others are under two or more, and any two are side by side or one is shorter and on the other. A board can be added just when that would still be so. | That the other edits do what they say. |
+| A title's limits cut only what was just typed. | When typing is cut to fit, the text on both sides of it stays whole, what's kept is the start of the typing, and the caret is worked out to follow that. | Telling what was typed from what was there. That as much is kept as fits. Input methods, and moving the caret. The limits themselves, which are checked whenever a title is made. |
 | A composed piece can be won in its par and no fewer shoves, however its link was made. | That's so of every draft or link that's accepted, and its par is at least 1. A verdict that the start already wins, or that no run of shoves does, is true. | That a draft or link which can be won is accepted. The verdicts that name a voice. That the verdict on show is the present draft's. All of *Find a start*, which is compared with the solver on every start of small puzzles. |
 | A link gives everyone the very piece that was composed. | The code in a link reads back as the same title, voices, boards, start and request. Cut short anywhere, it reads as nothing. | That the address and the clipboard carry the code whole, and that old links go on working. |
 | Composing never loses or worsens a score. | Unless you've just shoved, nothing is saved but under the names kept for *Your pieces* and the tempo. Two composed puzzles have the same name for their score just when their voices, boards, start and request are the same. | That the scores are saved apart from those two, and that listing a piece after a win leaves them alone. That a composed piece never shares a score with one of the sixteen or an encore. That the order of the edits doesn't matter. All of *Your pieces*, also from two tabs. |
@@ -86,7 +87,8 @@ These tests cover most of what isn't proved:
 - A draft has two to six metronomes and one to four boards. Oak lies under them all, and each other board under two or more neighbors. Any two are side by side, or one is shorter and lies wholly on the other. Woods are named by left end, the longer board first.
 - A new metronome goes at the right, on Oak. Removing one shortens the boards under it. A board that's then under just one, or under the same ones as another, goes too.
 - The request is unison, or a rhythm on a grid that has a row for each voice with a metronome or a note. The marks come back if you choose unison and then rhythm again. Unison is heard on beat 1.
-- A title is a line of up to 30 characters as a reader counts them, so an emoji is one. More are cut off, and a pasted line break becomes a space. It's also cut at 2,000 bytes, which only a pile of accents reaches, so that any host takes its link. A blank one is "Untitled". On stage it has two lines, or one on a phone, where *About* has it in full.
+- A title is a line of up to 30 characters as a reader counts them, so an emoji is one. A pasted line break becomes a space. It also has at most 2,000 bytes, which only a pile of accents reaches, so that any host takes its link. A blank one is "Untitled". On stage it has two lines, or one on a phone, where *About* has it in full.
+- What doesn't fit in a title is cut from the end of what was just typed or pasted, never from what was there, and the caret stays after what's kept. An input method's spelling doesn't count until its words are chosen or it's left as it is. If *Play* or *Copy link* is pressed meanwhile, it gets as much of the spelling as fits.
 - Hearing a draft turns the sound on, even if it was muted. A stage that would clip with all of it ticking at once, such as six drums, is played a little more softly.
 - The verdict is the par, or else the first of these: a voice has more notes than metronomes, or metronomes but no notes; the start already wins; no run of shoves wins. Of several such voices, it names the first in the grid. *Play* and *Copy link* need a par.
 - *Find a start* changes only the starting beats, to one that's picked at random from the others with the chosen par. If there's no other it says so, and if there's none it gives the highest par, or the voice at fault. The highest is 0 if no shove can lead to the request. Any edit cancels it, even of the title, and so does choosing another par.

@@ -1,7 +1,7 @@
 // The screen on which a piece is composed, which takes the place of the piece on stage.
 import browser
 import icons { Icon }
-import ./composition { Composition, title_from }
+import ./composition { Composition, Title, edited }
 import ./controls
 import ./drafting
 import ./editors { Boards, Metronomes, RequestGrid, StartFinder }
@@ -38,23 +38,39 @@ pub view Composer(draft: Composition) {
   </main>
 }
 
-view TitleField(title: Str) {
+// While an input method is at work, the field has all its spelling, and the draft has what fits.
+data Spelling { title_before: Title, shown: Text }
+
+view TitleField(title: Title) {
   var field: HTMLInputElement? = none
+  var spelling: Spelling? = none
+
+  fn take_edit(is_spelling: Bool) {
+    input = @field else return
+    title_before = @spelling?.title_before else drafting.draft?.title else return
+    shown = input.value
+    caret = String.slice(shown, 0, input.selection_end else panic("a text field has one")).size
+    kept = edited(title_before, shown[..caret], shown[caret..])
+    drafting.set_title(kept.title)
+    @spelling = if is_spelling { Spelling { title_before, shown } } else { none }
+
+    // Setting a field's text ends any spelling, and sends the caret to the end.
+    if not is_spelling and kept.title != shown {
+      input.value = kept.title
+      place = kept.title.first_bytes(kept.caret).utf16_size()
+      input.set_selection_range(place, place)
+    }
+  }
 
   <label class="title">
     "Title"
     <input
       placeholder="Untitled"
       autocomplete="off"
-      value={title}
+      value={@spelling?.shown else title}
       on.mount={@field = element}
-      on.input={
-        kept = title_from(value)
-        drafting.set_title(kept)
-
-        // A full title doesn't change, so the field wouldn't be drawn again.
-        if kept != value and @field is some(field) { field.value = kept }
-      }
+      on.input={take_edit(browser.event_of(event.handle)?.as<InputEvent>()?.is_composing == true)}
+      on.compositionend={take_edit(false)}
     />
   </label>
 }

@@ -93,6 +93,17 @@ test "a title stops at thirty characters" {
   expect tab.value("Title") == "{"🥁".repeat(29)}a"
 }
 
+test "what's pasted at the front of a title is cut to fit, and typing goes on after it" {
+  tab = open_piece("two-bells")
+  compose(tab)
+  tab.type("Title", "abcdefghijklmnopqrstuvwxyz12")
+  tab.press("home")
+  tab.paste("Title", "My ")
+  expect tab.value("Title") == "Myabcdefghijklmnopqrstuvwxyz12"
+  for key in ["backspace", "e", "x"] { tab.press(key) }
+  expect tab.value("Title") == "Meabcdefghijklmnopqrstuvwxyz12"
+}
+
 test "the piece is silent and deaf to its keys meanwhile, and comes back as it was left" {
   tab = open_piece("backbeat")
   shove_on(tab, 7, "cherry left")
