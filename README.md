@@ -47,7 +47,9 @@ These tests cover most of what isn't proved:
 - test/hold_up.py makes the same recordings with the page held up for up to 2.5 s, before and after each call of Web Audio that starts a loop.
 - test/pace.py records the bells at all thirteen tempos, and with the tempo changed at random, also while the page is held up. It checks two bells' pitches closely at four tempos. The drum, the clap and the wood block are only listened to at 240.
 - site/src/advice.tests and site/src/keys.tests make random runs of hints, and of arrow keys mixed with the pointer. site/src/dragging.tests presses and drags at random, with a mouse and a finger. test/handle.py drags the built page's boards with each mouse button, and plays an attempt of 10,000 shoves.
-- site/src/drafting.tests mixes edits, searches and pauses at random, and compares each verdict with the draft on show. test/compose.py composes the largest piece on the built page, refuses it the clipboard, and requires that each of the composer's controls can be reached at eight sizes.
+- site/src/drafting.tests mixes edits, searches and pauses at random, and compares each verdict with the draft on show. test/compose.py composes the largest piece on the built page, refuses it the clipboard, makes and takes back random edits while it watches the focus, and requires that each of the composer's controls can be reached at eight sizes. It also clicks each of the Program's links with each key that can be held, and opens real tabs and windows. Cmd-click hasn't been tried on a Mac.
+- test/title.py types, pastes and spells at random places in a title, and compares the field and its caret with a plain list. test/contrast.py reads pictures of a dark and a light high-contrast theme, in which whatever is on has to look marked. The input method and the themes are Chromium's emulations.
+- site/src/scores.tests saves random mixtures of good and damaged counts, and reads back the Program and what the next win saves.
 - test/look.py plays every piece, an encore of each groove and stack, and three of the largest composed pieces, on three sizes of touch screen and on random larger ones. It requires that nothing is covered, cut off or too small. It has only the fonts of the machine that runs it. It also reads a picture of each voice's tick, in which the pendulum and what it strikes have to stay clear.
 
 ## Where the brief was silent
@@ -58,10 +60,10 @@ These tests cover most of what isn't proved:
 - Unison may be on any beat, but a rhythm has to be on the beats that it names. The page says so when it's right but early or late. Any metronome with the right voice may play a note, and spare ones may double up.
 - Undo and hints are free. A win in par earns three stars, one within two more shoves earns two, and any other earns one. A won piece takes no more shoves until it's undone or started over.
 - A hint chooses its beat when it comes, unless you've chosen one since asking. It stays on show until the game changes. Its arrow is lit while its beat is chosen, and while another is, its beat has a dashed ring and a bulb on the dial.
-- The arrow keys step from the handle that has the focus. A key that's held down acts once, except for Undo and the up and down arrows.
+- The arrow keys step from the handle that has the focus. A key that's held down acts once, except for Undo and the up and down arrows. The letter keys need a Latin layout.
 - A drag needs 16 px sideways, and does nothing if it's brought back to less. A press on an arrow that has gone that far is a drag, whichever arrow it was. One that never does is a press of that arrow if it's let go there, and otherwise nothing. A finger on an arrow doesn't scroll the page.
 - A press or a drag does nothing if the page misses its release, as it may behind a menu.
-- In a window of at least 360x640 or 800x390, the request, the stage, the dial, the prompter, the count and the buttons are all in sight at once, and each arrow and beat is at least 24 px both ways to press. Where the remark or the dial's legend doesn't fit, *About* shows them. A smaller window may scroll.
+- In a window of at least 360x640 or 800x390, the request, the stage, the dial, the prompter, the count and the buttons are all in sight at once, and each arrow and beat is at least 24 px both ways to press. Where the remark or the dial's legend doesn't fit, *About* shows them. A smaller window may scroll. These sizes are for the browser's usual text size.
 - In a high-contrast theme, a marked cell in Compose and the open piece's card are filled, the focus is a ring, and the beat that's being heard has a line above and below its number.
 - Every piece is open from the start. A reload keeps the piece and the scores. An unfinished attempt isn't kept, since a win takes only a few shoves.
 - A saved count that isn't a whole number of at least 1 is no score, and costs no other piece its own. The same goes for one that's too large for 64 bits. If a piece is saved twice, its better count stands. Text that isn't scores at all gives none, and the next win moves it to "scores.unread".
@@ -95,7 +97,8 @@ These tests cover most of what isn't proved:
 - A link is the page's address with `?c=` and the whole piece, but not its par, which is worked out as it opens. One that's cut short, breaks the limits or has no par gets a message and no puzzle. An address that has `piece=` is never such a link.
 - If the browser won't copy a link, it's shown to select, for as long as the draft is the one that it's for. It takes the focus only in answer to *Copy link*, and not then if you've gone to another field meanwhile.
 - A score belongs to the voices, boards, start and request, and is apart from those of the sixteen and the encores. After a win, *Next piece* leads to the first piece that you haven't won.
-- *Your pieces* gains a puzzle when you press *Play* or win it. Either puts it first, under that title, and it's listed once. Removing it keeps its score.
+- Each press of a × removes one thing, without asking and with no undo. In *Your pieces*, the second half of a double click is dropped, since another card has come under it.
+- *Your pieces* gains a puzzle when you press *Play* or win it. Either puts it first, under that title, and it's listed once. Removing it keeps its score. If it can't be saved, the warning is in the Program.
 
 ## The code
 

@@ -1,5 +1,7 @@
 # Reviews
 
+The four bugs below have since been fixed, and the owner has answered the questions. README.md has the rules as they are now.
+
 ## 2027-01-09, of 80418bd (after the tempo was added)
 
 I found one small bug. The built page was tried in headless Chromium, mostly in real time with real key, mouse and touch events. Nobody has listened to it.
