@@ -99,6 +99,7 @@ These tests cover most of what isn't proved:
 - A score belongs to the voices, boards, start and request, and is apart from those of the sixteen and the encores. After a win, *Next piece* leads to the first piece that you haven't won.
 - Each press of a × removes one thing, without asking and with no undo. In *Your pieces*, the second half of a double click is dropped, since another card has come under it.
 - *Your pieces* gains a puzzle when you press *Play* or win it. Either puts it first, under that title, and it's listed once. Removing it keeps its score. If it can't be saved, the warning is in the Program.
+- A card in *Your pieces* counts its stars by the par that's saved with it, so a damaged par shows the wrong stars there. The score and the piece's real par are unaffected.
 
 ## The code
 
