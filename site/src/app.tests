@@ -1,5 +1,6 @@
 import test_tabs { css }
-import ./helpers { compose_hush, open_piece, shove_on, tally }
+import ./helpers/in_composer { compose_hush }
+import ./helpers/on_stage { open_piece, shove_on, tally }
 
 with test_tabs
 

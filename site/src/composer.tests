@@ -1,8 +1,10 @@
 import test_tabs { BrowserTab, becomes_true, css, wait }
-import ./helpers {
-  FakeSpeaker, compose, compose_hush, dial_beats, draft_beats, hush_code, hush_title, metronome,
-  open_link, open_piece, shove_on, tally, title_on_stage, verdict_of, win_hush, your_pieces,
-}
+import ./helpers/fake_speaker { FakeSpeaker }
+import ./helpers/geometry { dial_beats, metronome }
+import ./helpers/in_composer { compose, compose_hush, draft_beats, verdict_of }
+import ./helpers/in_program { your_pieces }
+import ./helpers/on_stage { open_link, open_piece, shove_on, tally, title_on_stage, win_hush }
+import ./helpers/samples { hush_code, hush_title }
 import ./names { letter_of }
 import ./speaker { Speaker }
 

@@ -1,4 +1,4 @@
-import ./helpers { hush }
+import ./helpers/samples { hush }
 
 test "a title keeps up to thirty characters as they were typed, however many bytes they take" {
   character = each("W", " ", "ü", "u\u{308}", "🥁", "🇳🇴", "👩🏽‍❤️‍💋‍👨🏿")

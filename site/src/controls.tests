@@ -1,7 +1,7 @@
 import test_tabs { css, wait }
-import ./helpers {
-  FakeSpeaker, angle_of, beat_at, dial_beats, metronome, open_piece, shove_on, tally, transform_of,
-}
+import ./helpers/fake_speaker { FakeSpeaker }
+import ./helpers/geometry { angle_of, beat_at, dial_beats, metronome, transform_of }
+import ./helpers/on_stage { open_piece, shove_on, tally }
 import ./speaker { Speaker }
 
 with test_tabs, Speaker = FakeSpeaker {}

@@ -1,6 +1,6 @@
 import ./encore
 import ./goal { part }
-import ./helpers { design_of, spans }
+import ./helpers/samples { design_of, spans }
 import ./program
 
 fn board(first: Int, last: Int) -> Board { Board { first, last } }

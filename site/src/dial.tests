@@ -1,8 +1,7 @@
 import test_tabs { BrowserTab, css, wait }
-import ./helpers {
-  FakeSpeaker, beat_at, dial_beats, metronome, number_of, numbers_in, open_piece, shove_on,
-  transform_of,
-}
+import ./helpers/fake_speaker { FakeSpeaker }
+import ./helpers/geometry { beat_at, dial_beats, metronome, number_of, numbers_in, transform_of }
+import ./helpers/on_stage { open_piece, shove_on }
 import ./program
 import ./speaker { Speaker }
 

@@ -1,9 +1,9 @@
 import random
 import test_tabs { BrowserTab, becomes_true, css, wait }
-import ./helpers {
-  FakeSpeaker, compose, compose_hush, draft_beats, open_piece, verdict_of, win_two_bells,
-}
 import ./goal { part }
+import ./helpers/fake_speaker { FakeSpeaker }
+import ./helpers/in_composer { compose, compose_hush, draft_beats, verdict_of }
+import ./helpers/on_stage { open_piece, win_two_bells }
 import ./names { letter_of }
 import ./speaker { Speaker }
 import ./stack { Board }

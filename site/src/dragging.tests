@@ -1,5 +1,7 @@
 import test_tabs { BrowserTab, css, wait }
-import ./helpers { FakeSpeaker, dial_beats, open_piece, tally }
+import ./helpers/fake_speaker { FakeSpeaker }
+import ./helpers/geometry { dial_beats }
+import ./helpers/on_stage { open_piece, tally }
 import ./speaker { Speaker }
 
 with test_tabs, Speaker = FakeSpeaker {}

@@ -1,7 +1,8 @@
 import test_tabs { BrowserTab, css }
-import ./helpers {
-  FakeSpeaker, compose, compose_hush, draft_beats, hush_code, hush_title, open_piece, verdict_of,
-}
+import ./helpers/fake_speaker { FakeSpeaker }
+import ./helpers/in_composer { compose, compose_hush, draft_beats, verdict_of }
+import ./helpers/on_stage { open_piece }
+import ./helpers/samples { hush_code, hush_title }
 import ./speaker { Speaker }
 
 with test_tabs, Speaker = FakeSpeaker {}

@@ -1,7 +1,9 @@
 import codec
 import sha256 { sha256 }
 import test_tabs { css }
-import ./helpers { dial_beats, in_full, open_piece }
+import ./helpers/geometry { dial_beats }
+import ./helpers/on_stage { open_piece }
+import ./helpers/samples { in_full }
 
 test "an encore can be won in its par, which is at least four" (number: u32) {
   set_time_limit(120s)

@@ -1,16 +1,16 @@
 import ./composition { title_from }
-import ./helpers { design_of, hush, hush_code, hush_title, tower }
+import ./helpers/samples { design_of, hush, hush_code, hush_title, largest }
 
 // If this fails, people's links and scores have changed. Mend the code, and not the test.
 test "links and ids keep their form" {
   expect code_of(Composition { title: hush_title, design: hush() }) == hush_code
   expect code_of(Composition { title: "", design: design_of("upstairs") }) == "0302003744500212z"
-  expect id_of(tower()) == "composed-06040723103045506205152535122033445567"
+  expect id_of(largest()) == "composed-06040723103045506205152535122033445567"
   expect id_of(hush()) == "composed-04020501150611032300031216"
 }
 
 test "a link reads back whole, and not at all once it's cut short" (typed: Text) {
-  design = each(hush(), tower(), design_of("two-bells"))
+  design = each(hush(), largest(), design_of("two-bells"))
   composed = Composition { title: title_from(typed), design }
   code = code_of(composed)
   expect read(code) == composed

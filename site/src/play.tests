@@ -1,7 +1,9 @@
 // Plays the page at random beside a plain model, which is written from the README's rules and calls
 // none of the game's code.
 import test_tabs { BrowserTab, css, wait }
-import ./helpers { dial_beats, hand_pulses, metronome, open_piece, sounding_tempo, tally }
+import ./helpers/fake_speaker { sounding_tempo }
+import ./helpers/geometry { dial_beats, hand_pulses, metronome }
+import ./helpers/on_stage { open_piece, tally }
 import ./schedule { Cue }
 import ./speaker { Speaker }
 import ./synth { Sound }

@@ -1,8 +1,10 @@
 import test_tabs { BrowserTab, css, open_blank_tab, open_tab, wait }
-import ./helpers { FakeSpeaker, dial_beats, open_piece, shove_on, status, tally, win_two_bells }
+import ./helpers/fake_speaker { FakeSpeaker }
+import ./helpers/geometry { dial_beats }
+import ./helpers/on_stage { open_piece, shove_on, status, tally, win_two_bells }
+import ./names { wood_of }
 import ./solver { shortest_route }
 import ./speaker { Speaker }
-import ./names { wood_of }
 
 with test_tabs, Speaker = FakeSpeaker {}
 

@@ -1,5 +1,6 @@
 import test_tabs { css, wait }
-import ./helpers { FakeSpeaker, open_piece, shove_on, status }
+import ./helpers/fake_speaker { FakeSpeaker }
+import ./helpers/on_stage { open_piece, shove_on, status }
 import ./speaker { Speaker }
 
 with test_tabs, Speaker = FakeSpeaker {}

@@ -1,8 +1,10 @@
 import test_tabs { css, open_blank_tab, open_tab, wait }
-import ./helpers {
-  FakeSpeaker, design_of, dial_beats, hush, hush_code, hush_title, open_link, open_piece, shove_on,
-  starting_on, status, tally, title_on_stage, win_hush,
+import ./helpers/fake_speaker { FakeSpeaker }
+import ./helpers/geometry { dial_beats }
+import ./helpers/on_stage {
+  open_link, open_piece, shove_on, status, tally, title_on_stage, win_hush,
 }
+import ./helpers/samples { design_of, hush, hush_code, hush_title, starting_on }
 import ./speaker { Speaker }
 
 with test_tabs, Speaker = FakeSpeaker {}

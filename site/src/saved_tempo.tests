@@ -1,9 +1,9 @@
 // These are apart from tempo.tests because a tab can't be reloaded with a fake speaker.
 import test_tabs { css }
-import ./helpers {
-  expect_bar_of, hush_code, open_link, open_piece, set_tempo, shove_on, tempo_shown, win_hush,
-  win_two_bells, your_pieces,
-}
+import ./helpers/in_program { your_pieces }
+import ./helpers/on_stage { open_link, open_piece, shove_on, win_hush, win_two_bells }
+import ./helpers/samples { hush_code }
+import ./helpers/tempos { expect_bar_of, set_tempo, tempo_shown }
 
 with test_tabs
 

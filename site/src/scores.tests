@@ -1,5 +1,6 @@
 import test_tabs { BrowserTab, css, open_blank_tab }
-import ./helpers { FakeSpeaker, open_piece, shove_on, status, win_two_bells }
+import ./helpers/fake_speaker { FakeSpeaker }
+import ./helpers/on_stage { open_piece, shove_on, status, win_two_bells }
 import ./speaker { Speaker }
 
 // A page hushes its speaker as it unloads, when it can no longer reach a fake. So this has the real

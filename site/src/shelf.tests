@@ -1,9 +1,9 @@
 import test_tabs { BrowserTab, css, open_blank_tab, wait }
 import ./composition { Composition, Title }
-import ./helpers {
-  compose, verdict_of, design_of, hush, hush_code, hush_title, open_link, shove_on, title_on_stage,
-  win_hush, win_two_bells, your_pieces,
-}
+import ./helpers/in_composer { compose, verdict_of }
+import ./helpers/in_program { your_pieces }
+import ./helpers/on_stage { open_link, shove_on, title_on_stage, win_hush, win_two_bells }
+import ./helpers/samples { design_of, hush, hush_code, hush_title }
 import ./link
 
 // These reload the page, so they have the real speaker, as those of the scores do.

@@ -1,5 +1,8 @@
 import test_tabs { css, wait }
-import ./helpers { FakeSpeaker, angle_of, compose, compose_hush, metronome, open_piece }
+import ./helpers/fake_speaker { FakeSpeaker }
+import ./helpers/geometry { angle_of, metronome }
+import ./helpers/in_composer { compose, compose_hush }
+import ./helpers/on_stage { open_piece }
 import ./speaker { Speaker }
 import ./voice { Voice }
 

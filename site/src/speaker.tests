@@ -1,5 +1,6 @@
 import test_tabs { wait }
-import ./helpers { dial_beats, open_piece, shove_on }
+import ./helpers/geometry { dial_beats }
+import ./helpers/on_stage { open_piece, shove_on }
 
 test "the browser's own audio takes every kind of call" with test_tabs {
   tab = open_piece("two-bells")

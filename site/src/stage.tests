@@ -1,5 +1,6 @@
 import test_tabs { css, open_tab, wait }
-import ./helpers { angle_of, metronome, number_of, open_piece, transform_of }
+import ./helpers/geometry { angle_of, metronome, number_of, transform_of }
+import ./helpers/on_stage { open_piece }
 
 with test_tabs
 

@@ -1,5 +1,5 @@
 import ./goal { Note, notes_played, part }
-import ./helpers { design_of, hush, starting_on, tower }
+import ./helpers/samples { design_of, hush, largest }
 import ./solver { shortest_route }
 import ./stack { Board }
 import ./voice { Voice }
@@ -32,8 +32,8 @@ test "the start that's there isn't found again" {
 
 test "the largest stack has a start with par 9, and none higher" {
   set_time_limit(120s)
-  expect find_start(tower(), 10, 0).words(10) == "No start has par 10. The highest is 9."
-  expect par_of(tower(), found(tower(), 9, 0)) == 9
+  expect find_start(largest(), 10, 0).words(10) == "No start has par 10. The highest is 9."
+  expect par_of(largest(), found(largest(), 9, 0)) == 9
 }
 
 test "a voice that can't play its part is named" {

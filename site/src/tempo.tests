@@ -1,8 +1,9 @@
 import test_tabs { becomes_true, css, wait }
-import ./helpers {
-  FakeSpeaker, compose, dial_beats, expect_bar_of, hand_pulses, open_link, open_piece, set_tempo,
-  shove_on, sounding_tempo, status, tally, tempo_shown, verdict_of,
-}
+import ./helpers/fake_speaker { FakeSpeaker, sounding_tempo }
+import ./helpers/geometry { dial_beats, hand_pulses }
+import ./helpers/in_composer { compose, verdict_of }
+import ./helpers/on_stage { open_link, open_piece, shove_on, status, tally }
+import ./helpers/tempos { expect_bar_of, set_tempo, tempo_shown }
 import ./speaker { Speaker }
 
 with test_tabs, Speaker = FakeSpeaker {}

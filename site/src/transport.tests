@@ -1,9 +1,10 @@
 import math { pi }
 import test_tabs { BrowserTab, css, wait }
-import ./helpers {
-  FakeSpeaker, angle_of, dial_beats, hand_pulses, metronome, open_piece, shove_on, token_position,
-  transform_of,
+import ./helpers/fake_speaker { FakeSpeaker }
+import ./helpers/geometry {
+  angle_of, dial_beats, hand_pulses, metronome, token_position, transform_of,
 }
+import ./helpers/on_stage { open_piece, shove_on }
 import ./names { letter_of }
 import ./voice { Voice }
 

@@ -1,5 +1,5 @@
 import ./goal { Note, part }
-import ./helpers { design_of, hush, starting_on, tower }
+import ./helpers/samples { design_of, hush, largest, starting_on }
 
 test "a start has a par, or already wins, or can't be won" {
   (beats, words) = each(
@@ -18,7 +18,7 @@ test "a rhythm's par goes by its start" {
 
 test "the largest stack has its par" {
   set_time_limit(120s)
-  expect verdict_on(tower()).words() == "The par is 9."
+  expect verdict_on(largest()).words() == "The par is 9."
 }
 
 test "the first voice with too many notes, or none, is named" {
