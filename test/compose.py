@@ -6,7 +6,8 @@ import random
 import sys
 
 sys.dont_write_bytecode = True
-from studio import CTRL, FOLDER, META, SHIFT, TOWER, Studio, link_to
+from support.runner import run_tests
+from support.studio import CTRL, FOLDER, META, SHIFT, TOWER, link_to
 
 VERDICT, REPORT, TITLE, LINK = ".verdict", ".finder [role=status]", ".title input", ".uncopied input"
 
@@ -63,7 +64,7 @@ def compose_from(studio, piece):
     studio.click("Compose")
 
 
-def the_largest_piece_is_composed_while_the_page_thinks(studio):
+def test_the_largest_piece_is_composed_while_the_page_thinks(studio):
     compose_from(studio, "two-bells")
     for _ in range(4):
         studio.click("Add a metronome")
@@ -104,7 +105,7 @@ def ask_for_link(studio):
     return selected(studio).removeprefix(studio.run("location.origin") + FOLDER)
 
 
-def the_link_leaves_the_keyboard_alone_when_an_edit_is_taken_back(studio):
+def test_the_link_leaves_the_keyboard_alone_when_an_edit_is_taken_back(studio):
     compose_from(studio, "upstairs")
     ask_for_link(studio)
     studio.click_on(element(TITLE))
@@ -146,7 +147,7 @@ EDITS = [
 ]
 
 
-def however_edits_are_made_and_taken_back_only_copy_link_gives_the_link_the_focus(studio):
+def test_however_edits_are_made_and_taken_back_only_copy_link_gives_the_link_the_focus(studio):
     compose_from(studio, "backbeat")
     studio.run(f"window.taken = 0, addEventListener('focusin', event => taken += event.target.matches('{LINK}'))")
     rng, link = random.Random(1), ask_for_link(studio)
@@ -163,7 +164,7 @@ def however_edits_are_made_and_taken_back_only_copy_link_gives_the_link_the_focu
     assert studio.run("taken") == asked + 1
 
 
-def a_refusal_that_comes_late_does_not_interrupt_typing(studio):
+def test_a_refusal_that_comes_late_does_not_interrupt_typing(studio):
     compose_from(studio, "upstairs")
     settled(studio, VERDICT)
     studio.run("void (navigator.clipboard.writeText = () => new Promise((_, reject) => window.refuse = reject))")
@@ -175,7 +176,7 @@ def a_refusal_that_comes_late_does_not_interrupt_typing(studio):
     assert studio.run(f"{element(LINK)} !== null") and has_focus(studio, TITLE)
 
 
-def a_link_that_the_browser_will_not_copy_is_shown_and_selected(studio):
+def test_a_link_that_the_browser_will_not_copy_is_shown_and_selected(studio):
     for clipboard in ["undefined", "{ writeText: () => Promise.reject(new DOMException('No', 'NotAllowedError')) }"]:
         compose_from(studio, TOWER)
         studio.run(f"void Object.defineProperty(navigator, 'clipboard', {{ value: {clipboard} }})")
@@ -190,7 +191,7 @@ def a_link_that_the_browser_will_not_copy_is_shown_and_selected(studio):
         assert studio.run(f"{element('.uncopied')} === null")
 
 
-def every_control_can_be_pressed_while_the_stack_and_the_verdict_stay_in_sight(studio):
+def test_every_control_can_be_pressed_while_the_stack_and_the_verdict_stay_in_sight(studio):
     compose_from(studio, TOWER)
     for _ in range(2):
         settled(studio, VERDICT)
@@ -209,7 +210,7 @@ def this_tab(studio):
 
 
 # The links are counted off the page, so this also covers any that the Program gains.
-def whichever_link_is_opened_elsewhere_this_tab_stays_as_it_was(studio):
+def test_whichever_link_is_opened_elsewhere_this_tab_stays_as_it_was(studio):
     studio.open("upstairs")
     studio.run("localStorage.clear()")
     compose_from(studio, "upstairs")
@@ -250,15 +251,4 @@ def whichever_link_is_opened_elsewhere_this_tab_stays_as_it_was(studio):
 
 
 if __name__ == "__main__":
-    with Studio() as studio:
-        for test in [
-            the_largest_piece_is_composed_while_the_page_thinks,
-            a_link_that_the_browser_will_not_copy_is_shown_and_selected,
-            the_link_leaves_the_keyboard_alone_when_an_edit_is_taken_back,
-            however_edits_are_made_and_taken_back_only_copy_link_gives_the_link_the_focus,
-            a_refusal_that_comes_late_does_not_interrupt_typing,
-            every_control_can_be_pressed_while_the_stack_and_the_verdict_stay_in_sight,
-            whichever_link_is_opened_elsewhere_this_tab_stays_as_it_was,
-        ]:
-            print(test.__name__.replace("_", " "), flush=True)
-            test(studio)
+    run_tests()

@@ -5,7 +5,8 @@ import sys
 
 sys.dont_write_bytecode = True
 from compose import compose_from, element
-from studio import TOWER, Studio
+from support.runner import run_tests
+from support.studio import TOWER
 
 # For each of these elements in a picture, the share of it that stands out from the page's background.
 FILLS = """(async (png, selector) => {
@@ -22,6 +23,15 @@ FILLS = """(async (png, selector) => {
     return [(it.closest(".cell")?.control ?? it).ariaLabel ?? it.textContent, filled / (data.length / 4)];
   }));
 })"""
+
+
+def in_each_theme(test):
+    def run(studio):
+        for scheme in ["dark", "light"]:
+            print(f"  in a {scheme} theme", flush=True)
+            test(studio, scheme)
+
+    return run
 
 
 def fills(studio, selector):
@@ -42,7 +52,8 @@ def compose_backbeat(studio, scheme):
     studio.force_colors(scheme)
 
 
-def backbeats_marks_show_and_the_focus_is_not_one(studio, scheme):
+@in_each_theme
+def test_backbeats_marks_show_and_the_focus_is_not_one(studio, scheme):
     marks = [f"Start {letter} on beat {beat}" for letter, beat in zip("ABCD", [2, 6, 7, 1])]
     marks += ["Drum on beat 1", "Drum on beat 5", "Clap on beat 3", "Clap on beat 7"]
     compose_backbeat(studio, scheme)
@@ -65,7 +76,8 @@ def expect_to_look_as_they_are(studio, selector):
 
 
 # The controls are found by their kind, so this also covers any that the page gains.
-def whatever_is_on_looks_marked_and_nothing_else_does(studio, scheme):
+@in_each_theme
+def test_whatever_is_on_looks_marked_and_nothing_else_does(studio, scheme):
     switches = "[type=checkbox], [type=radio], [aria-pressed]"
     studio.open("backbeat")
     studio.be_phone(1280, 800)
@@ -89,7 +101,8 @@ def whatever_is_on_looks_marked_and_nothing_else_does(studio, scheme):
         expect_to_look_as_they_are(studio, switches)
 
 
-def each_cell_shows_its_number_and_whether_its_beat_is_being_heard(studio, scheme):
+@in_each_theme
+def test_each_cell_shows_its_number_and_whether_its_beat_is_being_heard(studio, scheme):
     compose_backbeat(studio, scheme)
     found = fills(studio, ".cell span")
     assert len(found) == 48 and all(0.05 < share < 0.95 for share in found.values()), found
@@ -101,12 +114,5 @@ def each_cell_shows_its_number_and_whether_its_beat_is_being_heard(studio, schem
     assert changed == [f"Start {letter} on beat 2" for letter in "ABCD"], changed
 
 
-with Studio() as studio:
-    for test in [
-        backbeats_marks_show_and_the_focus_is_not_one,
-        whatever_is_on_looks_marked_and_nothing_else_does,
-        each_cell_shows_its_number_and_whether_its_beat_is_being_heard,
-    ]:
-        for scheme in ["dark", "light"]:
-            print(test.__name__.replace("_", " "), f"({scheme})", flush=True)
-            test(studio, scheme)
+if __name__ == "__main__":
+    run_tests()

@@ -6,7 +6,7 @@ import random
 import sys
 
 sys.dont_write_bytecode = True
-from studio import Studio
+from support.runner import run_tests
 
 
 def text_of(studio, selector):
@@ -23,7 +23,7 @@ def middle_of(studio, selector):
 
 
 # A page isn't told that the button has come up if a context menu or another window was in front.
-def a_drag_that_is_never_let_go_does_not_make_the_next_click_a_shove(studio):
+def test_a_drag_that_is_never_let_go_does_not_make_the_next_click_a_shove(studio):
     studio.open("backbeat")
     x, y = middle_of(studio, ".oak .wood")
     studio.mouse("Pressed", x, y, "left", 1)
@@ -34,7 +34,7 @@ def a_drag_that_is_never_let_go_does_not_make_the_next_click_a_shove(studio):
     assert text_of(studio, ".tally b") == "0 shoves"
 
 
-def only_a_drag_with_the_main_button_is_shown_and_only_its_release_shoves(studio):
+def test_only_a_drag_with_the_main_button_is_shown_and_only_its_release_shoves(studio):
     studio.open("backbeat")
     middle, y = middle_of(studio, ".oak .wood")
     rng, x, shoves, story = random.Random(1), middle, 0, []
@@ -64,7 +64,7 @@ def only_a_drag_with_the_main_button_is_shown_and_only_its_release_shoves(studio
     assert shoves > 0
 
 
-def only_the_main_button_works_an_arrow_and_only_if_its_release_is_heard(studio):
+def test_only_the_main_button_works_an_arrow_and_only_if_its_release_is_heard(studio):
     studio.open("backbeat")
     middle, y = middle_of(studio, "#shove-0-left")
     shoves = 0
@@ -87,7 +87,7 @@ def only_the_main_button_works_an_arrow_and_only_if_its_release_is_heard(studio)
     assert text_of(studio, ".tally b").split()[0] == str(shoves + 1)
 
 
-def a_tap_that_just_misses_an_arrow_is_still_a_press(studio):
+def test_a_tap_that_just_misses_an_arrow_is_still_a_press(studio):
     studio.open("upstairs")
     studio.be_phone(390, 800)
     box = box_of(studio, "#shove-0-left")
@@ -96,7 +96,7 @@ def a_tap_that_just_misses_an_arrow_is_still_a_press(studio):
 
 
 # A browser's stack is far shallower than that of a native test.
-def an_attempt_can_be_of_any_length(studio):
+def test_an_attempt_can_be_of_any_length(studio):
     studio.open("two-bells")
     studio.click("Turn on sound")
     studio.click("Mute")
@@ -112,13 +112,5 @@ def an_attempt_can_be_of_any_length(studio):
     assert text_of(studio, ".prompter p") == "Shoving oak right on beat 1 hurried A and B."
 
 
-with Studio() as studio:
-    for test in [
-        a_drag_that_is_never_let_go_does_not_make_the_next_click_a_shove,
-        only_a_drag_with_the_main_button_is_shown_and_only_its_release_shoves,
-        only_the_main_button_works_an_arrow_and_only_if_its_release_is_heard,
-        a_tap_that_just_misses_an_arrow_is_still_a_press,
-        an_attempt_can_be_of_any_length,
-    ]:
-        print(test.__name__.replace("_", " "), flush=True)
-        test(studio)
+if __name__ == "__main__":
+    run_tests()

@@ -6,7 +6,7 @@ import sys
 
 sys.dont_write_bytecode = True
 from listen import BAR_MS, Recording
-from studio import Studio
+from support.runner import run_tests
 
 
 def let_go_of_two_bells(studio, hold_ups, bars=1):
@@ -30,7 +30,7 @@ def let_go_of_two_bells(studio, hold_ups, bars=1):
     assert studio.run("studio.loopCount()") == 2, f"a loop was left running, for {hold_ups}"
 
 
-def a_bell_is_not_left_late_by_a_page_that_was_held_up_as_it_started_a_voice(studio):
+def test_a_bell_is_not_left_late_by_a_page_that_was_held_up_as_it_started_a_voice(studio):
     for voice, ms in itertools.product([1, 2], [200, 2500]):
         call = f"AudioBufferSourceNode.start {voice}"
         let_go_of_two_bells(studio, {call: ms}, bars=5)
@@ -38,7 +38,7 @@ def a_bell_is_not_left_late_by_a_page_that_was_held_up_as_it_started_a_voice(stu
 
 
 # The calls are whichever the page makes, so this needs no change if it books its ticks another way.
-def ticks_are_on_their_beats_wherever_and_however_long_the_page_is_held_up(studio):
+def test_ticks_are_on_their_beats_wherever_and_however_long_the_page_is_held_up(studio):
     let_go_of_two_bells(studio, {})
     calls, rng = studio.run("studio.calls"), random.Random(1)
     lengths = [40, 200, 720, 2500]
@@ -53,10 +53,5 @@ def ticks_are_on_their_beats_wherever_and_however_long_the_page_is_held_up(studi
         let_go_of_two_bells(studio, {call: rng.choice(lengths) for call in later_calls})
 
 
-with Studio() as studio:
-    for test in [
-        a_bell_is_not_left_late_by_a_page_that_was_held_up_as_it_started_a_voice,
-        ticks_are_on_their_beats_wherever_and_however_long_the_page_is_held_up,
-    ]:
-        print(test.__name__.replace("_", " "), flush=True)
-        test(studio)
+if __name__ == "__main__":
+    run_tests()

@@ -8,7 +8,8 @@ import itertools
 import sys
 
 sys.dont_write_bytecode = True
-from studio import Studio, link_to
+from support.runner import run_tests
+from support.studio import link_to
 
 PITCHES = {"Low bell": 349.23, "Middle bell": 440.0, "High bell": 523.25, "Top bell": 698.46}
 BEAT_MS, BAR_MS, FLASH_MS = 250, 2000, 225
@@ -103,7 +104,7 @@ class Recording:
 TOWER = [("Middle", 1), ("Top", 2), ("Low", 6), ("High", 7)]
 
 
-def ticks_stay_on_their_beats_bar_after_bar(studio):
+def test_ticks_stay_on_their_beats_bar_after_bar(studio):
     # The longer delay is that of wireless headphones.
     for latency_ms in (0, 200):
         studio.open("clock-tower", latency_ms)
@@ -114,7 +115,7 @@ def ticks_stay_on_their_beats_bar_after_bar(studio):
         Recording(studio).expect_ticks(start, end, (TOWER[2:] + TOWER[:2]) * 5)
 
 
-def each_move_replaces_the_pattern_that_was_sounding(studio):
+def test_each_move_replaces_the_pattern_that_was_sounding(studio):
     studio.open("clock-tower")
     studio.click("Beat 7")
     studio.wait(600)
@@ -134,7 +135,7 @@ def each_move_replaces_the_pattern_that_was_sounding(studio):
     assert studio.run("studio.loopCount()") == 4, "earlier loops were left running"
 
 
-def a_tick_on_the_beat_that_a_loop_starts_from_is_lit_as_it_is_heard(studio):
+def test_a_tick_on_the_beat_that_a_loop_starts_from_is_lit_as_it_is_heard(studio):
     latency_ms = 200
     for labels, rolling_ms, expected in [
         (["Beat 5", "Shove oak right"], 480, [("Low", 5), ("High", 6), ("Middle", 2), ("Top", 3)]),
@@ -149,7 +150,7 @@ def a_tick_on_the_beat_that_a_loop_starts_from_is_lit_as_it_is_heard(studio):
         Recording(studio).expect_ticks(start, end, expected)
 
 
-def muting_holding_or_hiding_stops_the_ticks_until_it_is_undone(studio):
+def test_muting_holding_or_hiding_stops_the_ticks_until_it_is_undone(studio):
     for stop, go_on in [
         (lambda: studio.click("Mute"), lambda: studio.click("Turn on sound")),
         (lambda: studio.click("Hold on beat 4"), lambda: studio.click("Hold on beat 4")),
@@ -170,7 +171,7 @@ def muting_holding_or_hiding_stops_the_ticks_until_it_is_undone(studio):
         recording.expect_ticks(resumed, end, TOWER[2:] + TOWER[:2])
 
 
-def a_held_beat_sounds_once_when_it_is_chosen(studio):
+def test_a_held_beat_sounds_once_when_it_is_chosen(studio):
     studio.open("clock-tower")
 
     # Muting the rumble of a board mustn't silence later sounds.
@@ -185,7 +186,7 @@ def a_held_beat_sounds_once_when_it_is_chosen(studio):
     assert abs(heard[0][0] - chosen) <= TOLERANCE_MS, f"heard {heard}, for a press at {chosen}"
 
 
-def muting_or_hiding_cuts_off_a_chord_or_a_held_bell(studio):
+def test_muting_or_hiding_cuts_off_a_chord_or_a_held_bell(studio):
     for labels in (["Beat 3", "Shove oak right"], ["Beat 4", "Hold on beat 4"]):
         for stop in (lambda: studio.click("Mute"), lambda: studio.set_hidden(True)):
             studio.open("two-bells")
@@ -200,7 +201,7 @@ def muting_or_hiding_cuts_off_a_chord_or_a_held_bell(studio):
             recording.expect_silence(stopped + FADE_MS, end)
 
 
-def the_request_is_heard_alone_on_its_own_beats(studio):
+def test_the_request_is_heard_alone_on_its_own_beats(studio):
     studio.open("clock-tower")
     studio.click("Turn on sound")
     studio.wait(900)
@@ -210,7 +211,7 @@ def the_request_is_heard_alone_on_its_own_beats(studio):
     Recording(studio).expect_beats(start, end, [("Top", 1), ("Middle", 3), ("High", 5), ("Low", 7)] * 2)
 
 
-def the_drum_the_clap_and_the_wood_block_are_each_heard_on_their_own_beats(studio):
+def test_the_drum_the_clap_and_the_wood_block_are_each_heard_on_their_own_beats(studio):
     studio.open("encore-77")
     studio.click("Hear the request")
     studio.wait(2 * BAR_MS - 100)
@@ -226,7 +227,7 @@ def the_drum_the_clap_and_the_wood_block_are_each_heard_on_their_own_beats(studi
     assert heard == [("Drum", 1), ("Wood block", 4), ("Clap", 5), ("Drum", 7)] * 2, f"heard {heard}"
 
 
-def if_sound_is_refused_the_hand_goes_on_and_the_next_press_tries_again(studio):
+def test_if_sound_is_refused_the_hand_goes_on_and_the_next_press_tries_again(studio):
     studio.open("clock-tower")
     studio.run("studio.refusesSound = true")
     studio.click("Turn on sound")
@@ -241,7 +242,7 @@ def if_sound_is_refused_the_hand_goes_on_and_the_next_press_tries_again(studio):
     recording.expect_ticks(allowed, end, TOWER)
 
 
-def a_held_beat_that_was_refused_its_sound_is_not_heard_on_a_later_one(studio):
+def test_a_held_beat_that_was_refused_its_sound_is_not_heard_on_a_later_one(studio):
     studio.open("clock-tower")
     studio.run("studio.refusesSound = true")
     studio.click("Hold on beat 1")
@@ -252,7 +253,7 @@ def a_held_beat_that_was_refused_its_sound_is_not_heard_on_a_later_one(studio):
     assert [voice for _, voice in heard] == ["High bell"], f"heard {heard}"
 
 
-def nothing_that_was_refused_is_heard_later(studio):
+def test_nothing_that_was_refused_is_heard_later(studio):
     # These make a tick, a rumble and a chord, and each ends with the pendulums held.
     for labels, pause in itertools.product(
         [
@@ -273,7 +274,7 @@ def nothing_that_was_refused_is_heard_later(studio):
         Recording(studio).expect_silence(allowed, end)
 
 
-def six_drums_together_do_not_clip_in_a_loop_or_on_a_held_beat(studio):
+def test_six_drums_together_do_not_clip_in_a_loop_or_on_a_held_beat(studio):
     studio.open(link_to("", ["drum"] * 6, [3] * 6, "AF", [2] * 6))
     looping = studio.click("Beat 3")
     studio.wait(BAR_MS + 200)
@@ -284,7 +285,7 @@ def six_drums_together_do_not_clip_in_a_loop_or_on_a_held_beat(studio):
     assert all(0.8 < peak < 1 for peak in peaks), peaks
 
 
-def a_draft_is_heard_alone_and_the_piece_is_silent_meanwhile(studio):
+def test_a_draft_is_heard_alone_and_the_piece_is_silent_meanwhile(studio):
     studio.open("two-bells")
     studio.click("Beat 3")
     studio.click("Shove oak right")
@@ -301,21 +302,4 @@ def a_draft_is_heard_alone_and_the_piece_is_silent_meanwhile(studio):
 
 
 if __name__ == "__main__":
-    with Studio() as studio:
-        for test in [
-            ticks_stay_on_their_beats_bar_after_bar,
-            each_move_replaces_the_pattern_that_was_sounding,
-            a_tick_on_the_beat_that_a_loop_starts_from_is_lit_as_it_is_heard,
-            muting_holding_or_hiding_stops_the_ticks_until_it_is_undone,
-            a_held_beat_sounds_once_when_it_is_chosen,
-            muting_or_hiding_cuts_off_a_chord_or_a_held_bell,
-            the_request_is_heard_alone_on_its_own_beats,
-            the_drum_the_clap_and_the_wood_block_are_each_heard_on_their_own_beats,
-            if_sound_is_refused_the_hand_goes_on_and_the_next_press_tries_again,
-            a_held_beat_that_was_refused_its_sound_is_not_heard_on_a_later_one,
-            nothing_that_was_refused_is_heard_later,
-            six_drums_together_do_not_clip_in_a_loop_or_on_a_held_beat,
-            a_draft_is_heard_alone_and_the_piece_is_silent_meanwhile,
-        ]:
-            print(test.__name__.replace("_", " "), flush=True)
-            test(studio)
+    run_tests()

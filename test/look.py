@@ -4,7 +4,8 @@ import random
 import sys
 
 sys.dont_write_bytecode = True
-from studio import TOWER, Studio, link_to
+from support.runner import run_tests
+from support.studio import TOWER, link_to
 
 PHONES = [(360, 640), (390, 800), (800, 390)]
 
@@ -112,7 +113,7 @@ def expect_all_in_sight(studio, sizes, when):
         assert not (faults := studio.run(FAULTS)), f"in {when}, at {size}: {faults}"
 
 
-def all_is_in_sight_in_every_piece_whatever_the_prompter_says(studio):
+def test_all_is_in_sight_in_every_piece_whatever_the_prompter_says(studio):
     studio.open("two-bells")
     studio.click("Program")
     pieces = studio.run("[...document.querySelectorAll('.pieces a')].map(link => link.search.split('=')[1])")
@@ -156,7 +157,7 @@ def all_is_in_sight_in_every_piece_whatever_the_prompter_says(studio):
     assert dead_ends > 10
 
 
-def the_largest_stages_fit_where_one_layout_gives_way_to_another(studio):
+def test_the_largest_stages_fit_where_one_layout_gives_way_to_another(studio):
     sizes = [(360, 767), (360, 768), (360, 896), (641, 640), (672, 640), (768, 768), (768, 896), (768, 992), (800, 576)]
     for piece in ["staircase", "boom-bap", TOWER]:
         studio.open(piece)
@@ -164,7 +165,7 @@ def the_largest_stages_fit_where_one_layout_gives_way_to_another(studio):
 
 
 # These have every voice. Each tick is looked at as it's struck, and again as its lamp fades.
-def a_pendulum_and_what_it_strikes_stay_clear_through_a_tick(studio):
+def test_a_pendulum_and_what_it_strikes_stay_clear_through_a_tick(studio):
     for piece, beats in [("upstairs", [5]), ("tutti", [5, 3, 7, 4, 6, 1]), ("habanera", [6])]:
         studio.open(piece)
         studio.be_phone(1280, 800)
@@ -179,11 +180,5 @@ def a_pendulum_and_what_it_strikes_stay_clear_through_a_tick(studio):
                 assert not blurs, f"in {piece}, {pause} ms after beat {beat}: {blurs}"
 
 
-with Studio() as studio:
-    for test in [
-        a_pendulum_and_what_it_strikes_stay_clear_through_a_tick,
-        all_is_in_sight_in_every_piece_whatever_the_prompter_says,
-        the_largest_stages_fit_where_one_layout_gives_way_to_another,
-    ]:
-        print(test.__name__.replace("_", " "), flush=True)
-        test(studio)
+if __name__ == "__main__":
+    run_tests()

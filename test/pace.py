@@ -6,7 +6,7 @@ import sys
 
 sys.dont_write_bytecode = True
 from listen import FAINT, PITCHES, TOLERANCE_MS, Recording
-from studio import Studio
+from support.runner import run_tests
 
 # The bells of "clock-tower", as it starts.
 TOWER = {"Middle bell": 1, "Top bell": 2, "Low bell": 6, "High bell": 7}
@@ -65,7 +65,7 @@ def expect_each_bell_on_its_beat(recording, start, end):
                 assert abs(strength - 0.11 * ring(voice, now, 360)) < leeway, f"{voice} was at {strength} at {now}"
 
 
-def every_tempo_is_true_and_each_bell_stays_on_its_beat(studio):
+def test_every_tempo_is_true_and_each_bell_stays_on_its_beat(studio):
     for tempo in range(80, 321, 20):
         open_at(studio, "clock-tower", tempo)
         start = studio.click("Turn on sound")
@@ -78,7 +78,7 @@ def every_tempo_is_true_and_each_bell_stays_on_its_beat(studio):
         assert abs(heard[8][0] - heard[0][0] - 2 * bar_ms(tempo)) <= 4, f"heard {heard}, at {tempo}"
 
 
-def the_bells_keep_their_pitches_as_the_bar_goes_from_two_seconds_to_four_and_to_six(studio):
+def test_the_bells_keep_their_pitches_as_the_bar_goes_from_two_seconds_to_four_and_to_six(studio):
     open_at(studio, "two-bells", 240)
     studio.click("Turn on sound")
     spells = []
@@ -99,7 +99,7 @@ def the_bells_keep_their_pitches_as_the_bar_goes_from_two_seconds_to_four_and_to
             assert own > max(flat, sharp), f"{voice} is out of tune in a bar of {length}"
 
 
-def no_tick_is_lost_doubled_or_off_its_beat_whenever_the_tempo_changes(studio):
+def test_no_tick_is_lost_doubled_or_off_its_beat_whenever_the_tempo_changes(studio):
     rng = random.Random(1)
 
     # The longer delay is that of wireless headphones, within which there may be several presses.
@@ -124,7 +124,7 @@ def no_tick_is_lost_doubled_or_off_its_beat_whenever_the_tempo_changes(studio):
         assert 0.7 < min(steps) and max(steps) < 4.1, f"it moved from {min(steps)} to {max(steps)} degrees in a frame"
 
 
-def a_change_is_heard_by_the_next_tick_and_a_ringing_bell_rings_on_until_it_is_muted(studio):
+def test_a_change_is_heard_by_the_next_tick_and_a_ringing_bell_rings_on_until_it_is_muted(studio):
     for is_muted in (False, True):
         open_at(studio, "two-bells", 240)
         start = studio.click("Turn on sound")
@@ -145,7 +145,7 @@ def a_change_is_heard_by_the_next_tick_and_a_ringing_bell_rings_on_until_it_is_m
         assert recording.peak(changed + 200, changed + 220) > FAINT, "the low bell was cut off"
 
 
-def a_change_while_sound_is_refused_is_heard_once_it_is_allowed(studio):
+def test_a_change_while_sound_is_refused_is_heard_once_it_is_allowed(studio):
     open_at(studio, "clock-tower", 240)
     studio.run("studio.refusesSound = true")
     for label in ["Turn on sound", *["Slower"] * 6]:
@@ -160,7 +160,7 @@ def a_change_while_sound_is_refused_is_heard_once_it_is_allowed(studio):
     assert [voice for _, voice in recording.heard(allowed, end)] == [*TOWER] * 2
 
 
-def the_bells_are_back_on_their_beats_after_a_page_is_held_up_during_a_change(studio):
+def test_the_bells_are_back_on_their_beats_after_a_page_is_held_up_during_a_change(studio):
     def change(hold_ups):
         open_at(studio, "clock-tower", 240)
         studio.click("Turn on sound")
@@ -177,14 +177,5 @@ def the_bells_are_back_on_their_beats_after_a_page_is_held_up_during_a_change(st
         change({call: rng.choice([40, 200, 720, 2500])})
 
 
-with Studio() as studio:
-    for test in [
-        every_tempo_is_true_and_each_bell_stays_on_its_beat,
-        the_bells_keep_their_pitches_as_the_bar_goes_from_two_seconds_to_four_and_to_six,
-        no_tick_is_lost_doubled_or_off_its_beat_whenever_the_tempo_changes,
-        a_change_is_heard_by_the_next_tick_and_a_ringing_bell_rings_on_until_it_is_muted,
-        a_change_while_sound_is_refused_is_heard_once_it_is_allowed,
-        the_bells_are_back_on_their_beats_after_a_page_is_held_up_during_a_change,
-    ]:
-        print(test.__name__.replace("_", " "), flush=True)
-        test(studio)
+if __name__ == "__main__":
+    run_tests()

@@ -5,7 +5,7 @@ import sys
 
 sys.dont_write_bytecode = True
 from compose import TITLE, VERDICT, compose_from, element, fill, settled
-from studio import Studio
+from support.runner import run_tests
 
 FAMILY = "👨‍👩‍👧‍👦"
 
@@ -42,7 +42,7 @@ def expect_to_be_played_and_shared_as(studio, title):
     assert (linked := studio.run(element("hgroup h2") + ".textContent")) == title, linked
 
 
-def the_chosen_words_count_against_the_limit_and_their_spelling_does_not(studio):
+def test_the_chosen_words_count_against_the_limit_and_their_spelling_does_not(studio):
     for there, spelling, chosen, title in [
         ("我的节拍器小曲", "xian gei zui hao de peng you", "献给最好的朋友", "我的节拍器小曲献给最好的朋友"),
         ("あ" * 27, "とうきょう", "東京", "あ" * 27 + "東京"),
@@ -55,7 +55,7 @@ def the_chosen_words_count_against_the_limit_and_their_spelling_does_not(studio)
         expect_to_be_played_and_shared_as(studio, title)
 
 
-def what_does_not_fit_is_cut_from_what_was_just_typed(studio):
+def test_what_does_not_fit_is_cut_from_what_was_just_typed(studio):
     for enter in [studio.type, studio.insert]:
         for there, typed, expected in [
             ("abcdefghijklmnopqrstuvwxyz1234", "My ", "|abcdefghijklmnopqrstuvwxyz1234"),
@@ -74,7 +74,7 @@ def what_does_not_fit_is_cut_from_what_was_just_typed(studio):
 CHARACTERS = ["a", "b", " ", "あ", "東", "u\u0308", "🥁", "🇳🇴", FAMILY]
 
 
-def any_run_of_edits_keeps_what_was_there_and_as_much_of_the_new_as_fits(studio):
+def test_any_run_of_edits_keeps_what_was_there_and_as_much_of_the_new_as_fits(studio):
     for seed in range(6):
         rng, title = random.Random(seed), ["a"] * 25
         begin(studio, "".join(title))
@@ -122,18 +122,11 @@ def any_run_of_edits_keeps_what_was_there_and_as_much_of_the_new_as_fits(studio)
 
 
 # On some devices a button doesn't take the focus, so it's pressed with the spelling unfinished.
-def a_title_that_is_played_in_the_middle_of_spelling_is_within_its_limits(studio):
+def test_a_title_that_is_played_in_the_middle_of_spelling_is_within_its_limits(studio):
     begin(studio, "あ" * 26, "end")
     spell_out(studio, "とうきょう")
     expect_to_be_played_and_shared_as(studio, "あ" * 26 + "とend")
 
 
-with Studio() as studio:
-    for test in [
-        the_chosen_words_count_against_the_limit_and_their_spelling_does_not,
-        what_does_not_fit_is_cut_from_what_was_just_typed,
-        any_run_of_edits_keeps_what_was_there_and_as_much_of_the_new_as_fits,
-        a_title_that_is_played_in_the_middle_of_spelling_is_within_its_limits,
-    ]:
-        print(test.__name__.replace("_", " "), flush=True)
-        test(studio)
+if __name__ == "__main__":
+    run_tests()
