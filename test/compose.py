@@ -6,10 +6,12 @@ import random
 import sys
 
 sys.dont_write_bytecode = True
+from support.composing import REPORT, TITLE, VERDICT, compose_from, element, fill, settled, tick
+from support.pieces import LARGEST, link_to
 from support.runner import run_tests
-from support.studio import CTRL, FOLDER, META, SHIFT, TOWER, link_to
+from support.studio import CTRL, FOLDER, META, SHIFT
 
-VERDICT, REPORT, TITLE, LINK = ".verdict", ".finder [role=status]", ".title input", ".uncopied input"
+LINK = ".uncopied input"
 
 # Lists each control that can't be scrolled into sight and pressed, and whatever should stay in sight but doesn't.
 FAULTS = """(() => {
@@ -33,37 +35,6 @@ FAULTS = """(() => {
 })()"""
 
 
-def element(selector):
-    return f"document.querySelector({json.dumps(selector)})"
-
-
-def fill(studio, selector, value):
-    studio.run(f"""(field => {{
-        field.value = {json.dumps(value)};
-        for (const name of ["input", "change"]) field.dispatchEvent(new Event(name, {{ bubbles: true }}));
-    }})({element(selector)})""")
-    studio.wait(1)
-
-
-def tick(studio, label):
-    studio.run(element(f'[aria-label="{label}"]') + ".click()")
-    studio.wait(1)
-
-
-def settled(studio, selector):
-    """What a line says once the page has stopped thinking, which takes real time."""
-    return studio.run(f"""(async () => {{
-        while ({element(selector)}.textContent.endsWith("…")) await new Promise(done => setTimeout(done, 5));
-        return {element(selector)}.textContent;
-    }})()""")
-
-
-def compose_from(studio, piece):
-    studio.open(piece)
-    studio.click("Program")
-    studio.click("Compose")
-
-
 def test_the_largest_piece_is_composed_while_the_page_thinks(studio):
     compose_from(studio, "two-bells")
     for _ in range(4):
@@ -83,7 +54,7 @@ def test_the_largest_piece_is_composed_while_the_page_thinks(studio):
     studio.click("Find a start")
     assert settled(studio, REPORT) == "No start has par 10. The highest is 9."
     studio.click("Play")
-    assert studio.run("location.pathname + location.search") == FOLDER + TOWER
+    assert studio.run("location.pathname + location.search") == FOLDER + LARGEST
 
 
 def selected(studio):
@@ -178,13 +149,13 @@ def test_a_refusal_that_comes_late_does_not_interrupt_typing(studio):
 
 def test_a_link_that_the_browser_will_not_copy_is_shown_and_selected(studio):
     for clipboard in ["undefined", "{ writeText: () => Promise.reject(new DOMException('No', 'NotAllowedError')) }"]:
-        compose_from(studio, TOWER)
+        compose_from(studio, LARGEST)
         studio.run(f"void Object.defineProperty(navigator, 'clipboard', {{ value: {clipboard} }})")
         studio.run("void (document.execCommand = () => false)")
         settled(studio, VERDICT)
         studio.click("Copy link")
         studio.wait(50)
-        assert selected(studio) == studio.run("location.origin") + FOLDER + TOWER, selected(studio)
+        assert selected(studio) == studio.run("location.origin") + FOLDER + LARGEST, selected(studio)
         studio.be_phone(360, 640)
         assert not (faults := studio.run(FAULTS)), faults
         fill(studio, TITLE, "Another")
@@ -192,7 +163,7 @@ def test_a_link_that_the_browser_will_not_copy_is_shown_and_selected(studio):
 
 
 def test_every_control_can_be_pressed_while_the_stack_and_the_verdict_stay_in_sight(studio):
-    compose_from(studio, TOWER)
+    compose_from(studio, LARGEST)
     for _ in range(2):
         settled(studio, VERDICT)
         for size in [(360, 640), (390, 800), (667, 375), (800, 390), (800, 600), (820, 1180), (992, 576), (1280, 720)]:

@@ -4,9 +4,9 @@ import random
 import sys
 
 sys.dont_write_bytecode = True
-from compose import compose_from, element
+from support.composing import compose_from, element
+from support.pieces import LARGEST
 from support.runner import run_tests
-from support.studio import TOWER
 
 # For each of these elements in a picture, the share of it that stands out from the page's background.
 FILLS = """(async (png, selector) => {
@@ -89,7 +89,7 @@ def test_whatever_is_on_looks_marked_and_nothing_else_does(studio, scheme):
 
     # The mouse and the focus are left on the last that was pressed, and a beat is being heard.
     rng = random.Random(1)
-    compose_from(studio, TOWER)
+    compose_from(studio, LARGEST)
     studio.be_phone(1280, 800)
     studio.force_colors(scheme)
     for part in ["start", "request"] * 4:

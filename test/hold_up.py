@@ -5,7 +5,7 @@ import random
 import sys
 
 sys.dont_write_bytecode = True
-from listen import BAR_MS, Recording
+from support.recording import BAR_MS, Recording
 from support.runner import run_tests
 
 
@@ -21,10 +21,10 @@ def let_go_of_two_bells(studio, hold_ups, bars=1):
     recording = Recording(studio)
     beats = {"Low": 2, "High": 4}
     for voice, beat in beats.items():
-        for time in recording.entries(f"{voice} bell", let_go, end):
+        for time in recording.entries(voice, let_go, end):
             assert recording.beat_at(time) == beat, f"the {voice} bell was off its beat, for {hold_ups}"
 
-    lit = [voice.split()[0] for _, voice in recording.shown(running, end)]
+    lit = [voice for _, voice in recording.shown(running, end)]
     assert sorted(lit) == sorted([*beats] * bars), f"{lit} lit, for {hold_ups}"
     recording.expect_ticks(running, end, [(voice, beats[voice]) for voice in lit])
     assert studio.run("studio.loopCount()") == 2, f"a loop was left running, for {hold_ups}"

@@ -1,107 +1,15 @@
 #!/usr/bin/env python3
 """Listens to the built page, and checks that the ticks heard match the positions shown.
 
-The tests in site/src stop at a fake speaker. Here nothing is taken from the page's code: a tick is
-heard when its bell's pitch starts in the sound, and is shown when its lamp lights.
+The tests in site/src stop at a fake speaker, so this is what checks the real one.
 """
 import itertools
 import sys
 
 sys.dont_write_bytecode = True
+from support.pieces import CLOCK_TOWER, link_to
+from support.recording import BAR_MS, BEAT_MS, FADE_MS, TOLERANCE_MS, Recording
 from support.runner import run_tests
-from support.studio import link_to
-
-PITCHES = {"Low bell": 349.23, "Middle bell": 440.0, "High bell": 523.25, "Top bell": 698.46}
-BEAT_MS, BAR_MS, FLASH_MS = 250, 2000, 225
-
-# A bell's pitch rises to a strength of 0.11, and is halfway there at the moment that it's struck.
-# An overtone, or the click of another bell, doesn't get near the top.
-RISING, STRUCK = 0.055, 0.09
-
-# It has died down to this after about two beats.
-FAINT = 0.03
-
-# A sound may be this far from its picture, which is under a frame.
-TOLERANCE_MS = 8
-
-# A sound that's stopped fades for this long, so as not to click.
-FADE_MS = 60
-
-
-class Recording:
-    def __init__(self, studio, pitches=PITCHES.values()):
-        taken = studio.finish(list(pitches))
-        self.frames, self.moments = taken["frames"], taken["moments"]
-        assert self.moments, "the page never started its sound"
-
-    def heard(self, start, end):
-        """Each tick between two times, as (time, voice)."""
-        ticks = []
-        for i, voice in enumerate(PITCHES):
-            was_loud, rose_at = False, self.moments[0]["ms"]
-            for moment in self.moments:
-                strength = moment["strengths"][i]
-                if strength < RISING:
-                    was_loud, rose_at = False, moment["ms"]
-                elif strength >= STRUCK and not was_loud:
-                    was_loud = True
-                    ticks.append((rose_at, voice))
-        return sorted(tick for tick in ticks if start - TOLERANCE_MS <= tick[0] < end)
-
-    def shown(self, start, end):
-        """The same for the lamps. A lamp fades steadily, so its first frame says when it lit."""
-        ticks = []
-        for before, frame in zip(self.frames, self.frames[1:]):
-            for voice, light in frame["lamps"].items():
-                lit_at = frame["ms"] - (1 - light) * FLASH_MS
-                if before["lamps"][voice] < light and start <= lit_at < end:
-                    ticks.append((round(lit_at), voice))
-        return sorted(ticks)
-
-    def beat_at(self, time):
-        """The beat, counted from 1, that the dial's hand was on. It's none between beats."""
-        frame = next(frame for frame in self.frames if frame["ms"] >= time + TOLERANCE_MS)
-        in_bar = frame["hand"] / 360 * BAR_MS - (frame["ms"] - time)
-        beat = round(in_bar / BEAT_MS)
-        return beat % 8 + 1 if abs(in_bar - beat * BEAT_MS) <= TOLERANCE_MS else None
-
-    def expect_beats(self, start, end, expected):
-        """These bells are heard, in order, each with the hand on this beat. So is nothing else."""
-        heard = [(voice.split()[0], self.beat_at(time)) for time, voice in self.heard(start, end)]
-        assert heard == expected, f"heard {heard}, and not {expected}"
-
-    def expect_ticks(self, start, end, expected):
-        """The same, and each is heard just as its own lamp lights."""
-        self.expect_beats(start, end, expected)
-        heard, shown = (sorted(ticks(start, end), key=lambda it: it[::-1]) for ticks in (self.heard, self.shown))
-        assert len(heard) == len(shown) and all(
-            a[1] == b[1] and abs(a[0] - b[0]) <= TOLERANCE_MS for a, b in zip(heard, shown)
-        ), f"heard {heard}, but showed {shown}"
-
-    def entries(self, voice, start, end):
-        """Each time that a bell comes in, even faintly, as it would partway through a tick."""
-        i = list(PITCHES).index(voice)
-        return [
-            moment["ms"]
-            for before, moment in zip(self.moments, self.moments[1:])
-            if before["strengths"][i] < FAINT <= moment["strengths"][i] and start <= moment["ms"] < end
-        ]
-
-    def peak(self, start, end):
-        return max(moment["peak"] for moment in self.moments if start <= moment["ms"] < end)
-
-    def expect_silence(self, start, end):
-        assert self.peak(start, end) < 0.0005, f"a sound of {self.peak(start, end):.4f} went on"
-
-    def expect_fade(self, start):
-        """The sound dies away from this time, and isn't stopped dead either then or later."""
-        before = self.peak(start - 10, start)
-        assert self.peak(start + 4, start + 10) > 0.2 * before, "it stopped with a click"
-        assert self.peak(start + 35, start + 50) < 0.03 * before, "it didn't fade"
-
-
-# The bells of "clock-tower", as it starts.
-TOWER = [("Middle", 1), ("Top", 2), ("Low", 6), ("High", 7)]
 
 
 def test_ticks_stay_on_their_beats_bar_after_bar(studio):
@@ -112,7 +20,7 @@ def test_ticks_stay_on_their_beats_bar_after_bar(studio):
         start = studio.click("Turn on sound")
         end = studio.wait(5 * BAR_MS + latency_ms)
         studio.wait(100)
-        Recording(studio).expect_ticks(start, end, (TOWER[2:] + TOWER[:2]) * 5)
+        Recording(studio).expect_ticks(start, end, (CLOCK_TOWER[2:] + CLOCK_TOWER[:2]) * 5)
 
 
 def test_each_move_replaces_the_pattern_that_was_sounding(studio):
@@ -130,8 +38,8 @@ def test_each_move_replaces_the_pattern_that_was_sounding(studio):
     studio.wait(50)
     recording = Recording(studio)
     recording.expect_ticks(shoved, undone, [("High", 8), ("Middle", 2), ("Top", 3), ("Low", 5)] * 2)
-    recording.expect_ticks(undone, restarted, TOWER[3:] + TOWER[:3])
-    recording.expect_ticks(restarted, end, TOWER)
+    recording.expect_ticks(undone, restarted, CLOCK_TOWER[3:] + CLOCK_TOWER[:3])
+    recording.expect_ticks(restarted, end, CLOCK_TOWER)
     assert studio.run("studio.loopCount()") == 4, "earlier loops were left running"
 
 
@@ -139,8 +47,8 @@ def test_a_tick_on_the_beat_that_a_loop_starts_from_is_lit_as_it_is_heard(studio
     latency_ms = 200
     for labels, rolling_ms, expected in [
         (["Beat 5", "Shove oak right"], 480, [("Low", 5), ("High", 6), ("Middle", 2), ("Top", 3)]),
-        (["Beat 7", "Shove oak left", "Undo"], 480, TOWER[3:] + TOWER[:3]),
-        (["Beat 7", "Shove oak left", "Start over"], 0, TOWER),
+        (["Beat 7", "Shove oak left", "Undo"], 480, CLOCK_TOWER[3:] + CLOCK_TOWER[:3]),
+        (["Beat 7", "Shove oak left", "Start over"], 0, CLOCK_TOWER),
     ]:
         studio.open("clock-tower", latency_ms)
         for label in labels:
@@ -168,7 +76,7 @@ def test_muting_holding_or_hiding_stops_the_ticks_until_it_is_undone(studio):
         assert recording.peak(stopped - 50, stopped) > 0.02
         recording.expect_fade(stopped)
         recording.expect_silence(stopped + FADE_MS, resumed)
-        recording.expect_ticks(resumed, end, TOWER[2:] + TOWER[:2])
+        recording.expect_ticks(resumed, end, CLOCK_TOWER[2:] + CLOCK_TOWER[:2])
 
 
 def test_a_held_beat_sounds_once_when_it_is_chosen(studio):
@@ -182,7 +90,7 @@ def test_a_held_beat_sounds_once_when_it_is_chosen(studio):
     chosen = studio.click("Beat 7")
     end = studio.wait(2 * BAR_MS)
     heard = Recording(studio).heard(start, end)
-    assert [voice for _, voice in heard] == ["High bell"], f"heard {heard}"
+    assert [voice for _, voice in heard] == ["High"], f"heard {heard}"
     assert abs(heard[0][0] - chosen) <= TOLERANCE_MS, f"heard {heard}, for a press at {chosen}"
 
 
@@ -239,7 +147,7 @@ def test_if_sound_is_refused_the_hand_goes_on_and_the_next_press_tries_again(stu
     recording = Recording(studio)
     hand = next(frame["hand"] for frame in recording.frames if frame["ms"] == allowed)
     assert 170 < hand <= 180, f"after half a bar, the hand was at {hand} degrees"
-    recording.expect_ticks(allowed, end, TOWER)
+    recording.expect_ticks(allowed, end, CLOCK_TOWER)
 
 
 def test_a_held_beat_that_was_refused_its_sound_is_not_heard_on_a_later_one(studio):
@@ -250,7 +158,7 @@ def test_a_held_beat_that_was_refused_its_sound_is_not_heard_on_a_later_one(stud
     allowed = studio.click("Beat 7")
     end = studio.wait(BAR_MS)
     heard = Recording(studio).heard(allowed, end)
-    assert [voice for _, voice in heard] == ["High bell"], f"heard {heard}"
+    assert [voice for _, voice in heard] == ["High"], f"heard {heard}"
 
 
 def test_nothing_that_was_refused_is_heard_later(studio):
@@ -298,7 +206,7 @@ def test_a_draft_is_heard_alone_and_the_piece_is_silent_meanwhile(studio):
     recording = Recording(studio)
     recording.expect_silence(opened + FADE_MS, asked)
     (low_at, low), (high_at, high) = recording.heard(asked, end)
-    assert (low, high) == ("Low bell", "High bell") and abs(high_at - low_at - 2 * BEAT_MS) <= TOLERANCE_MS
+    assert (low, high) == ("Low", "High") and abs(high_at - low_at - 2 * BEAT_MS) <= TOLERANCE_MS
 
 
 if __name__ == "__main__":

@@ -4,8 +4,8 @@ import random
 import sys
 
 sys.dont_write_bytecode = True
+from support.pieces import LARGEST, link_to
 from support.runner import run_tests
-from support.studio import TOWER, link_to
 
 PHONES = [(360, 640), (390, 800), (800, 390)]
 
@@ -15,7 +15,7 @@ ENCORES = [1, 2, 4, 5, 6, 9, 10, 11, 17, 20, 33, 52, 77, 2**63 - 2]
 
 # These are the largest, the longest request in one voice, and the narrowest stack of four storeys.
 COMPOSED = [
-    TOWER,
+    LARGEST,
     link_to("🥁" * 30, ["middle"] * 6, [2, 4, 5, 6, 7, 8], "AF AE AD AB", [1, 2, 3, 4, 5, 6]),
     link_to("", ["low", "middle", "high", "top", "block"], [1, 3, 4, 5, 6], "AE AD AC AB"),
 ]
@@ -159,7 +159,7 @@ def test_all_is_in_sight_in_every_piece_whatever_the_prompter_says(studio):
 
 def test_the_largest_stages_fit_where_one_layout_gives_way_to_another(studio):
     sizes = [(360, 767), (360, 768), (360, 896), (641, 640), (672, 640), (768, 768), (768, 896), (768, 992), (800, 576)]
-    for piece in ["staircase", "boom-bap", TOWER]:
+    for piece in ["staircase", "boom-bap", LARGEST]:
         studio.open(piece)
         expect_all_in_sight(studio, sizes, piece)
 

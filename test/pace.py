@@ -5,11 +5,11 @@ import random
 import sys
 
 sys.dont_write_bytecode = True
-from listen import FAINT, PITCHES, TOLERANCE_MS, Recording
+from support.pieces import CLOCK_TOWER
+from support.recording import FAINT, PITCHES, TOLERANCE_MS, Recording
 from support.runner import run_tests
 
-# The bells of "clock-tower", as it starts.
-TOWER = {"Middle bell": 1, "Top bell": 2, "Low bell": 6, "High bell": 7}
+BELLS_IN_TURN = [voice for voice, _ in CLOCK_TOWER]
 
 
 def bar_ms(tempo):
@@ -45,7 +45,7 @@ def is_among(time, times, within=TOLERANCE_MS):
 
 def expect_each_bell_on_its_beat(recording, start, end):
     """Each is struck just when the hand passes its beat, and then dies away undisturbed."""
-    passed = {voice: passings(recording, beat) for voice, beat in TOWER.items()}
+    passed = {voice: passings(recording, beat) for voice, beat in CLOCK_TOWER}
     for voice, times in passed.items():
         heard = [time for time, it in recording.heard(start - 50, end + 50) if it == voice]
         for time in filter(lambda time: start <= time < end, times + heard):
@@ -61,7 +61,7 @@ def expect_each_bell_on_its_beat(recording, start, end):
         for voice, strength in zip(PITCHES, moment["strengths"]):
             if any(start <= time < now < end for time in passed[voice]) and not is_among(now, strikes, 30):
                 # The low bell has an overtone at the top bell's pitch.
-                leeway = 0.005 + (0.04 * ring("Low bell", now, 200) if voice == "Top bell" else 0)
+                leeway = 0.005 + (0.04 * ring("Low", now, 200) if voice == "Top" else 0)
                 assert abs(strength - 0.11 * ring(voice, now, 360)) < leeway, f"{voice} was at {strength} at {now}"
 
 
@@ -74,7 +74,7 @@ def test_every_tempo_is_true_and_each_bell_stays_on_its_beat(studio):
         recording = Recording(studio)
         expect_each_bell_on_its_beat(recording, start, end)
         heard = recording.heard(start, end)
-        assert [voice for _, voice in heard] == [*TOWER] * 3, f"heard {heard}, at {tempo}"
+        assert [voice for _, voice in heard] == BELLS_IN_TURN * 3, f"heard {heard}, at {tempo}"
         assert abs(heard[8][0] - heard[0][0] - 2 * bar_ms(tempo)) <= 4, f"heard {heard}, at {tempo}"
 
 
@@ -91,7 +91,7 @@ def test_the_bells_keep_their_pitches_as_the_bar_goes_from_two_seconds_to_four_a
     recording = Recording(studio, [hertz * off for off in (1, 0.98, 1.02) for hertz in PITCHES.values()])
     for start, end, length in spells:
         heard = recording.heard(start, end)
-        assert [voice for _, voice in heard] == ["Low bell", "High bell"] * 2, f"heard {heard}"
+        assert [voice for _, voice in heard] == ["Low", "High"] * 2, f"heard {heard}"
         assert abs(heard[2][0] - heard[0][0] - length) <= 4, f"heard {heard}, for a bar of {length}"
         for time, voice in heard:
             moment = next(moment for moment in recording.moments if moment["ms"] >= time + 100)
@@ -157,7 +157,7 @@ def test_a_change_while_sound_is_refused_is_heard_once_it_is_allowed(studio):
     studio.wait(100)
     recording = Recording(studio)
     expect_each_bell_on_its_beat(recording, allowed + 20, end)
-    assert [voice for _, voice in recording.heard(allowed, end)] == [*TOWER] * 2
+    assert [voice for _, voice in recording.heard(allowed, end)] == BELLS_IN_TURN * 2
 
 
 def test_the_bells_are_back_on_their_beats_after_a_page_is_held_up_during_a_change(studio):

@@ -4,7 +4,7 @@ import random
 import sys
 
 sys.dont_write_bytecode = True
-from compose import TITLE, VERDICT, compose_from, element, fill, settled
+from support.composing import TITLE, VERDICT, compose_from, element, fill, settled
 from support.runner import run_tests
 
 FAMILY = "👨‍👩‍👧‍👦"

@@ -37,24 +37,6 @@ def find_chromium():
     raise SystemExit("This needs Chromium, on the PATH or in CHROME_PATH.")
 
 
-VOICES = ["drum", "clap", "block", "low", "middle", "high", "top"]
-
-
-def link_to(title, voices, start, boards, request=None):
-    """Beats are counted from 1, and boards are as in "AD CD". `request` has a beat for each voice, or is unison."""
-    def notes(beats):
-        return [16 * VOICES.index(voice) + beat - 1 for voice, beat in zip(voices, beats)]
-
-    spans = [16 * (ord(first) - ord("A")) + ord(last) - ord("A") for first, last in boards.split()]
-    asked = sorted(set(notes(request or [])))
-    sizes = [len(voices), len(spans), len(asked) + 1 if request else 0]
-    return f"?c={bytes(sizes + notes(start) + spans + asked).hex()}{title.encode().hex()}z"
-
-
-# This is as wide, tall and wordy as a piece can be.
-TOWER = link_to("W" * 30, ["block", "clap", *VOICES[3:]], [4, 1, 1, 6, 1, 3], "AF BF CF DF", [1, 3, 4, 5, 6, 8])
-
-
 class Studio:
     def __enter__(self):
         files = functools.partial(QuietFiles, directory=os.environ["SITE"])
@@ -123,7 +105,7 @@ class Studio:
         return answer["result"].get("value")
 
     def open(self, piece, latency_ms=0):
-        """Starts a new recording, in a new tab. A composed piece is given by `link_to`."""
+        """Starts a new recording, in a new tab. A composed piece is given by `link_to`, in pieces.py."""
         earlier, self.tab = self.tab, self._send("Target.createTarget", url="about:blank")["targetId"]
         if earlier:
             self._send("Target.closeTarget", targetId=earlier)
