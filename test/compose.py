@@ -6,10 +6,10 @@ import random
 import sys
 
 sys.dont_write_bytecode = True
-from support.composing import REPORT, TITLE, VERDICT, compose_from, element, fill, settled, tick
+from support.composing import REPORT, TITLE, VERDICT, compose_from, settled
 from support.pieces import LARGEST, link_to
 from support.runner import run_tests
-from support.studio import CTRL, FOLDER, META, SHIFT
+from support.studio import CTRL, FOLDER, META, SHIFT, element
 
 LINK = ".uncopied input"
 
@@ -44,13 +44,13 @@ def test_the_largest_piece_is_composed_while_the_page_thinks(studio):
     studio.click("Rhythm")
     voices = ["Wood block", "Clap", "Low bell", "Middle bell", "High bell", "Top bell"]
     for letter, voice, start, asked in zip("ABCDEF", voices, [4, 1, 1, 6, 1, 3], [1, 3, 4, 5, 6, 8]):
-        fill(studio, f'[aria-label="Voice of {letter}"]', voice.lower().replace("wood ", "").replace(" ", "_"))
-        tick(studio, f"Start {letter} on beat {start}")
-        tick(studio, f"{voice} on beat {asked}")
-    fill(studio, TITLE, "W" * 31)
+        studio.use(f"Voice of {letter}", voice.lower().replace("wood ", "").replace(" ", "_"))
+        studio.use(f"Start {letter} on beat {start}")
+        studio.use(f"{voice} on beat {asked}")
+    studio.use("Title", "W" * 31)
     assert settled(studio, VERDICT) == "The par is 9."
 
-    fill(studio, ".finder select", "10")
+    studio.use("Par to find", "10")
     studio.click("Find a start")
     assert settled(studio, REPORT) == "No start has par 10. The highest is 9."
     studio.click("Play")
@@ -93,19 +93,6 @@ def test_the_link_leaves_the_keyboard_alone_when_an_edit_is_taken_back(studio):
     assert has_focus(studio, '[aria-label="Start A on beat 7"]:checked')
 
 
-def use(studio, label, value=None):
-    """Gives the focus to a control, and then presses it or sets its value."""
-    studio.run(f"""(it => {{
-        it.focus();
-        if ({json.dumps(value)} === null) return it.click();
-        it.value = {json.dumps(value)};
-        for (const name of ["input", "change"]) it.dispatchEvent(new Event(name, {{ bubbles: true }}));
-    }})([...document.querySelectorAll("button, input, select")].find(
-        it => (it.ariaLabel ?? (it.labels[0] ?? it).textContent.trim()) === {json.dumps(label)},
-    ))""")
-    studio.wait(20)
-
-
 # Each way to edit a draft of Backbeat, and the way to take it back.
 EDITS = [
     (["Title", "Another"], ["Title", "Backbeat"]),
@@ -125,13 +112,13 @@ def test_however_edits_are_made_and_taken_back_only_copy_link_gives_the_link_the
     for asked, first in enumerate(EDITS * 3, 1):
         edits = [first] + rng.sample([it for it in EDITS if it != first], rng.randrange(3))
         for step in [made for made, _ in edits] + [back for _, back in reversed(edits)]:
-            use(studio, *step)
+            studio.use(*step)
             assert studio.run("taken") == asked, step
         assert ask_for_link(studio) == link, "the edits weren't all taken back"
 
     # Nor does a new draft that's the same as the last.
     for label in ["Program", "Compose"]:
-        use(studio, label)
+        studio.use(label)
     assert studio.run("taken") == asked + 1
 
 
@@ -144,7 +131,7 @@ def test_a_refusal_that_comes_late_does_not_interrupt_typing(studio):
     studio.click_on(element(TITLE))
     studio.run("refuse(new DOMException('No', 'NotAllowedError'))")
     studio.wait(50)
-    assert studio.run(f"{element(LINK)} !== null") and has_focus(studio, TITLE)
+    assert studio.has(LINK) and has_focus(studio, TITLE)
 
 
 def test_a_link_that_the_browser_will_not_copy_is_shown_and_selected(studio):
@@ -156,10 +143,10 @@ def test_a_link_that_the_browser_will_not_copy_is_shown_and_selected(studio):
         studio.click("Copy link")
         studio.wait(50)
         assert selected(studio) == studio.run("location.origin") + FOLDER + LARGEST, selected(studio)
-        studio.be_phone(360, 640)
+        studio.set_touch_screen(360, 640)
         assert not (faults := studio.run(FAULTS)), faults
-        fill(studio, TITLE, "Another")
-        assert studio.run(f"{element('.uncopied')} === null")
+        studio.use("Title", "Another")
+        assert not studio.has(".uncopied")
 
 
 def test_every_control_can_be_pressed_while_the_stack_and_the_verdict_stay_in_sight(studio):
@@ -167,13 +154,13 @@ def test_every_control_can_be_pressed_while_the_stack_and_the_verdict_stay_in_si
     for _ in range(2):
         settled(studio, VERDICT)
         for size in [(360, 640), (390, 800), (667, 375), (800, 390), (800, 600), (820, 1180), (992, 576), (1280, 720)]:
-            studio.be_phone(*size)
+            studio.set_touch_screen(*size)
             assert not (faults := studio.run(FAULTS)), f"at {size}: {faults}"
 
         # Now the most boards are on offer, and a voice is at fault.
         for _ in range(studio.run("document.querySelectorAll('.laid button').length")):
             studio.click("Remove Cherry")
-        tick(studio, "Middle bell on beat 1")
+        studio.use("Middle bell on beat 1")
 
 
 def this_tab(studio):

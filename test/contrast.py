@@ -4,25 +4,21 @@ import random
 import sys
 
 sys.dont_write_bytecode = True
-from support.composing import compose_from, element
+from support.composing import compose_from
 from support.pieces import LARGEST
 from support.runner import run_tests
+from support.studio import element
 
 # For each of these elements in a picture, the share of it that stands out from the page's background.
-FILLS = """(async (png, selector) => {
-  const picture = await createImageBitmap(new Blob([Uint8Array.from(atob(png), it => it.charCodeAt(0))]));
-  const pen = new OffscreenCanvas(picture.width, picture.height).getContext("2d");
-  pen.drawImage(picture, 0, 0);
-  const scale = picture.width / innerWidth;
+FILLS = """(pixels, selector) => {
   const background = getComputedStyle(document.body).backgroundColor.match(/\\d+/g).slice(0, 3);
   return Object.fromEntries([...document.querySelectorAll(selector)].map(it => {
-    const { x, y, width, height } = it.getBoundingClientRect();
-    const { data } = pen.getImageData(...[x, y, width, height].map(length => length * scale));
+    const data = pixels(it.getBoundingClientRect());
     let filled = 0;
     for (let at = 0; at < data.length; at += 4) filled += background.some((level, i) => Math.abs(level - data[at + i]) > 128);
     return [(it.closest(".cell")?.control ?? it).ariaLabel ?? it.textContent, filled / (data.length / 4)];
   }));
-})"""
+}"""
 
 
 def in_each_theme(test):
@@ -36,7 +32,7 @@ def in_each_theme(test):
 
 def fills(studio, selector):
     studio.run("document.getAnimations().filter(it => it instanceof CSSTransition).forEach(it => it.finish())")
-    return studio.run(f"{FILLS}('{studio.picture()}', '{selector}')")
+    return studio.read_picture(FILLS, selector)
 
 
 def looking_marked(studio, selector):
@@ -48,7 +44,7 @@ def looking_marked(studio, selector):
 
 def compose_backbeat(studio, scheme):
     compose_from(studio, "backbeat")
-    studio.be_phone(1280, 800)
+    studio.set_touch_screen(1280, 800)
     studio.force_colors(scheme)
 
 
@@ -80,7 +76,7 @@ def expect_to_look_as_they_are(studio, selector):
 def test_whatever_is_on_looks_marked_and_nothing_else_does(studio, scheme):
     switches = "[type=checkbox], [type=radio], [aria-pressed]"
     studio.open("backbeat")
-    studio.be_phone(1280, 800)
+    studio.set_touch_screen(1280, 800)
     studio.force_colors(scheme)
     studio.click("Hold on beat 1")
     expect_to_look_as_they_are(studio, switches)
@@ -90,7 +86,7 @@ def test_whatever_is_on_looks_marked_and_nothing_else_does(studio, scheme):
     # The mouse and the focus are left on the last that was pressed, and a beat is being heard.
     rng = random.Random(1)
     compose_from(studio, LARGEST)
-    studio.be_phone(1280, 800)
+    studio.set_touch_screen(1280, 800)
     studio.force_colors(scheme)
     for part in ["start", "request"] * 4:
         studio.click(f"Hear the {part}")

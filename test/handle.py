@@ -1,20 +1,16 @@
 #!/usr/bin/env python3
 """Handles the built page in ways that the tests in site/src can't."""
 import itertools
-import json
 import random
 import sys
 
 sys.dont_write_bytecode = True
 from support.runner import run_tests
-
-
-def text_of(studio, selector):
-    return studio.run(f"document.querySelector({json.dumps(selector)})?.textContent")
+from support.studio import element
 
 
 def box_of(studio, selector):
-    return studio.run(f"document.querySelector({json.dumps(selector)}).getBoundingClientRect().toJSON()")
+    return studio.run(f"{element(selector)}.getBoundingClientRect().toJSON()")
 
 
 def middle_of(studio, selector):
@@ -31,7 +27,7 @@ def test_a_drag_that_is_never_let_go_does_not_make_the_next_click_a_shove(studio
     studio.mouse("Moved", x + 61, y)
     studio.mouse("Pressed", x + 61, y, "left", 1)
     studio.mouse("Released", x + 61, y, "left")
-    assert text_of(studio, ".tally b") == "0 shoves"
+    assert studio.text_of(".tally b") == "0 shoves"
 
 
 def test_only_a_drag_with_the_main_button_is_shown_and_only_its_release_shoves(studio):
@@ -51,15 +47,15 @@ def test_only_a_drag_with_the_main_button_is_shown_and_only_its_release_shoves(s
         for x in stops:
             studio.mouse("Moved", x, y, button, bit)
             is_pulled = button == "left" and abs(x - pressed_at) >= 16
-            assert (text_of(studio, ".fate") is not None) == is_pulled, story
+            assert (studio.text_of(".fate") is not None) == is_pulled, story
         if is_release_heard:
             studio.mouse("Released", x, y, button)
             shoves += is_pulled
 
         studio.mouse("Moved", x, y + 1)
         studio.wait(550 if is_pulled else 0)
-        assert text_of(studio, ".tally b").split()[0] == str(shoves), story
-        assert text_of(studio, ".fate") is None, story
+        assert studio.text_of(".tally b").split()[0] == str(shoves), story
+        assert studio.text_of(".fate") is None, story
 
     assert shoves > 0
 
@@ -80,19 +76,19 @@ def test_only_the_main_button_works_an_arrow_and_only_if_its_release_is_heard(st
             shoves += button == "left"
 
         studio.mouse("Moved", x, y + 1)
-        assert text_of(studio, ".tally b").split()[0] == str(shoves), (button, pull, is_release_heard)
+        assert studio.text_of(".tally b").split()[0] == str(shoves), (button, pull, is_release_heard)
 
     # However many presses have had no click, one that comes with no pointer still counts.
     studio.click("Shove oak left")
-    assert text_of(studio, ".tally b").split()[0] == str(shoves + 1)
+    assert studio.text_of(".tally b").split()[0] == str(shoves + 1)
 
 
 def test_a_tap_that_just_misses_an_arrow_is_still_a_press(studio):
     studio.open("upstairs")
-    studio.be_phone(390, 800)
+    studio.set_touch_screen(390, 800)
     box = box_of(studio, "#shove-0-left")
     studio.tap(box["x"] + 12, box["bottom"] + 3)
-    assert text_of(studio, ".tally b") == "1 shove"
+    assert studio.text_of(".tally b") == "1 shove"
 
 
 # A browser's stack is far shallower than that of a native test.
@@ -108,8 +104,8 @@ def test_an_attempt_can_be_of_any_length(studio):
         }
     })()""")
     studio.click("Undo")
-    assert text_of(studio, ".tally b") == "9,999 shoves"
-    assert text_of(studio, ".prompter p") == "Shoving oak right on beat 1 hurried A and B."
+    assert studio.text_of(".tally b") == "9,999 shoves"
+    assert studio.text_of(".prompter p") == "Shoving oak right on beat 1 hurried A and B."
 
 
 if __name__ == "__main__":

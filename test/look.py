@@ -63,13 +63,10 @@ FAULTS = """(() => {
 
 # Lists each pendulum that's lost against what's behind it in this picture, and each instrument that
 # runs into its halo.
-BLURS = """(async png => {
-  const picture = await createImageBitmap(new Blob([Uint8Array.from(atob(png), it => it.charCodeAt(0))]));
-  const pen = new OffscreenCanvas(picture.width, picture.height).getContext("2d");
-  pen.drawImage(picture, 0, 0);
+BLURS = """pixels => {
   const onScreen = (it, point) => DOMPoint.fromPoint(point).matrixTransform(it.getScreenCTM());
-  const light = ({ x, y }) => {
-    const [r, g, b] = [...pen.getImageData(x * devicePixelRatio, y * devicePixelRatio, 1, 1).data].map(it => (it / 255) ** 2.2);
+  const light = point => {
+    const [r, g, b] = [...pixels(point)].map(it => (it / 255) ** 2.2);
     return 0.2126 * r + 0.7152 * g + 0.0722 * b + 0.05;
   };
 
@@ -91,11 +88,7 @@ BLURS = """(async png => {
   }
 
   return blurs;
-})"""
-
-
-def has(studio, selector):
-    return studio.run(f"document.querySelector('{selector}') !== null")
+}"""
 
 
 def ask_for_hint(studio):
@@ -104,12 +97,12 @@ def ask_for_hint(studio):
     studio.run("""(async () => {
         while (!document.querySelector(".hinted, .stuck")) await new Promise(done => setTimeout(done, 2));
     })()""")
-    return has(studio, ".hinted")
+    return studio.has(".hinted")
 
 
 def expect_all_in_sight(studio, sizes, when):
     for size in sizes:
-        studio.be_phone(*size)
+        studio.set_touch_screen(*size)
         assert not (faults := studio.run(FAULTS)), f"in {when}, at {size}: {faults}"
 
 
@@ -127,7 +120,7 @@ def test_all_is_in_sight_in_every_piece_whatever_the_prompter_says(studio):
         studio.click("Turn on sound")
         studio.click("Mute")
         expect_all_in_sight(studio, PHONES + larger, f"{piece} as it starts")
-        if has(studio, ".outline"):
+        if studio.has(".outline"):
             studio.click("Hear the request")
             expect_all_in_sight(studio, PHONES[:1], f"{piece} while the request is heard")
             studio.click("Mute")
@@ -135,7 +128,7 @@ def test_all_is_in_sight_in_every_piece_whatever_the_prompter_says(studio):
         for _ in range(8):
             studio.click(f"Beat {rng.randint(1, 8)}")
             studio.click("Shove oak right")
-            if has(studio, ".award"):
+            if studio.has(".award"):
                 break
             if not ask_for_hint(studio):
                 dead_ends += 1
@@ -144,12 +137,12 @@ def test_all_is_in_sight_in_every_piece_whatever_the_prompter_says(studio):
                 break
 
         is_first = True
-        while not has(studio, ".award") and ask_for_hint(studio):
+        while not studio.has(".award") and ask_for_hint(studio):
             expect_all_in_sight(studio, PHONES if is_first else [], f"{piece} with a hint")
             studio.click(studio.run("document.querySelector('.hinted').ariaLabel"))
             is_first = False
 
-        assert has(studio, ".prompter a"), f"{piece} wasn't won"
+        assert studio.has(".prompter a"), f"{piece} wasn't won"
         studio.wait(500)
         studio.run("document.querySelector('.award').getAnimations().forEach(it => it.finish())")
         expect_all_in_sight(studio, PHONES + larger, f"{piece} once it's won")
@@ -168,7 +161,7 @@ def test_the_largest_stages_fit_where_one_layout_gives_way_to_another(studio):
 def test_a_pendulum_and_what_it_strikes_stay_clear_through_a_tick(studio):
     for piece, beats in [("upstairs", [5]), ("tutti", [5, 3, 7, 4, 6, 1]), ("habanera", [6])]:
         studio.open(piece)
-        studio.be_phone(1280, 800)
+        studio.set_touch_screen(1280, 800)
         studio.click("Turn on sound")
         studio.click("Mute")
         for beat in beats:
@@ -176,7 +169,7 @@ def test_a_pendulum_and_what_it_strikes_stay_clear_through_a_tick(studio):
             for pause in [0, 80]:
                 studio.click(f"Hold on beat {beat}")
                 studio.wait(pause)
-                blurs = studio.run(f"{BLURS}('{studio.picture()}')")
+                blurs = studio.read_picture(BLURS)
                 assert not blurs, f"in {piece}, {pause} ms after beat {beat}: {blurs}"
 
 

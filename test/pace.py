@@ -17,7 +17,7 @@ def bar_ms(tempo):
 
 
 def shown(studio):
-    return int(studio.run("document.querySelector('.tempo output').textContent"))
+    return int(studio.text_of(".tempo output"))
 
 
 def open_at(studio, piece, tempo, latency_ms=0):

@@ -4,8 +4,9 @@ import random
 import sys
 
 sys.dont_write_bytecode = True
-from support.composing import TITLE, VERDICT, compose_from, element, fill, settled
+from support.composing import TITLE, VERDICT, compose_from, settled
 from support.runner import run_tests
+from support.studio import element
 
 FAMILY = "👨‍👩‍👧‍👦"
 
@@ -24,7 +25,7 @@ def select(studio, head, selected=""):
 
 def begin(studio, head, tail=""):
     compose_from(studio, "upstairs")
-    fill(studio, TITLE, head + tail)
+    studio.use("Title", head + tail)
     select(studio, head)
 
 
@@ -37,9 +38,9 @@ def expect_to_be_played_and_shared_as(studio, title):
     settled(studio, VERDICT)
     studio.click("Play")
     studio.wait(1)
-    assert (played := studio.run(element("hgroup h2") + ".textContent")) == title, played
+    assert (played := studio.text_of("hgroup h2")) == title, played
     studio.open(studio.run("location.search"))
-    assert (linked := studio.run(element("hgroup h2") + ".textContent")) == title, linked
+    assert (linked := studio.text_of("hgroup h2")) == title, linked
 
 
 def test_the_chosen_words_count_against_the_limit_and_their_spelling_does_not(studio):

@@ -1,24 +1,7 @@
 """Opens a draft, and waits for what Compose says about it."""
-import json
+from .studio import element
 
 VERDICT, REPORT, TITLE = ".verdict", ".finder [role=status]", ".title input"
-
-
-def element(selector):
-    return f"document.querySelector({json.dumps(selector)})"
-
-
-def fill(studio, selector, value):
-    studio.run(f"""(field => {{
-        field.value = {json.dumps(value)};
-        for (const name of ["input", "change"]) field.dispatchEvent(new Event(name, {{ bubbles: true }}));
-    }})({element(selector)})""")
-    studio.wait(1)
-
-
-def tick(studio, label):
-    studio.run(element(f'[aria-label="{label}"]') + ".click()")
-    studio.wait(1)
 
 
 def settled(studio, selector):

@@ -125,6 +125,14 @@
 
   const settle = () => scheduler.postTask(() => {}, { priority: "background" });
 
+  function labeled(label) {
+    const control = [...document.querySelectorAll("button, [role=button], input, select")].find(
+      it => (it.ariaLabel ?? (it.labels?.[0] ?? it).textContent.trim()) === label,
+    );
+    if (!control) throw new Error(`nothing is labeled "${label}"`);
+    return control;
+  }
+
   function shown() {
     const lamps = {};
     for (const metronome of document.querySelectorAll(".stage [role=img]")) {
@@ -179,13 +187,28 @@
     },
 
     async click(label) {
-      const control = [...document.querySelectorAll("button, [role=button]")].find(
-        it => (it.ariaLabel ?? it.textContent.trim()) === label,
-      );
-      if (!control) throw new Error(`nothing is labeled "${label}"`);
-      control.dispatchEvent(new MouseEvent("click", { bubbles: true }));
+      labeled(label).dispatchEvent(new MouseEvent("click", { bubbles: true }));
       await settle();
       return now;
+    },
+
+    use(label, value) {
+      const control = labeled(label);
+      control.focus();
+      if (value === null) return control.click();
+      control.value = value;
+      for (const name of ["input", "change"]) control.dispatchEvent(new Event(name, { bubbles: true }));
+    },
+
+    // Turns a picture of the window into a function that gives the bytes of any box's pixels, four
+    // for each. The box is in the page's own units.
+    async decode(png) {
+      const picture = await createImageBitmap(new Blob([Uint8Array.from(atob(png), it => it.charCodeAt(0))]));
+      const pen = new OffscreenCanvas(picture.width, picture.height).getContext("2d");
+      pen.drawImage(picture, 0, 0);
+      const scale = picture.width / innerWidth;
+      return ({ x, y, width = 1 / scale, height = 1 / scale }) =>
+        pen.getImageData(...[x, y, width, height].map(length => length * scale)).data;
     },
 
     async setHidden(hidden) {

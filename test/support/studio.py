@@ -37,6 +37,11 @@ def find_chromium():
     raise SystemExit("This needs Chromium, on the PATH or in CHROME_PATH.")
 
 
+def element(selector):
+    """Code for the first element that matches."""
+    return f"document.querySelector({json.dumps(selector)})"
+
+
 class Studio:
     def __enter__(self):
         files = functools.partial(QuietFiles, directory=os.environ["SITE"])
@@ -124,12 +129,33 @@ class Studio:
         })()""")
         self.run(f"studio.latencyMs = {latency_ms}")
 
-    # Each of these returns the time at which it ended, in the page's milliseconds.
+    def has(self, selector):
+        return self.run(f"{element(selector)} !== null")
+
+    def text_of(self, selector):
+        """This is None if there's no such element."""
+        return self.run(f"{element(selector)}?.textContent")
+
+    def read_picture(self, reader, *arguments):
+        """Takes a picture, and calls a function in the page with its pixels (see `decode` in studio.js)."""
+        png = self._send("Page.captureScreenshot")["data"]
+        return self.run(f"studio.decode('{png}').then(pixels => ({reader})(pixels, ...{json.dumps(arguments)}))")
+
+    def finish(self, pitches):
+        return self.run(f"studio.finish({json.dumps(pitches)})")
+
+    # Each of the rest returns the time at which it ended, in the page's milliseconds.
     def wait(self, ms):
         return self.run(f"studio.wait({ms})")
 
     def click(self, label):
+        """This takes no time, and doesn't move the focus."""
         return self.run(f"studio.click({json.dumps(label)})")
+
+    def use(self, label, value=None):
+        """Gives a control the focus, presses it or sets its value, and lets the page draw."""
+        self.run(f"studio.use({json.dumps(label)}, {json.dumps(value)})")
+        return self.wait(20)
 
     def click_held_up(self, label, hold_ups):
         """Clicks and draws a frame, with the page held up as studio.js describes."""
@@ -145,10 +171,10 @@ class Studio:
         self._send("Input.dispatchMouseEvent", type=f"mouse{step}", **details)
         return self.wait(1)
 
-    def click_on(self, element, button="left", held=0):
+    def click_on(self, target, button="left", held=0):
         """Clicks with the mouse in the middle of an element, which is given as code."""
-        self.run(f"{element}.scrollIntoView({{ block: 'nearest' }})")
-        x, y = self.run(f"(it => [it.x + it.width / 2, it.y + it.height / 2])({element}.getBoundingClientRect())")
+        self.run(f"{target}.scrollIntoView({{ block: 'nearest' }})")
+        x, y = self.run(f"(it => [it.x + it.width / 2, it.y + it.height / 2])({target}.getBoundingClientRect())")
         for step in ["mousePressed", "mouseReleased"]:
             self._send("Input.dispatchMouseEvent", type=step, x=x, y=y, button=button, clickCount=1, modifiers=held)
         return self.wait(1)
@@ -186,7 +212,7 @@ class Studio:
             time.sleep(0.05)
         raise AssertionError(f"no other tab opened at {address}")
 
-    def be_phone(self, width, height):
+    def set_touch_screen(self, width, height):
         self._send("Emulation.setDeviceMetricsOverride", width=width, height=height, deviceScaleFactor=2, mobile=True)
         self._send("Emulation.setTouchEmulationEnabled", enabled=True)
         return self.wait(1)
@@ -203,12 +229,5 @@ class Studio:
         self._send("Input.dispatchTouchEvent", type="touchEnd", touchPoints=[])
         return self.wait(1)
 
-    def picture(self):
-        """The window as a PNG, in base 64."""
-        return self._send("Page.captureScreenshot")["data"]
-
     def set_hidden(self, is_hidden):
         return self.run(f"studio.setHidden({json.dumps(is_hidden)})")
-
-    def finish(self, pitches):
-        return self.run(f"studio.finish({json.dumps(pitches)})")
