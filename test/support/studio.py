@@ -68,6 +68,7 @@ class Studio:
         os.close(its_output)
         self.commands, self.answers = open(commands, "wb"), open(answers, "rb", buffering=0)
         self.unread, self.last_id, self.session, self.tab = b"", 0, None, None
+        self.closed_tabs = []
         return self
 
     def __exit__(self, *_):
@@ -104,6 +105,11 @@ class Studio:
         assert "result" in answer, answer
         return answer["result"]
 
+    def _close(self, tab):
+        # Chromium goes on listing a tab for a while, so it could be taken for a new one at the same address.
+        self.closed_tabs.append(tab)
+        self._send("Target.closeTarget", targetId=tab)
+
     def run(self, code):
         answer = self._send("Runtime.evaluate", expression=code, awaitPromise=True, returnByValue=True)
         assert "exceptionDetails" not in answer, answer["result"].get("description")
@@ -113,7 +119,7 @@ class Studio:
         """Starts a new recording, in a new tab. A composed piece is given by `link_to`, in pieces.py."""
         earlier, self.tab = self.tab, self._send("Target.createTarget", url="about:blank")["targetId"]
         if earlier:
-            self._send("Target.closeTarget", targetId=earlier)
+            self._close(earlier)
         self.session = self._send("Target.attachToTarget", targetId=self.tab, flatten=True)["sessionId"]
         self._send("Page.enable")
         self._send("Runtime.enable")
@@ -205,8 +211,8 @@ class Studio:
         """Waits for another tab to open at this address, and closes it."""
         for _ in range(1200):
             for tab in self._send("Target.getTargets")["targetInfos"]:
-                if tab["url"] == address and tab["targetId"] != self.tab:
-                    self._send("Target.closeTarget", targetId=tab["targetId"])
+                if tab["url"] == address and tab["targetId"] not in [self.tab, *self.closed_tabs]:
+                    self._close(tab["targetId"])
                     self._send("Page.bringToFront")
                     return self.wait(1)
             time.sleep(0.05)
