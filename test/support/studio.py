@@ -115,7 +115,7 @@ class Studio:
         assert "exceptionDetails" not in answer, answer["result"].get("description")
         return answer["result"].get("value")
 
-    def open(self, piece, latency_ms=0):
+    def open(self, piece, latency_ms=0, has_workers=True):
         """Starts a new recording, in a new tab. A composed piece is given by `link_to`, in pieces.py."""
         earlier, self.tab = self.tab, self._send("Target.createTarget", url="about:blank")["targetId"]
         if earlier:
@@ -125,6 +125,8 @@ class Studio:
         self._send("Runtime.enable")
         recorder = pathlib.Path(__file__).with_name("studio.js").read_text()
         self._send("Page.addScriptToEvaluateOnNewDocument", source=recorder)
+        if not has_workers:
+            self._send("Page.addScriptToEvaluateOnNewDocument", source="delete window.Worker")
         query = piece if piece.startswith("?") else f"?piece={piece}"
         self._send("Page.navigate", url=f"http://127.0.0.1:{self.server.server_port}{FOLDER}{query}")
         self.run("""(async () => {
