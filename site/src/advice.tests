@@ -1,11 +1,10 @@
 import test_tabs { BrowserTab, css, wait }
 import ./helpers/fake_speaker { FakeSpeaker }
-import ./helpers/on_stage { open_piece, status }
+import ./helpers/in_program { choose_piece }
+import ./helpers/on_stage { chosen_beat, open_piece, status }
 import ./speaker { Speaker }
 
 with test_tabs, Speaker = FakeSpeaker {}
-
-fn chosen_beat(tab: BrowserTab) -> Text { tab.texts(css(".beat[aria-pressed=true]"))[0] }
 
 test "a hint that's slow to come leaves alone a beat that has been chosen since" {
   tab = open_piece("two-bells")
@@ -13,7 +12,7 @@ test "a hint that's slow to come leaves alone a beat that has been chosen since"
   expect status(tab) == "Thinking…"
   tab.click("Beat 5")
   wait(100ms)
-  expect status(tab) == "Shove oak right on beat 3, to finish." and chosen_beat(tab) == "5"
+  expect status(tab) == "Shove oak right on beat 3, to finish." and chosen_beat(tab) == 5
 }
 
 test "starting over after a hint doesn't give the answer away again" {
@@ -35,7 +34,7 @@ test "a hint's beat is marked while another is chosen, and its handle lit while 
   expect tab.name_of(css(".hinted")) == "Shove oak right" and tab.count(css(".advised")) == 0
 
   tab.click("Beat 3")
-  expect status(tab) == words and chosen_beat(tab) == "3" and tab.count(css(".hinted")) == 0
+  expect status(tab) == words and chosen_beat(tab) == 3 and tab.count(css(".hinted")) == 0
   expect tab.texts(css(".advised:has(+ .bulb)")) == ["6"]
   expect tab.attribute("Beat 6", "aria-description") == "The hint's beat"
 
@@ -57,8 +56,8 @@ type Turns = List<Turn> where it.size <= 10
 
 data Model {
   // The beat of each shove.
-  history: List<Text> = [],
-  chosen: Text = "1",
+  history: List<Int> = [],
+  chosen: Int = 1,
 
   // Whether the latest move was to ask for a hint.
   has_just_asked: Bool = false,
@@ -72,7 +71,7 @@ fn Model.make(edit self, tab: BrowserTab, move: Move) {
     :ask => tab.press("h")
     :choose(number) => {
       tab.press("{number}")
-      @chosen = "{number}"
+      @chosen = number
     }
     :shove(is_right) => {
       tab.fire_event("Shove oak {if is_right { "right" } else { "left" }}", "click")
@@ -88,8 +87,7 @@ fn Model.make(edit self, tab: BrowserTab, move: Move) {
       @history.clear()
     }
     :leave_and_return => {
-      tab.click("Program")
-      tab.click(css("dialog a", showing: "Two bells"))
+      choose_piece(tab, "Two bells")
       tab.back()
       self = Model {}
     }
@@ -100,10 +98,10 @@ fn Model.make(edit self, tab: BrowserTab, move: Move) {
 }
 
 // The beat that the prompter's hint names, if it's giving one.
-fn hinted_beat(tab: BrowserTab) -> Text? {
+fn hinted_beat(tab: BrowserTab) -> Int? {
   words = status(tab)
   if not words.starts_with("Shove ") { return none }
-  (try words.cut_text("on beat ").1).first_bytes(1)
+  (try words.cut_text("on beat ").1).first_bytes(1).to_int() else panic("it's a beat")
 }
 
 fn Model.expect_same(edit self, tab: BrowserTab) {
@@ -111,7 +109,12 @@ fn Model.expect_same(edit self, tab: BrowserTab) {
   expect chosen_beat(tab) == @chosen
   is_hinting = status(tab) == "Thinking…" or hinted_beat(tab) is not none
   expect is_hinting == (@wants_hint and tab.count(css(".stuck")) == 0)
-  marked: List<Text> = if hinted_beat(tab) is some(beat) and beat != @chosen { [beat] } else { [] }
+  marked: List<Text> = if hinted_beat(tab) is some(beat) and beat != @chosen {
+    ["{beat}"]
+  } else {
+    []
+  }
+
   expect tab.texts(css(".advised")) == marked
   expect (tab.count(css(".hinted")) == 1) == (hinted_beat(tab) == @chosen)
 }

@@ -2,7 +2,7 @@ import test_tabs { BrowserTab, becomes_true, css, wait }
 import ./helpers/fake_speaker { FakeSpeaker }
 import ./helpers/geometry { dial_beats, metronome }
 import ./helpers/in_composer { compose, compose_hush, draft_beats, verdict_of }
-import ./helpers/in_program { your_pieces }
+import ./helpers/in_program { card, choose_piece, your_pieces }
 import ./helpers/on_stage { open_link, open_piece, shove_on, tally, title_on_stage, win_hush }
 import ./helpers/samples { hush_code, hush_title }
 import ./names { letter_of }
@@ -116,12 +116,7 @@ test "the piece is silent and deaf to its keys meanwhile, and comes back as it w
   expect Speaker.repeat.calls.last()?.args.cues.size == 0 and Speaker.damp.calls.size > damps
   expect Speaker.play.calls.size == 1
 
-  if each(true, false) {
-    tab.click("Close")
-  } else {
-    tab.click("Program")
-    tab.click(css("dialog a", showing: "Backbeat"))
-  }
+  if each(true, false) { tab.click("Close") } else { choose_piece(tab, "Backbeat") }
 
   expect dial_beats(tab) == [2, 6, 8, 2] and tally(tab) == "1 shove" and tab.is_focused("Program")
   expect tab.is_visible("Hold on beat 7") and Speaker.repeat.calls.last()?.args.cues.size == 4
@@ -134,18 +129,17 @@ test "a piece that's opened in another tab leaves the draft, and one chosen for 
   tab.click("Add a metronome")
   tab.click("Program")
   tab.key_down("ctrl")
-  tab.click(css("dialog a", showing: "Backbeat"))
+  tab.click(card("Backbeat"))
   tab.key_up("ctrl")
   expect draft_beats(tab) == [8, 5, 1, 1] and tab.count(css("dialog")) == 1
 
-  tab.click(css("dialog a", showing: "Upstairs"))
+  tab.click(card("Upstairs"))
   expect draft_beats(tab).is_empty() and title_on_stage(tab) == "Upstairs"
 }
 
 test "going Back leaves the draft" {
   tab = open_piece("two-bells")
-  tab.click("Program")
-  tab.click(css("dialog a", showing: "Gallop"))
+  choose_piece(tab, "Gallop")
   compose(tab)
   tab.back()
   expect title_on_stage(tab) == "Two bells"

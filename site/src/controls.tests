@@ -1,7 +1,7 @@
 import test_tabs { css, wait }
 import ./helpers/fake_speaker { FakeSpeaker }
 import ./helpers/geometry { angle_of, beat_at, dial_beats, metronome, transform_of }
-import ./helpers/on_stage { open_piece, shove_on, tally }
+import ./helpers/on_stage { chosen_beat, open_piece, shove_on, tally }
 import ./speaker { Speaker }
 
 with test_tabs, Speaker = FakeSpeaker {}
@@ -77,7 +77,7 @@ test "undo goes back a shove and to its beat, and starting over goes back to the
   tab.click("Undo")
   wait(550ms)
   expect dial_beats(tab) == [2, 6, 8, 2] and tally(tab) == "1 shove"
-  expect tab.texts(css(".beat[aria-pressed=true]")) == ["1"]
+  expect chosen_beat(tab) == 1
 
   tab.click("Shove oak left")
   tab.click("Start over")

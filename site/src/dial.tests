@@ -1,7 +1,7 @@
 import test_tabs { BrowserTab, css, wait }
 import ./helpers/fake_speaker { FakeSpeaker }
 import ./helpers/geometry { beat_at, dial_beats, metronome, number_of, numbers_in, transform_of }
-import ./helpers/on_stage { open_piece, shove_on }
+import ./helpers/on_stage { chosen_beat, open_piece, shove_on }
 import ./program
 import ./speaker { Speaker }
 
@@ -51,7 +51,7 @@ test "choosing a beat turns the arrows, and moves no metronome" {
   tab = open_piece("one-chord")
   expect arrows(tab, ["A", "B", "C", "D"]) == "RLRL"
   tab.click("Beat 6")
-  expect tab.texts(css(".beat[aria-pressed=true]")) == ["6"]
+  expect chosen_beat(tab) == 6
   expect arrows(tab, ["A", "B", "C", "D"]) == "LRLR"
   tab.click("Beat 4")
   expect arrows(tab, ["A", "B", "C", "D"]) == "LLRR"
@@ -101,7 +101,7 @@ test "a beat's button and its slice of the dial both lie on that beat, and choos
     path = numbers_in(tab.attribute(slice, "d") else "")
     expect beat_at(path[2] + path[9], path[3] + path[10]) == beat
     tab.fire_event(slice, "click")
-    expect tab.texts(css(".beat[aria-pressed=true]")) == ["{beat}"]
+    expect chosen_beat(tab) == beat
   }
 }
 

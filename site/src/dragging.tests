@@ -1,6 +1,7 @@
 import test_tabs { BrowserTab, css, wait }
 import ./helpers/fake_speaker { FakeSpeaker }
 import ./helpers/geometry { dial_beats }
+import ./helpers/in_program { choose_piece }
 import ./helpers/on_stage { open_piece, tally }
 import ./speaker { Speaker }
 
@@ -64,8 +65,7 @@ test "a touch that's interrupted does nothing, and a second finger is ignored" {
 
 test "a drag doesn't carry over to another piece" {
   tab = open_piece("two-bells")
-  tab.click("Program")
-  tab.click(css("dialog a", showing: "Backbeat"))
+  choose_piece(tab, "Backbeat")
   pull_upper_board(tab, 60.0)
   tab.back()
   tab.pointer_up()

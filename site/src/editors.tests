@@ -1,6 +1,7 @@
 import test_tabs { BrowserTab, css }
 import ./helpers/fake_speaker { FakeSpeaker }
 import ./helpers/in_composer { compose, compose_hush, draft_beats, verdict_of }
+import ./helpers/in_program { choose_piece }
 import ./helpers/on_stage { open_piece }
 import ./helpers/samples { hush_code, hush_title }
 import ./speaker { Speaker }
@@ -56,8 +57,7 @@ test "a rhythm's marks come back after unison, but not in another draft" {
   tab.click("Rhythm")
   expect verdict_of(tab) == "The par is 3."
 
-  tab.click("Program")
-  tab.click(css("dialog a", showing: "Two bells"))
+  choose_piece(tab, "Two bells")
   compose(tab)
   tab.click("Rhythm")
   expect tab.count(css(".part :checked")) == 0 and rows(tab) == ["Low bell", "High bell"]

@@ -1,7 +1,8 @@
 import test_tabs { css, wait }
 import ./helpers/fake_speaker { FakeSpeaker }
 import ./helpers/geometry { dial_beats }
-import ./helpers/on_stage { open_piece, shove_on, status, tally }
+import ./helpers/in_program { choose_piece }
+import ./helpers/on_stage { chosen_beat, open_piece, shove_on, status, tally }
 import ./speaker { Speaker }
 
 with test_tabs, Speaker = FakeSpeaker {}
@@ -77,7 +78,7 @@ test "keys do nothing to the game while the help is open" {
   tab.click("How to play")
   tab.press("4")
   tab.press("escape")
-  expect tab.count(css("dialog")) == 0 and tab.texts(css(".beat[aria-pressed=true]")) == ["1"]
+  expect tab.count(css("dialog")) == 0 and chosen_beat(tab) == 1
 }
 
 test "keys for what isn't there do nothing" {
@@ -106,8 +107,7 @@ test "an arrow key takes one step from the focus and shows that shove, whatever 
   set_time_limit(10m)
   tab = open_piece("tutti")
   tab.set_frame_rate(10)
-  tab.click("Program")
-  tab.click(css("dialog a", showing: "Dembow"))
+  choose_piece(tab, "Dembow")
   tab.press("right")
   var board = 0, side = Side.right, is_on_first = false
   for move in moves {

@@ -3,7 +3,7 @@
 import test_tabs { BrowserTab, css, wait }
 import ./helpers/fake_speaker { sounding_tempo }
 import ./helpers/geometry { dial_beats, hand_pulses, metronome }
-import ./helpers/on_stage { open_piece, tally }
+import ./helpers/on_stage { chosen_beat, open_piece, tally }
 import ./schedule { Cue }
 import ./speaker { Speaker }
 import ./synth { Sound }
@@ -194,7 +194,7 @@ fn sounding(tab: BrowserTab) -> List<(Text, F64)> {
 fn Model.expect_same(self, tab: BrowserTab) {
   expect tab.texts(css(".tempo output")) == ["{@tempo}"] and sounding_tempo() == @tempo
   expect tally(tab) == @history.size.with_noun("shove", "shoves")
-  expect tab.texts(css(".beat[aria-pressed=true]")) == ["{@chosen}"]
+  expect chosen_beat(tab) == @chosen
   expect tab.is_visible("Next piece") == @has_won() and tab.is_visible("Mute") == @is_on
   for column, number in @beats() {
     expect tab.name_of(css(metronome(["A", "B", "C", "D"][column])))

@@ -1,14 +1,15 @@
-import test_tabs { BrowserTab, css, open_blank_tab, open_tab, wait }
+import test_tabs { css, open_tab, wait }
 import ./helpers/fake_speaker { FakeSpeaker }
 import ./helpers/geometry { dial_beats }
-import ./helpers/on_stage { open_piece, shove_on, status, tally, win_two_bells }
+import ./helpers/in_program { choose_piece, total_stars }
+import ./helpers/on_stage {
+  chosen_beat, open_piece, open_with_scores, shove_on, status, tally, title_on_stage, win_two_bells,
+}
 import ./names { wood_of }
 import ./solver { shortest_route }
 import ./speaker { Speaker }
 
 with test_tabs, Speaker = FakeSpeaker {}
-
-fn title(tab: BrowserTab) -> Text { tab.texts(css("hgroup h2"))[0] }
 
 test "a perfect win has three stars, and leads on to the next piece" {
   tab = open_tab("/")
@@ -18,10 +19,12 @@ test "a perfect win has three stars, and leads on to the next piece" {
   expect tab.name_of(css(".award .stars")) == "3 of 3 stars" and tab.count(css(".earned")) == 3
 
   tab.click("Next piece")
-  expect title(tab) == "One chord" and tally(tab) == "0 shoves" and dial_beats(tab) == [2, 8, 4, 6]
-  expect tab.texts(css(".beat[aria-pressed=true]")) == ["1"]
+  expect title_on_stage(tab) == "One chord"
+    and tally(tab) == "0 shoves"
+    and dial_beats(tab) == [2, 8, 4, 6]
+  expect chosen_beat(tab) == 1
   tab.back()
-  expect title(tab) == "Two bells" and tab.address() == "/?piece=two-bells"
+  expect title_on_stage(tab) == "Two bells" and tab.address() == "/?piece=two-bells"
 }
 
 test "a won piece takes no more shoves, but can be undone" {
@@ -40,37 +43,31 @@ test "two tabs keep each other's wins" {
   win_two_bells(first, 0)
   shove_on(second, 1, "oak right")
   shove_on(second, 2, "oak right")
-  first.click("Program")
-  expect first.texts(css(".total")) == ["6 of 48 stars"]
+  expect total_stars(first) == "6 of 48 stars"
 }
 
 test "a listener who comes back starts at the first piece that they haven't won" {
-  tab = open_blank_tab()
   (saved, expected) =
     each((`{"fewest":{"two-bells":1,"heartbeat":2}}`, "One chord"), ("rubbish", "Two bells"))
-  tab.store(:local, "scores", saved)
-  tab.visit("/")
-  expect title(tab) == expected
+  expect title_on_stage(open_with_scores(saved, at: "/")) == expected
 }
 
 test "another piece can be opened while a board is still rolling, and Back returns" {
   tab = open_piece("two-bells")
   tab.click("Shove oak left")
-  tab.click("Program")
-  tab.click(css("dialog a", showing: "Boom bap"))
+  choose_piece(tab, "Boom bap")
   expect tab.count(css("dialog")) == 0 and dial_beats(tab) == [8, 5, 7, 4, 2, 3]
   tab.click("Shove ash left")
   tab.hover("Shove ash right")
   tab.back()
   wait(600ms)
-  expect title(tab) == "Two bells" and dial_beats(tab) == [2, 4]
+  expect title_on_stage(tab) == "Two bells" and dial_beats(tab) == [2, 4]
 }
 
 test "choosing the piece that's open keeps the attempt" {
   tab = open_tab("/")
   shove_on(tab, 1, "oak right")
-  tab.click("Program")
-  tab.click(css("dialog a", showing: "Two bells"))
+  choose_piece(tab, "Two bells")
   expect tab.count(css("dialog")) == 0 and tally(tab) == "1 shove"
 }
 
@@ -79,7 +76,7 @@ test "the whole program can be played through, for every star" {
   tab = open_tab("/")
   for piece in program.pieces {
     if piece.id != "two-bells" { tab.click("Next piece") }
-    expect title(tab) == piece.title
+    expect title_on_stage(tab) == piece.title
     route = shortest_route(piece.puzzle.stack, piece.puzzle.goal, piece.puzzle.start) else []
     for shove in route {
       tab.click("Beat {shove.beat + 1}")
@@ -89,12 +86,10 @@ test "the whole program can be played through, for every star" {
     expect tab.count(css(".request li:not(.met)")) == 0
   }
 
-  tab.click("Program")
-  expect tab.texts(css(".total")) == ["48 of 48 stars"]
-  tab.click("Close")
+  expect total_stars(tab) == "48 of 48 stars"
   tab.click("Next piece")
-  expect title(tab) == "Encore 1"
-  expect title(open_tab("/")) == "Encore 1"
+  expect title_on_stage(tab) == "Encore 1"
+  expect title_on_stage(open_tab("/")) == "Encore 1"
 }
 
 test "an encore can be won by its hints, and then the next is offered" {
@@ -110,17 +105,12 @@ test "an encore can be won by its hints, and then the next is offered" {
   expect tab.texts(css(".encore b")) == ["Encore 2"]
   tab.click("Close")
   tab.click("Next piece")
-  expect title(tab) == "Encore 2"
+  expect title_on_stage(tab) == "Encore 2"
 }
 
 test "each piece's stars go by its own par, and the encore on offer is the first not yet won" {
-  tab = open_blank_tab()
-  tab.store(
-    :local,
-    "scores",
-    `{"fewest":{"two-bells":4,"gallop":7,"encore-1":9,"encore-2":9,"encore-4":9}}`,
-  )
-  tab.visit("/?piece=boom-bap")
+  saved = `{"fewest":{"two-bells":4,"gallop":7,"encore-1":9,"encore-2":9,"encore-4":9}}`
+  tab = open_with_scores(saved, at: "/?piece=boom-bap")
   tab.click("Program")
   expect tab.texts(css(".total")) == ["3 of 48 stars"]
   expect tab.texts(css(".encore b")) == ["Encore 3"]

@@ -1,6 +1,7 @@
 import test_tabs { css, wait }
 import ./helpers/fake_speaker { FakeSpeaker }
-import ./helpers/on_stage { open_piece, shove_on, status }
+import ./helpers/in_program { choose_piece }
+import ./helpers/on_stage { chosen_beat, open_piece, shove_on, status }
 import ./speaker { Speaker }
 
 with test_tabs, Speaker = FakeSpeaker {}
@@ -33,7 +34,7 @@ test "a hint chooses its beat and lights its handle, even if it's asked for earl
   tab.click("Hint")
   wait(100ms)
   expect status(tab) == "Shove oak right on beat 3, to finish."
-  expect tab.texts(css(".beat[aria-pressed=true]")) == ["3"]
+  expect chosen_beat(tab) == 3
   expect tab.name_of(css(".hinted")) == "Shove oak right"
 
   // On another beat the same handle would be the wrong move.
@@ -51,7 +52,7 @@ test "a hint that's overtaken by a shove is dropped" {
   tab.click("Shove oak left")
   wait(550ms)
   expect status(tab).starts_with("Shoving oak left on beat 6")
-  expect tab.texts(css(".beat[aria-pressed=true]")) == ["6"]
+  expect chosen_beat(tab) == 6
 }
 
 test "a hint counts the shoves that are left" {
@@ -80,8 +81,7 @@ test "a hint isn't carried over to another piece" {
   tab.click("Hint")
   wait(100ms)
   expect tab.count(css(".hinted")) == 1
-  tab.click("Program")
-  tab.click(css("dialog a", showing: "Two bells"))
+  choose_piece(tab, "Two bells")
   wait(100ms)
   expect status(tab).starts_with("Choose a beat") and tab.count(css(".hint")) == 0
 }

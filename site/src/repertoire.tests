@@ -1,8 +1,9 @@
-import test_tabs { css, open_blank_tab, open_tab, wait }
+import test_tabs { css, open_tab, wait }
 import ./helpers/fake_speaker { FakeSpeaker }
 import ./helpers/geometry { dial_beats }
+import ./helpers/in_program { card, choose_piece }
 import ./helpers/on_stage {
-  open_link, open_piece, shove_on, status, tally, title_on_stage, win_hush,
+  open_link, open_piece, open_with_scores, shove_on, status, tally, title_on_stage, win_hush,
 }
 import ./helpers/samples { design_of, hush, hush_code, hush_title, starting_on }
 import ./speaker { Speaker }
@@ -36,9 +37,8 @@ test "a composed piece has hints and dead ends" {
 }
 
 test "an exact copy has its own score, and leads on to the first piece that hasn't been won" {
-  tab = open_blank_tab()
-  tab.store(:local, "scores", `{"fewest":{"two-bells":1,"upstairs":9}}`)
-  tab.visit("/?c={code_for("upstairs", [8, 5, 1])}")
+  saved = `{"fewest":{"two-bells":1,"upstairs":9}}`
+  tab = open_with_scores(saved, at: "/?c={code_for("upstairs", [8, 5, 1])}")
   wait(100ms)
   shove_on(tab, 6, "oak right")
   shove_on(tab, 7, "cherry right")
@@ -72,7 +72,7 @@ test "a link that's cut short, breaks the limits or has no par gives a message a
 
   tab.click("Open the Program")
   expect tab.count(css("[aria-current]")) == 0
-  tab.click(css("dialog a", showing: "Two bells"))
+  tab.click(card("Two bells"))
   expect title_on_stage(tab) == "Two bells" and tab.is_visible("Hold on beat 1")
   tab.back()
   expect tab.is_visible("This link can't be played")
@@ -81,8 +81,7 @@ test "a link that's cut short, breaks the limits or has no par gives a message a
 test "no puzzle is shown while a link opens, and leaving then isn't overruled" {
   tab = open_tab("/?c={hush_code}")
   expect tab.is_visible("Setting the stage…") and tab.count(css(".stage")) == 0
-  tab.click("Program")
-  tab.click(css("dialog a", showing: "Gallop"))
+  choose_piece(tab, "Gallop")
   wait(1s)
   expect title_on_stage(tab) == "Gallop" and tab.address() == "/?piece=gallop"
 }

@@ -1,6 +1,7 @@
-import test_tabs { BrowserTab, css, open_blank_tab }
+import test_tabs { BrowserTab, css }
 import ./helpers/fake_speaker { FakeSpeaker }
-import ./helpers/on_stage { open_piece, shove_on, status, win_two_bells }
+import ./helpers/in_program { total_stars }
+import ./helpers/on_stage { open_piece, open_with_scores, shove_on, status, win_two_bells }
 import ./speaker { Speaker }
 
 // A page hushes its speaker as it unloads, when it can no longer reach a fake. So this has the real
@@ -38,43 +39,29 @@ test "only a win is saved, and only for the piece that was won" {
   expect tab.stored(:local, "scores") == `{"fewest":{"two-bells":7}}`
 }
 
-fn open_with(saved: Str) -> BrowserTab {
-  tab = open_blank_tab()
-  tab.store(:local, "scores", saved)
-  tab.visit("/?piece=two-bells")
-  tab
-}
-
-fn total(tab: BrowserTab) -> Text {
-  tab.click("Program")
-  shown = tab.texts(css(".total"))[0]
-  tab.click("Close")
-  shown
-}
-
 test "a damaged count is no score, and costs no other piece its own" {
   set_time_limit(120s)
   damaged = each(`"gallop":"x"`, `"gallop":2.5`, `"gallop":null`, `"two-bells":-1`, `"two-bells":0`)
 
-  tab = open_with(`{"fewest":{"upstairs":3,` + damaged + "}}")
+  tab = open_with_scores(`{"fewest":{"upstairs":3,` + damaged + "}}")
   tab.click("Program")
   expect stars_on_program(tab, "upstairs") == "2 of 3 stars"
   expect stars_on_program(tab, "two-bells") == "0 of 3 stars"
   tab.click("Close")
-  expect total(tab) == "2 of 48 stars"
+  expect total_stars(tab) == "2 of 48 stars"
 
   win_two_bells(tab, 0)
-  expect total(tab) == "5 of 48 stars"
+  expect total_stars(tab) == "5 of 48 stars"
   expect tab.stored(:local, "scores") == `{"fewest":{"upstairs":3,"two-bells":1}}`
   tab.reload()
-  expect total(tab) == "5 of 48 stars"
+  expect total_stars(tab) == "5 of 48 stars"
 }
 
 test "text that isn't scores at all is none, and is set aside at the next win"
     with Speaker = FakeSpeaker {} {
   saved = each("rubbish", "[3]", `{"fewest":[3]}`, `{"fewest":"x"}`, `{"fewest":{"upstairs":3`)
-  tab = open_with(saved)
-  expect total(tab) == "0 of 48 stars" and tab.stored(:local, "scores") == saved
+  tab = open_with_scores(saved)
+  expect total_stars(tab) == "0 of 48 stars" and tab.stored(:local, "scores") == saved
   win_two_bells(tab, 0)
   expect tab.stored(:local, "scores") == `{"fewest":{"two-bells":1}}`
   expect tab.stored(:local, "scores.unread") == saved
@@ -117,7 +104,7 @@ test "whatever is saved beside it, a piece has its best undamaged count, also af
   set_time_limit(120s)
   members = counts.map(((piece, count)) => "{json.quote(piece.id)}:{count.written}")
   saved = `{"fewest":{` + members.join(",") + "}}"
-  tab = open_with(saved)
+  tab = open_with_scores(saved)
   var expected = Map<Text, Int>()
   tab.click("Program")
   for piece in Scored.all {

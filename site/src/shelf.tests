@@ -1,7 +1,7 @@
 import test_tabs { BrowserTab, css, open_blank_tab, wait }
 import ./composition { Composition, Title }
 import ./helpers/in_composer { compose, verdict_of }
-import ./helpers/in_program { your_pieces }
+import ./helpers/in_program { total_stars, your_pieces }
 import ./helpers/on_stage { open_link, shove_on, title_on_stage, win_hush, win_two_bells }
 import ./helpers/samples { design_of, hush, hush_code, hush_title }
 import ./link
@@ -76,8 +76,7 @@ test "a damaged entry leaves the scores alone, and has no say in a par" {
   wait(100ms)
   expect tab.texts(css(".tally")) == ["0 shoves (par 3)"]
   expect your_pieces(tab) == ["{hush_title} 0"]
-  tab.click("Program")
-  expect tab.texts(css(".total")) == ["3 of 48 stars"]
+  expect total_stars(tab) == "3 of 48 stars"
 }
 
 test "a piece that can't be saved is still played, and the Program says so" {

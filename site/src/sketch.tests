@@ -1,17 +1,11 @@
 import test_tabs { css, wait }
-import ./helpers/fake_speaker { FakeSpeaker }
+import ./helpers/fake_speaker { FakeSpeaker, repeating }
 import ./helpers/geometry { angle_of, metronome }
 import ./helpers/in_composer { compose, compose_hush }
 import ./helpers/on_stage { open_piece }
 import ./speaker { Speaker }
-import ./voice { Voice }
 
 with test_tabs, Speaker = FakeSpeaker {}
-
-fn repeating() -> List<(Voice, Int)> {
-  latest = Speaker.repeat.calls.last() else return []
-  latest.args.cues.map(cue => (cue.voice, cue.delay))
-}
 
 test "a draft's start or its request loops from the top of the bar, until it's pressed again" {
   tab = compose_hush()

@@ -1,12 +1,12 @@
 import test_tabs { css, open_tab, wait }
 import ./helpers/geometry { angle_of, metronome, number_of, transform_of }
-import ./helpers/on_stage { open_piece }
+import ./helpers/on_stage { open_piece, title_on_stage }
 
 with test_tabs
 
 test "the page opens on the first piece, and so does an address that it doesn't know" {
   tab = open_tab(each("/", "/?piece=nonsense"))
-  expect tab.texts(css("hgroup h2")) == ["Two bells"]
+  expect title_on_stage(tab) == "Two bells"
   expect tab.name_of(css(metronome("A"))) == "A, Low bell, ticks on beat 2, swings right on beat 1"
   expect tab.name_of(css(metronome("B"))) == "B, High bell, ticks on beat 4, swings right on beat 1"
 }

@@ -1,21 +1,14 @@
 import math { pi }
 import test_tabs { BrowserTab, css, wait }
-import ./helpers/fake_speaker { FakeSpeaker }
+import ./helpers/fake_speaker { FakeSpeaker, played, repeating }
 import ./helpers/geometry {
   angle_of, dial_beats, hand_pulses, metronome, token_position, transform_of,
 }
+import ./helpers/in_program { choose_piece }
 import ./helpers/on_stage { open_piece, shove_on }
 import ./names { letter_of }
-import ./voice { Voice }
 
 with test_tabs, Speaker = FakeSpeaker {}
-
-fn repeating() -> List<(Voice, Int)> {
-  latest = Speaker.repeat.calls.last() else return []
-  latest.args.cues.map(cue => (cue.voice, cue.delay))
-}
-
-fn played() -> List<Sound> { Speaker.play.calls.map(call => call.args.sound) }
 
 test "the page is silent until something is pressed, and then ticks from where the hand is" {
   tab = open_piece("two-bells")
@@ -135,8 +128,7 @@ test "a tick at the very start of a loop isn't shown until it has reached the ea
   expect repeating() == [(:low_bell, 0), (:high_bell, 0)]
   expect tab.count(css(`.lamp[opacity="0"]`)) == 2 and tab.count(css(`.note[opacity="0"]`)) == 2
 
-  tab.click("Program")
-  tab.click(css("dialog a", showing: "Heartbeat"))
+  choose_piece(tab, "Heartbeat")
   tab.click("Hear the request")
   wait(100ms)
   expect repeating() == [(:drum, 0), (:drum, 250)]

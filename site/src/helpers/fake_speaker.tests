@@ -3,6 +3,7 @@ import ../schedule { Cue }
 import ../speaker { Speaker }
 import ../synth { Sound }
 import ../tempo { Tempo }
+import ../voice { Voice }
 
 // Real sound runs on real time, and a test's page doesn't, so most tests use this speaker.
 // It reports `stuck_at` as the pulses that have been heard, whatever the page's own clock says.
@@ -26,3 +27,12 @@ pub fn sounding_tempo() -> Int? {
 
   booked.args.tempo
 }
+
+// Each tick of the latest loop, with how many pulses after the loop's start it first sounds.
+pub fn repeating() -> List<(Voice, Int)> {
+  latest = Speaker.repeat.calls.last() else return []
+  latest.args.cues.map(cue => (cue.voice, cue.delay))
+}
+
+// Each sound that has been played once.
+pub fn played() -> List<Sound> { Speaker.play.calls.map(call => call.args.sound) }

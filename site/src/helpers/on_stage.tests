@@ -1,7 +1,14 @@
 // Opens a piece, plays it, and reads what the page says about it.
-import test_tabs { BrowserTab, becomes_true, css, open_tab, wait }
+import test_tabs { BrowserTab, becomes_true, css, open_blank_tab, open_tab, wait }
 
 pub fn open_piece(id: Str) -> BrowserTab { open_tab("/?piece={id}") }
+
+pub fn open_with_scores(saved: Str, at: Str = "/?piece=two-bells") -> BrowserTab {
+  tab = open_blank_tab()
+  tab.store(:local, "scores", saved)
+  tab.visit(at)
+  tab
+}
 
 // Waits for a link's par to be worked out.
 pub fn open_link(code: Str, browser: Str = "tab") -> BrowserTab {
@@ -18,6 +25,12 @@ pub fn shove_on(tab: BrowserTab, beat: Int, what: Str) {
   tab.click("Beat {beat}")
   tab.fire_event("Shove {what}", "click")
   wait(550ms)
+}
+
+// It's counted from 1.
+pub fn chosen_beat(tab: BrowserTab) -> Int {
+  [number] = tab.texts(css(".beat[aria-pressed=true]")) else panic("just one beat is chosen")
+  number.to_int() else panic("it's a beat")
 }
 
 pub fn tally(tab: BrowserTab) -> Text { tab.texts(css(".tally b"))[0] }
