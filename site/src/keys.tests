@@ -1,3 +1,4 @@
+import random
 import test_tabs { css, wait }
 import ./helpers/fake_speaker { FakeSpeaker }
 import ./helpers/geometry { dial_beats }
@@ -93,48 +94,51 @@ test "N goes on from a win" {
   expect tab.address() == "/?piece=one-chord" and dial_beats(tab) == [2, 8, 4, 6]
 }
 
-type Level = Int where 0 <= it < 4
 type Way = left | right | up | down
-type Move = arrow(Way) | point_at(Level, Side) | point_away | click(Level, Side) | change_piece
-type Moves = List<Move> where it.size <= 8
 
 fn handle(board: Int, side: Side) -> Text { css("#shove-{board}-{side.name}") }
 
-// Both of these pieces have four boards.
-test "an arrow key takes one step from the focus and shows that shove, whatever came before" (
-  moves: Moves,
-) {
+// The pointer needs Chromium, where opening a page takes as long as twenty moves. So this makes a
+// few long runs, where generated inputs would make many short ones.
+test "an arrow key takes one step from the focus and shows that shove, whatever came before" {
   set_time_limit(10m)
+  var rng = random.new(each(0..5))
+
+  // Both of these pieces have four boards.
   tab = open_piece("tutti")
   tab.set_frame_rate(10)
   choose_piece(tab, "Dembow")
   tab.press("right")
-  var board = 0, side = Side.right, is_on_first = false
-  for move in moves {
-    match move {
-      :arrow(way) => {
-        tab.press(way.name)
-        match way {
-          :left => side = :left
-          :right => side = :right
-          :up => board = min(board + 1, 3)
-          :down => board = max(board - 1, 0)
+  var board = 0, side = Side.right, is_on_tutti = false
+  for _ in 0..60 {
+    // Up to seven other moves come before each key, though most often there are few.
+    for _ in 0..rng.below(rng.below(8) + 1) {
+      (level, end) = (rng.below(4), Side.all[rng.below(2)])
+      match rng.below(4) {
+        0 => tab.hover(handle(level, end))
+        1 => tab.hover("Beat 4")
+        2 => {
+          tab.click(handle(level, end))
+          tab.press("s")
+          (board, side) = (level, end)
         }
-
-        expect tab.is_focused(handle(board, side))
-        expect tab.attribute(css(".aimed"), "id") == "shove-{board}-{side.name}"
-      }
-      :point_at(level, end) => tab.hover(handle(level, end))
-      :point_away => tab.hover("Beat 4")
-      :click(level, end) => {
-        tab.click(handle(level, end))
-        tab.press("s")
-        (board, side) = (level, end)
-      }
-      :change_piece => {
-        if is_on_first { tab.forward() } else { tab.back() }
-        is_on_first = not is_on_first
+        else => {
+          if is_on_tutti { tab.forward() } else { tab.back() }
+          is_on_tutti = not is_on_tutti
+        }
       }
     }
+
+    way = Way.all[rng.below(4)]
+    tab.press(way.name)
+    match way {
+      :left => side = :left
+      :right => side = :right
+      :up => board = min(board + 1, 3)
+      :down => board = max(board - 1, 0)
+    }
+
+    expect tab.is_focused(handle(board, side))
+    expect tab.attribute(css(".aimed"), "id") == "shove-{board}-{side.name}"
   }
 }
