@@ -1,10 +1,44 @@
 import test_tabs { BrowserTab, css, wait }
 import ./helpers/fake_speaker { FakeSpeaker }
+import ./helpers/in_composer { compose, verdict_of }
 import ./helpers/in_program { choose_piece }
 import ./helpers/on_stage { chosen_beat, open_piece, status }
 import ./speaker { Speaker }
 
 with test_tabs, Speaker = FakeSpeaker {}
+
+test "a hint chooses its beat and lights its handle, even if it's asked for early" {
+  tab = open_piece("two-bells")
+  tab.click("Hint")
+  wait(100ms)
+  expect status(tab) == "Shove oak right on beat 3, to finish."
+  expect chosen_beat(tab) == 3
+  expect tab.name_of(css(".hinted")) == "Shove oak right"
+
+  // On another beat the same handle would be the wrong move.
+  tab.click("Beat 7")
+  expect tab.count(css(".hinted")) == 0
+  tab.click("Hint")
+  expect tab.count(css(".hinted")) == 1
+}
+
+test "a hint counts the shoves that are left" {
+  tab = open_piece("backbeat")
+  tab.click("Hint")
+  wait(100ms)
+  expect status(tab).ends_with("and it takes 3 more after that.")
+}
+
+test "a hint that's overtaken by a shove is dropped" {
+  tab = open_piece("one-chord")
+  tab.click("Beat 6")
+  tab.click("Shove oak left")
+  tab.click("Hint")
+  tab.click("Shove oak left")
+  wait(550ms)
+  expect status(tab).starts_with("Shoving oak left on beat 6")
+  expect chosen_beat(tab) == 6
+}
 
 test "a hint that's slow to come leaves alone a beat that has been chosen since" {
   tab = open_piece("two-bells")
@@ -23,6 +57,28 @@ test "starting over after a hint doesn't give the answer away again" {
   tab.click("Start over")
   wait(100ms)
   expect status(tab).starts_with("Choose a beat") and tab.count(css(".hinted")) == 0
+}
+
+test "a hint isn't carried over to another piece" {
+  tab = open_piece("one-chord")
+  tab.click("Hint")
+  wait(100ms)
+  expect tab.count(css(".hinted")) == 1
+  choose_piece(tab, "Two bells")
+  wait(100ms)
+  expect status(tab).starts_with("Choose a beat") and tab.count(css(".hint")) == 0
+}
+
+test "a hint doesn't carry over to a copy of its piece" {
+  tab = open_piece("upstairs")
+  tab.click("Hint")
+  wait(100ms)
+  expect tab.count(css(".hinted")) == 1
+  compose(tab)
+  _ = verdict_of(tab)
+  tab.click("Play")
+  wait(100ms)
+  expect tab.count(css(".hinted, .advised, .hint")) == 0
 }
 
 test "a hint's beat is marked while another is chosen, and its handle lit while it's chosen" {

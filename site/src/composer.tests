@@ -176,15 +176,3 @@ test "a link keeps even an odd title as it was typed" {
   compose(friend)
   expect friend.value("Title") == title
 }
-
-test "a hint doesn't carry over to a copy of its piece" {
-  tab = open_piece("upstairs")
-  tab.click("Hint")
-  wait(100ms)
-  expect tab.count(css(".hinted")) == 1
-  compose(tab)
-  _ = verdict_of(tab)
-  tab.click("Play")
-  wait(100ms)
-  expect tab.count(css(".hinted, .advised, .hint")) == 0
-}

@@ -1,7 +1,7 @@
 import test_tabs { css, wait }
 import ./helpers/fake_speaker { FakeSpeaker }
 import ./helpers/geometry { angle_of, beat_at, dial_beats, metronome, transform_of }
-import ./helpers/on_stage { chosen_beat, open_piece, shove_on, tally }
+import ./helpers/on_stage { chosen_beat, open_piece, shove_on, tally, win_two_bells }
 import ./speaker { Speaker }
 
 with test_tabs, Speaker = FakeSpeaker {}
@@ -83,6 +83,17 @@ test "undo goes back a shove and to its beat, and starting over goes back to the
   tab.click("Start over")
   wait(100ms)
   expect dial_beats(tab) == [2, 6, 7, 1] and tally(tab) == "0 shoves"
+}
+
+test "a won piece takes no more shoves, but can be undone" {
+  tab = open_piece("two-bells")
+  win_two_bells(tab, 0)
+  tab.fire_event("Shove oak right", "pointerenter")
+  expect tab.count(css(".fate")) == 0
+  tab.fire_event("Shove oak right", "click")
+  expect dial_beats(tab) == [3, 3] and tally(tab) == "1 shove"
+  tab.click("Undo")
+  expect not tab.is_visible("Next piece") and tab.is_enabled("Hint")
 }
 
 test "held pendulums stand at the chosen beat, and go on from there when they're let go" {

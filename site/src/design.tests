@@ -57,7 +57,7 @@ test "the order of the edits leaves no trace" {
 type Column = Int where 0 <= it < 6
 type Edit = add | remove(Column) | lay(Column, Column) | lift(Column)
 
-// The ticket's rules, on the sets of metronomes that the boards lie under.
+// README.md's rules for a draft's boards, with each board as the set of metronomes above it.
 fn is_sound(columns: Int, boards: [Board]) -> Bool {
   sets = boards.map(it => (1 << (it.last + 1)) - (1 << it.first))
   2 <= columns <= 6

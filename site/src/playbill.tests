@@ -2,55 +2,12 @@ import test_tabs { css, open_tab, wait }
 import ./helpers/fake_speaker { FakeSpeaker }
 import ./helpers/geometry { dial_beats }
 import ./helpers/in_program { choose_piece, total_stars }
-import ./helpers/on_stage {
-  chosen_beat, open_piece, open_with_scores, shove_on, status, tally, title_on_stage, win_two_bells,
-}
+import ./helpers/on_stage { open_piece, shove_on, status, tally, title_on_stage }
 import ./names { wood_of }
 import ./solver { shortest_route }
 import ./speaker { Speaker }
 
 with test_tabs, Speaker = FakeSpeaker {}
-
-test "a perfect win has three stars, and leads on to the next piece" {
-  tab = open_tab("/")
-  expect not tab.is_visible("Next piece")
-  win_two_bells(tab, 0)
-  expect status(tab) == "Perfect! It can't be done in fewer shoves."
-  expect tab.name_of(css(".award .stars")) == "3 of 3 stars" and tab.count(css(".earned")) == 3
-
-  tab.click("Next piece")
-  expect title_on_stage(tab) == "One chord"
-    and tally(tab) == "0 shoves"
-    and dial_beats(tab) == [2, 8, 4, 6]
-  expect chosen_beat(tab) == 1
-  tab.back()
-  expect title_on_stage(tab) == "Two bells" and tab.address() == "/?piece=two-bells"
-}
-
-test "a won piece takes no more shoves, but can be undone" {
-  tab = open_piece("two-bells")
-  win_two_bells(tab, 0)
-  tab.fire_event("Shove oak right", "pointerenter")
-  expect tab.count(css(".fate")) == 0
-  tab.fire_event("Shove oak right", "click")
-  expect dial_beats(tab) == [3, 3] and tally(tab) == "1 shove"
-  tab.click("Undo")
-  expect not tab.is_visible("Next piece") and tab.is_enabled("Hint")
-}
-
-test "two tabs keep each other's wins" {
-  (first, second) = (open_piece("two-bells"), open_piece("heartbeat"))
-  win_two_bells(first, 0)
-  shove_on(second, 1, "oak right")
-  shove_on(second, 2, "oak right")
-  expect total_stars(first) == "6 of 48 stars"
-}
-
-test "a listener who comes back starts at the first piece that they haven't won" {
-  (saved, expected) =
-    each((`{"fewest":{"two-bells":1,"heartbeat":2}}`, "One chord"), ("rubbish", "Two bells"))
-  expect title_on_stage(open_with_scores(saved, at: "/")) == expected
-}
 
 test "another piece can be opened while a board is still rolling, and Back returns" {
   tab = open_piece("two-bells")
@@ -107,13 +64,3 @@ test "an encore can be won by its hints, and then the next is offered" {
   tab.click("Next piece")
   expect title_on_stage(tab) == "Encore 2"
 }
-
-test "each piece's stars go by its own par, and the encore on offer is the first not yet won" {
-  saved = `{"fewest":{"two-bells":4,"gallop":7,"encore-1":9,"encore-2":9,"encore-4":9}}`
-  tab = open_with_scores(saved, at: "/?piece=boom-bap")
-  tab.click("Program")
-  expect tab.texts(css(".total")) == ["3 of 48 stars"]
-  expect tab.texts(css(".encore b")) == ["Encore 3"]
-}
-
-test "each encore leads to the next" { expect repertoire.id_after("encore-41") == "encore-42" }

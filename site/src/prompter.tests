@@ -1,7 +1,9 @@
-import test_tabs { css, wait }
+import test_tabs { css, open_tab }
 import ./helpers/fake_speaker { FakeSpeaker }
-import ./helpers/in_program { choose_piece }
-import ./helpers/on_stage { chosen_beat, open_piece, shove_on, status }
+import ./helpers/geometry { dial_beats }
+import ./helpers/on_stage {
+  chosen_beat, open_piece, shove_on, status, tally, title_on_stage, win_two_bells,
+}
 import ./speaker { Speaker }
 
 with test_tabs, Speaker = FakeSpeaker {}
@@ -29,39 +31,6 @@ test "two that have fallen into step and need to part are named, until that's un
   expect tab.count(css(".stuck")) == 0 and tab.is_enabled("Hint")
 }
 
-test "a hint chooses its beat and lights its handle, even if it's asked for early" {
-  tab = open_piece("two-bells")
-  tab.click("Hint")
-  wait(100ms)
-  expect status(tab) == "Shove oak right on beat 3, to finish."
-  expect chosen_beat(tab) == 3
-  expect tab.name_of(css(".hinted")) == "Shove oak right"
-
-  // On another beat the same handle would be the wrong move.
-  tab.click("Beat 7")
-  expect tab.count(css(".hinted")) == 0
-  tab.click("Hint")
-  expect tab.count(css(".hinted")) == 1
-}
-
-test "a hint that's overtaken by a shove is dropped" {
-  tab = open_piece("one-chord")
-  tab.click("Beat 6")
-  tab.click("Shove oak left")
-  tab.click("Hint")
-  tab.click("Shove oak left")
-  wait(550ms)
-  expect status(tab).starts_with("Shoving oak left on beat 6")
-  expect chosen_beat(tab) == 6
-}
-
-test "a hint counts the shoves that are left" {
-  tab = open_piece("backbeat")
-  tab.click("Hint")
-  wait(100ms)
-  expect status(tab).ends_with("and it takes 3 more after that.")
-}
-
 test "a rhythm that's early, or out by several beats, is described so" {
   tab = open_piece("heartbeat")
   shove_on(tab, 1, "oak right")
@@ -76,14 +45,20 @@ test "two of one voice are named if the request needs each on a beat of its own"
   expect status(tab).starts_with("A and B are in step on the same board")
 }
 
-test "a hint isn't carried over to another piece" {
-  tab = open_piece("one-chord")
-  tab.click("Hint")
-  wait(100ms)
-  expect tab.count(css(".hinted")) == 1
-  choose_piece(tab, "Two bells")
-  wait(100ms)
-  expect status(tab).starts_with("Choose a beat") and tab.count(css(".hint")) == 0
+test "a perfect win has three stars, and leads on to the next piece" {
+  tab = open_tab("/")
+  expect not tab.is_visible("Next piece")
+  win_two_bells(tab, 0)
+  expect status(tab) == "Perfect! It can't be done in fewer shoves."
+  expect tab.name_of(css(".award .stars")) == "3 of 3 stars" and tab.count(css(".earned")) == 3
+
+  tab.click("Next piece")
+  expect title_on_stage(tab) == "One chord"
+    and tally(tab) == "0 shoves"
+    and dial_beats(tab) == [2, 8, 4, 6]
+  expect chosen_beat(tab) == 1
+  tab.back()
+  expect title_on_stage(tab) == "Two bells" and tab.address() == "/?piece=two-bells"
 }
 
 test "a win is only called perfect in par, and its stars go by how far over it was" {

@@ -94,3 +94,11 @@ test "other addresses are no links, but a link cut down to its name is" {
   wait(100ms)
   expect tab.is_visible("This link can't be played")
 }
+
+test "a listener who comes back starts at the first piece that they haven't won" {
+  (saved, expected) =
+    each((`{"fewest":{"two-bells":1,"heartbeat":2}}`, "One chord"), ("rubbish", "Two bells"))
+  expect title_on_stage(open_with_scores(saved, at: "/")) == expected
+}
+
+test "each encore leads to the next" { expect id_after("encore-41") == "encore-42" }

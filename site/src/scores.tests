@@ -39,6 +39,23 @@ test "only a win is saved, and only for the piece that was won" {
   expect tab.stored(:local, "scores") == `{"fewest":{"two-bells":7}}`
 }
 
+test "two tabs keep each other's wins" with Speaker = FakeSpeaker {} {
+  (first, second) = (open_piece("two-bells"), open_piece("heartbeat"))
+  win_two_bells(first, 0)
+  shove_on(second, 1, "oak right")
+  shove_on(second, 2, "oak right")
+  expect total_stars(first) == "6 of 48 stars"
+}
+
+test "each piece's stars go by its own par, and the encore on offer is the first not yet won"
+    with Speaker = FakeSpeaker {} {
+  saved = `{"fewest":{"two-bells":4,"gallop":7,"encore-1":9,"encore-2":9,"encore-4":9}}`
+  tab = open_with_scores(saved, at: "/?piece=boom-bap")
+  tab.click("Program")
+  expect tab.texts(css(".total")) == ["3 of 48 stars"]
+  expect tab.texts(css(".encore b")) == ["Encore 3"]
+}
+
 test "a damaged count is no score, and costs no other piece its own" {
   set_time_limit(120s)
   damaged = each(`"gallop":"x"`, `"gallop":2.5`, `"gallop":null`, `"two-bells":-1`, `"two-bells":0`)
