@@ -1,6 +1,6 @@
 import test_tabs { BrowserTab, css, wait }
 import ./helpers/fake_speaker { FakeSpeaker }
-import ./helpers/in_composer { compose, verdict_of }
+import ./helpers/in_composer { compose, play_draft }
 import ./helpers/in_program { choose_piece }
 import ./helpers/on_stage { chosen_beat, open_piece, status }
 import ./speaker { Speaker }
@@ -75,8 +75,7 @@ test "a hint doesn't carry over to a copy of its piece" {
   wait(100ms)
   expect tab.count(css(".hinted")) == 1
   compose(tab)
-  _ = verdict_of(tab)
-  tab.click("Play")
+  play_draft(tab)
   wait(100ms)
   expect tab.count(css(".hinted, .advised, .hint")) == 0
 }

@@ -1,7 +1,7 @@
 import test_tabs { BrowserTab, becomes_true, css, wait }
 import ./helpers/fake_speaker { FakeSpeaker }
 import ./helpers/geometry { dial_beats, metronome }
-import ./helpers/in_composer { compose, compose_hush, draft_beats, verdict_of }
+import ./helpers/in_composer { compose, compose_hush, draft_beats, play_draft, verdict_of }
 import ./helpers/in_program { card, choose_piece, your_pieces }
 import ./helpers/on_stage { open_link, open_piece, shove_on, tally, title_on_stage, win_hush }
 import ./helpers/samples { hush_code, hush_title }
@@ -61,8 +61,7 @@ test "a draft has two to six metronomes, each with any voice" {
 test "an exact copy is listed when it's played, and its stars are its own" {
   tab = open_piece("upstairs")
   compose(tab)
-  _ = verdict_of(tab)
-  tab.click("Play")
+  play_draft(tab)
   expect tab.address() == "/?c=03020037445002125570737461697273z"
   tab.press("4")
   expect tab.is_visible("Hold on beat 4") and your_pieces(tab) == ["Upstairs 0"]

@@ -2,7 +2,7 @@ import random
 import test_tabs { BrowserTab, becomes_true, css, wait }
 import ./goal { part }
 import ./helpers/fake_speaker { FakeSpeaker }
-import ./helpers/in_composer { compose, compose_hush, draft_beats, verdict_of }
+import ./helpers/in_composer { compose, compose_hush, draft_beats, play_draft, verdict_of }
 import ./helpers/on_stage { open_piece, win_two_bells }
 import ./names { letter_of }
 import ./speaker { Speaker }
@@ -127,8 +127,7 @@ test "nothing that another tab does changes this tab's draft" {
   other.click("Slower")
   compose(other)
   other.type("Title", "Other")
-  _ = verdict_of(other)
-  other.click("Play")
+  play_draft(other)
   other.click("Program")
   other.click("Remove Other")
   tab.show()

@@ -76,6 +76,21 @@ test "only boards that have a place are offered, and the woods go by left end" {
   expect tab.count(css(".sketch .wood")) == 2 and tab.count(css(".sketch .cherry .letter")) == 2
 }
 
+test "a draft with no room for a board says why, and the par to find begins at the piece's own" {
+  (id, why, par) = each(
+    (
+      "upstairs",
+      "Another board needs two or more neighbors, beside the others or wholly on one.",
+      "2",
+    ),
+    ("tutti", "Four boards are the most.", "4"),
+  )
+  tab = open_piece(id)
+  compose(tab)
+  expect tab.count(css(".room button")) == 0 and tab.texts(css(".room p")) == [why]
+  expect tab.value("Par to find") == par
+}
+
 test "the arrow keys move about the grid" {
   tab = compose_hush()
   tab.press_in("Drum on beat 1", "left")

@@ -1,6 +1,7 @@
 import test_tabs { css, open_tab, wait }
 import ./helpers/fake_speaker { FakeSpeaker }
 import ./helpers/geometry { dial_beats }
+import ./helpers/in_composer { compose, draft_beats, play_draft, verdict_of }
 import ./helpers/in_program { card, choose_piece }
 import ./helpers/on_stage {
   open_link, open_piece, open_with_scores, shove_on, status, tally, title_on_stage, win_hush,
@@ -102,3 +103,29 @@ test "a listener who comes back starts at the first piece that they haven't won"
 }
 
 test "each encore leads to the next" { expect id_after("encore-41") == "encore-42" }
+
+test "behind a link that can't be played, the draft is of the first piece that hasn't been won" {
+  tab = open_with_scores(`{"fewest":{"two-bells":1}}`, at: "/?c=00z")
+  wait(100ms)
+  compose(tab)
+  expect tab.value("Title") == "One chord" and draft_beats(tab) == [2, 8, 4, 6]
+  expect verdict_of(tab) == "The par is 3."
+  tab.click("Close")
+  expect tab.is_visible("This link can't be played") and tab.address() == "/?c=00z"
+}
+
+test "playing a draft that's the same as the piece on stage adds no step for Back" {
+  tab = open_piece("upstairs")
+  shove_on(tab, 6, "oak right")
+  compose(tab)
+  tab.type("Title", "Mine")
+  play_draft(tab)
+  compose(tab)
+  play_draft(tab)
+  tab.back()
+  expect title_on_stage(tab) == "Upstairs" and dial_beats(tab) == [8, 5, 1]
+  expect tab.texts(css(".tally")) == ["0 shoves (par 2)"]
+  tab.forward()
+  wait(100ms)
+  expect title_on_stage(tab) == "Mine"
+}

@@ -39,6 +39,17 @@ test "only a win is saved, and only for the piece that was won" {
   expect tab.stored(:local, "scores") == `{"fewest":{"two-bells":7}}`
 }
 
+test "a win that can't be saved says so, and counts until a reload" {
+  tab = open_piece("two-bells")
+  tab.set_storage_full(true)
+  win_two_bells(tab, 0)
+  expect status(tab) == "Perfect! It can't be done in fewer shoves."
+  expect tab.is_visible("Your changes couldn't be saved on this device.")
+  expect total_stars(tab) == "3 of 48 stars"
+  tab.reload()
+  expect total_stars(tab) == "0 of 48 stars"
+}
+
 test "two tabs keep each other's wins" with Speaker = FakeSpeaker {} {
   (first, second) = (open_piece("two-bells"), open_piece("heartbeat"))
   win_two_bells(first, 0)

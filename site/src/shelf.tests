@@ -1,8 +1,10 @@
 import test_tabs { BrowserTab, css, open_blank_tab, wait }
 import ./composition { Composition, Title }
-import ./helpers/in_composer { compose, verdict_of }
-import ./helpers/in_program { total_stars, your_pieces }
-import ./helpers/on_stage { open_link, shove_on, title_on_stage, win_hush, win_two_bells }
+import ./helpers/in_composer { compose, play_draft }
+import ./helpers/in_program { choose_piece, total_stars, your_pieces }
+import ./helpers/on_stage {
+  open_link, open_piece, shove_on, title_on_stage, win_hush, win_two_bells,
+}
 import ./helpers/samples { design_of, hush, hush_code, hush_title }
 import ./link
 
@@ -83,9 +85,30 @@ test "a piece that can't be saved is still played, and the Program says so" {
   tab = open_link(hush_code)
   tab.set_storage_full(true)
   compose(tab)
-  _ = verdict_of(tab)
-  tab.click("Play")
+  play_draft(tab)
   expect title_on_stage(tab) == hush_title
   tab.click("Program")
   expect tab.has_text(css("dialog [role=alert]"), "wouldn't save")
+}
+
+test "a double click removes one piece, which stays on stage and is listed again when it's won" {
+  set_time_limit(120s)
+  tab = open_piece("gallop")
+  for (piece, title) in [("Upstairs", "One"), ("Two bells", "Two"), ("Backbeat", "Three")] {
+    choose_piece(tab, piece)
+    compose(tab)
+    tab.type("Title", title)
+    play_draft(tab)
+  }
+
+  expect your_pieces(tab) == ["Three 0", "Two 0", "One 0"]
+  tab.click("Program")
+  expect tab.texts(css("dialog [aria-current] b")) == ["Three"]
+  tab.double_click("Remove Three")
+  tab.click("Close")
+  expect your_pieces(tab) == ["Two 0", "One 0"] and title_on_stage(tab) == "Three"
+
+  for beat in [2, 5, 7] { shove_on(tab, beat, "oak right") }
+  shove_on(tab, 3, "cherry right")
+  expect your_pieces(tab) == ["Three 3", "Two 0", "One 0"] and total_stars(tab) == "0 of 48 stars"
 }

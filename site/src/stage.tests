@@ -1,6 +1,7 @@
-import test_tabs { css, open_tab, wait }
+import test_tabs { BrowserTab, css, open_tab, wait }
 import ./helpers/geometry { angle_of, metronome, number_of, transform_of }
-import ./helpers/on_stage { open_piece, title_on_stage }
+import ./helpers/in_composer { compose, draft_beats }
+import ./helpers/on_stage { open_piece, shove_on, title_on_stage }
 
 with test_tabs
 
@@ -60,4 +61,22 @@ test "a metronome and its token on the dial have one letter, and the color of th
       expect tab.attribute(css(drawing), "style") == "color: rgb({color});"
     }
   }
+}
+
+fn caption(tab: BrowserTab) -> Text { tab.texts(css(".caption"))[0] }
+
+test "the caption says what the stage is showing, also after a draft is closed" {
+  tab = open_piece("heartbeat")
+  tab.click("Beat 5")
+  expect caption(tab) == "The arrows show which way each one swings on beat 5"
+  tab.click("Hear the request")
+  expect caption(tab) == "The metronomes are resting while you hear the request"
+  for beat in [1, 2] { shove_on(tab, beat, "oak right") }
+  won = "Just as requested. Stay and listen for as long as you like"
+  expect caption(tab) == won
+
+  compose(tab)
+  expect draft_beats(tab) == [2, 7]
+  tab.click("Close")
+  expect caption(tab) == won and tab.texts(css(".tally")) == ["2 shoves (par 2)"]
 }

@@ -209,6 +209,13 @@ test "any move brings the metronomes back from hearing the request" {
   expect repeating().map(((_, delay)) => delay / 250 + 1) == dial_beats(tab)
 }
 
+test "choosing the piece that's open lets its request play on" {
+  tab = open_piece("heartbeat")
+  tab.click("Hear the request")
+  choose_piece(tab, "Heartbeat")
+  expect repeating() == [(:drum, 0), (:drum, 250)] and tab.count(css(".token")) == 0
+}
+
 test "unison has no request to hear" {
   expect not open_piece("two-bells").is_visible("Hear the request")
 }

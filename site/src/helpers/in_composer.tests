@@ -30,3 +30,8 @@ pub fn compose_hush() -> BrowserTab {
   expect verdict_of(tab) == "The par is 3."
   tab
 }
+
+pub fn play_draft(tab: BrowserTab) {
+  _ = verdict_of(tab)
+  tab.click("Play")
+}
