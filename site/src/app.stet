@@ -12,6 +12,7 @@ import ./play
 import ./playbill { Playbill }
 import ./prompter { Prompter }
 import ./request { Request }
+import ./saved_tempo
 import ./shelf
 import ./speaker { Speaker, WebSpeaker }
 import ./stage { Stage }
@@ -25,10 +26,10 @@ with Speaker = WebSpeaker {}
 // Only these loop or play through the speaker, shove or save. The claims don't say who may call
 // them, or keep other code from using Web Audio itself.
 claim never uses Speaker.repeat except [transport.keep_time]
-claim never uses Speaker.retime except [transport.change_tempo]
+claim never uses Speaker.retime except [saved_tempo.change_tempo]
 claim never uses Speaker.play except [transport.sound]
 claim never uses Game.shove except [controls.shove]
-claim never uses Storage.set except [play.shove, shelf.store, transport.change_tempo]
+claim never uses Storage.set except [play.shove, shelf.store, saved_tempo.change_tempo]
 
 // Nothing is saved but for a shove that the game has taken, apart from Your pieces and the tempo,
 // which have keys of their own. So neither can touch a score.

@@ -7,11 +7,13 @@ import ./dragging
 import ./link
 import ./play
 import ./repertoire { Work }
+import ./saved_tempo
 import ./shelf
 import ./stack { Shove }
 import ./swing { Beat, Side }
 import ./tempo { Step }
 import ./transport
+import ./volume
 
 pub data Aim { board: Size, side: Side }
 
@@ -35,13 +37,13 @@ pub fn take_aim(board: Size, side: Side) { @aim = Aim { board, side } }
 pub fn drop_aim() { @aim = none }
 
 pub fn choose_beat(beat: Beat) {
-  transport.wake()
+  volume.wake()
   advice.leave_beat_alone()
   play.choose_beat(beat)
 }
 
 pub fn toggle_hold() {
-  transport.wake()
+  volume.wake()
   transport.set_held(not transport.is_held)
 }
 
@@ -49,17 +51,17 @@ pub fn toggle_request() {
   if transport.is_playing_request {
     transport.rewind()
   } else if play.game.puzzle.goal is :rhythm(_) {
-    transport.set_audible(true)
+    volume.turn_on()
     transport.play_request()
   }
 }
 
-pub fn toggle_sound() { transport.set_audible(transport.volume != :on) }
+pub fn toggle_sound() { volume.toggle() }
 
-pub fn change_tempo(step: Step) { transport.change_tempo(step) }
+pub fn change_tempo(step: Step) { saved_tempo.change_tempo(step) }
 
 pub fn shove(board: Size, side: Side) {
-  transport.wake()
+  volume.wake()
   before = copy play.game.pattern
   made = Shove { board, beat: play.beat, side }
   if not play.shove(made) { return }
@@ -96,7 +98,7 @@ pub fn compose() {
 
 pub fn toggle_audition(part: Audition) {
   drafting.toggle_audition(part)
-  if drafting.audition is not none { transport.set_audible(true) }
+  if drafting.audition is not none { volume.turn_on() }
   transport.rewind()
 }
 

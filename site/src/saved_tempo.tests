@@ -1,10 +1,10 @@
-// These are apart from tempo.tests because a tab can't be reloaded with a fake speaker.
 import test_tabs { css }
 import ./helpers/in_program { your_pieces }
 import ./helpers/on_stage { open_link, open_piece, shove_on, win_hush, win_two_bells }
 import ./helpers/samples { hush_code }
 import ./helpers/tempos { expect_bar_of, set_tempo, tempo_shown }
 
+// These have the real speaker, since a tab can't be reloaded with a fake one.
 with test_tabs
 
 test "the tempo is remembered after the next piece and a reload" {

@@ -3,8 +3,10 @@ import icons { Icon }
 import ./advice
 import ./controls
 import ./play
+import ./saved_tempo
 import ./tempo { Step, stepped }
 import ./transport
+import ./volume
 
 pub view Moves() {
   live shoves = play.game.route.size
@@ -51,7 +53,7 @@ pub view Playback() {
 pub view TempoButtons() {
   <div class="tempo" role="group" aria-label="Tempo">
     <StepButton step={:slower} label="Slower"><Icon name={icons.minus}/></StepButton>
-    <p><output>"{transport.tempo}"</output><small aria-hidden="true">"tempo"</small></p>
+    <p><output>"{saved_tempo.tempo}"</output><small aria-hidden="true">"tempo"</small></p>
     <StepButton step={:faster} label="Faster"><Icon name={icons.plus}/></StepButton>
   </div>
 }
@@ -59,7 +61,7 @@ pub view TempoButtons() {
 view StepButton(step: Step, label: Str, children: view()) {
   <button
     aria-label={label}
-    disabled={stepped(transport.tempo, step) is none}
+    disabled={stepped(saved_tempo.tempo, step) is none}
     on.click={controls.change_tempo(step)}
   >
     children()<span>{label}</span>
@@ -67,16 +69,14 @@ view StepButton(step: Step, label: Str, children: view()) {
 }
 
 pub view SoundButton() {
-  live is_on = transport.volume == :on
-
   <button
     class="sound"
-    class.primary={transport.volume == :not_yet}
+    class.primary={volume.setting == :not_yet}
     on.click={controls.toggle_sound()}
   >
-    <Icon name={if @is_on { icons.volume_2 } else { icons.volume_x }}/>
+    <Icon name={if volume.is_on { icons.volume_2 } else { icons.volume_x }}/>
     <span>
-      if @is_on { "Mute" } else { "Turn on sound" }
+      if volume.is_on { "Mute" } else { "Turn on sound" }
     </span>
   </button>
 }

@@ -3,26 +3,21 @@ import ./drafting
 import ./goal
 import ./motion
 import ./play
+import ./saved_tempo
 import ./schedule { Instant, instant_after, instant_of, pulses_in_beat }
 import ./speaker { Speaker }
 import ./stack { Pattern, Shove }
 import ./synth { Sound }
-import ./tempo { Step, from_saved, pulses_a_second, stepped }
+import ./tempo { pulses_a_second }
+import ./visibility
+import ./volume
 
 const jolt_ms = 480.0
-const tempo_key = "tempo"
 
 // A shove that's being acted out. The game has already made it, and `before` is what it changed.
 pub data Jolt { shove: Shove, before: Pattern, progress: F64 = 0.0 }
 
-// A browser keeps a page silent until something on it has been pressed.
-pub type Volume = not_yet | on | muted
-
 pub var jolt: Jolt? = none
-pub var volume = Volume.not_yet
-
-// What's saved is read just once, so a tab that's open keeps its own.
-pub var tempo = from_saved(Storage.get(:local, tempo_key))
 
 // While they're held, the pendulums stand still at the chosen beat, to be studied.
 pub var is_held = false
@@ -36,12 +31,10 @@ var rewinds = 0
 // A loop's sound takes a while to reach the ear, and the clock waits at its start until then.
 var is_awaiting_sound = false
 
-var is_in_view = Window.is_visible()
-
 live instant = if @is_held and play.is_on_stage { instant_of(play.beat) } else { @clock }
-live may_sound = @volume == :on and @is_in_view and play.is_on_stage
+live may_sound = volume.is_on and visibility.is_in_view and play.is_on_stage
 
-live is_swinging = @is_in_view
+live is_swinging = visibility.is_in_view
   and if play.is_on_stage { not @is_held and @jolt is none } else { drafting.audition is not none }
 
 live notes = if drafting.notes_heard is some(drafted) {
@@ -88,30 +81,6 @@ pub fn play_request() {
   @is_playing_request = true
 }
 
-// Choosing a beat, shoving and holding call this, so that the sound starts unless it's been muted.
-pub fn wake() {
-  if @volume != :muted { set_audible(true) }
-}
-
-pub fn set_audible(is_audible: Bool) {
-  if is_audible { Speaker.wake() }
-  @volume = if is_audible { :on } else { :muted }
-}
-
-// The clock counts pulses, so the bar goes on from where it was.
-pub fn change_tempo(step: Step) {
-  // It saves nothing but the tempo, and doesn't wake the speaker or start a loop afresh.
-  claim before Storage.set(_, key, _) { key == "tempo" }
-  claim never uses Speaker except [Speaker.retime]
-
-  next = stepped(@tempo, step) else return
-  @tempo = next
-  Speaker.retime(next)
-
-  // If the browser won't keep it, it still holds until a reload.
-  _ = Storage.set(:local, tempo_key, "{next}")
-}
-
 fn sound(it: Sound, gain: F64 = 1.0) {
   if @may_sound { Speaker.play(it, gain) }
 }
@@ -147,7 +116,7 @@ pub fn rewind() {
 
 // The picture follows the sound's clock when there's sound, since two clocks would drift apart.
 task keep_time {
-  restart on @is_swinging, @notes, @volume, @rewinds
+  restart on @is_swinging, @notes, volume.setting, @rewinds
 
   // All that loops was scheduled by `cues`, from the same instant that the picture counts from.
   claim before Speaker.repeat(booked, _) { booked.is_empty() or schedule.cues returned booked }
@@ -157,8 +126,8 @@ task keep_time {
   }
 
   from = @clock
-  is_heard = @is_swinging and @volume == :on
-  Speaker.repeat(if is_heard { schedule.cues(@notes, from) } else { [] }, @tempo)
+  is_heard = @is_swinging and volume.is_on
+  Speaker.repeat(if is_heard { schedule.cues(@notes, from) } else { [] }, saved_tempo.tempo)
   @is_awaiting_sound = is_heard
   if not @is_swinging { return }
   var frame = await Window.next_frame(), counted = 0.0
@@ -168,7 +137,7 @@ task keep_time {
     @clock = instant_after(from, elapsed)
     @is_awaiting_sound = is_heard and elapsed == 0
     next_frame = await Window.next_frame()
-    counted += (next_frame - frame) * (pulses_a_second(@tempo) / 1000.0)
+    counted += (next_frame - frame) * (pulses_a_second(saved_tempo.tempo) / 1000.0)
     frame = next_frame
   }
 }
@@ -189,11 +158,4 @@ task damp_when_silenced {
   run while not @may_sound
 
   Speaker.damp()
-}
-
-task follow_visibility {
-  loop {
-    await Window.wait_for(["visibilitychange"])
-    @is_in_view = Window.is_visible()
-  }
 }

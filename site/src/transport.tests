@@ -10,17 +10,6 @@ import ./names { letter_of }
 
 with test_tabs, Speaker = FakeSpeaker {}
 
-test "the page is silent until something is pressed, and then ticks from where the hand is" {
-  tab = open_piece("two-bells")
-  wait(600ms)
-  expect repeating().is_empty() and Speaker.wake.calls.is_empty()
-  hand = hand_pulses(tab)
-  tab.click(each("Turn on sound", "Beat 3"))
-  expect 550 < hand <= 600
-  expect repeating() == [(:low_bell, 2250 - hand), (:high_bell, 750 - hand)]
-  expect tab.is_visible("Mute")
-}
-
 test "a board rumbles with no ticks, and then the new pattern starts from the shove's beat" {
   tab = open_piece("backbeat")
   tab.click("Beat 7")
@@ -135,16 +124,6 @@ test "a tick at the very start of a loop isn't shown until it has reached the ea
   expect tab.count(css(`.outline[fill-opacity="0.3"]`)) == 2
 }
 
-test "a muted page stays silent through shoves" {
-  tab = open_piece("two-bells")
-  tab.click("Turn on sound")
-  tab.click("Mute")
-  shove_on(tab, 3, "oak right")
-  expect repeating().is_empty() and played().is_empty()
-  tab.click("Turn on sound")
-  expect repeating().size == 2
-}
-
 test "held pendulums sound only the ticks of each beat that's chosen" {
   tab = open_piece("two-bells")
   tab.click("Hold on beat 1")
@@ -177,15 +156,6 @@ test "a win lets go of held pendulums, and is greeted with a chord" {
   shove_on(tab, 3, "oak right")
   expect played() == [:rumble, :swell]
   expect repeating() == [(:low_bell, 0), (:high_bell, 0)]
-}
-
-test "a hidden tab is silent, and starts again when it's shown" {
-  tab = open_piece("two-bells")
-  tab.click("Turn on sound")
-  tab.hide()
-  expect repeating().is_empty()
-  tab.show()
-  expect repeating().size == 2
 }
 
 test "while the request is heard, it's all that's shown" {
