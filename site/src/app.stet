@@ -6,6 +6,7 @@ import ./controls
 import ./dial { Dial }
 import ./drafting
 import ./game { Game }
+import ./hearing
 import ./help { Help }
 import ./keys
 import ./play
@@ -131,7 +132,7 @@ view Billing() {
 
 view Caption() {
   <p class="caption">
-    if transport.is_playing_request {
+    if hearing.is_request {
       "The metronomes are resting while you hear the request"
     } else if play.is_won {
       "Just as requested. Stay and listen for as long as you like"

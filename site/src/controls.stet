@@ -4,6 +4,7 @@ import worker
 import ./advice
 import ./drafting { Audition }
 import ./dragging
+import ./hearing
 import ./link
 import ./play
 import ./repertoire { Work }
@@ -48,11 +49,11 @@ pub fn toggle_hold() {
 }
 
 pub fn toggle_request() {
-  if transport.is_playing_request {
+  if hearing.is_request {
     transport.rewind()
-  } else if play.game.puzzle.goal is :rhythm(_) {
+  } else if play.game.puzzle.goal is :rhythm(asked) {
     volume.turn_on()
-    transport.play_request()
+    transport.play_from_top(:request(asked))
   }
 }
 
@@ -97,9 +98,12 @@ pub fn compose() {
 }
 
 pub fn toggle_audition(part: Audition) {
-  drafting.toggle_audition(part)
-  if drafting.audition is not none { volume.turn_on() }
-  transport.rewind()
+  if hearing.source == :draft(part) {
+    transport.rewind()
+  } else {
+    volume.turn_on()
+    transport.play_from_top(:draft(part))
+  }
 }
 
 pub fn play_draft() {

@@ -5,6 +5,7 @@ import ./advice
 import ./arrow { Arrow }
 import ./controls
 import ./goal { Note }
+import ./hearing
 import ./motion
 import ./names { letter_of }
 import ./play
@@ -32,7 +33,7 @@ pub view Dial() {
       if play.game.puzzle.goal is :rhythm(notes) {
         for i, note in notes key i { <Outline note={note}/> }
       }
-      if not transport.is_playing_request {
+      if not hearing.is_request {
         <g class="forecasts">
           for column in 0..@voices.size { <Forecast column={column}/> }
         </g>
@@ -67,7 +68,7 @@ view Halves() {
 
 view Outline(note: Note) {
   live is_played = goal.notes_played(@voices, play.game.pattern).has(note)
-  live shade = if transport.is_playing_request {
+  live shade = if hearing.is_request {
     0.3 + 0.7 * motion.flash(F64(note.beat), transport.heard_to)
   } else if @is_played {
     0.3

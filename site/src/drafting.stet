@@ -3,6 +3,7 @@ import worker
 import ./composition { Composition, Title, title_from }
 import ./design { Design }
 import ./goal { Note }
+import ./hearing
 import ./program { Piece }
 import ./repertoire { Work }
 import ./starts { Finding, find_start, highest_par_to_find }
@@ -10,10 +11,8 @@ import ./verdict { Verdict, verdict_on }
 
 pub var draft: Composition? = none
 
-// The part of the draft that's being heard.
+// A part of the draft that can be heard.
 pub type Audition = start | request
-
-pub var audition: Audition? = none
 
 // A rhythm's notes are kept here while the request is unison.
 var set_aside = List<Note>()
@@ -37,14 +36,9 @@ pub live work = if @draft is some(draft) and @ruling is some(:playable(solved)) 
   none
 }
 
-pub live notes_heard: List<Note>? = if @present is some(design) and @audition is some(part) {
-  notes_of(design, part)
-} else {
-  none
-}
-
 // Unison may be on any beat, so it's heard on the first.
-fn notes_of(design: Design, part: Audition) -> List<Note> {
+pub fn notes_of(part: Audition) -> List<Note> {
+  design = @present else return []
   if part == :start { return design.start }
   :rhythm(notes) = design.goal else return design.start.map(it => Note { ..it, beat: 0 })
   notes
@@ -61,11 +55,7 @@ pub fn open(piece: Piece) {
 pub fn close() {
   drop_search()
   @draft = none
-  @audition = none
-}
-
-pub fn toggle_audition(part: Audition) {
-  @audition = if @audition == part { none } else { part }
+  hearing.leave_draft()
 }
 
 pub fn set_title(title: Title) {

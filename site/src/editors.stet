@@ -4,6 +4,7 @@ import ./controls
 import ./design { Design, fewest_metronomes, most_boards, most_metronomes }
 import ./drafting { Audition }
 import ./goal { Note }
+import ./hearing
 import ./names { letter_of, wood_of }
 import ./stack { Board }
 import ./starts { highest_par_to_find }
@@ -13,12 +14,14 @@ import ./voice { Voice }
 
 live beat_heard = transport.heard_to.floor().to_int()
 
-fn is_lit(part: Audition, beat: Beat) -> Bool { drafting.audition == part and @beat_heard == beat }
+fn is_lit(part: Audition, beat: Beat) -> Bool {
+  hearing.source == :draft(part) and @beat_heard == beat
+}
 
 view Hear(part: Audition) {
   <button
     aria-label="Hear the {part.name}"
-    aria-pressed={drafting.audition == part}
+    aria-pressed={hearing.source == :draft(part)}
     on.click={controls.toggle_audition(part)}
   >
     <Icon name={icons.ear}/>"Hear"

@@ -1,8 +1,8 @@
 // The stack of a draft, with each metronome under a tag that gives its starting beat.
 import ./board { Rollers, Timber }
 import ./design { Design }
-import ./drafting
 import ./goal { Note }
+import ./hearing
 import ./layout
 import ./metronome { Metronome }
 import ./motion
@@ -34,7 +34,7 @@ pub view Sketch(design: Design) {
 
 view Standing(column: Size, note: Note, floor: F64) {
   // They swing only while it's their own ticks that are heard.
-  live is_swinging = drafting.audition == :start
+  live is_swinging = hearing.source == :draft(:start)
 
   <g
     role="img"

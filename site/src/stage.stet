@@ -3,6 +3,7 @@ import ./arrow { Arrow }
 import ./board { Handle, Rollers, Timber }
 import ./controls
 import ./dragging
+import ./hearing
 import ./layout
 import ./metronome { Metronome }
 import ./motion
@@ -14,7 +15,7 @@ import ./transport
 pub view Stage() {
   <svg
     class="stage"
-    class.resting={transport.is_playing_request}
+    class.resting={hearing.is_request}
     viewBox={layout.view_box(play.stack)}
     preserveAspectRatio="xMidYMax meet"
     role="group"

@@ -2,6 +2,7 @@
 import icons { Icon }
 import ./advice
 import ./controls
+import ./hearing
 import ./play
 import ./saved_tempo
 import ./tempo { Step, stepped }
@@ -41,7 +42,7 @@ pub view Playback() {
       "Hold on beat {play.beat + 1}"
     </button>
     if play.game.puzzle.goal is :rhythm(_) {
-      <button aria-pressed={transport.is_playing_request} on.click={controls.toggle_request()}>
+      <button aria-pressed={hearing.is_request} on.click={controls.toggle_request()}>
         <Icon name={icons.ear}/>
         "Hear the request"
       </button>

@@ -1,6 +1,5 @@
 // Keeps time: where in the bar the pendulums are, whether they're swinging, and what's heard.
-import ./drafting
-import ./goal
+import ./hearing { Source }
 import ./motion
 import ./play
 import ./saved_tempo
@@ -22,28 +21,22 @@ pub var jolt: Jolt? = none
 // While they're held, the pendulums stand still at the chosen beat, to be studied.
 pub var is_held = false
 
-// While the request is being played, the metronomes rest and the dial shows the request alone.
-pub var is_playing_request = false
-
 var clock: Instant = 0
 var rewinds = 0
 
 // A loop's sound takes a while to reach the ear, and the clock waits at its start until then.
 var is_awaiting_sound = false
 
-live instant = if @is_held and play.is_on_stage { instant_of(play.beat) } else { @clock }
-live may_sound = volume.is_on and visibility.is_in_view and play.is_on_stage
+// Hold belongs to the piece, so a draft is heard in spite of it.
+live is_standing = @is_held and hearing.source == :piece
 
-live is_swinging = visibility.is_in_view
-  and if play.is_on_stage { not @is_held and @jolt is none } else { drafting.audition is not none }
+live is_swinging =
+  visibility.is_in_view and hearing.source is not none and not @is_standing and @jolt is none
 
-live notes = if drafting.notes_heard is some(drafted) {
-  drafted
-} else if @is_playing_request and play.game.puzzle.goal is :rhythm(asked) {
-  asked
-} else {
-  goal.notes_played(play.stack.voices, play.game.pattern)
-}
+live instant = if @is_standing { instant_of(play.beat) } else { @clock }
+
+live may_sound =
+  volume.is_on and visibility.is_in_view and hearing.source is some(:piece | :request(_))
 
 pub live position = F64(@instant) / F64(pulses_in_beat)
 
@@ -58,11 +51,11 @@ pub fn point_of(column: Int) -> F64 {
 }
 
 pub fn lean_of(column: Int) -> F64 {
-  if @is_playing_request { 0.0 } else { motion.lean(point_of(column), @position) }
+  if hearing.is_request { 0.0 } else { motion.lean(point_of(column), @position) }
 }
 
 pub fn flash_of(column: Int) -> F64 {
-  if @jolt is none and not @is_playing_request {
+  if @jolt is none and not hearing.is_request {
     motion.flash(point_of(column), @heard_to)
   } else {
     0.0
@@ -72,13 +65,7 @@ pub fn flash_of(column: Int) -> F64 {
 pub fn set_held(should_hold: Bool) {
   @clock = @instant
   @is_held = should_hold
-  @is_playing_request = false
-}
-
-pub fn play_request() {
-  rewind()
-  @is_held = false
-  @is_playing_request = true
+  hearing.choose(:piece)
 }
 
 fn sound(it: Sound, gain: F64 = 1.0) {
@@ -90,7 +77,7 @@ fn sound(it: Sound, gain: F64 = 1.0) {
 pub action act_out(shove: Shove, before: Pattern) {
   restart if running
 
-  @is_playing_request = false
+  hearing.choose(:piece)
   @clock = instant_of(shove.beat)
   @jolt = Jolt { shove, before }
   sound(:rumble)
@@ -105,18 +92,21 @@ pub action act_out(shove: Shove, before: Pattern) {
   if play.is_won { sound(:swell) }
 }
 
-// Starts the metronomes again from the top of the bar.
-pub fn rewind() {
+// Goes back to the top of the bar, and plays this from there.
+pub fn play_from_top(source: Source) {
   act_out.stop()
   @jolt = none
-  @is_playing_request = false
+  hearing.choose(source)
+  if source is :request(_) { @is_held = false }
   @clock = 0
   @rewinds += 1
 }
 
+pub fn rewind() { play_from_top(:piece) }
+
 // The picture follows the sound's clock when there's sound, since two clocks would drift apart.
 task keep_time {
-  restart on @is_swinging, @notes, volume.setting, @rewinds
+  restart on @is_swinging, hearing.notes, volume.setting, @rewinds
 
   // All that loops was scheduled by `cues`, from the same instant that the picture counts from.
   claim before Speaker.repeat(booked, _) { booked.is_empty() or schedule.cues returned booked }
@@ -127,7 +117,7 @@ task keep_time {
 
   from = @clock
   is_heard = @is_swinging and volume.is_on
-  Speaker.repeat(if is_heard { schedule.cues(@notes, from) } else { [] }, saved_tempo.tempo)
+  Speaker.repeat(if is_heard { schedule.cues(hearing.notes, from) } else { [] }, saved_tempo.tempo)
   @is_awaiting_sound = is_heard
   if not @is_swinging { return }
   var frame = await Window.next_frame(), counted = 0.0
@@ -145,10 +135,10 @@ task keep_time {
 // Held pendulums can be stepped through the bar, and each beat's ticks sound once.
 task sound_held_beat {
   run while @is_held and @jolt is none
-  restart on play.beat, @notes
+  restart on play.beat, hearing.notes
 
-  gain = synth.gain_for(@notes.map(note => note.voice))
-  for note in @notes {
+  gain = synth.gain_for(hearing.notes.map(note => note.voice))
+  for note in hearing.notes {
     if note.beat == play.beat { sound(:tick(note.voice), gain: gain) }
   }
 }

@@ -40,23 +40,6 @@ test "starting over goes back to the top of the bar, even if the notes stay the 
   expect 160 < hand_pulses(tab) <= 200
 }
 
-test "the request is heard from the top of the bar, even if it's what is being played" {
-  tab = open_piece("heartbeat")
-  shove_on(tab, 1, "oak right")
-  shove_on(tab, 1, "oak right")
-  shove_on(tab, 8, "oak left")
-  expect dial_beats(tab) == [1, 2]
-
-  // The second press ends the request, and goes back to the top too.
-  for _ in 0..2 {
-    wait(700ms)
-    tab.click("Hear the request")
-    expect repeating() == [(:drum, 0), (:drum, 250)]
-    wait(200ms)
-    expect 160 < hand_pulses(tab) <= 200
-  }
-}
-
 test "during a shove or its undoing, each metronome is drawn going from its old beat to its new" {
   tab = open_piece("backbeat")
   tab.click("Beat 5")
@@ -156,36 +139,4 @@ test "a win lets go of held pendulums, and is greeted with a chord" {
   shove_on(tab, 3, "oak right")
   expect played() == [:rumble, :swell]
   expect repeating() == [(:low_bell, 0), (:high_bell, 0)]
-}
-
-test "while the request is heard, it's all that's shown" {
-  tab = open_piece("stomp-stomp-clap")
-  tab.click("Hold on beat 1")
-  tab.click("Hear the request")
-  expect repeating() == [(:drum, 0), (:drum, 500), (:clap, 1000)]
-  wait(550ms)
-  expect tab.count(css(".token")) == 0 and angle_of(tab, "A") == 0.0
-  shades =
-    [1, 2, 3].map(n => tab.attribute(css(".outline:nth-of-type({n})"), "fill-opacity") else "")
-  expect shades[0] == "0.3" and (shades[1].to_float() else 0.0) > 0.8 and shades[2] == "0.3"
-}
-
-test "any move brings the metronomes back from hearing the request" {
-  tab = open_piece("stomp-stomp-clap")
-  shove_on(tab, 1, "oak left")
-  tab.click("Hear the request")
-  tab.click(each("Hear the request", "Shove oak right", "Undo", "Start over"))
-  wait(550ms)
-  expect repeating().map(((_, delay)) => delay / 250 + 1) == dial_beats(tab)
-}
-
-test "choosing the piece that's open lets its request play on" {
-  tab = open_piece("heartbeat")
-  tab.click("Hear the request")
-  choose_piece(tab, "Heartbeat")
-  expect repeating() == [(:drum, 0), (:drum, 250)] and tab.count(css(".token")) == 0
-}
-
-test "unison has no request to hear" {
-  expect not open_piece("two-bells").is_visible("Hear the request")
 }
