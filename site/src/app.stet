@@ -5,6 +5,7 @@ import ./composer { Composer }
 import ./controls
 import ./dial { Dial }
 import ./drafting
+import ./effects
 import ./game { Game }
 import ./hearing
 import ./help { Help }
@@ -28,7 +29,7 @@ with Speaker = WebSpeaker {}
 // them, or keep other code from using Web Audio itself.
 claim never uses Speaker.repeat except [transport.keep_time]
 claim never uses Speaker.retime except [saved_tempo.change_tempo]
-claim never uses Speaker.play except [transport.sound]
+claim never uses Speaker.play except [effects.sound]
 claim never uses Game.shove except [controls.shove]
 claim never uses Storage.set except [play.shove, shelf.store, saved_tempo.change_tempo]
 

@@ -5,6 +5,7 @@ import ./advice
 import ./drafting { Audition }
 import ./dragging
 import ./hearing
+import ./jolt
 import ./link
 import ./play
 import ./repertoire { Work }
@@ -21,7 +22,7 @@ pub data Aim { board: Size, side: Side }
 pub var aim: Aim? = none
 
 // The shove that the listener is about to make, whose effect the page shows beforehand.
-pub live planned: Shove? = if @aim is some(it) and transport.jolt is none and not play.is_won {
+pub live planned: Shove? = if @aim is some(it) and jolt.current is none and not play.is_won {
   Shove { board: it.board, beat: play.beat, side: it.side }
 } else {
   none

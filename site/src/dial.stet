@@ -9,6 +9,7 @@ import ./hearing
 import ./motion
 import ./names { letter_of }
 import ./play
+import ./pose
 import ./swing { Beat, beats_in_bar }
 import ./tracks { degrees, rim, spot }
 import ./transport
@@ -109,8 +110,8 @@ view Forecast(column: Int) {
 }
 
 view Token(column: Int) {
-  live point = transport.point_of(column)
-  live flash = transport.flash_of(column)
+  live point = pose.point_of(column)
+  live flash = pose.flash_at(@point)
 
   <g
     class="token"

@@ -2,12 +2,9 @@
 import ./board { Rollers, Timber }
 import ./design { Design }
 import ./goal { Note }
-import ./hearing
 import ./layout
 import ./metronome { Metronome }
-import ./motion
 import ./names { letter_of, wood_of }
-import ./transport
 
 pub view Sketch(design: Design) {
   live stack = design.stack()
@@ -33,20 +30,12 @@ pub view Sketch(design: Design) {
 }
 
 view Standing(column: Size, note: Note, floor: F64) {
-  // They swing only while it's their own ticks that are heard.
-  live is_swinging = hearing.source == :draft(:start)
-
   <g
     role="img"
     aria-label="{letter_of(column)}, {note.voice.label}, starts on beat {note.beat + 1}"
     transform="translate({layout.column_middle(column)} {floor})"
   >
-    <Metronome
-      column={column}
-      voice={note.voice}
-      lean={if @is_swinging { motion.lean(F64(note.beat), transport.position) } else { 0.0 }}
-      flash={if @is_swinging { motion.flash(F64(note.beat), transport.heard_to) } else { 0.0 }}
-    />
+    <Metronome column={column} voice={note.voice} point={F64(note.beat)}/>
     <g class="tag" transform="translate(0 -204)">
       <circle r="21"/>
       <text>"{note.beat + 1}"</text>

@@ -4,11 +4,13 @@ import ./board { Handle, Rollers, Timber }
 import ./controls
 import ./dragging
 import ./hearing
+import ./jolt
 import ./layout
 import ./metronome { Metronome }
 import ./motion
 import ./names { letter_of, wood_of }
 import ./play
+import ./pose
 import ./swing { Side, sooner, swing }
 import ./transport
 
@@ -26,8 +28,8 @@ pub view Stage() {
 }
 
 // The board that's out of its resting place, if any, and by how far.
-live rolling: (Size, F64)? = if transport.jolt is some(jolt) {
-  (jolt.shove.board, motion.lurch(jolt.shove.side, jolt.progress))
+live rolling: (Size, F64)? = if jolt.current is some(it) {
+  (it.shove.board, motion.lurch(it.shove.side, it.progress))
 } else if play.is_won {
   none
 } else {
@@ -85,12 +87,7 @@ view Player(column: Size, floor: F64) {
     aria-label="{letter_of(column)}, {@voice.label}, ticks on beat {@point + 1}, swings {@side.name} on beat {play.beat + 1}"
     transform="translate({layout.column_middle(column)} {floor})"
   >
-    <Metronome
-      column={column}
-      voice={@voice}
-      lean={transport.lean_of(column)}
-      flash={transport.flash_of(column)}
-    />
+    <Metronome column={column} voice={@voice} point={pose.point_of(column)}/>
     if not play.is_won {
       <g class="tag {@side.name}" transform="translate(0 -198)">
         <path
@@ -99,7 +96,7 @@ view Player(column: Size, floor: F64) {
         />
         <g transform="scale(0.85)"><Arrow side={@side}/></g>
       </g>
-    } else if transport.jolt is none {
+    } else if jolt.current is none {
       <RisingNote
         color={@voice.color}
         age={motion.in_bar(transport.heard_to - F64(@point)) / motion.bar}

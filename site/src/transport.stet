@@ -1,22 +1,14 @@
-// Keeps time: where in the bar the pendulums are, whether they're swinging, and what's heard.
+// Keeps time: where in the bar the pendulums are, and the loop that's in step with them.
 import ./hearing { Source }
-import ./motion
+import ./jolt
 import ./play
 import ./saved_tempo
 import ./schedule { Instant, instant_after, instant_of, pulses_in_beat }
 import ./speaker { Speaker }
 import ./stack { Pattern, Shove }
-import ./synth { Sound }
 import ./tempo { pulses_a_second }
 import ./visibility
 import ./volume
-
-const jolt_ms = 480.0
-
-// A shove that's being acted out. The game has already made it, and `before` is what it changed.
-pub data Jolt { shove: Shove, before: Pattern, progress: F64 = 0.0 }
-
-pub var jolt: Jolt? = none
 
 // While they're held, the pendulums stand still at the chosen beat, to be studied.
 pub var is_held = false
@@ -31,36 +23,14 @@ var is_awaiting_sound = false
 live is_standing = @is_held and hearing.source == :piece
 
 live is_swinging =
-  visibility.is_in_view and hearing.source is not none and not @is_standing and @jolt is none
+  visibility.is_in_view and hearing.source is not none and not @is_standing and jolt.current is none
 
 live instant = if @is_standing { instant_of(play.beat) } else { @clock }
-
-live may_sound =
-  volume.is_on and visibility.is_in_view and hearing.source is some(:piece | :request(_))
 
 pub live position = F64(@instant) / F64(pulses_in_beat)
 
 // Whatever marks a tick goes by this. It stops just short of a tick that's still on its way.
 pub live heard_to = if @is_awaiting_sound { @position - 0.001 } else { @position }
-
-// The point at which to draw a metronome, which is between two beats during a jolt.
-pub fn point_of(column: Int) -> F64 {
-  point = play.game.pattern[column]
-  moving = @jolt else return F64(point)
-  motion.between(moving.before[column], point, moving.progress)
-}
-
-pub fn lean_of(column: Int) -> F64 {
-  if hearing.is_request { 0.0 } else { motion.lean(point_of(column), @position) }
-}
-
-pub fn flash_of(column: Int) -> F64 {
-  if @jolt is none and not hearing.is_request {
-    motion.flash(point_of(column), @heard_to)
-  } else {
-    0.0
-  }
-}
 
 pub fn set_held(should_hold: Bool) {
   @clock = @instant
@@ -68,34 +38,17 @@ pub fn set_held(should_hold: Bool) {
   hearing.choose(:piece)
 }
 
-fn sound(it: Sound, gain: F64 = 1.0) {
-  if @may_sound { Speaker.play(it, gain) }
-}
-
 // Goes straight to the shove's beat, and stays there while the board rolls. So the pendulums are
 // seen swinging the ways that decided the shove, whenever it was made.
-pub action act_out(shove: Shove, before: Pattern) {
-  restart if running
-
+pub fn act_out(shove: Shove, before: Pattern) {
   hearing.choose(:piece)
   @clock = instant_of(shove.beat)
-  @jolt = Jolt { shove, before }
-  sound(:rumble)
-  started = await Window.next_frame()
-  loop {
-    progress = (await Window.next_frame() - started) / jolt_ms
-    if progress >= 1.0 { break }
-    @jolt = Jolt { shove, before, progress }
-  }
-
-  @jolt = none
-  if play.is_won { sound(:swell) }
+  jolt.roll(shove, before)
 }
 
 // Goes back to the top of the bar, and plays this from there.
 pub fn play_from_top(source: Source) {
-  act_out.stop()
-  @jolt = none
+  jolt.cut_short()
   hearing.choose(source)
   if source is :request(_) { @is_held = false }
   @clock = 0
@@ -130,22 +83,4 @@ task keep_time {
     counted += (next_frame - frame) * (pulses_a_second(saved_tempo.tempo) / 1000.0)
     frame = next_frame
   }
-}
-
-// Held pendulums can be stepped through the bar, and each beat's ticks sound once.
-task sound_held_beat {
-  run while @is_held and @jolt is none
-  restart on play.beat, hearing.notes
-
-  gain = synth.gain_for(hearing.notes.map(note => note.voice))
-  for note in hearing.notes {
-    if note.beat == play.beat { sound(:tick(note.voice), gain: gain) }
-  }
-}
-
-// A chord or a held bell rings for most of a bar, which mustn't outlast Mute or a hidden tab.
-task damp_when_silenced {
-  run while not @may_sound
-
-  Speaker.damp()
 }
