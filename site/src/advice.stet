@@ -1,5 +1,5 @@
 // Looks ahead after every move, to give hints and to notice a dead end.
-import worker
+import ./background
 import ./game { Game }
 import ./play
 import ./solver { shortest_route }
@@ -32,7 +32,7 @@ task look_ahead {
 
   @is_hint_wanted = false
   game = copy play.game
-  found = (await worker.run(() => outlook_of(game))) else outlook_of(game)
+  found = await background.run(() => outlook_of(game))
   @finding = (game, found)
 }
 

@@ -1,7 +1,7 @@
 // What a listener can do. Buttons, gestures and keys all come here.
 import router
-import worker
 import ./advice
+import ./background
 import ./drafting { Audition }
 import ./dragging
 import ./hearing
@@ -137,7 +137,7 @@ task follow_address {
 
 fn open_link(code: Text) {
   clear_stage()
-  found = (await worker.run(() => repertoire.work_at(code))) else repertoire.work_at(code)
+  found = await background.run(() => repertoire.work_at(code))
   if found is some(work) { play.open_work(work) } else { play.refuse(code) }
 }
 

@@ -1,5 +1,5 @@
 // The draft that's being composed, and what the page has worked out about it.
-import worker
+import ./background
 import ./composition { Composition, Title, title_from }
 import ./design { Design }
 import ./goal { Note }
@@ -91,7 +91,7 @@ pub action search() {
   @finding = none
   design = copy @present else return
   (par, luck) = (@par_wanted, Random.below(1 << 30))
-  found = (await worker.run(() => find_start(design, par, luck))) else find_start(design, par, luck)
+  found = await background.run(() => find_start(design, par, luck))
   if found is :start(pattern) and edit @draft is some(it) { it.design.set_pattern(pattern) }
   @finding = found
 }
@@ -105,6 +105,6 @@ task judge {
   restart on @present
 
   design = copy @present else return
-  found = (await worker.run(() => verdict_on(design))) else verdict_on(design)
+  found = await background.run(() => verdict_on(design))
   @judged = (design, found)
 }
