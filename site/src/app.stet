@@ -1,6 +1,7 @@
 import icons { Icon }
 import site
 import widgets/dialog
+import ./address
 import ./composer { Composer }
 import ./controls
 import ./dial { Dial }
@@ -80,7 +81,7 @@ view Performance() {
 view Curtain() {
   <title>"Nudge the Metronomes"</title>
   <main class="curtain">
-    if play.curtain == :refused {
+    if address.curtain == :refused {
       <h2>"This link can't be played"</h2>
       <p role="alert">
         "It may have been cut short or changed, or its piece can't be won. Ask for it again, or choose another piece."
@@ -113,7 +114,7 @@ view Billing() {
 
   <div class="billing">
     <hgroup>
-      <h2 class.composed={play.code is not none}>{play.piece.title}</h2>
+      <h2 class.composed={play.work is not none}>{play.piece.title}</h2>
       <p>{play.piece.remark}</p>
     </hgroup>
     <button class="ghost unfold" aria-label="About this piece" on.click={@is_open = true}>

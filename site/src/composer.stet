@@ -1,11 +1,11 @@
 // The screen on which a piece is composed, which takes the place of the piece on stage.
 import browser
 import icons { Icon }
+import ./address
 import ./composition { Composition, Title, edited }
 import ./controls
 import ./drafting
 import ./editors { Boards, Metronomes, RequestGrid, StartFinder }
-import ./link
 import ./sketch { Sketch }
 import ./toolbar { TempoButtons }
 
@@ -76,7 +76,7 @@ view TitleField(title: Title) {
 }
 
 // A link that was asked for. It keeps the draft that it's for, so it isn't shown after an edit.
-data Offer { composition: Composition, address: Text, is_copied: Bool }
+data Offer { composition: Composition, link: Text, is_copied: Bool }
 
 view Judgment() {
   var latest: Offer? = none
@@ -86,10 +86,10 @@ view Judgment() {
     restart if running
 
     composition = drafting.work?.composition() else return
-    address = "{window.origin}{window.location.pathname}?c={link.code_of(composition)}"
+    link = address.to_share(composition)
     @latest = none
-    is_copied = await Clipboard.write(address)
-    @latest = Offer { composition, address, is_copied }
+    is_copied = await Clipboard.write(link)
+    @latest = Offer { composition, link, is_copied }
 
     // The field can't take the focus as it appears, since taking back an edit shows it again.
     if not is_copied { Window.focus("uncopied") }
@@ -119,7 +119,7 @@ view Judgment() {
         <input
           id="uncopied"
           readonly
-          value={offer.address}
+          value={offer.link}
           on.mount={element.on_focus(_ => element.select())}
         />
       </label>

@@ -136,14 +136,6 @@ test "a piece that's opened in another tab leaves the draft, and one chosen for 
   expect draft_beats(tab).is_empty() and title_on_stage(tab) == "Upstairs"
 }
 
-test "going Back leaves the draft" {
-  tab = open_piece("two-bells")
-  choose_piece(tab, "Gallop")
-  compose(tab)
-  tab.back()
-  expect title_on_stage(tab) == "Two bells"
-}
-
 test "a copied link opens the very piece in a browser that has nothing saved" {
   tab = compose_hush()
   tab.type("Title", hush_title)

@@ -1,14 +1,12 @@
-// What a listener can do. Buttons, gestures and keys all come here.
-import router
+// What a listener can do to the stage and the sound, by a button, a gesture or a key. Editing or
+// closing a draft concerns nothing else, so Compose's buttons for that call drafting.stet instead.
+import ./address
 import ./advice
-import ./background
 import ./drafting { Audition }
 import ./dragging
 import ./hearing
 import ./jolt
-import ./link
 import ./play
-import ./repertoire { Work }
 import ./saved_tempo
 import ./shelf
 import ./stack { Shove }
@@ -90,7 +88,7 @@ pub fn start_over() {
 }
 
 pub fn go_on() {
-  if play.is_won { router.push("?piece={play.next_id}") }
+  if play.is_won { address.go_to_piece(play.next_id) }
 }
 
 pub fn compose() {
@@ -113,35 +111,11 @@ pub fn play_draft() {
   clear_stage()
   play.open_work(work)
   shelf.add(work)
-  code = link.code_of(work.composition())
-  if code != play.code_at_address { router.push("?c={code}") }
+  address.go_to_composition(work.composition())
 }
 
-task follow_address {
-  restart on router.url
-
-  drafting.close()
-  if play.code_at_address is some(code) {
-    if code != play.code { await open_link(copy code) }
-    return
-  }
-
-  wanted = play.piece_at_address()
-
-  // The address always names the piece, so that it can be shared and Back comes to the same one.
-  if router.query("piece") != wanted.id { router.replace("?piece={wanted.id}") }
-  if wanted.id == play.piece.id { return }
-  clear_stage()
-  play.open(wanted)
-}
-
-fn open_link(code: Text) {
-  clear_stage()
-  found = await background.run(() => repertoire.work_at(code))
-  if found is some(work) { play.open_work(work) } else { play.refuse(code) }
-}
-
-fn clear_stage() {
+// Ends whatever is under way on stage, before something else takes its place.
+pub fn clear_stage() {
   dragging.cancel()
   transport.rewind()
 }

@@ -1,9 +1,9 @@
-// The piece that's open, the listener's attempt at it, and their scores.
-import router
+// The piece that's open, the listener's attempt at it, and their scores. address.stet decides which
+// piece that is.
 import storage
+import ./address
 import ./drafting
 import ./game { Game }
-import ./link
 import ./program { Piece }
 import ./repertoire { Work }
 import ./scores { Scores, Stars }
@@ -13,30 +13,14 @@ import ./swing { Beat }
 
 pub live saved = storage.slot("scores", Scores {}, from_text: scores.from_saved)
 
-pub var piece = piece_at_address()
+pub var piece = address.piece_named()
 pub var game = Game(@piece.puzzle)
 
 // What the piece was made from, if it's a composed one.
-var work: Work? = none
-pub live code = @work.map(it => link.code_of(it.composition()))
+pub var work: Work? = none
 
-// The name is one letter, so that a link can't be cut short within it.
-pub live code_at_address = if router.query("piece") is none { router.query("c") } else { none }
-
-var refused_code: Text? = none
-
-// No puzzle is shown while a link's par is being worked out, or if the link gives none.
-pub type Curtain = up | opening | refused
-
-pub live curtain: Curtain = if @code_at_address is none or @code_at_address == @code {
-  :up
-} else if @code_at_address == @refused_code {
-  :refused
-} else {
-  :opening
-}
-
-pub live is_on_stage = @curtain == :up and drafting.draft is none
+// The piece stays open behind a draft or a curtain, where it can't be heard or played.
+pub live is_on_stage = address.curtain == :up and drafting.draft is none
 
 // The beat on which the next shove will land, whenever it's made.
 pub var beat: Beat = 0
@@ -52,11 +36,6 @@ pub live next_id = if @work is none {
 
 pub fn stars_of(it: Piece) -> Stars { @saved.value.stars(it.id, it.puzzle.par) }
 
-// An address that names no piece leads to the first that hasn't been won.
-pub fn piece_at_address() -> Piece {
-  repertoire.find(router.query("piece") else "") else repertoire.first_unwon(@saved.value)
-}
-
 pub fn open(next: Piece) {
   @piece = next
   @game = Game(next.puzzle)
@@ -68,8 +47,6 @@ pub fn open_work(next: Work) {
   open(next.piece())
   @work = next
 }
-
-pub fn refuse(linked: Str) { @refused_code = linked }
 
 pub fn choose_beat(chosen: Beat) { @beat = chosen }
 

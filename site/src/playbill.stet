@@ -1,10 +1,10 @@
 // The dialog that lists the pieces.
 import icons { Icon }
 import widgets/dialog
+import ./address
 import ./controls
 import ./drafting
 import ./encore
-import ./link
 import ./play
 import ./program { Piece }
 import ./repertoire
@@ -46,7 +46,7 @@ pub view Playbill(on.close) {
     }
     <a
       class="encore"
-      href="?piece={encore.id_of(@next_encore)}"
+      href={address.of_piece(encore.id_of(@next_encore))}
       on.click={if is_for_this_tab(event) { leave() }}
     >
       <b>"Encore {@next_encore}"</b>
@@ -80,7 +80,7 @@ view YourPieces(on.choose) {
       title = entry.composition.shown_title()
       <li>
         <a
-          href="?c={link.code_of(entry.composition)}"
+          href={address.of_composition(entry.composition)}
           aria-current={if play.is_on_stage and entry.id == play.piece.id { "page" }}
           on.click={if is_for_this_tab(event) { on.choose() }}
         >
@@ -100,7 +100,7 @@ view YourPieces(on.choose) {
 
 view Ticket(piece: Piece, on.choose) {
   <a
-    href="?piece={piece.id}"
+    href={address.of_piece(piece.id)}
     aria-current={if play.is_on_stage and piece.id == play.piece.id { "page" }}
     on.click={if is_for_this_tab(event) { on.choose() }}
   >

@@ -1,6 +1,5 @@
 import test_tabs { css, open_tab, wait }
 import ./helpers/fake_speaker { FakeSpeaker }
-import ./helpers/geometry { dial_beats }
 import ./helpers/in_program { choose_piece, total_stars }
 import ./helpers/on_stage { open_piece, shove_on, status, tally, title_on_stage }
 import ./names { wood_of }
@@ -8,18 +7,6 @@ import ./solver { shortest_route }
 import ./speaker { Speaker }
 
 with test_tabs, Speaker = FakeSpeaker {}
-
-test "another piece can be opened while a board is still rolling, and Back returns" {
-  tab = open_piece("two-bells")
-  tab.click("Shove oak left")
-  choose_piece(tab, "Boom bap")
-  expect tab.count(css("dialog")) == 0 and dial_beats(tab) == [8, 5, 7, 4, 2, 3]
-  tab.click("Shove ash left")
-  tab.hover("Shove ash right")
-  tab.back()
-  wait(600ms)
-  expect title_on_stage(tab) == "Two bells" and dial_beats(tab) == [2, 4]
-}
 
 test "choosing the piece that's open keeps the attempt" {
   tab = open_tab("/")

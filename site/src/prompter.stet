@@ -1,5 +1,6 @@
 // The line under the stage, which says how things stand.
 import icons { Icon }
+import ./address
 import ./advice
 import ./commentary
 import ./play
@@ -41,7 +42,7 @@ pub view Prompter() {
       {@message}
     </p>
     if play.is_won {
-      <a class="button primary" href="?piece={play.next_id}">
+      <a class="button primary" href={address.of_piece(play.next_id)}>
         "Next piece"<Icon name={icons.arrow_right}/>
       </a>
     }
