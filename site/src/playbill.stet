@@ -6,7 +6,7 @@ import ./controls
 import ./drafting
 import ./encore
 import ./play
-import ./program { Piece }
+import ./program
 import ./repertoire
 import ./scores { Stars }
 import ./shelf
@@ -41,24 +41,23 @@ pub view Playbill(on.close) {
     for act in program.acts {
       <h3>{act.title}</h3>
       <div class="pieces">
-        for piece in act.pieces { <Ticket piece={piece} on.choose={leave()}/> }
+        for piece in act.pieces {
+          <Card to={address.of_piece(piece.id)} is_open={is_on_stage(piece.id)} on.choose={leave()}>
+            <Face
+              voices={piece.puzzle.stack.voices}
+              title={piece.title}
+              stars={play.stars_of(piece)}
+            />
+          </Card>
+        }
       </div>
     }
-    <a
-      class="encore"
-      href={address.of_piece(encore.id_of(@next_encore))}
-      on.click={if is_for_this_tab(event) { leave() }}
-    >
+    <Card class="encore" to={address.of_piece(encore.id_of(@next_encore))} on.choose={leave()}>
       <b>"Encore {@next_encore}"</b>
       <span>"A new puzzle, for as long as you want another"</span>
-    </a>
+    </Card>
     <YourPieces on.choose={leave()}/>
   </dialog.Dialog>
-}
-
-// With a key held, a click is the browser's to act on, as by opening the link in another tab.
-fn is_for_this_tab(click: PointerEvent) -> Bool {
-  not (click.ctrl or click.meta or click.shift or click.alt)
 }
 
 view YourPieces(on.choose) {
@@ -79,17 +78,17 @@ view YourPieces(on.choose) {
     for entry in shelf.entries {
       title = entry.composition.shown_title()
       <li>
-        <a
-          href={address.of_composition(entry.composition)}
-          aria-current={if play.is_on_stage and entry.id == play.piece.id { "page" }}
-          on.click={if is_for_this_tab(event) { on.choose() }}
+        <Card
+          to={address.of_composition(entry.composition)}
+          is_open={is_on_stage(entry.id)}
+          on.choose={on.choose()}
         >
           <Face
             voices={entry.composition.design.stack().voices}
             title={title}
             stars={play.saved.value.stars(entry.id, entry.par)}
           />
-        </a>
+        </Card>
         <button class="ghost icon" aria-label="Remove {title}" on.click={shelf.remove(entry.id)}>
           <Icon name={icons.x}/>
         </button>
@@ -98,13 +97,18 @@ view YourPieces(on.choose) {
   </ul>
 }
 
-view Ticket(piece: Piece, on.choose) {
+fn is_on_stage(id: Str) -> Bool { play.is_on_stage and id == play.piece.id }
+
+// A link to a piece. With a key held, a click is the browser's to act on, as by opening the link in
+// another tab, so that doesn't count as choosing it.
+view Card(to: Href, is_open: Bool = false, children: view(), on.choose, ...a) {
   <a
-    href={address.of_piece(piece.id)}
-    aria-current={if play.is_on_stage and piece.id == play.piece.id { "page" }}
-    on.click={if is_for_this_tab(event) { on.choose() }}
+    href={to}
+    aria-current={if is_open { "page" }}
+    on.click={if not (event.ctrl or event.meta or event.shift or event.alt) { on.choose() }}
+    ...
   >
-    <Face voices={piece.puzzle.stack.voices} title={piece.title} stars={play.stars_of(piece)}/>
+    children()
   </a>
 }
 
