@@ -13,16 +13,19 @@ pub fn from_saved(text: Str) -> Scores? {
     every _, best in found.fewest { best >= 1 }
   }
 
-  // What the page wrote itself is read by its type, so that check goes on comparing that with
-  // saved/.
-  if json.try_decode<Scores>(text) is some(whole) and json.encode(whole) == text {
-    return best_of(whole.fewest.map((id, count) => (id, count)))
-  }
-
-  best_of(try counts_in(text))
+  best_of(try (counts_if_intact(text) else counts_in(text)))
 }
 
-// Each whole number that's saved, with its piece's id.
+// The counts, if the text is just as the page would write it. `counts_in` would find the same ones.
+// This is here for `stet check`, which guards people's saved scores against a change to the Scores
+// type. It can only do that while some code decodes that type, and it fails if none does.
+fn counts_if_intact(text: Str) -> List<(Text, Int)>? {
+  whole = try json.try_decode<Scores>(text)
+  if json.encode(whole) != text { return none }
+  whole.fewest.map((id, count) => (id, count))
+}
+
+// Each whole number that's saved, with its piece's id, however damaged the others are.
 fn counts_in(text: Str) -> List<(Text, Int)>? {
   // Neither a repeated name nor a count's deep nesting may stop the others from being read.
   options = json.Options { allow_duplicates: true, keep_deeper_raw: true }

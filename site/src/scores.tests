@@ -163,7 +163,8 @@ test "a count that's nested however deeply costs no other piece its score" {
 test "scores read back as they were saved" (wins: List<(Text, u32)>) {
   var saved = Scores {}
   for (id, detours) in wins { saved.record(id, Int(detours) + 1) }
-  expect from_saved(json.encode(saved)) == saved
+  text = json.encode(saved)
+  expect from_saved(text) == saved and counts_in(text) == counts_if_intact(text)
 }
 
 test "saved text with no counts is no scores, but isn't unreadable" {
