@@ -7,13 +7,13 @@ import ./stack { Shove }
 
 pub type Outlook = unknown | route(List<Shove>) | dead_end
 
-// A finding keeps the game that it's about, so it can't be applied to a different one.
-var finding: (Game, Outlook)? = none
+// An outlook is kept with the game that it's about, so it can't be applied to a different one.
+var latest: (Game, Outlook)? = none
 
 // A hint lasts until the game changes, and doesn't come back if the same game comes round again.
 pub var is_hint_wanted = false
 
-pub live outlook = if @finding is some((game, found)) and game == play.game {
+pub live outlook = if @latest is some((game, found)) and game == play.game {
   found
 } else {
   :unknown
@@ -33,7 +33,7 @@ task look_ahead {
   @is_hint_wanted = false
   game = copy play.game
   found = await background.run(() => outlook_of(game))
-  @finding = (game, found)
+  @latest = (game, found)
 }
 
 pub action ask_for_hint() {

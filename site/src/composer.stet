@@ -49,7 +49,7 @@ view TitleField(title: Title) {
     input = @field else return
     title_before = @spelling?.title_before else drafting.draft?.title else return
     shown = input.value
-    caret = String.slice(shown, 0, input.selection_end else panic("a text field has one")).size
+    caret = caret_in_bytes(input)
     kept = edited(title_before, shown[..caret], shown[caret..])
     drafting.set_title(kept.title)
     @spelling = if is_spelling { Spelling { title_before, shown } } else { none }
@@ -57,8 +57,7 @@ view TitleField(title: Title) {
     // Setting a field's text ends any spelling, and sends the caret to the end.
     if not is_spelling and kept.title != shown {
       input.value = kept.title
-      place = kept.title.first_bytes(kept.caret).utf16_size()
-      input.set_selection_range(place, place)
+      set_caret_in_bytes(input, kept.caret)
     }
   }
 
@@ -73,6 +72,18 @@ view TitleField(title: Title) {
       on.compositionend={take_edit(false)}
     />
   </label>
+}
+
+// The browser places a caret by UTF-16 units, and Stet by bytes of UTF-8. So these two cut the text
+// at the caret by one count, and measure it by the other. `String.slice` is the browser's.
+fn caret_in_bytes(input: HTMLInputElement) -> Size {
+  units = input.selection_end else panic("a text field has one")
+  String.slice(input.value, 0, units).size
+}
+
+fn set_caret_in_bytes(input: HTMLInputElement, bytes: Size) {
+  units = input.value.first_bytes(bytes).utf16_size()
+  input.set_selection_range(units, units)
 }
 
 // A link that was asked for. It keeps the draft that it's for, so it isn't shown after an edit.
@@ -100,9 +111,9 @@ view Judgment() {
       role="status"
       class="verdict"
       class.playable={drafting.work is not none}
-      class.stuck={drafting.ruling is not none and drafting.work is none}
+      class.stuck={drafting.verdict is not none and drafting.work is none}
     >
-      {drafting.ruling?.words() else "Thinking…"}
+      {drafting.verdict?.words() else "Thinking…"}
     </p>
     <p role="status" class="copied">
       if @offered?.is_copied == true { "Link copied." }

@@ -28,9 +28,13 @@ var judged: (Design, Verdict)? = none
 live present = @draft?.design
 
 // This is none while the page is thinking.
-pub live ruling = if @judged is some((design, found)) and design == @present { found } else { none }
+pub live verdict = if @judged is some((design, found)) and design == @present {
+  found
+} else {
+  none
+}
 
-pub live work = if @draft is some(draft) and @ruling is some(:playable(solved)) {
+pub live work = if @draft is some(draft) and @verdict is some(:playable(solved)) {
   Work { title: draft.title, solved }
 } else {
   none

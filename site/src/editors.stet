@@ -41,12 +41,12 @@ pub view Metronomes(design: Design) {
       <Hear part={:start}/>
     </header>
     for column, note in design.start key column {
-      <Player column={column} note={note} may_go={design.start.size > fewest_metronomes}/>
+      <MetronomeRow column={column} note={note} may_go={design.start.size > fewest_metronomes}/>
     }
   </section>
 }
 
-view Player(column: Size, note: Note, may_go: Bool) {
+view MetronomeRow(column: Size, note: Note, may_go: Bool) {
   live letter = letter_of(column)
 
   <div class="line player" style.color={note.voice.color}>
@@ -154,13 +154,15 @@ pub view RequestGrid(design: Design) {
         // A voice that has lost its metronomes keeps its row until its notes are taken off.
         used = (design.start + notes).map(it => it.voice)
         voices = Voice.all.filter(voice => used.has(voice))
-        for voice in voices { <Part voice={voice} voices={voices} notes={notes}/> }
+        for voice in voices {
+          <VoiceRow voice={voice} voices={voices} notes={notes}/>
+        }
       }
     }
   </section>
 }
 
-view Part(voice: Voice, voices: [Voice], notes: [Note]) {
+view VoiceRow(voice: Voice, voices: [Voice], notes: [Note]) {
   <div class="line part" style.color={voice.color}>
     <div class="name">{voice.label}</div>
     <div class="beats" role="group" aria-label={voice.label}>

@@ -1,4 +1,12 @@
 // Everything that can be played, which is the program, the encores and whatever has been composed.
+//
+// Six types describe these. The first two are played, and the rest are the steps of composing one.
+// - A Puzzle (game.stet) is a stack, a start, a request and a par. A Game is one attempt at it.
+// - A Piece (program.stet) is a Puzzle with an id, a title and a remark. It's what is on stage.
+// - A Design (design.stet) is what Compose edits. It has no par, and perhaps can't be won.
+// - A Composition (composition.stet) is a Design with a title. A draft or a link is one.
+// - A Solved (verdict.stet) is a Design with the par that the solver found for it.
+// - A Work (below) is a Solved with a title, and so a Composition that can be played as a Piece.
 import ./composition { Composition, Title }
 import ./encore
 import ./link
@@ -34,7 +42,6 @@ pub fn first_unwon(scores: Scores) -> Piece {
   find(first_unwon_id(scores)) else panic("it's the id of a piece or an encore")
 }
 
-// A composition that can be played.
 pub data Work { title: Title, solved: Solved }
 
 pub fn Work.composition(self) -> Composition {

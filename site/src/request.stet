@@ -11,14 +11,14 @@ pub view Request() {
       match play.game.puzzle.goal {
         :unison => <li class.met={play.is_won}>"Everyone together, on any beat"</li>
         :rhythm(notes) => for voice in Voice.all if notes.any(note => note.voice == voice) {
-          <Part voice={voice} notes={notes}/>
+          <RequestedPart voice={voice} notes={notes}/>
         }
       }
     </ul>
   </div>
 }
 
-view Part(voice: Voice, notes: [Note]) {
+view RequestedPart(voice: Voice, notes: [Note]) {
   live asked = goal.beats_of(voice, notes)
   live played = goal.beats_of(voice, goal.notes_played(play.stack.voices, play.game.pattern))
 

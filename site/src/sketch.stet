@@ -22,14 +22,14 @@ pub view Sketch(design: Design) {
         <Rollers plank={plank} rolled={0.0}/>
         <Timber plank={plank} wood={wood_of(board)}/>
         for column, note in design.start if @stack.stands_on(board, column) key column {
-          <Standing column={column} note={note} floor={plank.top}/>
+          <DraftMetronome column={column} note={note} floor={plank.top}/>
         }
       </g>
     }
   </svg>
 }
 
-view Standing(column: Size, note: Note, floor: F64) {
+view DraftMetronome(column: Size, note: Note, floor: F64) {
   <g
     role="img"
     aria-label="{letter_of(column)}, {note.voice.label}, starts on beat {note.beat + 1}"

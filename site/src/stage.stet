@@ -67,7 +67,7 @@ view Storey(board: Size) {
       <Rollers plank={@plank} rolled={@travel.1}/>
       <Timber plank={@plank} wood={wood_of(board)}/>
       for column in 0..play.stack.voices.size if play.stack.stands_on(board, column) {
-        <Player column={column} floor={@plank.top}/>
+        <StageMetronome column={column} floor={@plank.top}/>
       }
     </g>
     for side in Side.all {
@@ -77,7 +77,7 @@ view Storey(board: Size) {
 }
 
 // A metronome in its place, under a tag that shows which way it swings on the chosen beat.
-view Player(column: Size, floor: F64) {
+view StageMetronome(column: Size, floor: F64) {
   live voice = play.stack.voices[column]
   live point = play.game.pattern[column]
   live side = swing(@point, play.beat)
