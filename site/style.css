@@ -14,6 +14,23 @@
   --dark-brass: #8f6c2c;
   --dim: #a9b6c2;
   --line: #ffffff1c;
+  --beat-edge: #ffffff38;
+
+  /* A tick or a shove that's aimed, a hint, and a dead end. */
+  --lamp: #fff6dd;
+  --hint: #ffd571;
+  --faint-hint: #ffd57166;
+  --stuck: #ffa08f;
+
+  /* The dial's halves, which the tags and Compose's cells also use. */
+  --light-half: #33465a;
+  --dark-half: #0c1219;
+  --tag-edge: #5b6f84;
+
+  /* The scenery. */
+  --floor: #5a4128;
+  --dark-wood: #2b1808;
+  --shade: #0003;
 }
 
 body { background: var(--ink); color: var(--cream) }

@@ -44,7 +44,7 @@ main.curtain { display: flex; flex-direction: column; align-items: center; justi
 .caption {
   margin: 0;
   padding: 0.45rem;
-  border-top: 3px solid #5a4128;
+  border-top: 3px solid var(--floor);
   background: linear-gradient(#2d2015, #1d1610);
   color: #cdbb9c;
   text-align: center;

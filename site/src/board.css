@@ -1,5 +1,5 @@
 .grain { fill: none; stroke: #4a2a1030; stroke-width: 1.5; vector-effect: non-scaling-stroke }
-.edge { fill: #0003 }
+.edge { fill: var(--shade) }
 
 .wood {
   fill: #38200d;
@@ -20,14 +20,14 @@
 .handle { display: block; touch-action: pinch-zoom }
 
 .reach { fill: transparent }
-.plate { fill: #4a2c14; stroke: #2b1808; stroke-width: 1.5; transition: fill 0.12s }
+.plate { fill: #4a2c14; stroke: var(--dark-wood); stroke-width: 1.5; transition: fill 0.12s }
 
 .handle.hinted { color: var(--ink) }
-.handle.hinted .plate { fill: #ffd571; filter: drop-shadow(0 0 8px #ffd571); animation: beckon 1s infinite }
+.handle.hinted .plate { fill: var(--hint); filter: drop-shadow(0 0 8px var(--hint)); animation: beckon 1s infinite }
 
-@keyframes beckon { 50% { filter: drop-shadow(0 0 0 #ffd571) } }
+@keyframes beckon { 50% { filter: drop-shadow(0 0 0 var(--hint)) } }
 
 .handle.aimed { color: var(--ink) }
-.handle.aimed .plate { fill: #fff6dd }
+.handle.aimed .plate { fill: var(--lamp) }
 .handle:focus-visible .plate { stroke: #fff; stroke-width: 4 }
 .handle[aria-disabled="true"] { opacity: 0.25; cursor: default }

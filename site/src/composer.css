@@ -16,7 +16,7 @@ h2 { margin: 0 auto 0 0; outline: none; font: 700 2.2rem / 1.15 var(--font-headi
 .spotlight {
   grid-area: stage;
   padding: 0.5rem 1.5rem 0;
-  border-bottom: 3px solid #5a4128;
+  border-bottom: 3px solid var(--floor);
   background: radial-gradient(ellipse 60% 95% at 50% 100%, #3a5873aa, transparent);
 }
 
@@ -33,7 +33,7 @@ h2 { margin: 0 auto 0 0; outline: none; font: 700 2.2rem / 1.15 var(--font-headi
 /* It keeps its height whatever it says, so that nothing moves under the pointer. */
 .verdict { display: flex; flex: 1; align-items: center; min-height: 2.5rem; margin: 0; color: var(--dim); font-size: 1rem; line-height: 1.2 }
 .playable { color: var(--brass); font: 700 1.35rem / 1.2 var(--font-heading) }
-.stuck { color: #ffa08f }
+.stuck { color: var(--stuck) }
 
 .copied { margin: 0; color: var(--dim); font-size: 0.8rem }
 .uncopied { flex: 100%; gap: 0.2rem; color: var(--dim); font-size: 0.8rem; font-weight: 400 }

@@ -25,7 +25,7 @@ p { margin: 0; color: var(--dim); font-size: 0.875rem }
   width: 100%;
   height: var(--control);
   margin: 0;
-  border: 1px solid #ffffff38;
+  border: 1px solid var(--beat-edge);
   border-radius: 6px;
   background: var(--ink);
   color: inherit;
@@ -34,8 +34,8 @@ p { margin: 0; color: var(--dim); font-size: 0.875rem }
 
 .cell input::before, .cell input::after { content: none }
 .cell input:hover { border-color: currentColor }
-.cell.now input:not(:checked) { background: #33465a }
-.now input:checked { box-shadow: 0 0 0 2px #fff6dd }
+.cell.now input:not(:checked) { background: var(--light-half) }
+.now input:checked { box-shadow: 0 0 0 2px var(--lamp) }
 .cell input:checked { border-color: currentColor; background: currentColor }
 .cell input:checked + span { color: var(--ink) }
 
@@ -47,7 +47,7 @@ p { margin: 0; color: var(--dim); font-size: 0.875rem }
 }
 
 .laid, .room { display: flex; flex-wrap: wrap; align-items: center; gap: 0.3rem; min-height: var(--control); margin: 0.15rem 0 0; padding: 0; list-style: none }
-.laid li { display: flex; align-items: center; height: var(--control); margin: 0; border-radius: 6px; color: #2b1808; font-size: 0.875rem }
+.laid li { display: flex; align-items: center; height: var(--control); margin: 0; border-radius: 6px; color: var(--dark-wood); font-size: 0.875rem }
 .laid span { padding-inline: 0.6rem }
 .laid b { font-family: var(--font-heading); font-size: 1rem }
 .laid .remove { margin-left: -0.5rem; color: inherit }

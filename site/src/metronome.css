@@ -5,9 +5,9 @@
   stroke-linejoin: round;
 }
 
-.shade { fill: #0003 }
+.shade { fill: var(--shade) }
 .face { fill: var(--ink) }
-.lamp { fill: #fff6dd }
+.lamp { fill: var(--lamp) }
 .skin { fill: var(--cream) }
 .feet { fill: var(--dark-brass) }
 .brass { fill: var(--brass) }

@@ -2,7 +2,7 @@
 .prompter { display: flex; align-items: center; gap: 0.75rem; height: 3.5rem }
 
 p { flex: 1; margin: 0; font-size: 1rem; line-height: 1.3 }
-.stuck { color: #ffa08f }
+.stuck { color: var(--stuck) }
 .hint { color: var(--brass) }
 .won p { font: 700 1.2rem / 1.15 var(--font-heading) }
 

@@ -8,7 +8,7 @@
 
 /* Right is light and left is dark, as on the dial. */
 .tag { color: var(--cream) }
-.bubble { fill: #0c1219; stroke: #5b6f84; stroke-width: 2 }
+.bubble { fill: var(--dark-half); stroke: var(--tag-edge); stroke-width: 2 }
 .tag.right { color: var(--ink) }
 .tag.right .bubble { fill: #c5d4e3; stroke: #c5d4e3 }
 
