@@ -34,3 +34,11 @@
 }
 
 body { background: var(--ink); color: var(--cream) }
+
+/* These are shared by the stage, Compose and the dialogs. A view's other styles are beside it in src/. */
+h2 { font: 700 2.2rem / 1.15 var(--font-heading) }
+h3, .small-heading { color: var(--dim); font-size: 0.75rem; letter-spacing: 0.12em; text-transform: uppercase }
+button[aria-pressed="true"] { border-color: var(--brass); background: var(--brass); color: var(--ink) }
+
+@property --beam { syntax: "<color>"; inherits: false; initial-value: #3a5873aa }
+.spotlight { background: radial-gradient(ellipse 60% 95% at 50% 100%, var(--beam), transparent) }

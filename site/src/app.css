@@ -10,7 +10,6 @@ main { display: grid; grid-template: minmax(0, 1fr) / minmax(0, 1fr) clamp(19rem
 .billing, .asked { padding: 1.25rem 1.5rem 0 }
 .billing { position: relative }
 hgroup { margin: 0 }
-h2 { font: 700 2.2rem / 1.15 var(--font-heading) }
 hgroup p { max-width: 46rem; color: var(--dim); font-size: 1rem }
 
 /* A title is shown as it was typed, and may be one long word. */
@@ -25,19 +24,10 @@ main.curtain { display: flex; flex-direction: column; align-items: center; justi
 
 .unfold { display: none; position: absolute; top: 0.25rem; right: 0.25rem; min-height: 1.75rem; padding-block: 0; color: var(--dim) }
 .about { background: var(--night) }
-.about h3 { margin: 0; color: var(--dim); font-size: 0.75rem; letter-spacing: 0.12em; text-transform: uppercase }
+.about h3 { margin: 0 }
 .about p { margin: 0.4rem 0 1rem; color: var(--cream); font-size: 1rem }
 
-@property --beam { syntax: "<color>"; inherits: false; initial-value: #3a5873aa }
-
-.spotlight {
-  display: grid;
-  grid-template-rows: minmax(0, 1fr) auto;
-  padding-top: 0.5rem;
-  background: radial-gradient(ellipse 60% 95% at 50% 100%, var(--beam), transparent);
-  transition: --beam 1.2s;
-}
-
+.spotlight { display: grid; grid-template-rows: minmax(0, 1fr) auto; padding-top: 0.5rem; transition: --beam 1.2s }
 .spotlight.lit { --beam: #d9963cb0 }
 
 /* The caption is written along the floor. */

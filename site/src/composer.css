@@ -11,18 +11,13 @@ main {
 }
 
 .billing { grid-area: billing; display: flex; flex-wrap: wrap; align-items: center; gap: 0 0.75rem; padding: 1rem 1.5rem 0.5rem }
-h2 { margin: 0 auto 0 0; outline: none; font: 700 2.2rem / 1.15 var(--font-heading) }
+h2 { margin: 0 auto 0 0; outline: none }
 
-.spotlight {
-  grid-area: stage;
-  padding: 0.5rem 1.5rem 0;
-  border-bottom: 3px solid var(--floor);
-  background: radial-gradient(ellipse 60% 95% at 50% 100%, #3a5873aa, transparent);
-}
+.spotlight { grid-area: stage; padding: 0.5rem 1.5rem 0; border-bottom: 3px solid var(--floor) }
 
 .form { display: contents }
 
-.title { grid-area: title; display: flex; align-items: center; gap: 0.75rem; padding: 0 1.5rem; color: var(--dim); font-size: 0.75rem; font-weight: 600; letter-spacing: 0.12em; text-transform: uppercase }
+.title { grid-area: title; display: flex; align-items: center; gap: 0.75rem; padding: 0 1.5rem; font-weight: 600 }
 .title input { flex: 1; min-width: 0; max-width: 36rem; color: var(--cream); font: 700 1.1rem var(--font-heading) }
 
 .boards { grid-area: boards; padding: 0.75rem 1.5rem }

@@ -61,7 +61,7 @@ view TitleField(title: Title) {
     }
   }
 
-  <label class="title">
+  <label class="title small-heading">
     "Title"
     <input
       placeholder="Untitled"

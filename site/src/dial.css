@@ -40,7 +40,6 @@ svg { display: block; width: 100%; color: var(--dim) }
 }
 
 .beat:hover { border-color: var(--brass) }
-.beat[aria-pressed="true"] { border-color: var(--brass); background: var(--brass); color: var(--ink) }
 
 /* The hint's beat stays dark, unlike the chosen one, and has the Hint button's bulb beside it. */
 .advised { border: 2px dashed var(--brass); color: var(--brass) }

@@ -1,11 +1,10 @@
 section { display: grid; align-content: start; gap: 0.25rem; outline: none; container-type: inline-size }
 
 header { display: flex; flex-wrap: wrap; align-items: center; gap: 0.4rem; margin-bottom: 0.15rem }
-h3 { margin: 0 auto 0 0; color: var(--dim); font-size: 0.75rem; letter-spacing: 0.12em; text-transform: uppercase }
+h3 { margin: 0 auto 0 0 }
 
 button, select { height: var(--control); min-height: 0; padding-block: 0; font-size: 0.875rem }
 button { padding-inline: 0.65rem }
-button[aria-pressed="true"] { border-color: var(--brass); background: var(--brass); color: var(--ink) }
 p { margin: 0; color: var(--dim); font-size: 0.875rem }
 .remove { width: var(--control); min-width: 0; padding: 0; color: var(--dim) }
 

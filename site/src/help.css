@@ -2,7 +2,7 @@
 
 header { display: flex; align-items: center; justify-content: space-between }
 h2 { margin: 0; font: 700 1.7rem var(--font-heading) }
-h3 { margin: 1.2rem 0 0; color: var(--dim); font-size: 0.75rem; letter-spacing: 0.12em; text-transform: uppercase }
+h3 { margin: 1.2rem 0 0 }
 
 p, ol, li { margin: 0.6rem 0 0; color: var(--cream); font-size: 1rem }
 b, li::marker { color: var(--brass); font-weight: 700 }

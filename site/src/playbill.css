@@ -4,7 +4,7 @@ header { display: flex; align-items: center; gap: 0 0.5rem }
 h2 { margin: 0; font: 700 1.7rem var(--font-heading) }
 .total { margin: 0 auto 0 0.5rem; color: var(--brass) }
 
-h3 { margin: 0.9rem 0 0; color: var(--dim); font-size: 0.75rem; letter-spacing: 0.12em; text-transform: uppercase }
+h3 { margin: 0.9rem 0 0 }
 
 .pieces, .yours { display: grid; grid-template-columns: repeat(4, minmax(0, 1fr)); gap: 0.5rem; margin: 0.4rem 0 0 }
 

@@ -1,5 +1,3 @@
-h3 { color: var(--dim); font-size: 0.75rem; letter-spacing: 0.12em; text-transform: uppercase }
-
 ul { display: flex; flex-wrap: wrap; gap: 0.1rem 1.1rem; margin: 0.3rem 0 0; padding: 0; list-style: none }
 li { margin: 0; font: 700 1.1rem / 1.4 var(--font-heading) }
 
