@@ -110,14 +110,10 @@ view Forecast(column: Int) {
 }
 
 view Token(column: Int) {
-  live point = pose.point_of(column)
-  live flash = pose.flash_at(@point)
+  live place = spot(pose.point_of(column), tracks.radius(@voices, column))
+  live flash = pose.flash_at(pose.point_of(column))
 
-  <g
-    class="token"
-    style.color={@voices[column].color}
-    transform="translate({spot(@point, tracks.radius(@voices, column)).text()})"
-  >
+  <g class="token" style.color={@voices[column].color} transform="translate({@place.text()})">
     <circle class="glow" r={@token_radius + 9.0 * @flash} opacity={0.45 * @flash}/>
     <circle r={@token_radius}/>
     <text font-size={1.1 * @token_radius + 4.0}>{letter_of(column)}</text>

@@ -14,8 +14,9 @@ import ./voice { Voice }
 
 live beat_heard = transport.heard_to.floor().to_int()
 
-fn is_lit(part: Audition, beat: Beat) -> Bool {
-  hearing.source == :draft(part) and @beat_heard == beat
+// The beat to light in this part's rows, if it's the one being heard.
+fn lit_beat(part: Audition) -> Int? {
+  if hearing.source == :draft(part) { @beat_heard } else { none }
 }
 
 view Hear(part: Audition) {
@@ -48,6 +49,7 @@ pub view Metronomes(design: Design) {
 
 view MetronomeRow(column: Size, note: Note, may_go: Bool) {
   live letter = letter_of(column)
+  lit = lit_beat(:start)
 
   <div class="line player" style.color={note.voice.color}>
     <div class="name">
@@ -62,7 +64,7 @@ view MetronomeRow(column: Size, note: Note, may_go: Bool) {
     </div>
     <div class="beats" role="radiogroup" aria-label="Starting beat of {@letter}">
       for beat in 0..beats_in_bar {
-        <label class="cell" class.now={is_lit(:start, beat)}>
+        <label class="cell" class.now={lit == beat}>
           <input
             type="radio"
             name="start-{column}"
@@ -163,12 +165,14 @@ pub view RequestGrid(design: Design) {
 }
 
 view VoiceRow(voice: Voice, voices: [Voice], notes: [Note]) {
+  lit = lit_beat(:request)
+
   <div class="line part" style.color={voice.color}>
     <div class="name">{voice.label}</div>
     <div class="beats" role="group" aria-label={voice.label}>
       for beat in 0..beats_in_bar {
         note = Note { voice, beat }
-        <label class="cell" class.now={is_lit(:request, beat)}>
+        <label class="cell" class.now={lit == beat}>
           <input
             type="checkbox"
             id="note-{voice.name}-{beat}"

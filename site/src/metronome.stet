@@ -9,13 +9,13 @@ fn tilt(lean: F64) -> Text { "rotate({(lean * widest_angle).to_fixed(2)} 0 -42)"
 
 // `point` is where in the bar it ticks.
 pub view Metronome(column: Int, voice: Voice, point: F64) {
-  live flash = pose.flash_at(point)
+  flash = pose.flash_at(point)
 
   <g class="metronome" style.color={voice.color}>
-    <circle class="halo" cx="58" cy="-158" r={27.0 + 13.0 * (1.0 - @flash)} opacity={@flash}/>
+    <circle class="halo" cx="58" cy="-158" r={27.0 + 13.0 * (1.0 - flash)} opacity={flash}/>
     <path class="bracket" d="M 22 -92 C 50 -96 62 -116 60 -148"/>
-    <Case letter={letter_of(column)} flash={@flash}/>
-    <g transform="translate(59 -158) rotate({-22.0 * @flash}) scale({1.0 + 0.3 * @flash})">
+    <Case letter={letter_of(column)} flash={flash}/>
+    <g transform="translate(59 -158) rotate({-22.0 * flash}) scale({1.0 + 0.3 * flash})">
       <Instrument voice={voice}/>
     </g>
     <g class="arm" transform={tilt(pose.lean_at(point))}>
