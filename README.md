@@ -14,7 +14,7 @@ The page is written in Stet, whose pages are experimental, and it has been tried
     stet prove             # proves the claims
     stet release           # writes the site to site/dist, which works from any folder
 
-All the tests together take ten minutes or more. To run one file's, name it, as in `stet test site/src/dial.tests`.
+All the tests together can take twenty minutes. To run one file's, name it, as in `stet test site/src/dial.tests`.
 
 ## Winning a piece
 
@@ -26,7 +26,7 @@ Both now tick on beat 3, and the page says "Perfect! It can't be done in fewer s
 
 ## What is proved, and what is only tested
 
-The proofs cover what the game works out. For every rule, it's only tested that a press or a key reaches the right code, and that the page shows, says and plays the answer. Any of [the other rules](#the-other-rules) is only tested unless it's named here.
+The proofs cover what the game works out. For every rule, it's only tested that a press or a key reaches the right code, and that the page shows, says and plays the answer. None of [the other rules](#the-other-rules) is proved unless it's named here.
 
 ### Shoves and wins
 
